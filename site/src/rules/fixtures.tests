@@ -1,5 +1,6 @@
 // Short ways to write the batches that the rules' tests use.
-import ./batch { Batch, Cartons, Day, Packing }
+import ./batch { Batch, Cartons, Day, Packing, Source, Units }
+import ./catalog { Store }
 
 // Ten units to a carton, which takes one liter of the main store.
 pub const tens = Packing { pack_size: 10, liters: 1, store: :main }
@@ -11,3 +12,34 @@ pub fn own(cartons: Cartons, arrives: Day, expires: Day) -> Batch {
 pub fn gift(cartons: Cartons, arrives: Day, expires: Day, lot: Int = 1) -> Batch {
   Batch { source: :lot(lot), packing: tens, cartons, arrives, expires }
 }
+
+// Generated tests use a world that's small enough for batches to compete in.
+pub const small_days = 8
+
+pub type SmallDay = Int where -1 <= it <= small_days
+pub type SmallCount = Int where 0 <= it <= 6
+pub type SmallSize = Int where 1 <= it <= 4
+
+pub data SmallBatch {
+  cartons: SmallCount,
+  pack_size: SmallSize,
+  liters: SmallSize,
+  store: Store,
+  arrives: SmallDay,
+  expires: SmallDay,
+}
+
+pub fn SmallBatch.given_by(self, source: Source) -> Batch {
+  packing = Packing { pack_size: @pack_size, liters: @liters, store: @store }
+  Batch { source, packing, cartons: @cartons, arrives: @arrives, expires: @expires }
+}
+
+pub fn as_stock(batches: [SmallBatch]) -> List<Batch> {
+  batches.map(batch => batch.given_by(:ministry))
+}
+
+pub fn as_gifts(batches: [SmallBatch]) -> List<Batch> {
+  List.filled_by(batches.size, at => batches[at].given_by(:lot(at)))
+}
+
+pub fn as_units(counts: [SmallCount]) -> List<Units> { counts.map(count => Units(count)) }

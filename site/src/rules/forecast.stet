@@ -1,0 +1,61 @@
+// Plays the use of one supply forward, a day at a time, with the earliest expiry used first.
+import ./batch { Batch, Units }
+import ./track { Track }
+
+// `stock` is the ministry's own, and `gifts` are donated. `needed` has the ministry's use for each
+// day, and `unmet` has the part of it that there's nothing on the shelf for.
+pub type Forecast {
+  pub readonly stock: List<Batch>,
+  pub readonly gifts: List<Batch>,
+  pub readonly needed: List<Units>,
+  pub readonly tracks: List<Track>,
+  pub readonly unmet: List<Units>,
+}
+  // Every batch is followed, once, over every day.
+  claim is_permutation(@tracks.map(track => track.batch), @stock + @gifts)
+  claim @unmet.size == @needed.size
+  claim every track in @tracks { track.used.size == @needed.size }
+  // No more is used than is needed, and a need only goes unmet once the shelves are empty.
+  claim every day in 0..@needed.size { used_on(@tracks, day) + @unmet[day] == @needed[day] }
+  claim every day in 0..@needed.size {
+    every track in @tracks { @unmet[day] == 0 or is_emptied(track, day) }
+  }
+  // A batch is only used once all that expire before it are empty.
+  claim every day in 0..@needed.size {
+    every later in @tracks {
+      every sooner in @tracks {
+        if later.used[day] > 0 and sooner.batch.expires < later.batch.expires {
+          is_emptied(sooner, day)
+        }
+      }
+    }
+  }
+
+spec fn used_on(tracks: [Track], day: Int) -> Int {
+  tracks.sum(track => track.used.get(day) else 0)
+}
+
+spec fn is_emptied(track: Track, day: Int) -> Bool { track.used.get(day) == track.held.get(day) }
+
+// A batch never has to give way to one that expires later. So each can be drawn down over all the
+// days in turn, which comes to the same as choosing among them on each day.
+pub fn Forecast.play(stock: [Batch], gifts: [Batch], needed: [Units]) -> Forecast {
+  claim result.stock == stock and result.gifts == gifts and result.needed == needed
+
+  var queue: List<Batch> = stock + gifts
+
+  // When expiry dates tie, the ministry's own stock goes first, and then whatever came first.
+  queue.sort_by(batch => (batch.expires, batch.is_donated(), batch.arrives))
+
+  var tracks = List<Track>(), unmet: List<Units> = needed
+  for batch in queue { tracks.push(Track.draw_down(batch, edit unmet)) }
+
+  Forecast { stock, gifts, needed, tracks, unmet }
+}
+
+// The same stock and the same need, with these gifts in place of any others.
+pub fn Forecast.with_gifts(self, gifts: [Batch]) -> Forecast {
+  Forecast.play(@stock, gifts, @needed)
+}
+
+pub fn Forecast.days(self) -> Size { @needed.size }
