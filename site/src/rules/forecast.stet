@@ -11,12 +11,15 @@ pub type Forecast {
   pub readonly tracks: List<Track>,
   pub readonly unmet: List<Units>,
 }
+  claim every batch in @stock { not batch.is_donated() }
+  claim every batch in @gifts { batch.is_donated() }
   // Every batch is followed, once, over every day.
   claim is_permutation(@tracks.map(track => track.batch), @stock + @gifts)
   claim @unmet.size == @needed.size
   claim every track in @tracks { track.used.size == @needed.size }
   // No more is used than is needed, and a need only goes unmet once the shelves are empty.
   claim every day in 0..@needed.size { used_on(@tracks, day) + @unmet[day] == @needed[day] }
+  claim @tracks.sum(track => track.used.sum()) + @unmet.sum() == @needed.sum()
   claim every day in 0..@needed.size {
     every track in @tracks { @unmet[day] == 0 or is_emptied(track, day) }
   }
@@ -40,6 +43,7 @@ spec fn is_emptied(track: Track, day: Int) -> Bool { track.used.get(day) == trac
 // A batch never has to give way to one that expires later. So each can be drawn down over all the
 // days in turn, which comes to the same as choosing among them on each day.
 pub fn Forecast.play(stock: [Batch], gifts: [Batch], needed: [Units]) -> Forecast {
+  require stock.all(batch => not batch.is_donated()) and gifts.all(batch => batch.is_donated())
   claim result.stock == stock and result.gifts == gifts and result.needed == needed
 
   var queue: List<Batch> = stock + gifts

@@ -25,6 +25,7 @@ pub type Track {
 pub fn Track.draw_down(batch: Batch, edit needed: List<Units>) -> Track {
   claim result.batch == batch
   claim result.used.size == old needed.size and needed.size == old needed.size
+  claim needed.sum() == (old needed).sum() - result.used.sum()
   claim every day in 0..needed.size {
     result.used[day] == min(result.held[day], (old needed)[day])
       and needed[day] == (old needed)[day] - result.used[day]
