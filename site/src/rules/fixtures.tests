@@ -1,6 +1,8 @@
 // Short ways to write the batches that the rules' tests use.
 import ./batch { Batch, Cartons, Day, Packing, Source, Units }
-import ./catalog { Store }
+import ./catalog { Store, Supply }
+import ./forecast { Forecast }
+import ./stockpile { Stockpile }
 
 // Ten units to a carton, which takes one liter of the main store.
 pub const tens = Packing { pack_size: 10, liters: 1, store: :main }
@@ -43,3 +45,14 @@ pub fn as_gifts(batches: [SmallBatch]) -> List<Batch> {
 }
 
 pub fn as_units(counts: [SmallCount]) -> List<Units> { counts.map(count => Units(count)) }
+
+// A stockpile that has and needs nothing but gloves. Each of its stores has the same capacity.
+pub fn glove_stockpile(stock: [Batch], needed: [Units], capacity: Int) -> Stockpile {
+  forecasts = Supply.all.map(supply => if supply == :gloves {
+    Forecast.play(stock, [], needed)
+  } else {
+    Forecast.play([], [], List.filled(needed.size, Units(0)))
+  })
+
+  Stockpile(needed.size, forecasts, Store.all.map(_ => capacity))
+}
