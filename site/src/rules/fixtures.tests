@@ -2,6 +2,7 @@
 import ./batch { Batch, Cartons, Day, Packing, Source, Units }
 import ./catalog { Store, Supply }
 import ./forecast { Forecast }
+import ./schedule { Pledge }
 import ./stockpile { Stockpile }
 
 // Ten units to a carton, which takes one liter of the main store.
@@ -55,4 +56,18 @@ pub fn glove_stockpile(stock: [Batch], needed: [Units], capacity: Int) -> Stockp
   })
 
   Stockpile(needed.size, forecasts, Store.all.map(_ => capacity))
+}
+
+// A lot of gloves that could come on any day from `proposed` through `latest`.
+pub fn pledge(cartons: Cartons, proposed: Day, latest: Day, expires: Day, lot: Int = 1) -> Pledge {
+  Pledge {
+    lot,
+    supply: :gloves,
+    packing: tens,
+    cartons,
+    expires,
+    proposed,
+    earliest: proposed,
+    latest,
+  }
 }

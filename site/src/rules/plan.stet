@@ -1,0 +1,152 @@
+// A recommendation. Nothing outside this file can make or change one, so the claims on Plan hold
+// for whatever the planner comes up with.
+import ./batch { Day }
+import ./catalog { Store, Supply }
+import ./forecast { Forecast }
+import ./gain
+import ./schedule { Pledge, Schedule }
+import ./stockpile { Stockpile }
+
+// `baseline` is the stockpile with no donation, and `outcome` is the same with these deliveries.
+pub type Plan {
+  pub readonly baseline: Stockpile,
+  pub readonly schedules: List<Schedule>,
+  pub readonly outcome: Stockpile,
+}
+  claim @outcome.days == @baseline.days and @outcome.capacities == @baseline.capacities
+  claim every supply: Supply {
+    follows(@baseline, @schedules, supply, @outcome.forecast(supply))
+  }
+  // No store is over its capacity on any day.
+  claim fits(@outcome.forecasts, @baseline)
+  // Every donated unit is used, and none pushes the ministry's own stock into waste.
+  claim every supply: Supply {
+    wastes_nothing(@baseline.forecast(supply), @outcome.forecast(supply))
+  }
+
+spec fn follows(
+  baseline: Stockpile,
+  schedules: [Schedule],
+  supply: Supply,
+  after: Forecast,
+) -> Bool {
+  before = baseline.forecast(supply)
+  before.gifts.is_empty()
+    and after.stock == before.stock
+    and after.needed == before.needed
+    and after.gifts == schedule.brought_by(schedules, supply)
+}
+
+spec fn fits(forecasts: [Forecast], baseline: Stockpile) -> Bool {
+  every store: Store {
+    every day in 0..baseline.days {
+      stockpile.liters_held(forecasts, store, day) <= baseline.capacity(store)
+    }
+  }
+}
+
+spec fn wastes_nothing(before: Forecast, after: Forecast) -> Bool {
+  (every track in after.tracks { not track.batch.is_donated() or track.unused == 0 })
+    and gain.lost(after.tracks, :own_stock) == gain.lost(before.tracks, :own_stock)
+}
+
+// No donor ships a unit for nothing: the ministry's shortage falls by one for each that's asked
+// for.
+pub proof fn every_unit_helps(plan: Plan, supply: Supply) {
+  claim plan.baseline.forecast(supply).unmet.sum() - plan.outcome.forecast(supply).unmet.sum()
+    == gain.units_in(schedule.brought_by(plan.schedules, supply))
+
+  gain.all_is_gained(plan.baseline.forecast(supply), plan.outcome.forecast(supply))
+}
+
+// Why a schedule can't be part of a plan.
+pub type Obstacle =
+  | expires_unused
+  | outlasts_forecast
+  | displaces_stock
+  | displaces_gift
+  | no_room(store: Store, day: Day)
+
+// A plan with no deliveries yet. There's none if the ministry's own stock doesn't fit.
+pub fn Plan.empty(baseline: Stockpile, pledges: [Pledge]) -> Plan? {
+  require baseline.forecasts.all(forecast => forecast.gifts.is_empty())
+  claim (result is not none) == fits(baseline.forecasts, baseline)
+  claim if result is some(plan) {
+    plan.baseline == baseline and plan.schedules == pledges.map(Schedule.empty)
+  }
+
+  for store in Store.all {
+    if baseline.load(store).any(liters => liters > baseline.capacity(store)) { return none }
+  }
+
+  Plan { baseline, schedules: pledges.map(Schedule.empty), outcome: baseline }
+}
+
+// Returns what would stand in the way of giving the pledge at this position another schedule.
+pub fn Plan.obstacle(self, at: Size, proposal: Schedule) -> Obstacle? {
+  require at < @schedules.size and proposal.pledge == @schedules[at].pledge
+
+  @obstacle_to(proposal.pledge, @forecast_with(at, proposal))
+}
+
+// Gives the pledge at this position another schedule, unless that would break a rule.
+pub fn Plan.adopt(edit self, at: Size, proposal: Schedule) fails Obstacle {
+  require at < @schedules.size and proposal.pledge == @schedules[at].pledge
+  claim @baseline == old @baseline
+  claim @schedules
+    == if succeeds { (old @schedules).with_item_at(at, proposal) } else { old @schedules }
+
+  forecast = @forecast_with(at, proposal)
+  if @obstacle_to(proposal.pledge, forecast) is some(obstacle) { fail obstacle }
+  @outcome.set_forecast(proposal.pledge.supply, forecast)
+  @schedules[at] = proposal
+}
+
+fn Plan.forecast_with(self, at: Size, proposal: Schedule) -> Forecast {
+  proved require at < @schedules.size
+  claim follows(@baseline, @schedules.with_item_at(at, proposal), proposal.pledge.supply, result)
+
+  var schedules = copy @schedules
+  schedules[at] = proposal
+  supply = proposal.pledge.supply
+  @baseline.forecast(supply).with_gifts(schedule.gifts_of(schedules, supply))
+}
+
+// Waste is looked for first, since finding more room wouldn't cure it.
+fn Plan.obstacle_to(self, pledge: Pledge, after: Forecast) -> Obstacle? {
+  proved require after.needed.size == @baseline.days
+
+  // A schedule is refused only if it would break a rule.
+  claim (result is none)
+    == (wastes_nothing(@baseline.forecast(pledge.supply), after)
+      and fits(@outcome.forecasts.with_item_at(Int(pledge.supply), after), @baseline))
+
+  if waste_in(@baseline.forecast(pledge.supply), after, pledge) is some(waste) { return waste }
+  for store in Store.all {
+    capacity = @baseline.capacity(store)
+    load = @outcome.load_with(pledge.supply, after, store)
+    if load.find_where(liters => liters > capacity) is some(day) { return :no_room(store, day) }
+  }
+
+  none
+}
+
+fn waste_in(before: Forecast, after: Forecast, pledge: Pledge) -> Obstacle? {
+  claim (result is none) == wastes_nothing(before, after)
+
+  for track in after.tracks {
+    if track.batch.source == :lot(pledge.lot) and track.unused > 0 {
+      return if track.expires_in_forecast() { :expires_unused } else { :outlasts_forecast }
+    }
+  }
+
+  if gain.count_lost(after, :own_stock) != gain.count_lost(before, :own_stock) {
+    return :displaces_stock
+  }
+
+  if after.tracks.any(track => track.batch.is_donated() and track.unused > 0) {
+    return :displaces_gift
+  }
+
+  none
+}

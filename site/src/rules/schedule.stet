@@ -1,0 +1,82 @@
+// What a donor could send from one lot, and the deliveries that are asked of them.
+import ./batch { Batch, Cartons, Day, Packing }
+import ./catalog { Supply }
+
+// One lot as it's offered. The donor proposes to deliver it on the day `proposed`, and could on any
+// day from `earliest` through `latest`.
+pub data Pledge {
+  lot: Int,
+  supply: Supply,
+  packing: Packing,
+  cartons: Cartons,
+  expires: Day,
+  proposed: Day,
+  earliest: Day,
+  latest: Day,
+} where 0 <= earliest <= proposed <= latest
+
+pub data Delivery { day: Day, cartons: Cartons } where cartons > 0
+
+pub fn Pledge.batch(self, day: Day, cartons: Cartons) -> Batch {
+  Batch { source: :lot(@lot), packing: @packing, cartons, arrives: day, expires: @expires }
+}
+
+// The whole lot, on the day that the donor proposed.
+pub fn Pledge.as_offered(self) -> Batch { @batch(@proposed, @cartons) }
+
+pub type Schedule { pub readonly pledge: Pledge, pub readonly deliveries: List<Delivery> }
+  // A donor is never asked for more cartons than they have, or for a day that they can't make.
+  claim cartons_in(@deliveries) <= @pledge.cartons
+  claim every delivery in @deliveries { @pledge.earliest <= delivery.day <= @pledge.latest }
+
+pub spec fn cartons_in(deliveries: [Delivery]) -> Int {
+  deliveries.sum(delivery => Int(delivery.cartons))
+}
+
+pub fn Schedule.empty(pledge: Pledge) -> Schedule { Schedule { pledge, deliveries: [] } }
+
+pub fn Schedule.cartons(self) -> Cartons { @deliveries.sum(delivery => Int(delivery.cartons)) }
+
+pub fn Schedule.cartons_left(self) -> Cartons { @pledge.cartons - @cartons() }
+
+// Adds some cartons to the delivery on that day, or else makes one for them.
+pub fn Schedule.plus(self, day: Day, cartons: Cartons) -> Schedule {
+  require @pledge.earliest <= day <= @pledge.latest and cartons <= @cartons_left()
+  claim result.pledge == @pledge
+    and cartons_in(result.deliveries) == cartons_in(@deliveries) + cartons
+
+  var deliveries = copy @deliveries
+  if deliveries.find_where(delivery => delivery.day == day) is some(at) {
+    deliveries[at] = Delivery { day, cartons: deliveries[at].cartons + cartons }
+  } else if cartons > 0 {
+    deliveries.push(Delivery { day, cartons })
+    deliveries.sort_by(delivery => delivery.day)
+  }
+
+  Schedule { pledge: @pledge, deliveries }
+}
+
+// The batches of one supply that these schedules bring.
+pub fn gifts_of(schedules: [Schedule], supply: Supply) -> List<Batch> {
+  claim result == brought_by(schedules, supply)
+
+  var gifts = List<Batch>()
+  for at, schedule in schedules {
+    invariant gifts == brought_by(schedules[..at], supply)
+
+    if schedule.pledge.supply != supply { continue }
+    gifts += schedule.deliveries.map(
+      delivery => schedule.pledge.batch(delivery.day, delivery.cartons)
+    )
+  }
+
+  gifts
+}
+
+pub spec fn brought_by(schedules: [Schedule], supply: Supply) -> [Batch] {
+  schedules.flat_map(schedule => if schedule.pledge.supply != supply {
+    []
+  } else {
+    schedule.deliveries.map(delivery => schedule.pledge.batch(delivery.day, delivery.cartons))
+  })
+}
