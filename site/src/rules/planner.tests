@@ -1,0 +1,170 @@
+import ./batch { Batch, Units }
+import ./catalog { Store }
+import ./fixtures {
+  SmallBatch, SmallCount, as_stock, as_units, glove_stockpile, own, pledge, small_days,
+}
+import ./schedule { Pledge }
+import ./storekeeper
+
+const every_day: List<Day> = [0, 1, 2, 3, 4, 5, 6, 7]
+
+// The ministry uses one carton on each of eight days.
+fn planned(stock: [Batch], capacity: Int, pledges: [Pledge], limit: DeliveryLimit = 1) -> Plan {
+  var plan =
+    Plan.empty(glove_stockpile(stock, [10; 8], capacity), pledges) else panic("the stock fits")
+  fill(edit plan)
+  improve_days(edit plan, every_day, limit)
+  plan
+}
+
+fn deliveries(plan: Plan, at: Size = 0) -> List<(Day, Cartons)> {
+  plan.schedules[at].deliveries.map(delivery => (delivery.day, delivery.cartons))
+}
+
+test "a lot that's all useful keeps its day" {
+  plan = planned([own(2, 0, 7)], 9, [pledge(4, 1, 7, 7)], limit: 3)
+  expect deliveries(plan) == [(1, 4)] and limit_of(plan, 0) is none
+}
+
+test "a lot that doesn't fit yet waits for the first day that it does" {
+  expect deliveries(planned([own(4, 0, 7)], 5, [pledge(4, 0, 7, 7)])) == [(3, 4)]
+}
+
+test "a lot whose day is fixed is cut down instead" {
+  plan = planned([own(4, 0, 7)], 5, [pledge(4, 0, 0, 7)], limit: 3)
+  expect deliveries(plan) == [(0, 1)] and limit_of(plan, 0) == :no_room(:main, 0)
+}
+
+test "a short-dated lot comes sooner if the donor can manage that" {
+  plan = planned([], 9, [Pledge { ..pledge(9, 3, 7, 4), earliest: 1 }])
+  expect deliveries(plan) == [(1, 4)] and limit_of(plan, 0) == :expires_unused
+}
+
+test "a lot that's too big for the store is split, into no more deliveries than the donor allows" {
+  expect deliveries(planned([], 3, [pledge(8, 0, 7, 7)], limit: 1)) == [(0, 3)]
+  expect deliveries(planned([], 3, [pledge(8, 0, 7, 7)], limit: 2)) == [(0, 3), (3, 3)]
+  expect deliveries(planned([], 3, [pledge(8, 0, 7, 7)], limit: 3)) == [(0, 3), (3, 3), (5, 2)]
+}
+
+test "one later delivery is better than two" {
+  expect deliveries(planned([own(4, 0, 7)], 5, [pledge(4, 0, 7, 7)], limit: 2)) == [(3, 4)]
+}
+
+test "nothing is taken of a lot that would only displace older stock" {
+  plan = planned([own(6, 0, 5)], 9, [pledge(2, 0, 7, 4)], limit: 3)
+  expect deliveries(plan) == [] and limit_of(plan, 0) == :displaces_stock
+}
+
+test "two lots aren't both counted against the same need, and the sooner to expire goes first" {
+  plan = planned([], 99, [pledge(8, 0, 0, 7, lot: 1), pledge(3, 0, 0, 3, lot: 2)])
+  expect deliveries(plan, at: 0) == [(0, 5)] and deliveries(plan, at: 1) == [(0, 3)]
+}
+
+test "a lot isn't moved for a trifle" {
+  stockpile = glove_stockpile([own(1, 0, 0)], [10, 1000], 100)
+  var plan = Plan.empty(stockpile, [pledge(200, 0, 1, 1)]) else panic("the stock fits")
+  fill(edit plan)
+  improve_days(edit plan, [1], 2)
+  expect deliveries(plan) == [(0, 99)]
+}
+
+fn small_pledges(lots: [(SmallBatch, Bool)]) -> List<Pledge> {
+  List.filled_by(min(lots.size, 4), at => {
+    (small, can_move) = lots[at]
+    batch = small.given_by(:lot(at))
+    proposed = max(0, batch.arrives)
+    Pledge {
+      lot: at,
+      supply: :gloves,
+      packing: batch.packing,
+      cartons: batch.cartons,
+      expires: batch.expires,
+      proposed,
+      earliest: if can_move { 0 } else { proposed },
+      latest: if can_move { small_days } else { proposed },
+    }
+  })
+}
+
+// The most liters that the storekeeper ever finds in one store.
+fn peak_liters(batches: [Batch], needed: [Units]) -> Int {
+  ledger = storekeeper.keep_ledger(batches, needed)
+  var peak = 0
+  for store in Store.all {
+    for day in 0..needed.size {
+      var liters = 0
+      for at, batch in batches {
+        cartons = (ledger.held[at][day] + batch.packing.pack_size - 1) / batch.packing.pack_size
+        if batch.packing.store == store { liters += cartons * batch.packing.liters }
+      }
+
+      peak = max(peak, liters)
+    }
+  }
+
+  peak
+}
+
+fn storekeeper_accepts(stock: [Batch], gifts: [Batch], needed: [Units], capacity: Int) -> Bool {
+  unused_before = storekeeper.keep_ledger(stock, needed).left.sum()
+  unused_after = storekeeper.keep_ledger(stock + gifts, needed).left.sum()
+  unused_after == unused_before and peak_liters(stock + gifts, needed) <= capacity
+}
+
+test "the storekeeper accepts every plan, and wouldn't accept one more carton in any delivery" (
+  small_stock: [SmallBatch; 2],
+  lots: List<(SmallBatch, Bool)>,
+  small_needs: [SmallCount; small_days],
+  spare_liters: SmallCount,
+  limit: DeliveryLimit,
+) {
+  (stock, needed) = (as_stock(small_stock), as_units(small_needs))
+  capacity = peak_liters(stock, needed) + spare_liters
+  var plan = Plan.empty(glove_stockpile(stock, needed, capacity), small_pledges(lots))
+    else panic("the stock fits")
+  fill(edit plan)
+  on_proposed_days = plan.schedules.map(schedule => schedule.cartons())
+  improve_days(edit plan, every_day, limit)
+
+  gifts = plan.outcome.forecast(:gloves).gifts
+  expect storekeeper_accepts(stock, gifts, needed, capacity)
+  for at, schedule in plan.schedules {
+    expect schedule.cartons() >= on_proposed_days[at] and schedule.deliveries.size <= limit
+    expect (limit_of(plan, at) is none) == (schedule.cartons_left() == 0)
+    if schedule.cartons_left() == 0 { continue }
+    for day in days_of(schedule) {
+      expect not storekeeper_accepts(
+        stock,
+        gifts + [schedule.pledge.batch(day, 1)],
+        needed,
+        capacity,
+      )
+    }
+  }
+}
+
+test "a single lot gets the most cartons that any one day allows" (
+  small_stock: [SmallBatch; 2],
+  lot: SmallBatch,
+  small_needs: [SmallCount; small_days],
+  spare_liters: SmallCount,
+) {
+  (stock, needed) = (as_stock(small_stock), as_units(small_needs))
+  capacity = peak_liters(stock, needed) + spare_liters
+  pledges = small_pledges([(lot, true)])
+  var plan =
+    Plan.empty(glove_stockpile(stock, needed, capacity), pledges) else panic("the stock fits")
+  fill(edit plan)
+  improve_days(edit plan, every_day, 1)
+
+  var most = 0
+  for day in every_day {
+    for cartons in 1..=lot.cartons {
+      if storekeeper_accepts(stock, [pledges[0].batch(day, cartons)], needed, capacity) {
+        most = max(most, cartons)
+      }
+    }
+  }
+
+  expect plan.schedules[0].cartons() == most
+}
