@@ -1,4 +1,5 @@
 // Short ways to write the batches that the rules' tests use.
+import time { Date }
 import ./batch { Batch, Cartons, Day, Packing, Source, Units }
 import ./catalog { Store, Supply }
 import ./forecast { Forecast }
@@ -71,3 +72,5 @@ pub fn pledge(cartons: Cartons, proposed: Day, latest: Day, expires: Day, lot: I
     latest,
   }
 }
+
+pub fn date(text: Str) -> Date { Date.parse(text) else panic("that isn't a date") }
