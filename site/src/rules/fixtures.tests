@@ -1,8 +1,11 @@
 // Short ways to write the batches that the rules' tests use.
 import time { Date }
 import ./batch { Batch, Cartons, Day, Packing, Source, Units }
+import ./calendar { Calendar }
 import ./catalog { Store, Supply }
 import ./forecast { Forecast }
+import ./lot { Lot, Timing }
+import ./ministry
 import ./schedule { Pledge }
 import ./stockpile { Stockpile }
 
@@ -74,3 +77,27 @@ pub fn pledge(cartons: Cartons, proposed: Day, latest: Day, expires: Day, lot: I
 }
 
 pub fn date(text: Str) -> Date { Date.parse(text) else panic("that isn't a date") }
+
+// The tests that use the made-up ministry all happen on this day.
+pub fn january() -> Calendar { Calendar { today: date("2027-01-08") } }
+
+pub fn lot_of(
+  supply: Supply,
+  cartons: Cartons,
+  arrives: Str,
+  expires: Str,
+  timing: Timing = :fixed,
+  id: Int = 1,
+) -> Lot {
+  packing = ministry.usual_packing(supply)
+  Lot {
+    id,
+    supply,
+    code: "",
+    packing,
+    cartons,
+    arrives: date(arrives),
+    expires: date(expires),
+    timing,
+  }
+}

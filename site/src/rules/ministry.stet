@@ -10,7 +10,7 @@ import ./stockpile { Stockpile }
 pub const name = "Maravel Ministry of Health"
 
 table capacity_in_liters(store: Store) -> Int {
-  :main => 32_000
+  :main => 28_000
   :cool => 14_000
   :cold => 1_500
 }

@@ -1,0 +1,66 @@
+import ./example
+import ./fixtures { date, january, lot_of }
+import ./ministry
+
+fn assessed(lots: [Lot]) -> Assessment { assess(january(), ministry.stockpile(january()), lots, 2) }
+
+// From March 15 through July the ministry uses 8,775 + 4 × 16,000 dressings. Its own last 4,775
+// keep until August, so they aren't displaced.
+test "a short-dated lot is cut to the whole cartons that can be used in time" {
+  advice = assessed([lot_of(:dressings, 300, "2027-03-15", "2027-07-31")]).advice[0]
+  expect advice.fate == Fate { gained: 72_775, expired: 47_225 }
+  expect advice.schedule.cartons() == 181 and advice.limit == :expires_unused
+}
+
+// The ministry has 80,000 kits that expire by the end of September, and needs 75,200 until then.
+test "kits that would all be used are still no gain while the ministry has too many" {
+  advice = assessed([lot_of(:rapid_tests, 20, "2027-06-01", "2027-08-31")]).advice[0]
+  expect advice.fate == Fate { displacing: 10_000 }
+  expect advice.schedule.cartons() == 0 and advice.limit == :displaces_stock
+}
+
+test "two lots of one supply share its need, whichever was entered first" {
+  later = lot_of(:dressings, 100, "2027-04-01", "2027-06-30", id: 1)
+  sooner = lot_of(:dressings, 60, "2027-04-01", "2027-05-31", id: 2)
+  found = assessed([later, sooner])
+  expect found.advice.map(advice => advice.fate)
+    == [Fate { gained: 24_000, expired: 16_000 }, Fate { gained: 24_000 }]
+  expect (found.cartons_offered(), found.cartons_useful()) == (160, 120)
+}
+
+test "a lot is only told of an overflow that it has a part in" {
+  bulky = lot_of(:pcr_tests, 300, "2027-02-01", "2028-12-31", id: 1)
+  late = lot_of(:pcr_tests, 5, "2028-10-01", "2028-12-31", id: 2)
+  found = assessed([bulky, late])
+
+  // On February 1 the ministry has 58 cartons left, and 358 cartons take 2,864 of 1,500 liters.
+  expect found.advice[0].overflow?.liters == 1_364
+  expect found.advice[1].overflow is none
+}
+
+test "a lot whose date has passed is left out, and the rest keep their own advice" {
+  found = assessed([
+    lot_of(:gloves, 9, "2027-01-07", "2028-01-01", id: 4),
+    lot_of(:gloves, 7, "2027-09-01", "2028-06-01", id: 5),
+  ])
+
+  expect found.advice_for(4) is none and found.advice_for(5)?.schedule.cartons() == 7
+  expect found.cartons_offered() == 7
+}
+
+test "the example tells the same five stories in any month" {
+  calendar = Calendar {
+    today: date("2027-01-31").plus_months(each(0..12)) else panic("that's a date"),
+  }
+
+  found = assess(calendar, ministry.stockpile(calendar), example.lots(calendar), 2)
+  [gloves, rapid_tests, dressings, pcr_tests, respirators] =
+    found.advice else panic("it has five lots")
+
+  expect gloves.overflow is not none and gloves.schedule.cartons() == 600
+  expect gloves.schedule.deliveries.size == 1 and gloves.cartons_if_unmoved < 600
+  expect rapid_tests.fate.displacing > 0 and rapid_tests.schedule.cartons() == 0
+  expect dressings.limit == :expires_unused and dressings.schedule.cartons() > 0
+  expect pcr_tests.schedule.deliveries.size == 2
+  expect respirators.cartons_if_unmoved == 40
+}

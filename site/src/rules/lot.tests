@@ -1,0 +1,23 @@
+import ./fixtures { january, lot_of }
+
+// The first and last days on which a lot could be delivered. Today is day 7.
+fn window(arrives: Str, timing: Timing) -> (Int, Int)? {
+  pledge = try lot_of(:gloves, 1, arrives, "9999-12-31", timing: timing).pledge(january())
+  (pledge.earliest, pledge.latest)
+}
+
+test "a lot can only move as its donor allows" {
+  expect window("2027-03-01", :fixed) == (59, 59)
+  expect window("2027-03-01", :can_wait) == (59, 730)
+  expect window("2027-03-01", :flexible) == (21, 730)
+}
+
+test "a donor may propose a date that's sooner than the usual notice" {
+  expect window("2027-01-08", :flexible) == (7, 730)
+}
+
+test "a lot that arrives in the past or after the forecast can't be weighed" {
+  expect window("2027-01-07", :flexible) is none
+  expect window("2028-12-31", :fixed) == (730, 730)
+  expect window("2029-01-01", :flexible) is none
+}
