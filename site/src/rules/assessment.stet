@@ -1,5 +1,5 @@
 // Weighs a whole offer: what would happen if it all came as proposed, and what to send instead.
-import ./batch { Batch, Cartons }
+import ./batch { Cartons }
 import ./calendar { Calendar }
 import ./gain { Fate }
 import ./lot { Lot }
@@ -38,7 +38,7 @@ pub fn assess(
   (as_offered, fates) = play_as_offered(baseline, pledges)
   advice = List.filled_by(pledges.size, at => Advice {
     fate: fates[at],
-    overflow: overflow_with(pledges[at].as_offered(), as_offered),
+    overflow: worst_overflow(pledges[at], as_offered),
     schedule: plan.schedules[at],
     limit: planner.limit_of(plan, at),
     cartons_if_unmoved: if_unmoved[at],
@@ -65,13 +65,13 @@ fn play_as_offered(baseline: Stockpile, pledges: [Pledge]) -> (Stockpile, List<F
   (stockpile, fates)
 }
 
-// The first overflow of this batch's store that happens while it has cartons there.
-fn overflow_with(batch: Batch, stockpile: Stockpile) -> Overflow? {
-  tracks =
-    stockpile.forecasts.flat_map(forecast => forecast.tracks.filter(track => track.batch == batch))
-  track = try tracks.first()
-  stockpile.overflows(batch.packing.store)
-    .first_where(overflow => track.held[overflow.first..overflow.last + 1].any(units => units > 0))
+// The worst overflow of a lot's store, of those that happen while it has cartons there.
+fn worst_overflow(pledge: Pledge, as_offered: Stockpile) -> Overflow? {
+  tracks = as_offered.forecast(pledge.supply).tracks
+  track = try tracks.first_where(it => it.batch.source == :lot(pledge.lot))
+  as_offered.overflows(pledge.packing.store)
+    .filter(overflow => track.held[overflow.first..overflow.last + 1].any(units => units > 0))
+    .max_by(overflow => overflow.liters)
 }
 
 pub fn Assessment.advice_for(self, lot_id: Int) -> read Advice? {

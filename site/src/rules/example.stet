@@ -12,7 +12,7 @@ table Example | supply: Supply | code: Str | cartons: Cartons | arrives: Int | e
   not_needed  | :rapid_tests | "RT-0457" | 50  | 1 | 5  | :fixed
   short_dated | :dressings   | "DR-8831" | 300 | 2 | 6  | :fixed
   too_bulky   | :pcr_tests   | "PC-1164" | 300 | 2 | 15 | :can_wait
-  just_right  | :respirators | "RS-3092" | 40  | 3 | 12 | :flexible
+  just_right  | :respirators | "RS-3092" | 40  | 6 | 13 | :flexible
 }
 
 pub fn lots(calendar: Calendar) -> List<Lot> {

@@ -1,0 +1,20 @@
+.lots { display: grid; gap: 0.75rem; align-content: start }
+.lots > header { display: flex; gap: 0.5rem; align-items: center; min-height: 2.5rem }
+h2 { margin: 0 auto 0 0; font-size: 1.35rem }
+ul { display: grid; gap: 0.75rem; margin: 0; padding: 0; list-style: none; outline: none }
+
+.lot {
+  display: grid;
+  gap: 0.65rem;
+  margin: 0;
+  padding: 0.75rem 1rem 1rem;
+  border: 1px solid var(--border);
+  border-radius: var(--radius);
+  background: var(--card);
+}
+
+.lot > header { display: flex; align-items: center; margin-bottom: -0.6rem }
+h3 { flex: 1; min-width: 0; margin: 0; font-size: 1.15rem; overflow-wrap: anywhere }
+h3 small { color: var(--muted-foreground); font: 0.8rem var(--font-sans) }
+
+.facts { display: grid; margin: 0; color: var(--muted-foreground); font-size: 0.85rem }

@@ -1,0 +1,68 @@
+// How the page words its figures and its advice.
+import locale
+import ./rules/calendar { Calendar }
+import ./rules/catalog { Store, Supply }
+import ./rules/plan { Obstacle }
+import ./rules/schedule { Schedule }
+import ./rules/stockpile { Overflow }
+
+pub fn cartons(count: Int) -> Text { count.with_noun("carton", "cartons") }
+
+pub fn units(count: Int, supply: Supply) -> Text { count.with_noun(supply.unit, supply.units) }
+
+pub fn volume(liters: Int) -> Text {
+  if liters < 10_000 {
+    "{liters.with_commas()} L"
+  } else {
+    "{(F64(liters) / 1000.0).to_fixed(1)} m³"
+  }
+}
+
+pub fn day(number: Int, calendar: Calendar) -> Text { locale.date(calendar.date(number)) }
+
+pub fn store_name(store: Store) -> Text { store.label.lower_ascii() }
+
+pub table Verdict | label: Str                     | tone: Literal {
+  as_offered      | "Send it all"                  | "success"
+  moved           | "Send it all, on another date" | "primary"
+  split           | "Send it all, in stages"       | "primary"
+  in_part         | "Send part"                    | "warning"
+  declined        | "Keep it back"                 | "danger"
+}
+
+pub fn verdict(schedule: Schedule) -> Verdict {
+  first = schedule.deliveries.first() else return :declined
+  if schedule.cartons_left() > 0 { return :in_part }
+  if schedule.deliveries.size > 1 { return :split }
+  if first.day == schedule.pledge.proposed { :as_offered } else { :moved }
+}
+
+// Such as "Send 170 cartons on Mar 15, 2027, then 130 on Jul 1, 2027."
+pub fn instruction(schedule: Schedule, calendar: Calendar) -> Text {
+  first = schedule.deliveries.first() else return "Send none of this lot."
+  later = schedule.deliveries[1..].map(
+    delivery => ", then {delivery.cartons.with_commas()} on {day(delivery.day, calendar)}"
+  )
+
+  "Deliver {cartons(first.cartons)} on {day(first.day, calendar)}{later.join("")}."
+}
+
+// Why no more of a lot is asked for.
+pub fn reason(schedule: Schedule, limit: Obstacle, calendar: Calendar) -> Text {
+  subject = if schedule.deliveries.is_empty() { "Even one carton" } else { "One more carton" }
+  outcome: Text = match limit {
+    :expires_unused => "would expire before it was used up"
+    :outlasts_forecast => "wouldn't be used up in the two years that the ministry plans for"
+    :displaces_stock => "would push the ministry's own stock into waste"
+    :displaces_gift => "would leave part of another of your lots unused"
+    :no_room(store, when) => "wouldn't fit in the {store_name(store)} on {day(when, calendar)}"
+  }
+
+  "{subject} {outcome}."
+}
+
+pub fn overflow(found: Overflow, calendar: Calendar) -> Text {
+  (first, last) = (day(found.first, calendar), day(found.last, calendar))
+  when = if found.first == found.last { "on {first}" } else { "from {first} to {last}" }
+  "The {store_name(found.store)} would overflow by up to {volume(found.liters)}, {when}."
+}
