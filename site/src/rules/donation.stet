@@ -1,0 +1,74 @@
+// All that the donor has entered, which is what the browser saves.
+import json { Json }
+import ./calendar { Calendar }
+import ./example
+import ./lot { Lot }
+import ./planner { DeliveryLimit }
+
+// The advice is worked out again at each change, and with more lots than this that gets slow.
+pub const max_lots = 20
+
+pub type Donation {
+  pub readonly lots: List<Lot> = [],
+  pub readonly next_id: Int = 1,
+  pub readonly is_example: Bool = false,
+  pub delivery_limit: DeliveryLimit = 2,
+}
+  claim @lots.size <= max_lots
+  // No two lots share an id, which is how advice finds its lot.
+  claim every lot in @lots { lot.id < @next_id }
+  // allow(slow-guard): the first claim keeps the list short.
+  claim every later in 0..@lots.size {
+    every earlier in 0..later { @lots[earlier].id != @lots[later].id }
+  }
+
+pub Donation is Json
+
+pub data TooManyLots {}
+
+pub fn Donation.example(calendar: Calendar) -> Donation {
+  var donation = Donation {}
+  donation.add(example.lots(calendar)) catch _ { panic("the example is small") }
+  donation.is_example = true
+  donation
+}
+
+// Adds all of these lots, each under a new id, or else none of them.
+pub fn Donation.add(edit self, lots: [Lot]) {
+  claim fails == (old @lots.size + lots.size > max_lots)
+  claim @lots.size == old @lots.size + if succeeds { lots.size } else { 0 }
+
+  if @lots.size + lots.size > max_lots { fail TooManyLots {} }
+  for lot in lots {
+    @lots.push(Lot { ..lot, id: @next_id })
+    @next_id += 1
+  }
+
+  @is_example = false
+}
+
+// Replaces the lot that has this id. If there's none, as when another tab has removed it, it's
+// added.
+pub fn Donation.put(edit self, lot: Lot) {
+  at = @lots.find_where(other => other.id == lot.id) else return @add([lot])
+  @lots[at] = lot
+  @is_example = false
+}
+
+// Returns the lots that were removed.
+pub fn Donation.remove(edit self, ids: [Int]) -> List<Lot> {
+  removed = @lots.filter(lot => ids.has(lot.id))
+  @lots.retain(lot => not ids.has(lot.id))
+  @is_example = false
+  removed
+}
+
+// Puts removed lots back where they were. Ids are given out in order, so that's by their ids.
+pub fn Donation.restore(edit self, lots: [Lot]) {
+  if @lots.size + lots.size > max_lots { fail TooManyLots {} }
+  for lot in lots {
+    if lot.id < @next_id and not @lots.any(other => other.id == lot.id) { @lots.push(lot) }
+  }
+
+  @lots.sort_by(lot => lot.id)
+}

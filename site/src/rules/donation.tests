@@ -1,0 +1,37 @@
+import ./fixtures { january, lot_of }
+
+fn ids(donation: Donation) -> List<Int> { donation.lots.map(lot => lot.id) }
+
+test "removed lots go back in their places, once, and their ids aren't given out meanwhile" {
+  var donation = Donation.example(january())
+  removed = donation.remove([2, 5])
+  donation.add([removed[0]])
+  expect ids(donation) == [1, 3, 4, 6]
+
+  donation.restore(removed)
+  donation.restore(removed)
+  expect ids(donation) == [1, 2, 3, 4, 5, 6]
+}
+
+test "a change to a lot that has gone adds it again" {
+  var donation = Donation.example(january())
+  donation.put(Lot { ..donation.remove([2])[0], cartons: 9 })
+  expect ids(donation) == [1, 3, 4, 5, 6] and donation.lots[4].cartons == 9
+}
+
+test "an offer holds twenty lots, and no more" {
+  lot = lot_of(:gloves, 1, "2027-03-01", "2027-09-30")
+  var donation = Donation {}
+  donation.add(List.filled(20, lot))
+  expect donation.add([lot]) fails TooManyLots {}
+
+  removed = donation.remove([1])
+  donation.add([lot])
+  expect donation.restore(removed) fails TooManyLots {}
+}
+
+test "a saved offer reads back, unless two of its lots share an id" {
+  text = json.encode(Donation.example(january()))
+  expect json.try_decode<Donation>(text) == Donation.example(january())
+  expect json.try_decode<Donation>(text.replace(`"id":2`, `"id":1`)) is none
+}

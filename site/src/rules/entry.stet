@@ -1,0 +1,106 @@
+// A lot while it's being typed, when any part of it may be missing or wrong.
+import time { Date }
+import unicode
+import ./batch { CartonLiters, Cartons, PackSize, Packing }
+import ./calendar { Calendar }
+import ./catalog { Store, Supply }
+import ./lot { Lot, Timing }
+import ./ministry
+
+pub data Entry {
+  supply: Supply,
+  code: Text = "",
+  cartons: Int? = none,
+  pack_size: Int?,
+  liters: Int?,
+  store: Store,
+  arrives: Date? = none,
+  expires: Date? = none,
+  timing: Timing = :can_wait,
+}
+
+pub type Field = cartons | pack_size | liters | expires | arrives
+
+pub data Problem { field: Field, message: Text }
+
+pub fn Entry.blank(supply: Supply) -> Entry {
+  usual = ministry.usual_packing(supply)
+  Entry { supply, pack_size: usual.pack_size, liters: usual.liters, store: usual.store }
+}
+
+pub fn Entry.of(lot: Lot) -> Entry {
+  Entry {
+    supply: lot.supply,
+    code: lot.code,
+    cartons: lot.cartons,
+    pack_size: lot.packing.pack_size,
+    liters: lot.packing.liters,
+    store: lot.packing.store,
+    arrives: lot.arrives,
+    expires: lot.expires,
+    timing: lot.timing,
+  }
+}
+
+// Whatever is still the old supply's usual packing becomes the new one's. What was typed stays.
+pub fn Entry.change_supply(edit self, supply: Supply) {
+  (was, now) = (ministry.usual_packing(@supply), ministry.usual_packing(supply))
+  if @pack_size == Int(was.pack_size) { @pack_size = now.pack_size }
+  if @liters == Int(was.liters) { @liters = now.liters }
+  if @store == was.store { @store = now.store }
+  @supply = supply
+}
+
+// Returns none exactly when there are problems.
+pub fn Entry.lot(self, id: Int, calendar: Calendar) -> Lot? {
+  if not @problems(calendar).is_empty() { return none }
+
+  Lot {
+    id,
+    supply: @supply,
+    code: unicode.trim(@code),
+    packing: Packing {
+      pack_size: PackSize(try @pack_size),
+      liters: CartonLiters(try @liters),
+      store: @store,
+    },
+    cartons: Cartons(try @cartons),
+    arrives: try @arrives,
+    expires: try @expires,
+    timing: @timing,
+  }
+}
+
+// They're in the order of the form's fields.
+pub fn Entry.problems(self, calendar: Calendar) -> List<Problem> {
+  Field.all.filter_map(field => Problem { field, message: try @problem_with(field, calendar) })
+}
+
+pub fn Entry.problem_with(self, field: Field, calendar: Calendar) -> Text? {
+  match field {
+    :cartons => count_problem(@cartons, batch.max_cartons)
+    :pack_size => count_problem(@pack_size, batch.max_pack_size)
+    :liters => count_problem(@liters, batch.max_carton_liters)
+    :expires => @expiry_problem(calendar)
+    :arrives => @arrival_problem(calendar)
+  }
+}
+
+fn count_problem(count: Int?, most: Int) -> Text? {
+  if count is some(number) and 1 <= number <= most { return none }
+  "Enter a whole number from 1 to {most.with_commas()}."
+}
+
+fn Entry.expiry_problem(self, calendar: Calendar) -> Text? {
+  expires = @expires else return "Enter the expiry date."
+  if expires < calendar.today { return "This lot has already expired." }
+  if @arrives is some(arrives) and expires < arrives { return "It would expire before it arrives." }
+  none
+}
+
+fn Entry.arrival_problem(self, calendar: Calendar) -> Text? {
+  arrives = @arrives else return "Enter the arrival date."
+  if arrives < calendar.today { return "That date has passed." }
+  if arrives > calendar.last_date() { return "The ministry only plans two years ahead." }
+  none
+}
