@@ -1,5 +1,6 @@
 // A donation form that works out how much of an offer could be used before it expires.
 import icons { Icon }
+import widgets/toasts
 import ./lot_list { LotList }
 import ./rules/ministry
 import ./summary { Summary }
@@ -16,4 +17,5 @@ view Page() {
   <main>
     <LotList/>
   </main>
+  <toasts.ToastList/>
 }

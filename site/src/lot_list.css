@@ -1,7 +1,7 @@
-.lots { display: grid; gap: 0.75rem; align-content: start }
+.lots { display: grid; gap: 0.75rem; align-content: start; outline: none }
 .lots > header { display: flex; gap: 0.5rem; align-items: center; min-height: 2.5rem }
 h2 { margin: 0 auto 0 0; font-size: 1.35rem }
-ul { display: grid; gap: 0.75rem; margin: 0; padding: 0; list-style: none; outline: none }
+ul { display: grid; gap: 0.75rem; margin: 0; padding: 0; list-style: none }
 
 .lot {
   display: grid;
@@ -18,3 +18,9 @@ h3 { flex: 1; min-width: 0; margin: 0; font-size: 1.15rem; overflow-wrap: anywhe
 h3 small { color: var(--muted-foreground); font: 0.8rem var(--font-sans) }
 
 .facts { display: grid; margin: 0; color: var(--muted-foreground); font-size: 0.85rem }
+.alert { margin: 0 }
+
+.note { margin: 0; color: var(--muted-foreground); font-size: 0.9rem }
+.empty { border: 1px dashed var(--input); border-radius: var(--radius) }
+
+footer { display: flex; gap: 0.75rem; align-items: end; justify-content: space-between }

@@ -1,17 +1,51 @@
 // The donor's lots, each with its advice.
+import icons { Icon }
 import locale
 import ./advice_view { AdviceView }
+import ./lot_editor { LotEditor }
 import ./offer
 import ./rules/lot { Lot }
 import ./words
 
+type Editor = closed | adding | changing(Lot)
+
+var editor = Editor.closed
+
 pub view LotList() {
-  <section class="lots" aria-labelledby="lots-heading">
-    <header><h2 id="lots-heading">"Your lots"</h2></header>
-    <ul>
-      for lot in offer.lots { <LotCard lot={lot}/> }
-    </ul>
+  <section class="lots" aria-labelledby="lots-heading" tabindex="-1">
+    <header>
+      <h2 id="lots-heading">"Your lots"</h2>
+      <button class="primary" disabled={offer.is_full} on.click={@editor = :adding}>
+        <Icon name={icons.plus}/>"Add a lot"
+      </button>
+    </header>
+    if offer.is_example {
+      <p class="note">
+        "These lots are an example. Change any of them, or "
+        <button class="link" on.click={remove_all()}>"start your own offer"</button>"."
+      </p>
+    }
+    if offer.lots.is_empty() {
+      <div class="empty">
+        <p>"There are no lots yet. Add what you could give, one lot number at a time."</p>
+        <button on.click={offer.load_example()}>"Show me an example"</button>
+      </div>
+    } else {
+      <ul>
+        for lot in offer.lots { <LotCard lot={lot}/> }
+      </ul>
+      <Options/>
+    }
   </section>
+  match @editor {
+    :closed => {}
+    :adding => <LotEditor key={0} original={none} on.close={@editor = :closed}/>
+    :changing(lot) => <LotEditor key={lot.id} original={lot} on.close={@editor = :closed}/>
+  }
+}
+
+fn remove_all() {
+  offer.remove_lots(offer.lots.map(lot => lot.id), "Removed all the lots.")
 }
 
 view LotCard(lot: Lot) {
@@ -20,13 +54,49 @@ view LotCard(lot: Lot) {
   <li class="lot">
     <header>
       <h3>"{lot.supply.label} " <small>{lot.code}</small></h3>
+      <button
+        class="ghost icon small"
+        aria-label="Change {lot.title()}"
+        on.click={@editor = :changing(lot)}
+      >
+        <Icon name={icons.pencil}/>
+      </button>
+      <button
+        class="ghost icon small"
+        aria-label="Remove {lot.title()}"
+        on.click={offer.remove_lots([lot.id], "Removed {lot.title()}.")}
+      >
+        <Icon name={icons.trash_2}/>
+      </button>
     </header>
     <p class="facts">
       <span>
         "{words.cartons(lot.cartons)} of {packing.pack_size.with_commas()}, for the {words.store_name(packing.store)}"
       </span>
-      <span>"Arrives {locale.date(lot.arrives)}, expires {locale.date(lot.expires)}"</span>
+      <span>"Arrives {locale.date(lot.arrives)}{words.leeway(lot.timing)}"</span>
+      <span>"Expires {locale.date(lot.expires)}"</span>
     </p>
-    if offer.assessment.advice_for(lot.id) is some(advice) { <AdviceView advice={advice}/> }
+    if offer.assessment.advice_for(lot.id) is some(advice) {
+      <AdviceView advice={advice}/>
+    } else {
+      <p class="alert warning">{words.why_left_out(lot, offer.calendar)}</p>
+    }
   </li>
+}
+
+view Options() {
+  <footer>
+    <label>
+      "Deliveries for each lot"
+      <select value={offer.delivery_limit} on.change={offer.set_delivery_limit(value)}>
+        <option value="1">"Just one"</option>
+        <option value="2">"Up to two"</option>
+        <option value="3">"Up to three"</option>
+      </select>
+    </label>
+    <button class="ghost" on.click={remove_all()}>"Remove all"</button>
+  </footer>
+  if offer.is_full {
+    <p class="note">"That's as many lots as one offer can have."</p>
+  }
 }

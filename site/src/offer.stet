@@ -1,18 +1,72 @@
-// The donor's offer, and all that's worked out from it.
+// The donor's offer, which is saved in the browser, and all that's worked out from it.
 import locale
+import storage
 import time { Date }
+import widgets/toasts
 import ./rules/assessment as assessing
 import ./rules/calendar as dates
+import ./rules/donation { Donation }
 import ./rules/example
+import ./rules/lot { Lot }
 import ./rules/ministry
+import ./rules/planner { DeliveryLimit }
 
 var today = local_today()
 
 pub live calendar = dates.Calendar { today: @today }
+live saved = storage.slot("donation", Donation.example(@calendar))
+
+pub live lots = @saved.value.lots
+pub live is_example = @saved.value.is_example
+pub live is_full = @lots.size >= donation.max_lots
+pub live delivery_limit = @saved.value.delivery_limit
+
 pub live baseline = ministry.stockpile(@calendar)
-pub live lots = example.lots(@calendar)
-pub live assessment = assessing.assess(@calendar, @baseline, @lots, 2)
+pub live assessment = assessing.assess(@calendar, @baseline, @lots, @delivery_limit)
 
 fn local_today() -> Date {
   locale.local_date(Clock.now()) else panic("the clock is within the calendar")
+}
+
+// A page that's left open overnight mustn't recommend yesterday.
+task follow_the_date {
+  loop {
+    await sleep(1m)
+    @today = local_today()
+  }
+}
+
+// A lot whose id isn't in the offer is added. Returns false, having said why, if there's no room.
+pub fn save_lot(lot: Lot) -> Bool {
+  @saved.change(it => it.put(lot)) catch _ { return refuse() }
+  true
+}
+
+// The advice that this lot would get, alongside the others.
+pub fn advice_if_saved(lot: Lot) -> assessing.Advice? {
+  var trial = copy @saved.value
+  trial.put(lot) catch _ { return none }
+  id = if trial.next_id == @saved.value.next_id { lot.id } else { trial.next_id - 1 }
+  assessing.assess(@calendar, @baseline, trial.lots, @delivery_limit).advice_for(id)
+}
+
+pub fn load_example() {
+  lots_to_add = example.lots(@calendar)
+  @saved.change(it => it.add(lots_to_add)) catch _ { _ = refuse() }
+}
+
+pub action remove_lots(ids: List<Int>, notice: Text) {
+  overlap if running
+
+  removed = @saved.change(it => it.remove(ids))
+  if not removed.is_empty() and await toasts.show_with_button(notice, "Undo") {
+    @saved.change(it => it.restore(removed)) catch _ { _ = refuse() }
+  }
+}
+
+pub fn set_delivery_limit(limit: DeliveryLimit) { @saved.change(it => it.delivery_limit = limit) }
+
+fn refuse() -> Bool {
+  toasts.show("An offer can have at most {donation.max_lots} lots.", kind: :error)
+  false
 }

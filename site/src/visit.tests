@@ -8,3 +8,24 @@ pub fn open_page() -> BrowserTab {
   noon = date("2027-01-08").start_of_day() + 12h
   with Clock = (FakeClock { ms: noon.ms() }) { open_tab("/") }
 }
+
+pub fn open_empty_page() -> BrowserTab {
+  tab = open_page()
+  tab.click("start your own offer")
+  tab.click("Dismiss")
+  tab
+}
+
+// Fills in the form for a lot with the supply's usual packing, and leaves it open.
+pub fn fill_in(tab: BrowserTab, supply: Str, cartons: Int, arrives: Str, expires: Str) {
+  tab.click("Add a lot")
+  tab.type("Supply", supply)
+  tab.type("Cartons", "{cartons}")
+  tab.type("Arrival date", arrives)
+  tab.type("Expiry date", expires)
+}
+
+pub fn add_lot(tab: BrowserTab, supply: Str, cartons: Int, arrives: Str, expires: Str) {
+  fill_in(tab, supply, cartons, arrives, expires)
+  tab.click("Save lot")
+}

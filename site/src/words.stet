@@ -2,6 +2,7 @@
 import locale
 import ./rules/calendar { Calendar }
 import ./rules/catalog { Store, Supply }
+import ./rules/lot { Lot, Timing }
 import ./rules/plan { Obstacle }
 import ./rules/schedule { Schedule }
 import ./rules/stockpile { Overflow }
@@ -65,4 +66,15 @@ pub fn overflow(found: Overflow, calendar: Calendar) -> Text {
   (first, last) = (day(found.first, calendar), day(found.last, calendar))
   when = if found.first == found.last { "on {first}" } else { "from {first} to {last}" }
   "The {store_name(found.store)} would overflow by up to {volume(found.liters)}, {when}."
+}
+
+pub table leeway(timing: Timing) -> Str {
+  :fixed    => " only"
+  :can_wait => " or later"
+  :flexible => ", or sooner or later"
+}
+
+pub fn why_left_out(lot: Lot, calendar: Calendar) -> Text {
+  fault = if lot.arrives < calendar.today { "has passed" } else { "is over two years away" }
+  "This lot is left out, since its arrival date {fault}. Give it a new one."
 }

@@ -1,0 +1,58 @@
+// The dialog for adding a lot, or changing one.
+import widgets/dialog
+import ./advice_view { AdviceView }
+import ./lot_fields { LotFields }
+import ./offer
+import ./rules/entry as entries { Entry }
+import ./rules/lot as lots { Lot }
+
+// No saved lot has this id.
+const new_id = 0
+
+pub view LotEditor(original: Lot?, on.close) {
+  var entry = if original is some(lot) { Entry.of(lot) } else { Entry.blank(:gloves) }
+
+  // A new form isn't scolded for being empty until the donor tries to save it.
+  var shows_problems = original is not none
+
+  live finished = @entry.lot(original?.id else new_id, offer.calendar)
+
+  fn save() {
+    if @finished is some(lot) {
+      if offer.save_lot(lot) { on.close() }
+    } else if @entry.problems(offer.calendar).first() is some(first) {
+      @shows_problems = true
+      Window.focus("lot-{first.field.name}")
+    }
+  }
+
+  // A click outside doesn't close this kind of dialog, so it can't lose what's been typed.
+  <dialog.AlertDialog class="editor" aria-labelledby="editor-heading" on.close={on.close()}>
+    <form on.submit={save()}>
+      <h2 id="editor-heading">
+        if original is none { "Add a lot" } else { "Change this lot" }
+      </h2>
+      <LotFields entry={edit @entry} shows_problems={@shows_problems}/>
+      <aside aria-label="Preview">
+        if @finished is some(lot) {
+          <Preview lot={Lot { ..lot, code: "" }}/>
+        } else {
+          <p class="waiting">
+            "Once the cartons and both dates are in, you'll see here how much of this lot could be used."
+          </p>
+        }
+      </aside>
+      <footer>
+        <button type="button" on.click={on.close()}>"Cancel"</button>
+        <button class="primary">"Save lot"</button>
+      </footer>
+    </form>
+  </dialog.AlertDialog>
+}
+
+// It isn't given the lot's number, so that typing one doesn't work everything out again.
+view Preview(lot: Lot) {
+  live advice = offer.advice_if_saved(lot)
+
+  if @advice is some(advice) { <AdviceView advice={advice}/> }
+}

@@ -1,0 +1,91 @@
+import test_tabs { css }
+import ./visit { add_lot, fill_in, open_empty_page, open_page }
+
+with test_tabs
+
+// From June 1 through August the ministry is short of 48,000 dressings, which is 192 cartons
+// of 250.
+test "a new lot is previewed as it's typed, and gets the same advice once it's saved" {
+  tab = open_empty_page()
+  fill_in(tab, "Sterile dressings", 200, "2027-06-01", "2027-08-31")
+  tab.type("Lot number (optional)", "  B-7 ")
+  tab.type("Units per carton", "250")
+
+  advice = "Send part Deliver 192 cartons on Jun 1, 2027. One more carton would expire before it was used up."
+  expect tab.texts(css("dialog .recommended")) == [advice]
+  tab.click("Save lot")
+  expect tab.texts(css(".recommended")) == [advice]
+  expect tab.texts(css(".lot h3")) == ["Sterile dressings B-7"]
+  expect tab.texts(css(".lot .facts span")) == [
+    "200 cartons of 250, for the main store",
+    "Arrives Jun 1, 2027 or later",
+    "Expires Aug 31, 2027",
+  ]
+}
+
+// The cold room holds 1,500 liters, and the ministry's own kits are gone by June.
+test "a lot's storage and its cartons' size decide how many fit" {
+  tab = open_empty_page()
+  fill_in(tab, "Sterile dressings", 100, "2027-06-01", "2027-08-31")
+  tab.type("It can arrive", "Only on that date")
+  tab.type("Storage", "Cold room: 2 to 8 °C")
+  tab.type("Liters per carton", "70")
+  tab.click("Save lot")
+  expect tab.texts(css(".recommended")) == [
+    "Send part Deliver 21 cartons on Jun 1, 2027. One more carton wouldn't fit in the cold room on Jun 1, 2027.",
+  ]
+}
+
+test "an unfinished form says what's missing, and saves nothing until that's mended" {
+  tab = open_empty_page()
+  tab.click("Add a lot")
+  expect tab.count(css(".field-error")) == 0
+  tab.click("Save lot")
+  expect tab.texts(css(".field-error")) == [
+    "Enter a whole number from 1 to 50,000.",
+    "Enter the expiry date.",
+    "Enter the arrival date.",
+  ]
+  expect tab.is_focused("Cartons") and tab.count(css(".lot")) == 0
+
+  tab.type("Cartons", "5")
+  tab.type("Expiry date", "2027-05-01")
+  tab.type("Arrival date", "2027-05-02")
+  expect tab.texts(css(".field-error")) == ["It would expire before it arrives."]
+  tab.type("Arrival date", "2027-01-07")
+  expect tab.texts(css(".field-error")) == ["That date has passed."]
+  tab.type("Arrival date", "2027-01-08")
+  tab.double_click("Save lot")
+  expect tab.count(css(".lot")) == 1
+}
+
+test "part of a carton can't be offered" {
+  tab = open_empty_page()
+  fill_in(tab, "Exam gloves", 5, "2027-06-01", "2028-08-31")
+  tab.type("Cartons", each("2.5", "many", "0", "-4", "50001"))
+  tab.click("Save lot")
+  expect tab.is_visible("Save lot") and tab.count(css(".lot")) == 0
+}
+
+test "a change replaces the lot, and a canceled one leaves no trace" {
+  tab = open_page()
+  tab.click("Change Respirators RS-3092")
+  tab.type("Cartons", "7")
+  tab.press("escape")
+  expect tab.has_text(css(".headline"), "1,290 cartons")
+
+  tab.click("Change Respirators RS-3092")
+  expect tab.value("Cartons") == "40"
+  tab.type("Cartons", "30")
+  expect tab.texts(css("dialog .instruction")) == ["Deliver 30 cartons on Jul 15, 2027."]
+  tab.click("Save lot")
+  expect tab.texts(css(".headline")) == ["1,111 of your 1,280 cartons can be put to use."]
+  expect tab.count(css(".lot")) == 5
+}
+
+test "the preview allows for the lots that are already offered" {
+  tab = open_empty_page()
+  add_lot(tab, "Sterile dressings", 100, "2027-06-01", "2027-08-30")
+  fill_in(tab, "Sterile dressings", 100, "2027-06-01", "2027-08-31")
+  expect tab.texts(css("dialog .instruction")) == ["Deliver 20 cartons on Jun 1, 2027."]
+}

@@ -1,0 +1,69 @@
+import test_tabs { css, wait }
+import ./visit { add_lot, open_empty_page, open_page }
+
+with test_tabs
+
+test "removals can be undone in any order, and the lots go back where they were" {
+  tab = open_page()
+  before = tab.texts(css(".lot"))
+  tab.click("Remove Exam gloves GL-2210")
+  tab.click("Remove Sterile dressings DR-8831")
+  expect tab.texts(css(".headline")) == ["340 of your 390 cartons can be put to use."]
+
+  tab.click(css(".toast:first-child button", text: "Undo"))
+  tab.click("Undo")
+  expect tab.texts(css(".lot")) == before
+}
+
+test "an empty offer says what to do, stays empty, and can bring the example back" {
+  tab = open_empty_page()
+  tab.reload()
+  expect tab.texts(css(".headline")) == ["How much of your donation would be used?"]
+  tab.click("Show me an example")
+  expect tab.count(css(".lot")) == 5
+}
+
+test "a lot isn't split if the donor will only make one delivery, and that's remembered" {
+  tab = open_page()
+  tab.type("Deliveries for each lot", "Just one")
+  tab.reload()
+
+  // The cold room takes 187 cartons at most, which is too few more than 182 to move the date for.
+  expect tab.texts(css(".instruction")).has("Deliver 182 cartons on Mar 15, 2027.")
+}
+
+test "a saved lot whose arrival date has passed is left out until it gets a new one" {
+  tab = open_empty_page()
+  add_lot(tab, "Exam gloves", 5, "2027-01-09", "2028-08-31")
+  tab.close()
+  wait(48h)
+
+  later = open_page()
+  expect later.is_visible(
+    "This lot is left out, since its arrival date has passed. Give it a new one."
+  )
+  later.click("Change Exam gloves")
+  expect later.is_visible("That date has passed.")
+  later.type("Arrival date", "2027-02-01")
+  later.click("Save lot")
+  expect later.texts(css(".headline")) == ["All 5 cartons can be put to use."]
+}
+
+test "a page that's left open overnight notices the new day" {
+  tab = open_empty_page()
+  add_lot(tab, "Exam gloves", 5, "2027-01-08", "2028-08-31")
+  expect tab.count(css(".recommended")) == 1
+  wait(13h)
+  expect tab.count(css(".recommended")) == 0
+}
+
+test "two tabs share one offer, and a lot that one removes while the other edits it is kept" {
+  (first, second) = (open_page(), open_page())
+  first.click("Change Respirators RS-3092")
+  first.type("Cartons", "30")
+  second.click("Remove Respirators RS-3092")
+  second.click("Remove Exam gloves GL-2210")
+  first.click("Save lot")
+  expect first.texts(css(".lot h3")) == second.texts(css(".lot h3"))
+  expect second.texts(css(".headline")) == ["511 of your 680 cartons can be put to use."]
+}
