@@ -1,6 +1,7 @@
 // A donation form that works out how much of an offer could be used before it expires.
 import icons { Icon }
 import widgets/toasts
+import ./forecast_view { ForecastView }
 import ./lot_list { LotList }
 import ./rules/ministry
 import ./summary { Summary }
@@ -16,6 +17,7 @@ view Page() {
   </header>
   <main>
     <LotList/>
+    <ForecastView/>
   </main>
   <toasts.ToastList/>
 }

@@ -11,13 +11,7 @@ pub fn cartons(count: Int) -> Text { count.with_noun("carton", "cartons") }
 
 pub fn units(count: Int, supply: Supply) -> Text { count.with_noun(supply.unit, supply.units) }
 
-pub fn volume(liters: Int) -> Text {
-  if liters < 10_000 {
-    "{liters.with_commas()} L"
-  } else {
-    "{(F64(liters) / 1000.0).to_fixed(1)} m³"
-  }
-}
+pub fn volume(liters: Int) -> Text { "{liters.with_commas()} L" }
 
 pub fn day(number: Int, calendar: Calendar) -> Text { locale.date(calendar.date(number)) }
 

@@ -1,0 +1,28 @@
+.forecast { border: 1px solid var(--border); border-radius: var(--radius); background: var(--card) }
+
+.controls {
+  position: sticky;
+  top: 0;
+  z-index: 2;
+  display: flex;
+  flex-wrap: wrap;
+  gap: 0.6rem 1.5rem;
+  padding: 0.75rem 1.25rem;
+  border-radius: var(--radius) var(--radius) 0 0;
+  border-bottom: 1px solid var(--border);
+  background: var(--card);
+}
+
+.player { display: flex; flex: 1 1 18rem; gap: 0.75rem; align-items: center }
+.player button { flex: none; border-radius: 50% }
+.player input { flex: 1; min-width: 0 }
+.date { width: 6.6em; font-weight: 600; font-variant-numeric: tabular-nums; text-align: end; white-space: nowrap }
+
+section { display: grid; gap: 0.75rem; padding: 1rem 1.25rem }
+section + section { border-top: 1px solid var(--border) }
+
+@media (width < 46rem) {
+  .controls, section { padding-inline: 0.75rem }
+  .segmented { flex: 1; font-size: 0.85rem }
+  .segmented button { flex: auto; padding-inline: 0.4rem; font-size: inherit }
+}

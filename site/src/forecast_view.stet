@@ -1,0 +1,46 @@
+// The next two years at the stockpile, to play through or scrub.
+import icons { Icon }
+import ./offer
+import ./playback { Scenario }
+import ./stores_view { StoresView }
+import ./words
+
+pub view ForecastView() {
+  <div class="forecast">
+    <div class="controls">
+      <div class="segmented" role="group" aria-label="Future to show">
+        for scenario in Scenario.all {
+          <button aria-pressed={scenario == playback.scenario} on.click={playback.show(scenario)}>
+            {scenario.label}
+          </button>
+        }
+      </div>
+      <Player/>
+    </div>
+    <section aria-label="Storage space"><StoresView/></section>
+  </div>
+}
+
+view Player() {
+  date = words.day(playback.day, offer.calendar)
+
+  <div class="player">
+    <button
+      class="primary icon"
+      aria-label={if playback.is_playing { "Pause" } else { "Play" }}
+      on.click={playback.play_or_pause()}
+    >
+      <Icon name={if playback.is_playing { icons.pause } else { icons.play }}/>
+    </button>
+    <input
+      type="range"
+      aria-label="Day"
+      aria-valuetext={date}
+      min="0"
+      max={playback.last_day}
+      value={Int(playback.day)}
+      on.input={playback.go_to(value)}
+    />
+    <span class="date">{date}</span>
+  </div>
+}

@@ -1,0 +1,88 @@
+import test_tabs { BrowserTab, css, wait }
+import ./visit { open_empty_page, open_page }
+
+with test_tabs
+
+fn date_shown(tab: BrowserTab) -> Text { tab.texts(css(".player .date")).join("") }
+
+// The ministry's boxes, the donor's, and those in the yard.
+fn cold_boxes(tab: BrowserTab) -> List<Int> {
+  ["own", "gift", "expired"].map(ink => tab.count(css(".store.cold .box.ink-{ink}")))
+}
+
+// On March 15 the ministry has 5 cartons of PCR kits left, at 8 liters each. A drawn box is 37.5.
+test "the forecast opens on the worst day, and each future shows its own load" {
+  tab = open_page()
+  expect date_shown(tab) == "Mar 15, 2027"
+  expect tab.texts(css(".store.cold figcaption")) == ["Cold room 2,440 of 1,500 L 940 L over"]
+  expect cold_boxes(tab) == [1, 39, 18]
+  expect tab.count(css(".store.cold path.ink-expired")) == 1
+
+  tab.click("As recommended")
+  expect tab.texts(css(".store.cold figcaption")) == ["Cold room 1,496 of 1,500 L"]
+  expect cold_boxes(tab) == [1, 39, 0]
+  expect tab.count(css(".store path.ink-expired")) == 0
+
+  tab.click("No donation")
+  expect tab.texts(css(".store.cold figcaption")) == ["Cold room 40 of 1,500 L"]
+  expect cold_boxes(tab) == [2, 0, 0]
+}
+
+// That's 500 × 24 + 90 × 60 + 110 × 30 liters, then 300 × 16 + 160 × 40, and then 100 × 8.
+test "on the first day the stores hold just what the ministry has counted" {
+  tab = open_page()
+  tab.type("Day", "0")
+  expect date_shown(tab) == "Jan 1, 2027"
+  expect tab.texts(css(".store .load"))
+    == ["20,700 of 28,000 L", "11,200 of 14,000 L", "800 of 1,500 L"]
+}
+
+test "playing runs from the start to the end, and can be paused, scrubbed and run again" {
+  tab = open_empty_page()
+  expect date_shown(tab) == "Jan 8, 2027"
+  tab.set_frame_rate(4)
+  tab.click("Play")
+  wait(2s)
+  tab.click("Pause")
+  paused_on = date_shown(tab)
+  expect paused_on == "Apr 1, 2027"  // It plays 45 days a second.
+  wait(2s)
+  expect date_shown(tab) == paused_on
+
+  tab.click("Play")
+  tab.type("Day", "700")
+  wait(1s)
+  expect date_shown(tab) == "Dec 1, 2028"
+
+  tab.click("Play")
+  wait(3s)
+  expect date_shown(tab) == "Dec 31, 2028"
+  tab.click("Play")
+  expect date_shown(tab) == "Jan 1, 2027"
+}
+
+test "dragging on a chart picks the day, and stops when the button is let go" {
+  tab = open_page()
+  chart = css(".store.main .plot")
+  width = tab.bounding_box(chart).width
+  tab.point_at(chart, width * 0.1, 10.0)
+  tab.pointer_down()
+  tab.point_at(chart, width * 2.0, 10.0)
+  expect date_shown(tab) == "Dec 31, 2028"
+  tab.point_at(chart, width * 0.52, 10.0)
+  tab.pointer_up()
+  tab.point_at(chart, width * 0.9, 10.0)
+  expect date_shown(tab).starts_with("Jan") and date_shown(tab).ends_with("2028")
+}
+
+test "a single liter too many shows in the yard" {
+  tab = open_empty_page()
+  tab.click("Add a lot")
+  tab.type("Supply", "PCR test kits")
+  tab.type("Cartons", "1")
+  tab.type("Liters per carton", "1501")
+  tab.type("Arrival date", "2027-10-01")
+  tab.type("Expiry date", "2027-12-31")
+  tab.click("Save lot")
+  expect tab.texts(css(".store .excess")) == ["1 L over"] and cold_boxes(tab) == [0, 40, 1]
+}

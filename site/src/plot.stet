@@ -1,0 +1,75 @@
+// What the charts over time have in common. Each is drawn in days across and percent up, and is
+// stretched to fit its box, so its words are HTML that lies over it.
+import ./offer
+import ./playback
+
+// One band of a stacked chart, with a value for each day.
+pub data Band { key ink: Literal, values: List<Int> }
+
+pub fn percent(part: Int, whole: Int) -> F64 { 100.0 * F64(part) / F64(max(1, whole)) }
+
+// How far across a chart a day begins.
+pub fn across(day: Int) -> F64 { percent(day, offer.baseline.days) }
+
+// Pressing or dragging on a plot picks a day.
+pub view Plot(label: Str, children: view(), ...div) {
+  var is_dragging = false
+
+  fn pick(event: PointerEvent) {
+    playback.go_to(
+      (event.x / event.width * F64(offer.baseline.days)).to_int_clamped(0, playback.last_day)
+    )
+  }
+
+  <div
+    class="plot"
+    role="img"
+    aria-label={label}
+    on.pointerdown={
+      @is_dragging = event.button == 0
+      // A finger may be about to scroll the page, so it only counts once it moves sideways or
+      // lifts.
+      if @is_dragging and not event.touch { pick(event) }
+    }
+    on.pointermove={
+      if @is_dragging and (not event.touch or event.dx.abs() > event.dy.abs()) { pick(event) }
+    }
+    on.pointerup={
+      if @is_dragging { pick(event) }
+      @is_dragging = false
+    }
+    on.pointercancel={@is_dragging = false}
+    ...
+  >
+    children()
+    <Cursor/>
+  </div>
+}
+
+view Cursor() {
+  <span class="cursor" style.left="{across(playback.day)}%"></span>
+}
+
+// The first band is at the bottom, and `top` is the value at the top of the chart.
+pub view Bands(bands: List<Band>, top: Int) {
+  <svg viewBox="0 0 {offer.baseline.days} 100" preserveAspectRatio="none">
+    for ink, outline in outlines(bands, top) key ink { <path class={ink} d={outline}/> }
+  </svg>
+}
+
+fn outlines(bands: [Band], top: Int) -> Map<Literal, Text> {
+  var found = Map<Literal, Text>()
+  var floor = List.filled(bands.first()?.values.size else 0, 0)
+  for band in bands {
+    if band.values.all(value => value == 0) { continue }
+    ceiling = List.filled_by(floor.size, day => floor[day] + band.values[day])
+    found[band.ink] = "M{(edge(ceiling, top) + edge(floor, top).reversed()).join("L")}Z"
+    floor = ceiling
+  }
+
+  found
+}
+
+fn edge(values: [Int], top: Int) -> List<Text> {
+  List.filled_by(values.size, day => "{day} {(100.0 - percent(values[day], top)).to_fixed(2)}")
+}
