@@ -18,7 +18,7 @@
 .player input { flex: 1; min-width: 0 }
 .date { width: 6.6em; font-weight: 600; font-variant-numeric: tabular-nums; text-align: end; white-space: nowrap }
 
-section { display: grid; gap: 0.75rem; padding: 1rem 1.25rem }
+section { display: grid; grid-template-columns: minmax(0, 1fr); gap: 0.75rem; padding: 1rem 1.25rem }
 section + section { border-top: 1px solid var(--border) }
 
 @media (width < 46rem) {

@@ -3,6 +3,7 @@ import icons { Icon }
 import ./offer
 import ./playback { Scenario }
 import ./stores_view { StoresView }
+import ./supply_view { SupplyView }
 import ./words
 
 pub view ForecastView() {
@@ -18,6 +19,7 @@ pub view ForecastView() {
       <Player/>
     </div>
     <section aria-label="Storage space"><StoresView/></section>
+    <section aria-label="Stock and use"><SupplyView/></section>
   </div>
 }
 

@@ -1,6 +1,8 @@
-// Which future is being shown, and which day of it.
+// Which future is being shown, which day of it, and which supply.
 import ./offer
+import ./rules/assessment { Advice }
 import ./rules/batch { Day }
+import ./rules/catalog { Supply }
 import ./rules/space
 
 const days_a_second = 45.0
@@ -14,6 +16,7 @@ pub table Scenario | label: Str {
 pub var scenario = Scenario.as_offered
 pub var is_playing = false
 var chosen_day: Day? = none
+var chosen_supply: Supply? = none
 
 pub live stockpile = match @scenario {
   :no_donation => offer.baseline
@@ -29,7 +32,17 @@ live opening_day =
 
 pub live day = Day(min(@chosen_day else @opening_day, @last_day))
 
+pub live supply = @chosen_supply else opening_supply(offer.assessment.advice)
+
+// That's the supply of the first lot that would cause waste, or else just of the first lot.
+fn opening_supply(advice: [Advice]) -> Supply {
+  wasteful = advice.first_where(it => it.fate.gained < it.fate.total())
+  wasteful?.schedule.pledge.supply else advice.first()?.schedule.pledge.supply else :gloves
+}
+
 pub fn show(next: Scenario) { @scenario = next }
+
+pub fn show_supply(next: Supply) { @chosen_supply = next }
 
 pub fn go_to(target: Int) {
   @is_playing = false

@@ -1,5 +1,6 @@
 // What the charts over time have in common. Each is drawn in days across and percent up, and is
 // stretched to fit its box, so its words are HTML that lies over it.
+import locale
 import ./offer
 import ./playback
 
@@ -72,4 +73,34 @@ fn outlines(bands: [Band], top: Int) -> Map<Literal, Text> {
 
 fn edge(values: [Int], top: Int) -> List<Text> {
   List.filled_by(values.size, day => "{day} {(100.0 - percent(values[day], top)).to_fixed(2)}")
+}
+
+// A round number that's at least this much, for the top of a chart.
+pub fn round_top(value: Int) -> Int {
+  var scale = 1
+  while scale * 100 < value { scale *= 10 }
+  scale * ([10, 12, 16, 20, 30, 40, 50, 60, 80].first_where(step => step * scale >= value) else 100)
+}
+
+expect [0, 11, 100, 101, 45_000, 80_001].map(round_top) == [10, 12, 100, 120, 50_000, 100_000]
+
+pub view Gridlines(top: Int) {
+  for level in [top / 2, top] {
+    <span class="gridline" style.bottom="{percent(level, top)}%">
+      <span>{locale.compact(level)}</span>
+    </span>
+  }
+}
+
+// Every third month is named, and the first of each year has its year too.
+pub view MonthAxis() {
+  <div class="axis" aria-hidden="true">
+    for at, month in offer.calendar.months() key at {
+      if at % 3 != 0 { continue }
+      <span style.left="{across(month.first)}%">
+        {locale.month_name(month.name.month, short: true)}
+        if at == 0 or month.name.month <= 3 { <b>" {month.name.year}"</b> }
+      </span>
+    }
+  </div>
 }

@@ -1,8 +1,8 @@
 .stores { display: grid; grid-template-columns: repeat(3, minmax(0, 1fr)); gap: clamp(0.6rem, 2vw, 1.75rem) }
 
-.store { --wall: light-dark(#f7f0e1, #2b2923); --roof: #a8865a; display: grid; gap: 0.35rem; margin: 0 }
-.cool { --wall: light-dark(#eaf3ec, #212b26); --roof: #6f9c82 }
-.cold { --wall: light-dark(#e6f1fa, #1f2933); --roof: #5f94c2 }
+.store { --wall: color-mix(in srgb, var(--roof) 14%, var(--card)); --roof: #b98a45; display: grid; gap: 0.35rem; margin: 0 }
+.cool { --roof: #6f9c82 }
+.cold { --roof: #5f94c2 }
 
 svg { width: 100% }
 .walls { fill: var(--wall); stroke: var(--roof); stroke-width: 1.2 }

@@ -11,6 +11,9 @@ pub fn cartons(count: Int) -> Text { count.with_noun("carton", "cartons") }
 
 pub fn units(count: Int, supply: Supply) -> Text { count.with_noun(supply.unit, supply.units) }
 
+// A table gives a number as bare digits.
+pub fn grouped(cell: Str) -> Text { cell.to_int()?.with_commas() else cell }
+
 pub fn volume(liters: Int) -> Text { "{liters.with_commas()} L" }
 
 pub fn day(number: Int, calendar: Calendar) -> Text { locale.date(calendar.date(number)) }

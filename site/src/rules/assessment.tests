@@ -12,7 +12,7 @@ test "a short-dated lot is cut to the whole cartons that can be used in time" {
   expect advice.schedule.cartons() == 181 and advice.limit == :expires_unused
 }
 
-// The ministry has 80,000 kits that expire by the end of September, and needs 75,200 until then.
+// The ministry has 80,000 kits that expire by the end of September, and needs 74,400 until then.
 test "kits that would all be used are still no gain while the ministry has too many" {
   advice = assessed([lot_of(:rapid_tests, 20, "2027-06-01", "2027-08-31")]).advice[0]
   expect advice.fate == Fate { displacing: 10_000 }
