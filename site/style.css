@@ -18,7 +18,9 @@
   --unmet: light-dark(#ebe5d8, #33342f);
 }
 
-body { background: var(--paper) }
+@media screen {
+  body { background: var(--paper) }
+}
 
 .ink-own { --ink: var(--own) }
 .ink-own_waste { --ink: var(--own-waste) }

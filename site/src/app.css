@@ -17,3 +17,9 @@ main {
 @media (width < 60rem) {
   main { grid-template-columns: minmax(0, 1fr) }
 }
+
+/* A printout has only the tab that's open. */
+@media print {
+  .masthead, main > :global(.lots) { display: none }
+  main { display: block; padding: 0 }
+}

@@ -1,8 +1,9 @@
 // A donation form that works out how much of an offer could be used before it expires.
 import icons { Icon }
 import widgets/toasts
-import ./forecast_view { ForecastView }
+import widgets/tooltips
 import ./lot_list { LotList }
+import ./results { Results }
 import ./rules/ministry
 import ./summary { Summary }
 
@@ -17,7 +18,8 @@ view Page() {
   </header>
   <main>
     <LotList/>
-    <ForecastView/>
+    <Results/>
   </main>
   <toasts.ToastList/>
+  <tooltips.Tooltips/>
 }

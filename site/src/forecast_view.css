@@ -1,4 +1,4 @@
-.forecast { border: 1px solid var(--border); border-radius: var(--radius); background: var(--card) }
+.forecast { --background: var(--card); border: 1px solid var(--border); border-radius: var(--radius); background: var(--card) }
 
 .controls {
   position: sticky;
@@ -19,7 +19,7 @@
 .date { width: 6.6em; font-weight: 600; font-variant-numeric: tabular-nums; text-align: end; white-space: nowrap }
 
 section { display: grid; grid-template-columns: minmax(0, 1fr); gap: 0.75rem; padding: 1rem 1.25rem }
-section + section { border-top: 1px solid var(--border) }
+section + section { scroll-margin-top: 7rem; border-top: 1px solid var(--border) }
 
 @media (width < 46rem) {
   .controls, section { padding-inline: 0.75rem }

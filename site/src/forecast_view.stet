@@ -19,7 +19,7 @@ pub view ForecastView() {
       <Player/>
     </div>
     <section aria-label="Storage space"><StoresView/></section>
-    <section aria-label="Stock and use"><SupplyView/></section>
+    <section id="supply-charts" aria-label="Stock and use"><SupplyView/></section>
   </div>
 }
 

@@ -4,6 +4,7 @@ import locale
 import ./advice_view { AdviceView }
 import ./lot_editor { LotEditor }
 import ./offer
+import ./results
 import ./rules/lot { Lot }
 import ./words
 
@@ -35,6 +36,7 @@ pub view LotList() {
         for lot in offer.lots { <LotCard lot={lot}/> }
       </ul>
       <Options/>
+      <button class="primary" on.click={results.show_final_offer()}>"See the final offer"</button>
     }
   </section>
   match @editor {
@@ -56,7 +58,16 @@ view LotCard(lot: Lot) {
       <h3>"{lot.supply.label} " <small>{lot.code}</small></h3>
       <button
         class="ghost icon small"
+        aria-label="Show the forecast for {lot.title()}"
+        data-tip="Show its forecast"
+        on.click={results.show_forecast_of(lot.supply)}
+      >
+        <Icon name={icons.chart_area}/>
+      </button>
+      <button
+        class="ghost icon small"
         aria-label="Change {lot.title()}"
+        data-tip="Change"
         on.click={@editor = :changing(lot)}
       >
         <Icon name={icons.pencil}/>
@@ -64,6 +75,7 @@ view LotCard(lot: Lot) {
       <button
         class="ghost icon small"
         aria-label="Remove {lot.title()}"
+        data-tip="Remove"
         on.click={offer.remove_lots([lot.id], "Removed {lot.title()}.")}
       >
         <Icon name={icons.trash_2}/>

@@ -20,6 +20,8 @@ pub live lots = @saved.value.lots
 pub live is_example = @saved.value.is_example
 pub live is_full = @lots.size >= donation.max_lots
 pub live delivery_limit = @saved.value.delivery_limit
+pub live donor = @saved.value.donor
+pub live contact = @saved.value.contact
 
 pub live baseline = ministry.stockpile(@calendar)
 pub live assessment = assessing.assess(@calendar, @baseline, @lots, @delivery_limit)
@@ -65,6 +67,10 @@ pub action remove_lots(ids: List<Int>, notice: Text) {
 }
 
 pub fn set_delivery_limit(limit: DeliveryLimit) { @saved.change(it => it.delivery_limit = limit) }
+
+pub fn set_donor(name: Str) { @saved.change(it => it.donor = name) }
+
+pub fn set_contact(address: Str) { @saved.change(it => it.contact = address) }
 
 fn refuse() -> Bool {
   toasts.show("An offer can have at most {donation.max_lots} lots.", kind: :error)

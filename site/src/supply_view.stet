@@ -40,7 +40,7 @@ view NetGain() {
 
   if @forecast.gifts.is_empty() {
     <p class="sum quiet">
-      "With none donated, the ministry is {words.units(@forecast.unmet.sum(units => Int(units)), playback.supply)} short over the two years."
+      "With none donated, the ministry is {words.units(@forecast.shortage(), playback.supply)} short over the two years."
     </p>
   } else {
     <p class="sum">

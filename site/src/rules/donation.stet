@@ -13,6 +13,8 @@ pub type Donation {
   pub readonly next_id: Int = 1,
   pub readonly is_example: Bool = false,
   pub delivery_limit: DeliveryLimit = 2,
+  pub donor: Text = "",
+  pub contact: Text = "",
 }
   claim @lots.size <= max_lots
   // No two lots share an id, which is how advice finds its lot.

@@ -63,3 +63,5 @@ pub fn Forecast.with_gifts(self, gifts: [Batch]) -> Forecast {
 }
 
 pub fn Forecast.days(self) -> Size { @needed.size }
+
+pub fn Forecast.shortage(self) -> Int { @unmet.sum(units => Int(units)) }

@@ -1,0 +1,60 @@
+// The final offer's sentences, which the page shows and also copies as plain text.
+import locale
+import ./offer
+import ./rules/lot { Lot }
+import ./rules/manifest { Relief, Shipment }
+import ./rules/ministry
+import ./words
+
+pub const title = "Offer of emergency supplies"
+
+pub const assurance = "By the ministry's forecast, every unit here is used by its expiry date, no store overflows on any day, and none of the ministry's own stock is pushed into waste."
+
+pub live shipments = manifest.shipments(offer.lots, offer.assessment, offer.calendar)
+pub live benefits = manifest.relief(offer.assessment.plan).map(benefit)
+pub live kept_back = offer.lots.filter_map(note_on)
+
+pub live opening = opening_for(offer.donor.trim(), @shipments)
+
+fn opening_for(donor: Str, deliveries: [Shipment]) -> Text {
+  subject: Text = if donor.is_empty() { "We offer" } else { "{donor} offers" }
+  cartons = words.cartons(deliveries.sum(it => it.cartons))
+  "{subject} the {ministry.name} {cartons}, in {deliveries.size.with_noun("delivery", "deliveries")}."
+}
+
+fn benefit(relief: Relief) -> Text {
+  gained = words.units(relief.short_before - relief.short_after, relief.supply)
+  "{relief.supply.label}: {gained}, which cuts the two-year shortage from {relief.short_before.with_commas()} to {relief.short_after.with_commas()}."
+}
+
+// It's none for a lot that's all to be sent.
+fn note_on(lot: Lot) -> Text? {
+  advice = offer.assessment.advice_for(lot.id)
+    else return "{lot.title()}: {words.cartons(lot.cartons)}. {words.why_left_out(lot, offer.calendar)}"
+
+  reason = words.reason(advice.schedule, try advice.limit, offer.calendar)
+  "{lot.title()}: {words.cartons(advice.schedule.cartons_left())}. {reason}"
+}
+
+pub fn as_text() -> Text {
+  var parts: List<Text> = [
+    "{title}, {locale.date(offer.calendar.today, :long)}",
+    @opening,
+    listed("Deliveries", @shipments.map(shipment_line)),
+    listed("What this adds", @benefits),
+  ]
+
+  if not @kept_back.is_empty() { parts.push(listed("Not included", @kept_back)) }
+  parts.push(assurance)
+  if not offer.contact.is_blank() { parts.push("Contact: {offer.contact.trim()}") }
+  parts.join("\n\n")
+}
+
+fn listed(heading: Str, lines: [Text]) -> Text {
+  "{heading}\n{lines.map(line => "- {line}").join("\n")}"
+}
+
+fn shipment_line(it: Shipment) -> Text {
+  lot = "{it.supply.label} {it.code}"
+  "{locale.date(it.date)}: {lot.trim()}, {words.cartons(it.cartons)} of {it.pack_size.with_commas()}. {it.storage}. Expires {locale.date(it.expires)}."
+}

@@ -1,0 +1,131 @@
+// The final offer, to print, copy or download.
+import browser
+import icons { Icon }
+import locale
+import extra/data_table
+import widgets/toasts
+import ./letter
+import ./offer
+import ./rules/manifest { Shipment }
+import ./words
+
+pub view LetterView() {
+  if letter.shipments.is_empty() {
+    <div class="sheet">
+      <h2>"There's nothing to offer yet"</h2>
+      <p>
+        if offer.lots.is_empty() {
+          "Add a lot, and the part of it that's useful will be written up here."
+        } else {
+          "No part of these lots can be recommended, for the reasons below."
+        }
+      </p>
+      <Notes heading="Not included" lines={letter.kept_back}/>
+    </div>
+  } else {
+    <Sender/>
+    <Buttons/>
+    <Letter/>
+  }
+}
+
+view Sender() {
+  <div class="sender">
+    <label>
+      "Your organization"
+      <input autocomplete="organization" value={offer.donor} on.input={offer.set_donor(value)}/>
+    </label>
+    <label>
+      "How to reach you"
+      <input autocomplete="email" value={offer.contact} on.input={offer.set_contact(value)}/>
+    </label>
+  </div>
+}
+
+view Letter() {
+  <article class="sheet">
+    <header>
+      <h2>{letter.title}</h2>
+      <span>{locale.date(offer.calendar.today, :long)}</span>
+    </header>
+    <p class="opening">{letter.opening}</p>
+    <Deliveries/>
+    <Notes heading="What this adds" lines={letter.benefits}/>
+    <Notes heading="Not included" lines={letter.kept_back}/>
+    <p class="assurance">{letter.assurance}</p>
+    if not offer.contact.is_blank() { <p>"Contact: {offer.contact.trim()}"</p> }
+  </article>
+}
+
+view Deliveries() {
+  live columns = [
+    data_table.column("date", "Deliver on", sortable: false),
+    data_table.column("supply", "Lot", sortable: false, cell_class: "wrap"),
+    data_table.column("cartons", "Cartons", sortable: false),
+    data_table.column("units", "Units", sortable: false),
+    data_table.column("storage", "Storage", sortable: false),
+    data_table.column("expires", "Expires", sortable: false),
+  ]
+
+  // One page has room for every delivery that an offer can have.
+  live table = data_table.table(
+    letter.shipments,
+    it => "{it.lot_id} {it.date}",
+    @columns,
+    data_table.Query { page_size: 100 },
+  )
+
+  <data_table.Table table={@table} label="Deliveries">
+    view cell(shipment, field) {
+      match field {
+        "date" => <DeliveryDate shipment={shipment}/>
+        "supply" => <span>"{shipment.supply.label} " <small>{shipment.code}</small></span>
+        "expires" => "{locale.date(shipment.expires)}"
+        else => "{words.grouped(@table.cell_text(shipment, field))}"
+      }
+    }
+  </data_table.Table>
+}
+
+view DeliveryDate(shipment: Shipment) {
+  <span>
+    <b>"{locale.date(shipment.date)} "</b>
+    if shipment.date != shipment.proposed {
+      <small class="moved">"moved from {locale.date(shipment.proposed)}"</small>
+    }
+  </span>
+}
+
+view Notes(heading: Str, lines: List<Text>) {
+  if lines.is_empty() { return }
+
+  <section class="notes" aria-label={heading}>
+    <h3 class="eyebrow">{heading}</h3>
+    <ul>
+      for at, line in lines key at { <li>{line}</li> }
+    </ul>
+  </section>
+}
+
+view Buttons() {
+  <div class="buttons">
+    <button class="primary" on.click={Window.print()}><Icon name={icons.printer}/>"Print"</button>
+    <button on.click={copy_letter()}><Icon name={icons.clipboard}/>"Copy as text"</button>
+    <button
+      on.click={Files.download(File([manifest.as_csv(letter.shipments)], "donation-offer.csv"))}
+    >
+      <Icon name={icons.download}/>"Download CSV"
+    </button>
+    <span>"This page sends nothing to anyone."</span>
+  </div>
+}
+
+action copy_letter() {
+  skip if running
+
+  if await Clipboard.write(letter.as_text()) {
+    toasts.show("Copied the offer.", kind: :success)
+  } else {
+    toasts.show("This browser wouldn't copy it.", kind: :error)
+  }
+}

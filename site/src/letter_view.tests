@@ -1,0 +1,95 @@
+import test_tabs { css }
+import ./visit { add_lot, fill_in, open_empty_page, open_page }
+
+with test_tabs
+
+test "the final offer lists each delivery by date, what it adds, and what's kept back" {
+  tab = open_page()
+  tab.click("See the final offer")
+  expect tab.texts(css(".opening"))
+    == ["We offer the Maravel Ministry of Health 1,121 cartons, in 5 deliveries."]
+  expect tab.texts(css("tbody tr")) == [
+    "Mar 15, 2027 Sterile dressings DR-8831 181 72,400 Dry, below 35 °C Jul 31, 2027",
+    "Mar 15, 2027 PCR test kits PC-1164 182 18,200 2 to 8 °C Apr 30, 2028",
+    "May 1, 2027 moved from Feb 15, 2027 Exam gloves GL-2210 600 600,000 Dry, below 35 °C Aug 31, 2028",
+    "Jul 15, 2027 Respirators RS-3092 40 9,600 Dry, below 35 °C Feb 29, 2028",
+    "Sep 1, 2027 moved from Mar 15, 2027 PCR test kits PC-1164 118 11,800 2 to 8 °C Apr 30, 2028",
+  ]
+
+  // Each shortage is 24 months' use, less all of the ministry's stock and orders.
+  expect tab.texts(css(".notes li")) == [
+    "Exam gloves: 600,000 gloves, which cuts the two-year shortage from 940,000 to 340,000.",
+    "Respirators: 9,600 respirators, which cuts the two-year shortage from 64,800 to 55,200.",
+    "Sterile dressings: 72,400 dressings, which cuts the two-year shortage from 196,000 to 123,600.",
+    "PCR test kits: 30,000 kits, which cuts the two-year shortage from 62,000 to 32,000.",
+    "Rapid test kits RT-0457: 50 cartons. Even one carton would push the ministry's own stock into waste.",
+    "Sterile dressings DR-8831: 119 cartons. One more carton would expire before it was used up.",
+  ]
+}
+
+test "the offer can be signed, copied and downloaded, and a lot number can't run as a formula" {
+  tab = open_empty_page()
+  fill_in(tab, "Sterile dressings", 130, "2027-06-01", "2027-08-31")
+  tab.type("Lot number (optional)", "=1+1")
+  tab.click("Save lot")
+  tab.click("Final offer")
+  tab.type("Your organization", "Harbor Aid ")
+  tab.type("How to reach you", "ada@harbor.example")
+  tab.reload()
+  tab.click("Final offer")
+
+  tab.click("Copy as text")
+  expect tab.copied() == """
+    Offer of emergency supplies, January 8, 2027
+
+    Harbor Aid offers the Maravel Ministry of Health 120 cartons, in 1 delivery.
+
+    Deliveries
+    - Jun 1, 2027: Sterile dressings =1+1, 120 cartons of 400. Dry, below 35 °C. Expires Aug 31, 2027.
+
+    What this adds
+    - Sterile dressings: 48,000 dressings, which cuts the two-year shortage from 196,000 to 148,000.
+
+    Not included
+    - Sterile dressings =1+1: 10 cartons. One more carton would expire before it was used up.
+
+    {letter.assurance}
+
+    Contact: ada@harbor.example
+    """
+
+  tab.click("Download CSV")
+  expect tab.downloads()[0].text().lines()[1..] == [
+    `"2027-06-01","Sterile dressings","'=1+1","120","400","48000","Dry, below 35 °C","2027-08-31"`,
+  ]
+}
+
+test "there's no letter until something is useful" {
+  tab = open_empty_page()
+  tab.click("Final offer")
+  expect tab.is_visible("There's nothing to offer yet")
+
+  add_lot(tab, "Rapid test kits", 20, "2027-06-01", "2027-08-31")
+  expect tab.texts(css(".headline")) == ["None of your 20 cartons can be put to use."]
+  expect tab.count(css(".notes li")) == 1 and not tab.is_visible("Print")
+
+  add_lot(tab, "Exam gloves", 1, "2027-06-01", "2028-08-31")
+  expect tab.is_visible("Print") and not tab.is_visible("There's nothing to offer yet")
+}
+
+test "a printout has the letter and nothing else" {
+  tab = open_page()
+  tab.click("Final offer")
+  tab.set_printing(true)
+  expect tab.is_visible(css(".opening"))
+  expect not tab.is_visible("Add a lot")
+    and not tab.is_visible("Print")
+    and not tab.is_visible(css(".headline"))
+}
+
+test "a lot's button leads back to its supply's forecast" {
+  tab = open_page()
+  tab.click("Final offer")
+  tab.click("Show the forecast for PCR test kits PC-1164")
+  expect tab.texts(css(".supplies [aria-pressed=true]")) == ["PCR test kits"]
+}
