@@ -61,3 +61,5 @@
   letter-spacing: 0.07em;
   text-transform: uppercase;
 }
+
+.results tr { --row-background: var(--card) }

@@ -2,6 +2,7 @@
 import icons { Icon }
 import widgets/toasts
 import widgets/tooltips
+import ./lot_editor { LotEditor }
 import ./lot_list { LotList }
 import ./results { Results }
 import ./rules/ministry
@@ -20,6 +21,7 @@ view Page() {
     <LotList/>
     <Results/>
   </main>
+  <LotEditor/>
   <toasts.ToastList/>
   <tooltips.Tooltips/>
 }

@@ -1,4 +1,4 @@
-.forecast { --background: var(--card); border: 1px solid var(--border); border-radius: var(--radius); background: var(--card) }
+.forecast { border: 1px solid var(--border); border-radius: var(--radius); background: var(--card) }
 
 .controls {
   position: sticky;

@@ -3,23 +3,42 @@ import widgets/dialog
 import ./advice_view { AdviceView }
 import ./lot_fields { LotFields }
 import ./offer
+import ./rules/catalog { Supply }
 import ./rules/entry as entries { Entry }
 import ./rules/lot as lots { Lot }
 
 // No saved lot has this id.
 const new_id = 0
 
-pub view LotEditor(original: Lot?, on.close) {
-  var entry = if original is some(lot) { Entry.of(lot) } else { Entry.blank(:gloves) }
+data Editing { id: Int, start: Entry }
+
+var editing: Editing? = none
+
+pub fn open_to_add(supply: Supply) {
+  @editing = Editing { id: new_id, start: Entry.blank(supply) }
+}
+
+pub fn open_to_change(lot: Lot) { @editing = Editing { id: lot.id, start: Entry.of(lot) } }
+
+fn close() { @editing = none }
+
+pub view LotEditor() {
+  if @editing is some(open) {
+    <Editor key={open.id} id={open.id} start={open.start}/>
+  }
+}
+
+view Editor(id: Int, start: Entry) {
+  var entry = copy start
 
   // A new form isn't scolded for being empty until the donor tries to save it.
-  var shows_problems = original is not none
+  var shows_problems = id != new_id
 
-  live finished = @entry.lot(original?.id else new_id, offer.calendar)
+  live finished = @entry.lot(id, offer.calendar)
 
   fn save() {
     if @finished is some(lot) {
-      if offer.save_lot(lot) { on.close() }
+      if offer.save_lot(lot) { close() }
     } else if @entry.problems(offer.calendar).first() is some(first) {
       @shows_problems = true
       Window.focus("lot-{first.field.name}")
@@ -27,10 +46,10 @@ pub view LotEditor(original: Lot?, on.close) {
   }
 
   // A click outside doesn't close this kind of dialog, so it can't lose what's been typed.
-  <dialog.AlertDialog class="editor" aria-labelledby="editor-heading" on.close={on.close()}>
+  <dialog.AlertDialog class="editor" aria-labelledby="editor-heading" on.close={close()}>
     <form on.submit={save()}>
       <h2 id="editor-heading">
-        if original is none { "Add a lot" } else { "Change this lot" }
+        if id == new_id { "Add a lot" } else { "Change this lot" }
       </h2>
       <LotFields entry={edit @entry} shows_problems={@shows_problems}/>
       <aside aria-label="Preview">
@@ -43,7 +62,7 @@ pub view LotEditor(original: Lot?, on.close) {
         }
       </aside>
       <footer>
-        <button type="button" on.click={on.close()}>"Cancel"</button>
+        <button type="button" on.click={close()}>"Cancel"</button>
         <button class="primary">"Save lot"</button>
       </footer>
     </form>

@@ -2,21 +2,17 @@
 import icons { Icon }
 import locale
 import ./advice_view { AdviceView }
-import ./lot_editor { LotEditor }
+import ./lot_editor
 import ./offer
 import ./results
 import ./rules/lot { Lot }
 import ./words
 
-type Editor = closed | adding | changing(Lot)
-
-var editor = Editor.closed
-
 pub view LotList() {
   <section class="lots" aria-labelledby="lots-heading" tabindex="-1">
     <header>
       <h2 id="lots-heading">"Your lots"</h2>
-      <button class="primary" disabled={offer.is_full} on.click={@editor = :adding}>
+      <button class="primary" disabled={offer.is_full} on.click={lot_editor.open_to_add(:gloves)}>
         <Icon name={icons.plus}/>"Add a lot"
       </button>
     </header>
@@ -39,11 +35,6 @@ pub view LotList() {
       <button class="primary" on.click={results.show_final_offer()}>"See the final offer"</button>
     }
   </section>
-  match @editor {
-    :closed => {}
-    :adding => <LotEditor key={0} original={none} on.close={@editor = :closed}/>
-    :changing(lot) => <LotEditor key={lot.id} original={lot} on.close={@editor = :closed}/>
-  }
 }
 
 fn remove_all() {
@@ -68,7 +59,7 @@ view LotCard(lot: Lot) {
         class="ghost icon small"
         aria-label="Change {lot.title()}"
         data-tip="Change"
-        on.click={@editor = :changing(lot)}
+        on.click={lot_editor.open_to_change(lot)}
       >
         <Icon name={icons.pencil}/>
       </button>

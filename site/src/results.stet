@@ -2,12 +2,14 @@
 import widgets/tabs
 import ./forecast_view { ForecastView }
 import ./letter_view { LetterView }
+import ./ministry_view { MinistryView }
 import ./playback
 import ./rules/catalog { Supply }
 
 table Tab     | label: Str {
   forecast    | "Forecast"
   final_offer | "Final offer"
+  ministry    | "Ministry's stock"
 }
 
 var tab = Tab.forecast
@@ -28,6 +30,7 @@ pub view Results() {
       match @tab {
         :forecast => <ForecastView/>
         :final_offer => <LetterView/>
+        :ministry => <MinistryView/>
       }
     </tabs.Panel>
   </div>
