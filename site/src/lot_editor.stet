@@ -1,6 +1,8 @@
 // The dialog for adding a lot, or changing one.
+import time { Date }
 import widgets/dialog
 import ./advice_view { AdviceView }
+import ./arrival_chart { ArrivalChart }
 import ./lot_fields { LotFields }
 import ./offer
 import ./rules/catalog { Supply }
@@ -54,7 +56,7 @@ view Editor(id: Int, start: Entry) {
       <LotFields entry={edit @entry} shows_problems={@shows_problems}/>
       <aside aria-label="Preview">
         if @finished is some(lot) {
-          <Preview lot={Lot { ..lot, code: "" }}/>
+          <Preview lot={Lot { ..lot, code: "" }} on.pick={@entry.arrives = value}/>
         } else {
           <p class="waiting">
             "Once the cartons and both dates are in, you'll see here how much of this lot could be used."
@@ -70,8 +72,9 @@ view Editor(id: Int, start: Entry) {
 }
 
 // It isn't given the lot's number, so that typing one doesn't work everything out again.
-view Preview(lot: Lot) {
+view Preview(lot: Lot, on.pick: Date) {
   live advice = offer.advice_if_saved(lot)
 
+  <ArrivalChart lot={lot} on.pick={on.pick(value)}/>
   if @advice is some(advice) { <AdviceView advice={advice}/> }
 }

@@ -1,0 +1,24 @@
+import test_tabs { css }
+import ./visit { fill_in, open_empty_page }
+
+with test_tabs
+
+// The ministry uses 40 cartons of dressings a month, and its own keep until December. But if the
+// lot comes in July, those were used up in March, so only July and August are left to cover.
+test "the bars show what each month would allow, and picking one sets the date" {
+  tab = open_empty_page()
+  fill_in(tab, "Sterile dressings", 200, "2027-07-10", "2027-08-31")
+  expect tab.is_checked("Jul 1, 2027: 80 cartons") and tab.is_disabled("Sep 1, 2027: 0 cartons")
+  expect tab.attribute("Jul 1, 2027: 80 cartons", "style")?.contains("40%") == true
+
+  tab.click("May 1, 2027: 160 cartons")
+  expect tab.value("Arrival date") == "2027-05-01"
+  expect tab.texts(css("dialog .instruction")) == ["Deliver 160 cartons on May 1, 2027."]
+  expect tab.has_text(css(".best"), "None of these beats Jan 8, 2027, with 200 cartons.")
+}
+
+test "the chart says so if no month would help" {
+  tab = open_empty_page()
+  fill_in(tab, "Rapid test kits", 20, "2027-06-01", "2027-08-31")
+  expect tab.has_text(css(".best"), "No month would help.")
+}
