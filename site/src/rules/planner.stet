@@ -117,12 +117,11 @@ fn extend(plan: Plan, at: Size, start: Schedule, days: [Day], limit: DeliveryLim
 }
 
 fn with_best_delivery(plan: Plan, at: Size, schedule: Schedule, days: [Day]) -> Schedule? {
-  var best: Schedule? = none
+  var best: Schedule? = none, needed = worth_a_change(schedule) - schedule.cartons()
   for day in days {
-    needed = worth_a_change(best else schedule) - schedule.cartons()
-    if can_add(plan, at, schedule, day, needed) {
-      best = schedule.plus(day, most_cartons(plan, at, schedule, day))
-    }
+    if not can_add(plan, at, schedule, day, needed) { continue }
+    cartons = most_cartons(plan, at, schedule, day)
+    (best, needed) = (schedule.plus(day, cartons), cartons + 1)
   }
 
   best

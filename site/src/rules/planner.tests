@@ -68,6 +68,14 @@ test "a lot isn't moved for a trifle" {
   expect deliveries(plan) == [(0, 99)]
 }
 
+test "a lot that has to move anyway goes on its best day, and not on one that's nearly as good" {
+  stockpile = glove_stockpile([own(100, 0, 0), own(1, 1, 1)], [0, 0, 1000], 100)
+  var plan = Plan.empty(stockpile, [pledge(200, 0, 2, 2)]) else panic("the stock fits")
+  fill(edit plan)
+  improve_days(edit plan, [1, 2], 1)
+  expect deliveries(plan) == [(2, 100)]
+}
+
 fn small_pledges(lots: [(SmallBatch, Bool)]) -> List<Pledge> {
   List.filled_by(min(lots.size, 4), at => {
     (small, can_move) = lots[at]
