@@ -12,6 +12,8 @@ import ./rules/lot as lots { Lot }
 // No saved lot has this id.
 const new_id = 0
 
+const lots_in_a_short_offer = 8
+
 data Editing { id: Int, start: Entry }
 
 var editing: Editing? = none
@@ -56,7 +58,7 @@ view Editor(id: Int, start: Entry) {
       <LotFields entry={edit @entry} shows_problems={@shows_problems}/>
       <aside aria-label="Preview">
         if @finished is some(lot) {
-          <Preview lot={Lot { ..lot, code: "" }} on.pick={@entry.arrives = value}/>
+          <Preview key={id} lot={Lot { ..lot, code: "" }} on.pick={@entry.arrives = value}/>
         } else {
           <p class="waiting">
             "Once the cartons and both dates are in, you'll see here how much of this lot could be used."
@@ -73,7 +75,17 @@ view Editor(id: Int, start: Entry) {
 
 // It isn't given the lot's number, so that typing one doesn't work everything out again.
 view Preview(lot: Lot, on.pick: Date) {
-  live advice = offer.advice_if_saved(lot)
+  var settled = copy lot
+
+  live advice = offer.advice_if_saved(@settled)
+
+  // A long offer takes a noticeable time to weigh, so that waits for a pause in the typing.
+  task settle {
+    restart on lot
+
+    if offer.lots.size > lots_in_a_short_offer { await sleep(400ms) }
+    @settled = lot
+  }
 
   <ArrivalChart lot={lot} on.pick={on.pick(value)}/>
   if @advice is some(advice) { <AdviceView advice={advice}/> }

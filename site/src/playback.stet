@@ -36,7 +36,7 @@ pub live supply = @chosen_supply else opening_supply(offer.assessment.advice)
 
 // That's the supply of the first lot that would cause waste, or else just of the first lot.
 fn opening_supply(advice: [Advice]) -> Supply {
-  wasteful = advice.first_where(it => it.fate.gained < it.fate.total())
+  wasteful: read Advice? = advice.first_where(it => it.fate.gained < it.fate.total())
   wasteful?.schedule.pledge.supply else advice.first()?.schedule.pledge.supply else :gloves
 }
 

@@ -53,8 +53,10 @@ view Cursor() {
 
 // The first band is at the bottom, and `top` is the value at the top of the chart.
 pub view Bands(bands: List<Band>, top: Int) {
+  live shapes = outlines(bands, top)
+
   <svg viewBox="0 0 {offer.baseline.days} 100" preserveAspectRatio="none">
-    for ink, outline in outlines(bands, top) key ink { <path class={ink} d={outline}/> }
+    for ink, outline in @shapes key ink { <path class={ink} d={outline}/> }
   </svg>
 }
 

@@ -3,6 +3,7 @@ import ./playback
 import ./plot { Band, Bands, Plot }
 import ./rules/catalog { Store }
 import ./rules/space as spaces { Space }
+import ./rules/stockpile { Stockpile }
 import ./words
 
 const shelves = 4
@@ -76,23 +77,25 @@ view Box(x: Int, y: Int, ink: Literal) {
 }
 
 view LoadChart(store: Store) {
-  stockpile = playback.stockpile
+  live capacity = playback.stockpile.capacity(store)
+  live peak = playback.stockpile.load(store).max() else 0
+  live top = max(@peak, @capacity * 5 / 4)
+  live bands = load_bands(playback.stockpile, store)
+
+  <Plot
+    class="load-chart"
+    label="Over two years, the {words.store_name(store)} has to hold up to {words.volume(@peak)}"
+  >
+    <Bands bands={@bands} top={@top}/>
+    <span class="capacity" style.bottom="{plot.percent(@capacity, @top)}%">"full"</span>
+  </Plot>
+}
+
+fn load_bands(stockpile: Stockpile, store: Store) -> List<Band> {
   days = List.filled_by(stockpile.days, day => spaces.space_on(stockpile, store, day))
-  peak = stockpile.load(store).max() else 0
-  top = max(peak, stockpile.capacity(store) * 5 / 4)
-  bands = [
+  [
     Band { ink: "ink-own", values: days.map(space => space.own) },
     Band { ink: "ink-gift", values: days.map(space => space.donated) },
     Band { ink: "ink-expired", values: days.map(space => space.excess) },
   ]
-
-  <Plot
-    class="load-chart"
-    label="Over two years, the {words.store_name(store)} has to hold up to {words.volume(peak)}"
-  >
-    <Bands bands={bands} top={top}/>
-    <span class="capacity" style.bottom="{plot.percent(stockpile.capacity(store), top)}%">
-      "full"
-    </span>
-  </Plot>
 }

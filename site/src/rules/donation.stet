@@ -28,8 +28,10 @@ pub Donation is Json
 
 pub data TooManyLots {}
 
+pub fn Donation.empty() -> Donation { Donation {} }
+
 pub fn Donation.example(calendar: Calendar) -> Donation {
-  var donation = Donation {}
+  var donation = Donation.empty()
   donation.add(example.lots(calendar)) catch _ { panic("the example is small") }
   donation.is_example = true
   donation

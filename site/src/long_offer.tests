@@ -1,0 +1,35 @@
+import json
+import test_tabs { BrowserTab, css, wait }
+import ./rules/donation { Donation }
+import ./rules/fixtures { lot_of }
+import ./visit { open_page }
+
+with test_tabs
+
+// Each lot has ten cartons of dressings, and the ministry needs 120 in all while they're in date.
+fn open_with_lots(count: Size) -> BrowserTab {
+  var saved = Donation.empty()
+  saved.add(List.filled(count, lot_of(:dressings, 10, "2027-06-01", "2027-08-31")))
+  tab = open_page()
+  tab.store(:local, "donation", json.encode(saved))
+  tab
+}
+
+test "a full offer takes no more lots" {
+  tab = open_with_lots(20)
+  expect tab.texts(css(".headline")) == ["120 of your 200 cartons can be put to use."]
+  expect tab.is_disabled("Add a lot")
+    and tab.is_visible("That's as many lots as one offer can have.")
+}
+
+test "in a long offer the preview catches up once the typing pauses, and saving needn't wait" {
+  tab = open_with_lots(9)
+  visit.fill_in(tab, "Sterile dressings", 5, "2027-06-01", "2027-08-31")
+  tab.type("Cartons", "50")
+  wait(1s)
+  expect tab.texts(css("dialog .instruction")) == ["Deliver 30 cartons on Jun 1, 2027."]
+
+  tab.type("Cartons", "7")
+  tab.click("Save lot")
+  expect tab.texts(css(".headline")) == ["All 97 cartons can be put to use."]
+}
