@@ -1,5 +1,6 @@
 // The next two years at the stockpile, to play through or scrub.
 import icons { Icon }
+import ./news_view { NewsView }
 import ./offer
 import ./playback { Scenario }
 import ./stores_view { StoresView }
@@ -18,7 +19,7 @@ pub view ForecastView() {
       </div>
       <Player/>
     </div>
-    <section aria-label="Storage space"><StoresView/></section>
+    <section aria-label="Storage space"><NewsView/><StoresView/></section>
     <section id="supply-charts" aria-label="Stock and use"><SupplyView/></section>
   </div>
 }

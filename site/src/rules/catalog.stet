@@ -6,11 +6,12 @@ pub table Store | label: Str   | condition: Str {
   cold          | "Cold room"  | "2 to 8 °C"
 }
 
-pub table Supply | label: Str          | unit: Str    | units: Str {
-  gloves         | "Exam gloves"       | "glove"      | "gloves"
-  respirators    | "Respirators"       | "respirator" | "respirators"
-  dressings      | "Sterile dressings" | "dressing"   | "dressings"
-  saline         | "IV saline"         | "bag"        | "bags"
-  rapid_tests    | "Rapid test kits"   | "kit"        | "kits"
-  pcr_tests      | "PCR test kits"     | "kit"        | "kits"
+// `plural` is the label as it's written inside a sentence.
+pub table Supply | label: Str          | plural: Str         | unit: Str    | units: Str {
+  gloves         | "Exam gloves"       | "exam gloves"       | "glove"      | "gloves"
+  respirators    | "Respirators"       | "respirators"       | "respirator" | "respirators"
+  dressings      | "Sterile dressings" | "sterile dressings" | "dressing"   | "dressings"
+  saline         | "IV saline"         | "IV saline bags"    | "bag"        | "bags"
+  rapid_tests    | "Rapid test kits"   | "rapid test kits"   | "kit"        | "kits"
+  pcr_tests      | "PCR test kits"     | "PCR test kits"     | "kit"        | "kits"
 }

@@ -1,0 +1,20 @@
+import test_tabs { css }
+import ./visit { open_page }
+
+with test_tabs
+
+test "the caption tells the latest event, and its buttons step from one to another" {
+  tab = open_page()
+  expect tab.texts(css(".news p")) == [
+    "Mar 15, 2027: You deliver 300 cartons of sterile dressings. You deliver 300 cartons of PCR test kits. The main store overflows. The cold room overflows.",
+  ]
+
+  tab.click("Previous event")
+  expect tab.texts(css(".player .date")) == ["Feb 15, 2027"] and tab.is_disabled("Previous event")
+  tab.type("Day", "179")
+  tab.click("Next event")
+  expect tab.texts(css(".news p"))
+    == ["Jun 30, 2027: Of your rapid test kits, 11,000 expire unused."]
+  tab.type("Day", "3")
+  expect tab.texts(css(".news p")) == ["Jan 1, 2027: The ministry counts its stock."]
+}
