@@ -18,8 +18,10 @@
   --unmet: light-dark(#ebe5d8, #33342f);
 }
 
-@media screen {
-  body { background: var(--paper) }
+body { background: var(--paper) }
+
+@media print {
+  :root, body { background: none }
 }
 
 .ink-own { --ink: var(--own) }

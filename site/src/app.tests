@@ -1,11 +1,15 @@
 import test_tabs { css }
-import ./visit { open_page }
+import ./visit { add_lot, fill_in, open_empty_page, open_page }
 
 with test_tabs
 
+// On March 15 the ministry's cartons and the dressings take 15,882 liters of the main store. So
+// only 504 cartons of gloves could keep their date, beside the other lots' 181, 182 and 40.
 test "a first visit shows the example, with advice for each lot" {
   tab = open_page()
   expect tab.texts(css(".headline")) == ["1,121 of your 1,290 cartons can be put to use."]
+  expect tab.texts(css(".summary dl > div"))
+    == ["Useful on your dates 907", "Added by better dates 214", "Better kept back 169"]
   expect tab.texts(css(".lot .recommended")) == [
     "Send it all, on another date Deliver 600 cartons on May 1, 2027.",
     "Keep it back Even one carton would push the ministry's own stock into waste.",
@@ -30,4 +34,52 @@ test "each lot says what would become of it as it's offered" {
   // On March 15 the ministry has 5 cartons of PCR kits left, and 305 take 2,440 of 1,500 liters.
   expect tab.texts(css(".lot .overflow")).last()
     == "The cold room would overflow by up to 940 L, from Mar 15, 2027 to Aug 9, 2027."
+}
+
+test "every tab and the form fit a phone, and a small laptop" {
+  tab = open_page()
+  tab.resize(each(360, 1000), 800)
+  for name in ["Final offer", "Ministry's stock", "Forecast"] {
+    tab.click(name)
+    expect not tab.overflows_horizontally(css("html"))
+  }
+
+  tab.click("Change Exam gloves GL-2210")
+  expect not tab.overflows_horizontally(css("dialog"))
+}
+
+test "the largest lot that can be entered is weighed like any other" {
+  tab = open_empty_page()
+  fill_in(tab, "Exam gloves", 50_000, "2028-12-31", "9999-12-31")
+  tab.type("Units per carton", "20000")
+  tab.type("Liters per carton", "2000")
+  tab.click("Save lot")
+
+  // The forecast's last day needs 60,000 / 31 gloves, rounded up.
+  expect tab.texts(css(".lot .legend li"))
+    == ["1,936 gloves gained", "999,998,064 gloves left after two years"]
+  expect tab.texts(css(".reason"))
+    == ["Even one carton wouldn't be used up in the two years that the ministry plans for."]
+}
+
+test "a saved offer that can't be read is reported, and the page still works" {
+  tab = open_page()
+  tab.store(:local, "donation", `{"lots":[{"id":1,"cartons":-3}]}`)
+  expect tab.is_visible("The offer that was saved in this browser couldn't be read.")
+  expect tab.count(css(".lot")) == 5
+}
+
+test "a lot isn't lost if the browser won't save it" {
+  tab = open_empty_page()
+  tab.set_storage_full(true)
+  add_lot(tab, "Exam gloves", 5, "2027-06-01", "2028-08-31")
+  expect tab.count(css(".lot")) == 1
+    and tab.is_visible("Your changes couldn't be saved on this device.")
+}
+
+test "random clicking and typing breaks nothing" {
+  set_time_limit(180s)
+  tab = open_page()
+  tab.set_frame_rate(4)
+  tab.run_random_steps(120)
 }

@@ -75,7 +75,7 @@ view Deliveries() {
     data_table.Query { page_size: 100 },
   )
 
-  <data_table.Table table={@table} label="Deliveries">
+  <data_table.Table table={@table} label="Deliveries" class="in-pane">
     view cell(shipment, field) {
       match field {
         "date" => <DeliveryDate shipment={shipment}/>

@@ -30,7 +30,7 @@ test "the final offer lists each delivery by date, what it adds, and what's kept
 test "the offer can be signed, copied and downloaded, and a lot number can't run as a formula" {
   tab = open_empty_page()
   fill_in(tab, "Sterile dressings", 130, "2027-06-01", "2027-08-31")
-  tab.type("Lot number (optional)", "=1+1")
+  tab.type("Lot number", "=1+1")
   tab.click("Save lot")
   tab.click("Final offer")
   tab.type("Your organization", "Harbor Aid ")

@@ -8,7 +8,7 @@ with test_tabs
 test "a new lot is previewed as it's typed, and gets the same advice once it's saved" {
   tab = open_empty_page()
   fill_in(tab, "Sterile dressings", 200, "2027-06-01", "2027-08-31")
-  tab.type("Lot number (optional)", "  B-7 ")
+  tab.type("Lot number", "  B-7 ")
   tab.type("Units per carton", "250")
 
   advice = "Send part Deliver 192 cartons on Jun 1, 2027. One more carton would expire before it was used up."

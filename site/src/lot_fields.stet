@@ -19,7 +19,8 @@ pub view LotFields(edit entry: Entry, shows_problems: Bool) {
         </select>
       </label>
       <label>
-        "Lot number (optional)" <input maxlength="40" autocomplete="off" value={edit @entry.code}/>
+        "Lot number"
+        <input placeholder="Optional" maxlength="40" autocomplete="off" value={edit @entry.code}/>
       </label>
     </div>
     <div class="line">

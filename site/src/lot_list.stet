@@ -16,6 +16,11 @@ pub view LotList() {
         <Icon name={icons.plus}/>"Add a lot"
       </button>
     </header>
+    if offer.is_unreadable {
+      <p class="alert warning" role="alert">
+        "The offer that was saved in this browser couldn't be read."
+      </p>
+    }
     if offer.is_example {
       <p class="note">
         "These lots are an example. Change any of them, or "

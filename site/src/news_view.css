@@ -3,5 +3,5 @@ p { flex: 1; margin: 0 0.5rem 0 0 }
 button { flex: none }
 
 @media (width < 46rem) {
-  .news { min-height: 5.2rem }
+  .news { min-height: 6.5rem }
 }

@@ -1,6 +1,15 @@
 .stores { display: grid; grid-template-columns: repeat(3, minmax(0, 1fr)); gap: clamp(0.6rem, 2vw, 1.75rem) }
 
-.store { --wall: color-mix(in srgb, var(--roof) 14%, var(--card)); --roof: #b98a45; display: grid; gap: 0.35rem; margin: 0 }
+.store {
+  --roof: #b98a45;
+  --wall: color-mix(in srgb, var(--roof) 14%, var(--card));
+  container-type: inline-size;
+  display: grid;
+  gap: 0.35rem;
+  align-content: start;
+  margin: 0;
+}
+
 .cool { --roof: #6f9c82 }
 .cold { --roof: #5f94c2 }
 
@@ -43,6 +52,7 @@ figcaption strong { grid-column: 1 / -1; font-size: 0.95rem }
   text-align: end;
 }
 
-@media (width < 46rem) {
-  figcaption { grid-template: auto 1lh 1lh / 1fr; font-size: 0.75rem }
+@container (width < 13.5rem) {
+  figcaption { grid-template: auto 2lh 1lh / minmax(0, 1fr); font-size: 0.8rem; white-space: nowrap }
+  .load span { display: block }
 }

@@ -31,7 +31,9 @@ view StoreView(store: Store) {
     <Building boxes={boxes_for(@space, @capacity)}/>
     <figcaption>
       <strong>{store.label}</strong>
-      <span class="load">"{@space.total().with_commas()} of {words.volume(@capacity)}"</span>
+      <span class="load">
+        "{@space.total().with_commas()} " <span>"of {words.volume(@capacity)}"</span>
+      </span>
       if @space.excess > 0 {
         <span class="excess">"{words.volume(@space.excess)} over"</span>
       }
