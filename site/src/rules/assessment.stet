@@ -29,6 +29,11 @@ pub fn assess(
   lots: [Lot],
   limit: DeliveryLimit,
 ) -> Assessment {
+  // The advice is a plan's, which is for this ministry and for just these lots.
+  claim result.plan.baseline == baseline
+  claim result.plan.pledges() == lots.filter_map(lot => lot.pledge(calendar))
+  claim result.advice.map(advice => advice.schedule) == result.plan.schedules
+
   pledges = lots.filter_map(lot => lot.pledge(calendar))
   var plan = Plan.empty(baseline, pledges) else panic("the ministry's own stock fits")
   planner.fill(edit plan)

@@ -82,6 +82,8 @@ pub fn Plan.empty(baseline: Stockpile, pledges: [Pledge]) -> Plan? {
   Plan { baseline, schedules: pledges.map(Schedule.empty), outcome: baseline }
 }
 
+pub spec fn Plan.pledges(self) -> [Pledge] { @schedules.map(schedule => schedule.pledge) }
+
 // Returns what would stand in the way of giving the pledge at this position another schedule.
 pub fn Plan.obstacle(self, at: Size, proposal: Schedule) -> Obstacle? {
   require at < @schedules.size and proposal.pledge == @schedules[at].pledge

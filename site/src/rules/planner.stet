@@ -28,6 +28,8 @@ pub fn most_cartons(plan: Plan, at: Size, schedule: Schedule, day: Day) -> Carto
 
 // Takes as much more of each lot as it can, without asking for any new day.
 pub fn fill(edit plan: Plan) {
+  claim plan.baseline == old plan.baseline and plan.pledges() == (old plan).pledges()
+
   for at in by_expiry(plan) {
     for day in days_of(plan.schedules[at]) {
       schedule = copy plan.schedules[at]
@@ -41,6 +43,8 @@ pub fn fill(edit plan: Plan) {
 // Moves or splits a lot's delivery wherever that lets more of it be used. `days` are the ones to
 // try, besides those that the donor named. No lot ends up with fewer cartons than it had.
 pub fn improve_days(edit plan: Plan, days: [Day], limit: DeliveryLimit) {
+  claim plan.baseline == old plan.baseline and plan.pledges() == (old plan).pledges()
+
   for _ in 0..rounds {
     var has_changed = false
     for at in by_expiry(plan) {
@@ -80,6 +84,8 @@ fn can_add(plan: Plan, at: Size, schedule: Schedule, day: Day, cartons: Int) -> 
 }
 
 fn adopt(edit plan: Plan, at: Size, schedule: Schedule) {
+  claim plan.baseline == old plan.baseline and plan.pledges() == (old plan).pledges()
+
   plan.adopt(at, schedule) catch _ { panic("the plan has just said that it would take this") }
 }
 
