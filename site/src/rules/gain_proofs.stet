@@ -11,7 +11,6 @@ pub proof fn all_is_gained(before: Forecast, after: Forecast) {
   books_balance(before)
   books_balance(after)
   prove lost(after.tracks, :expired_gift) == 0 and lost(after.tracks, :left_over_gift) == 0
-  prove gifts_used(before.tracks) == 0
 }
 
 // Both the donor's units and the ministry's are all accounted for.

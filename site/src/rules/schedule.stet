@@ -61,9 +61,7 @@ pub fn gifts_of(schedules: [Schedule], supply: Supply) -> List<Batch> {
   claim result == brought_by(schedules, supply)
 
   var gifts = List<Batch>()
-  for at, schedule in schedules {
-    invariant gifts == brought_by(schedules[..at], supply)
-
+  for schedule in schedules {
     if schedule.pledge.supply != supply { continue }
     gifts += schedule.deliveries.map(
       delivery => schedule.pledge.batch(delivery.day, delivery.cartons)

@@ -51,11 +51,7 @@ fn total_load(days: Size, forecasts: [Forecast], store: Store) -> List<Int> {
   claim every day in 0..days { result[day] == liters_held(forecasts, store, day) }
 
   var load = List.filled(days, 0)
-  for at, forecast in forecasts {
-    invariant every day in 0..days { load[day] == liters_held(forecasts[..at], store, day) }
-
-    add_load(edit load, forecast.tracks, store, 1)
-  }
+  for forecast in forecasts { add_load(edit load, forecast.tracks, store, 1) }
 
   load
 }

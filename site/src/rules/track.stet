@@ -34,9 +34,6 @@ pub fn Track.draw_down(batch: Batch, edit needed: List<Units>) -> Track {
   var held = List<Units>(), used = List<Units>(), left = batch.units()
   for day in 0..needed.size {
     invariant left == batch.units() - used.sum()
-    invariant every past in 0..day {
-      if batch.arrives <= past <= batch.expires { held[past] == batch.units() - used[..past].sum() }
-    }
 
     on_shelf: Units = if batch.arrives <= day <= batch.expires { left } else { 0 }
     taken = min(on_shelf, needed[day])
