@@ -10,7 +10,9 @@ pub view AdviceView(advice: Advice) {
   verdict = words.verdict(schedule)
 
   <div class="as-offered">
-    <h4 class="eyebrow">"As offered"</h4>
+    <h4 class="eyebrow">
+      if advice.overflow is none { "As offered" } else { "As offered, if room were found" }
+    </h4>
     <FateBar fate={advice.fate} supply={schedule.pledge.supply}/>
     if advice.overflow is some(overflow) {
       <p class="overflow">{words.overflow(overflow, offer.calendar)}</p>

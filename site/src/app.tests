@@ -31,6 +31,8 @@ test "each lot says what would become of it as it's offered" {
     "9,600 respirators gained",
   ]
 
+  expect tab.texts(css(".lot .eyebrow"))[..2] == ["As offered, if room were found", "As offered"]
+
   // On March 15 the ministry has 5 cartons of PCR kits left, and 305 take 2,440 of 1,500 liters.
   expect tab.texts(css(".lot .overflow")).last()
     == "The cold room would overflow by up to 940 L, from Mar 15, 2027 to Aug 9, 2027."

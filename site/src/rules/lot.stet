@@ -1,6 +1,6 @@
 // A lot as the donor describes it, with real dates.
 import time { Date }
-import ./batch { Cartons, Packing, Units }
+import ./batch { Cartons, Packing }
 import ./calendar { Calendar }
 import ./catalog { Supply }
 import ./schedule { Pledge }
@@ -25,8 +25,6 @@ pub data Lot {
   expires: Date,
   timing: Timing,
 } where cartons > 0 and arrives <= expires
-
-pub fn Lot.units(self) -> Units { @cartons * @packing.pack_size }
 
 pub fn Lot.title(self) -> Text {
   if @code.is_empty() { @supply.label } else { "{@supply.label} {@code}" }
