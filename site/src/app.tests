@@ -33,6 +33,14 @@ test "each lot says what would become of it as it's offered" {
 
   expect tab.texts(css(".lot .eyebrow"))[..2] == ["As offered, if room were found", "As offered"]
 
+  // The gloves overflow the main store by 680 liters in February, but it's worse once the dressings
+  // come. On March 15 it has 10,452 liters of the ministry's, and 14,400 + 9,000 of the donor's.
+  expect tab.texts(css(".lot .overflow"))[0].contains("by up to 5,852 L, from Mar 15, 2027")
+
+  // The rapid test kits' bar is split as 14,000 is to 11,000.
+  expect tab.attribute(css(".lot:nth-child(2) .bar .ink-displaced"), "style")?.contains("56%")
+    == true
+
   // On March 15 the ministry has 5 cartons of PCR kits left, and 305 take 2,440 of 1,500 liters.
   expect tab.texts(css(".lot .overflow")).last()
     == "The cold room would overflow by up to 940 L, from Mar 15, 2027 to Aug 9, 2027."

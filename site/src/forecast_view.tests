@@ -86,3 +86,13 @@ test "a single liter too many shows in the yard" {
   tab.click("Save lot")
   expect tab.texts(css(".store .excess")) == ["1 L over"] and cold_boxes(tab) == [0, 40, 1]
 }
+
+// The cold room's chart goes up to its peak of 2,440 liters, on day 73. The ministry's 40 liters
+// reach 1.64% of that, and the capacity 61.48%.
+test "a store's chart stacks its load against its capacity, under a line for the chosen day" {
+  tab = open_page()
+  outline = tab.attribute(css(".store.cold path.ink-gift"), "d") else ""
+  expect outline.contains("L73 38.52L") and outline.contains("L73 98.36L")
+  expect tab.attribute(css(".store.cold .capacity"), "style")?.contains("61.47") == true
+  expect tab.attribute(css(".store.cold .cursor"), "style")?.contains("9.98") == true
+}

@@ -30,3 +30,13 @@ test "a need's button starts a lot of that supply" {
   tab.click("Offer PCR test kits")
   expect (tab.value("Supply"), tab.value("Storage")) == ("pcr_tests", "cold")
 }
+
+test "each store is listed with its size" {
+  tab = open_page()
+  tab.click("Ministry's stock")
+  expect tab.texts(css(".stats > div")) == [
+    "Main store 28,000 L Dry, below 35 °C",
+    "Cool room 14,000 L 15 to 25 °C",
+    "Cold room 1,500 L 2 to 8 °C",
+  ]
+}

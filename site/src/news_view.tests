@@ -18,3 +18,11 @@ test "the caption tells the latest event, and its buttons step from one to anoth
   tab.type("Day", "3")
   expect tab.texts(css(".news p")) == ["Jan 1, 2027: The ministry counts its stock."]
 }
+
+test "the caption follows the chosen future" {
+  tab = open_page()
+  tab.click("As recommended")
+  expect tab.texts(css(".news p")) == [
+    "Mar 15, 2027: You deliver 181 cartons of sterile dressings. You deliver 182 cartons of PCR test kits.",
+  ]
+}

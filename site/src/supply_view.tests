@@ -56,6 +56,12 @@ test "the charts are drawn from the same figures" {
   outline = tab.attribute(css(".shelf path.ink-expired"), "d") else ""
   expect outline.contains("L73 22.02L") and outline.contains("L73 51.53L")
 
+  // April begins on day 90 of 731. In September nothing is covered, and in March it all is.
+  expect tab.attribute(css(".shelf .axis span:nth-child(2)"), "style")?.contains("12.31") == true
+  expect tab.attribute(css(".months div:nth-child(9) .ink-unmet"), "style")?.contains("100%")
+    == true
+  expect tab.attribute(css(".months div:nth-child(3) .ink-unmet"), "style")?.contains(" 0%") == true
+
   march = tab.bounding_boxes(css(".months div:nth-child(3) span:not(.ink-unmet)"))
   expect (march[0].height / march[1].height - 8_775.0 / 7_225.0).abs() < 0.01
 }

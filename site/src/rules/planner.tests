@@ -76,6 +76,12 @@ test "a lot that has to move anyway goes on its best day, and not on one that's 
   expect deliveries(plan) == [(2, 100)]
 }
 
+test "a lot gets the room that another leaves when it moves" {
+  pledges = [pledge(2, 0, 1, 2, lot: 1), pledge(4, 1, 7, 7, lot: 2)]
+  plan = planned([own(5, 0, 0), own(2, 1, 1)], 5, pledges)
+  expect deliveries(plan, at: 0) == [(1, 1)] and deliveries(plan, at: 1) == [(2, 4)]
+}
+
 fn small_pledges(lots: [(SmallBatch, Bool)]) -> List<Pledge> {
   List.filled_by(min(lots.size, 4), at => {
     (small, can_move) = lots[at]
