@@ -30,4 +30,5 @@ small { display: block; font-weight: 400 }
 @media print {
   .sender, .buttons { display: none }
   .sheet { padding: 0; border: 0; box-shadow: none }
+  .sheet :global(table) { font-size: 0.85rem }
 }

@@ -21,3 +21,4 @@ figcaption { display: flex; gap: 1rem; align-items: baseline; justify-content: s
 .months span { margin-inline: 1px; background: var(--ink); transition: height 0.3s }
 
 details { min-width: 0; margin: 0 }
+details :global(:is(th, td)) { padding-inline: 0.5rem }

@@ -130,13 +130,13 @@ view UseChart() {
 
 view MonthTable() {
   live columns = [
-    data_table.column("month", "Month"),
-    data_table.column("needed", "Needed"),
-    data_table.column("own_used", "Ministry's used"),
-    data_table.column("gift_used", "Yours used"),
-    data_table.column("unmet", "Not covered"),
-    data_table.column("own_expired", "Ministry's expired"),
-    data_table.column("gift_expired", "Yours expired"),
+    data_table.column("month", "Month", sortable: false),
+    data_table.column("needed", "Needed", sortable: false),
+    data_table.column("own_used", "Ministry's used", sortable: false),
+    data_table.column("gift_used", "Yours used", sortable: false),
+    data_table.column("unmet", "Not covered", sortable: false),
+    data_table.column("own_expired", "Ministry's expired", sortable: false),
+    data_table.column("gift_expired", "Yours expired", sortable: false),
   ]
   live table = data_table.table(@months, row => "{row.month}", @columns)
 
