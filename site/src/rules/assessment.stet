@@ -38,7 +38,9 @@ pub fn assess(
   var plan = Plan.empty(baseline, pledges) else panic("the ministry's own stock fits")
   planner.fill(edit plan)
   if_unmoved = plan.schedules.map(schedule => schedule.cartons())
-  planner.improve_days(edit plan, calendar.months().map(month => month.first), limit)
+  days = calendar.months().map(month => month.first)
+  planner.improve_days(edit plan, days, limit)
+  _ = planner.make_way(edit plan, days)
 
   (as_offered, fates) = play_as_offered(baseline, pledges)
   advice = List.filled_by(pledges.size, at => Advice {

@@ -48,6 +48,58 @@ test "a lot whose date has passed is left out, and the rest keep their own advic
   expect found.cartons_offered() == 7
 }
 
+fn deliveries_of(lots: [Lot]) -> List<Text> {
+  assessed(lots).advice.map(
+    advice => advice.schedule.deliveries
+      .map(it => "{it.cartons} on {january().date(it.day)}")
+      .join(", ")
+  )
+}
+
+// On February 15 the cold room has space for 148 cartons of these.
+fn fixed_kits(cartons: Cartons) -> Lot { lot_of(:pcr_tests, cartons, "2027-02-15", "2028-12-31") }
+
+fn waiting_kits(cartons: Cartons, id: Int = 2) -> Lot {
+  lot_of(:pcr_tests, cartons, "2027-02-15", "2028-06-30", timing: :can_wait, id: id)
+}
+
+test "a lot only makes way for about 5% more of another, or for all the rest of it" {
+  expect deliveries_of([fixed_kits(200), waiting_kits(6)])
+    == ["142 on 2027-02-15", "6 on 2027-02-15"]
+  expect deliveries_of([fixed_kits(200), waiting_kits(7)])
+    == ["148 on 2027-02-15", "7 on 2027-03-01"]
+  expect deliveries_of([fixed_kits(143), waiting_kits(6)])
+    == ["143 on 2027-02-15", "6 on 2027-03-01"]
+}
+
+// From February 15 the ministry uses 100.5 cartons by June 1, and 121.5 by July 1.
+test "a lot that's crowded out altogether is judged on its proposed date" {
+  expect deliveries_of([fixed_kits(120), waiting_kits(148)])
+    == ["120 on 2027-02-15", "148 on 2027-07-01"]
+}
+
+test "lots go on making way until no move would help" {
+  expect deliveries_of([fixed_kits(120), waiting_kits(65), waiting_kits(65, id: 3)])
+    == ["120 on 2027-02-15", "65 on 2027-05-01", "65 on 2027-06-01"]
+}
+
+// The ministry uses 69 cartons from July through September, and only 48 from August.
+test "a lot that can't wait makes way by coming sooner, if its donor allows that" {
+  full_room = lot_of(:pcr_tests, 187, "2027-10-01", "2028-12-31")
+  short_dated = lot_of(:pcr_tests, 60, "2027-10-01", "2027-11-30", timing: :flexible, id: 2)
+  expect deliveries_of([full_room, short_dated]) == ["187 on 2027-10-01", "60 on 2027-07-01"]
+  expect deliveries_of([full_room, Lot { ..short_dated, timing: :can_wait }])
+    == ["127 on 2027-10-01", "60 on 2027-10-01"]
+}
+
+test "lots that expire long after the forecast make way like any others" {
+  lots = [
+    Lot { ..fixed_kits(120), expires: date("9999-12-31") },
+    Lot { ..waiting_kits(130), expires: date("2031-01-01") },
+  ]
+  expect deliveries_of(lots) == ["120 on 2027-02-15", "130 on 2027-06-01"]
+}
+
 test "the example tells the same five stories in any month" {
   calendar = Calendar {
     today: date("2027-01-31").plus_months(each(0..12)) else panic("that's a date"),

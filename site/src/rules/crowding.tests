@@ -3,11 +3,12 @@
 import random { Rng }
 import ./batch { Batch, Day, Packing, Units }
 import ./catalog { Store, Supply }
-import ./fixtures { small_days }
+import ./fixtures { SmallDay, small_days }
 import ./forecast { Forecast }
+import ./periods { Periods }
 import ./plan { Plan }
 import ./planner { DeliveryLimit }
-import ./schedule { Pledge }
+import ./schedule { Pledge, Schedule }
 import ./stockpile { Stockpile }
 import ./storekeeper
 
@@ -33,22 +34,23 @@ fn draw_pledge(edit rng: Rng, lot: Int) -> Pledge {
     supply: supplies[rng.below(supplies.size)],
     packing: draw_packing(edit rng),
     cartons: 1 + rng.below(9),
-    expires: 3 + rng.below(6),
+    expires: 3 + rng.below(9),
     proposed,
     earliest: if leeway == 2 { min(proposed, 1) } else { proposed },
     latest: if leeway == 0 { proposed } else { small_days - 1 },
   }
 }
 
-fn draw_world(edit rng: Rng) -> World {
+fn draw_world(seed: u64) -> World {
+  var rng = random.new(seed)
   stock = supplies.map(supply => Item {
     supply,
     batch: Batch {
       source: :ministry,
       packing: draw_packing(edit rng),
       cartons: rng.below(4),
-      arrives: rng.below(4),
-      expires: 2 + rng.below(7),
+      arrives: rng.below(6) - 2,
+      expires: 2 + rng.below(10),
     },
   })
 
@@ -61,8 +63,12 @@ fn draw_world(edit rng: Rng) -> World {
   }
 }
 
+// They're in the order of their lots, so that in a tie an extra carton is used with its delivery.
 fn batches_of(items: [Item], supply: Supply) -> List<Batch> {
-  items.filter(item => item.supply == supply).map(item => item.batch)
+  items
+    .filter(item => item.supply == supply)
+    .map(item => item.batch)
+    .sorted_by(batch => if batch.source is :lot(lot) { lot } else { -1 })
 }
 
 fn tally(items: [Item], needed: [Units]) -> Tally {
@@ -107,43 +113,110 @@ fn is_allowed(pledge: Pledge, day: Day) -> Bool {
     and (tried_days.has(day) or day == pledge.proposed or day == pledge.earliest)
 }
 
+// The gifts once a delivery has moved, and how far it then is from its proposed day.
+data Moved { lot: Int, from: Day, to: Day, distance: Int, gifts: List<Item> }
+
 // Every way to move one delivery of a lot other than this one.
-fn World.after_one_move(self, gifts: [Item], lot: Int) -> List<List<Item>> {
-  var found = List<List<Item>>()
+fn World.moves(self, gifts: [Item], cut_lot: Int) -> List<Moved> {
+  var found = List<Moved>()
   for at, gift in gifts {
-    :lot(other) = gift.batch.source else panic("a gift comes from a lot")
-    for day in 0..small_days {
-      if other == lot or not is_allowed(@pledges[other], day) { continue }
-      var moved: List<Item> = gifts
-      moved[at].batch.arrives = day
-      found.push(moved)
+    :lot(lot) = gift.batch.source else panic("a gift comes from a lot")
+    for to in 0..small_days {
+      if lot == cut_lot or not is_allowed(@pledges[lot], to) { continue }
+      var after: List<Item> = gifts
+      after[at].batch.arrives = to
+      distance = (to - @pledges[lot].proposed).abs()
+      found.push(Moved { lot, from: gift.batch.arrives, to, distance, gifts: after })
     }
   }
 
   found
 }
 
-// These lots are so small that one carton is always over 5%.
-test "no carton is kept back for room that one move would free" (seed: u64, limit: DeliveryLimit) {
-  var rng = random.new(seed)
-  world = draw_world(edit rng)
-  var plan = world.empty_plan()
+// One more carton of a lot, for each of the days that it's judged on.
+fn extras_of(schedule: Schedule) -> List<Item> {
+  pledge = schedule.pledge
+  var days = schedule.deliveries.map(delivery => delivery.day)
+  if days.is_empty() { days.push(pledge.proposed) }
+  days.map(day => Item { supply: pledge.supply, batch: pledge.batch(day, 1) })
+}
+
+// Tries every way to share up to `left` more cartons among the extras' days.
+fn World.most_added(self, gifts: [Item], extras: [Item], left: Int) -> Int {
+  extra = extras.first() else return 0
+  without = @most_added(gifts, extras[1..], left)
+  if left == 0 or not @accepts(gifts + [extra]) { return without }
+  max(without, 1 + @most_added(gifts + [extra], extras, left - 1))
+}
+
+fn World.plan_before_making_way(self, limit: DeliveryLimit) -> Plan {
+  var plan = @empty_plan()
   planner.fill(edit plan)
   planner.improve_days(edit plan, tried_days, limit)
+  plan
+}
+
+// These lots are so small that one carton is always over 5%.
+test "no carton is kept back for room that one move would free" (seed: u64, limit: DeliveryLimit) {
+  world = draw_world(seed)
+  var plan = world.plan_before_making_way(limit)
+  _ = planner.make_way(edit plan, tried_days)
 
   gifts = gifts_in(plan)
   for schedule in plan.schedules {
     if schedule.cartons_left() == 0 { continue }
-    pledge = schedule.pledge
-    var days = schedule.deliveries.map(delivery => delivery.day)
-    if days.is_empty() { days.push(pledge.proposed) }
-    extras = days.map(day => Item { supply: pledge.supply, batch: pledge.batch(day, 1) })
+    extras = extras_of(schedule)
     expect not extras.any(extra => world.accepts(gifts + [extra]))
 
     is_short_of_room = extras.any(extra => world.wastes_nothing(gifts + [extra]))
     if not is_short_of_room { continue }
-    for moved in world.after_one_move(gifts, pledge.lot) {
-      expect not extras.any(extra => world.accepts(moved + [extra]))
+    for moved in world.moves(gifts, schedule.pledge.lot) {
+      expect not extras.any(extra => world.accepts(moved.gifts + [extra]))
     }
+  }
+}
+
+test "making way costs no carton, store or donor anything" (seed: u64, limit: DeliveryLimit) {
+  world = draw_world(seed)
+  before = world.plan_before_making_way(limit)
+  var plan = copy before
+  moves = planner.make_way(edit plan, tried_days)
+
+  expect world.accepts(gifts_in(plan))
+  expect moves.is_empty() == (plan.schedules == before.schedules)
+  for at, schedule in plan.schedules {
+    expect schedule.cartons() >= before.schedules[at].cartons()
+    expect schedule.deliveries.size <= limit
+    expect schedule.deliveries.all(delivery => is_allowed(schedule.pledge, delivery.day))
+  }
+}
+
+test "no move gains more than the one that's made, or as much on a nearer day" (
+  seed: u64,
+  limit: DeliveryLimit,
+) {
+  world = draw_world(seed)
+  before = world.plan_before_making_way(limit)
+  var plan = copy before
+  made = planner.make_way(edit plan, tried_days).first() else return
+
+  cut = before.schedules[made.helped]
+  scores = Map.of(world.moves(gifts_in(before), cut.pledge.lot), moved => {
+    gain = world.most_added(moved.gifts, extras_of(cut), cut.cartons_left())
+    ((moved.lot, moved.from, moved.to), (gain, -moved.distance))
+  })
+
+  expect scores.get((Int(made.mover), made.from, made.to)) == scores.values().max()
+}
+
+test "a condensed plan takes as many cartons as the daily one" (seed: u64, day: SmallDay) {
+  plan = draw_world(seed).plan_before_making_way(2)
+  periods = Periods(plan, [day])
+  condensed = periods.condense(plan)
+  for at, schedule in plan.schedules {
+    if day < schedule.pledge.earliest or day > schedule.pledge.latest { continue }
+    afresh = Schedule.empty(condensed.schedules[at].pledge)
+    expect planner.most_cartons(condensed, at, afresh, periods.number(day))
+      == planner.most_cartons(plan, at, Schedule.empty(schedule.pledge), day)
   }
 }

@@ -1,14 +1,19 @@
 // Searches for a good plan. It only proposes: Plan decides, so a slip here could make a
 // recommendation smaller than it might be, but never unsafe.
 import ./batch { Cartons, Day }
+import ./periods { Periods }
 import ./plan { Obstacle, Plan }
-import ./schedule { Schedule }
+import ./schedule { Schedule, cartons_in }
 
 // Moving one lot can make room for another, so they're gone through more than once.
 const rounds = 2
 
 // How many deliveries the donor is willing to make of one lot.
 pub type DeliveryLimit = Int where 1 <= it <= 3
+
+// The lot at `mover` has its delivery on the day `from` moved to the day `to`, which makes room for
+// the lot at `helped`.
+pub data Move { mover: Size, from: Day, to: Day, helped: Size }
 
 // Returns the most cartons that could be added to a schedule on this day, for the pledge at `at`.
 // If some cartons are refused then so are any more, which is why a binary search works.
@@ -29,14 +34,11 @@ pub fn most_cartons(plan: Plan, at: Size, schedule: Schedule, day: Day) -> Carto
 // Takes as much more of each lot as it can, without asking for any new day.
 pub fn fill(edit plan: Plan) {
   claim plan.baseline == old plan.baseline and plan.pledges() == (old plan).pledges()
+  claim no_lot_loses(old plan, plan)
 
   for at in by_expiry(plan) {
-    for day in days_of(plan.schedules[at]) {
-      schedule = copy plan.schedules[at]
-      if can_add(plan, at, schedule, day, 1) {
-        adopt(edit plan, at, schedule.plus(day, most_cartons(plan, at, schedule, day)))
-      }
-    }
+    fuller = topped_up(plan, at, days_of(plan.schedules[at]))
+    if fuller.cartons() > plan.schedules[at].cartons() { adopt(edit plan, at, fuller) }
   }
 }
 
@@ -58,6 +60,32 @@ pub fn improve_days(edit plan: Plan, days: [Day], limit: DeliveryLimit) {
   }
 
   fill(edit plan)
+}
+
+// Moves whole deliveries out of the way of the lots that are cut for want of room, until no move is
+// worth making. That has to come, since each move adds cartons.
+pub fn make_way(edit plan: Plan, days: [Day]) -> List<Move> {
+  claim plan.baseline == old plan.baseline and plan.pledges() == (old plan).pledges()
+  claim no_lot_loses(old plan, plan)
+
+  var moves = List<Move>()
+  loop {
+    moves_before = moves.size
+    for at in by_expiry(plan) {
+      while best_move(plan, at, days) is some(move) {
+        carry_out(edit plan, move)
+        moves.push(move)
+      }
+    }
+
+    if moves.size == moves_before { return moves }
+  }
+}
+
+spec fn no_lot_loses(before: Plan, after: Plan) -> Bool {
+  after.schedules.size == before.schedules.size and every at in 0..before.schedules.size {
+    cartons_in(after.schedules[at].deliveries) >= cartons_in(before.schedules[at].deliveries)
+  }
 }
 
 // Why one more carton of this lot can't go with its last delivery. It's none if all are taken.
@@ -87,6 +115,18 @@ fn adopt(edit plan: Plan, at: Size, schedule: Schedule) {
   claim plan.baseline == old plan.baseline and plan.pledges() == (old plan).pledges()
 
   plan.adopt(at, schedule) catch _ { panic("the plan has just said that it would take this") }
+}
+
+// A lot's schedule, with as many more cartons as would go on each of these days in turn.
+fn topped_up(plan: Plan, at: Size, days: [Day]) -> Schedule {
+  var schedule = copy plan.schedules[at]
+  for day in days {
+    if can_add(plan, at, schedule, day, 1) {
+      schedule = schedule.plus(day, most_cartons(plan, at, schedule, day))
+    }
+  }
+
+  schedule
 }
 
 // Tries both adding deliveries to the ones that the lot has, and starting it afresh.
@@ -137,4 +177,89 @@ fn with_best_delivery(plan: Plan, at: Size, schedule: Schedule, days: [Day]) -> 
 // schedule has, or else all the rest.
 fn worth_a_change(schedule: Schedule) -> Int {
   schedule.cartons() + max(1, min(schedule.cartons() / 20, schedule.cartons_left()))
+}
+
+// The move that adds most to the lot at `at`, if it's cut for want of room and any is worth it.
+fn best_move(plan: Plan, at: Size, days: [Day]) -> Move? {
+  if not is_short_of_room(plan, at) { return none }
+
+  periods = Periods(plan, days)
+  condensed = periods.condense(plan)
+  cut = condensed.schedules[at]
+  var best: Move? = none, needed = worth_a_change(cut)
+  for move in moves_to_try(plan, at, days) {
+    if needed > cut.pledge.cartons { break }
+
+    var trial = copy condensed
+    moved = trial.schedules[move.mover].moved(periods.number(move.from), periods.number(move.to))
+    trial.adopt(move.mover, moved) catch _ { continue }
+    if not might_reach(trial, at, needed) { continue }
+    cartons = fullest(trial, at).cartons()
+    if cartons >= needed { (best, needed) = (move, cartons + 1) }
+  }
+
+  best
+}
+
+// Whether, on any of a lot's days, it's only room that stops one more carton.
+fn is_short_of_room(plan: Plan, at: Size) -> Bool {
+  schedule = plan.schedules[at]
+  schedule.cartons_left() > 0
+    and days_of(schedule)
+      .any(day => plan.obstacle(at, schedule.plus(day, 1)) is some(:no_room(_, _)))
+}
+
+// Every move of another lot's delivery, with those that end nearest its proposed day first.
+fn moves_to_try(plan: Plan, helped: Size, days: [Day]) -> List<Move> {
+  var moves = List<Move>()
+  for mover, schedule in plan.schedules {
+    if mover == helped { continue }
+    for to in days_to_try(schedule, days) {
+      for delivery in schedule.deliveries {
+        if delivery.day != to { moves.push(Move { mover, from: delivery.day, to, helped }) }
+      }
+    }
+  }
+
+  moves.sorted_by(move => (move.to - plan.schedules[move.mover].pledge.proposed).abs())
+}
+
+// A quick test that most moves fail: to come to this many cartons, a lot needs at least one of its
+// days to take an even share of the extra ones.
+fn might_reach(plan: Plan, at: Size, cartons: Int) -> Bool {
+  schedule = plan.schedules[at]
+  days = days_of(schedule)
+  share = (cartons - schedule.cartons()).ceil_div(days.size)
+  days.any(day => can_add(plan, at, schedule, day, share))
+}
+
+// The most that a lot can be topped up on the days that it has. Each gets a turn at going first,
+// since an early carton can keep bulkier stock on the shelf, and so cost several later ones.
+fn fullest(plan: Plan, at: Size) -> Schedule {
+  claim cartons_in(result.deliveries) >= cartons_in(plan.schedules[at].deliveries)
+
+  days = days_of(plan.schedules[at])
+  var best = copy plan.schedules[at]
+  for first in days {
+    schedule = topped_up(plan, at, [first] + days.filter(day => day != first))
+    if schedule.cartons() > best.cartons() { best = schedule }
+  }
+
+  best
+}
+
+// The lot that a move is for gets the room first, and the others get what it leaves.
+fn carry_out(edit plan: Plan, move: Move) {
+  claim plan.baseline == old plan.baseline and plan.pledges() == (old plan).pledges()
+  claim no_lot_loses(old plan, plan)
+
+  moved = plan.schedules[move.mover].moved(move.from, move.to)
+  adopt(edit plan, move.mover, moved)
+  fuller = fullest(plan, move.helped)
+  if fuller.cartons() == plan.schedules[move.helped].cartons() {
+    panic("the move added cartons when it was tried")
+  }
+
+  adopt(edit plan, move.helped, fuller)
+  fill(edit plan)
 }

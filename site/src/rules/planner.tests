@@ -1,7 +1,7 @@
-import ./batch { Batch, Units }
+import ./batch { Batch, Packing, Units }
 import ./catalog { Store }
 import ./fixtures {
-  SmallBatch, SmallCount, as_stock, as_units, glove_stockpile, own, pledge, small_days,
+  SmallBatch, SmallCount, as_stock, as_units, glove_stockpile, own, pledge, small_days, tens,
 }
 import ./schedule { Pledge }
 import ./storekeeper
@@ -14,6 +14,7 @@ fn planned(stock: [Batch], capacity: Int, pledges: [Pledge], limit: DeliveryLimi
     Plan.empty(glove_stockpile(stock, [10; 8], capacity), pledges) else panic("the stock fits")
   fill(edit plan)
   improve_days(edit plan, every_day, limit)
+  _ = make_way(edit plan, every_day)
   plan
 }
 
@@ -82,6 +83,18 @@ test "a lot gets the room that another leaves when it moves" {
   expect deliveries(plan, at: 0) == [(1, 1)] and deliveries(plan, at: 1) == [(2, 4)]
 }
 
+// The move frees 3 liters on day 2. One carton on day 0 would spend them all, by keeping one of the
+// ministry's on the shelf.
+test "freed room goes to whichever of a lot's deliveries makes most of it" {
+  bulky = Batch { ..own(2, 0, 19), packing: Packing { ..tens, liters: 3 } }
+  pledges = [pledge(9, 0, 2, 15, lot: 1), pledge(3, 2, 12, 15, lot: 2)]
+  var plan = Plan.empty(glove_stockpile([bulky], [10; 20], 8), pledges) else panic("the stock fits")
+  plan.adopt(0, Schedule.empty(pledges[0]).plus(0, 1).plus(2, 2))
+  plan.adopt(1, Schedule.empty(pledges[1]).plus(2, 3))
+  expect make_way(edit plan, [12]) == [Move { mover: 1, from: 2, to: 12, helped: 0 }]
+  expect deliveries(plan) == [(0, 1), (2, 5)]
+}
+
 fn small_pledges(lots: [(SmallBatch, Bool)]) -> List<Pledge> {
   List.filled_by(min(lots.size, 4), at => {
     (small, can_move) = lots[at]
@@ -139,6 +152,7 @@ test "the storekeeper accepts every plan, and wouldn't accept one more carton in
   fill(edit plan)
   on_proposed_days = plan.schedules.map(schedule => schedule.cartons())
   improve_days(edit plan, every_day, limit)
+  _ = make_way(edit plan, every_day)
 
   gifts = plan.outcome.forecast(:gloves).gifts
   expect storekeeper_accepts(stock, gifts, needed, capacity)

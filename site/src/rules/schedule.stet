@@ -56,6 +56,19 @@ pub fn Schedule.plus(self, day: Day, cartons: Cartons) -> Schedule {
   Schedule { pledge: @pledge, deliveries }
 }
 
+// Moves the whole of one day's delivery to another day, where it joins any that's there.
+pub fn Schedule.moved(self, from: Day, to: Day) -> Schedule {
+  require @pledge.earliest <= to <= @pledge.latest
+  claim result.pledge == @pledge and cartons_in(result.deliveries) == cartons_in(@deliveries)
+
+  var moved = Schedule.empty(@pledge)
+  for delivery in @deliveries {
+    moved = moved.plus(if delivery.day == from { to } else { delivery.day }, delivery.cartons)
+  }
+
+  moved
+}
+
 // The batches of one supply that these schedules bring.
 pub fn gifts_of(schedules: [Schedule], supply: Supply) -> List<Batch> {
   claim result == brought_by(schedules, supply)
