@@ -32,8 +32,9 @@ test "a lot that can wait makes way for one that can't, whichever was entered fi
   expect tab.texts(css(".headline")) == ["All 250 cartons can be put to use."]
   expect tab.texts(css(".summary dl > div"))
     == ["Useful on your dates 148", "Added by better dates 102", "Better kept back 0"]
-  expect tab.texts(css(".instruction"))[a] == "Deliver 120 cartons on Feb 15, 2027."
-  expect tab.texts(css(".instruction"))[b] == "Deliver 130 cartons on Jun 1, 2027."
+  expect tab.texts(css(".recommended"))[a] == "Send it all Deliver 120 cartons on Feb 15, 2027."
+  expect tab.texts(css(".recommended"))[b]
+    == "Send it all, on another date Deliver 130 cartons on Jun 1, 2027. This timing makes room for PCR test kits A."
 }
 
 test "a lot makes way for one of another supply" {
@@ -45,6 +46,8 @@ test "a lot makes way for one of another supply" {
   expect tab.texts(css(".headline")) == ["All 774 cartons can be put to use."]
   expect tab.texts(css(".instruction"))
     == ["Deliver 374 cartons on Feb 16, 2027.", "Deliver 400 cartons on May 1, 2027."]
+  expect tab.texts(css(".room-made"))
+    == ["This timing makes room for Sterile dressings (374 cartons, expiring Jul 31, 2028)."]
 }
 
 test "a lot waits no longer than lets all of it be used" {
@@ -75,4 +78,31 @@ test "no lot makes way when both fit" {
     "Send it all Deliver 18 cartons on Feb 15, 2027.",
     "Send it all Deliver 130 cartons on Feb 15, 2027.",
   ]
+}
+
+test "a lot that's moved twice names both lots, and tells apart two that share a number" {
+  sooner = Lot { ..kits_a(), cartons: 30, expires: date("2028-11-30") }
+  tab = open_with([sooner, Lot { ..kits_a(), cartons: 90 }, kits_b()])
+  expect tab.texts(css(".room-made")) == [
+    "This timing makes room for PCR test kits A (30 cartons, expiring Nov 30, 2028) and PCR test kits A (90 cartons, expiring Dec 31, 2028).",
+  ]
+}
+
+test "the preview says who a new lot would make way for, and it goes back once that lot has gone" {
+  tab = open_with([kits_a()])
+  visit.fill_in(tab, "PCR test kits", 130, "2027-02-15", "2028-06-30")
+  expect tab.texts(css("dialog .room-made")) == ["This timing makes room for PCR test kits A."]
+  tab.click("Save lot")
+  tab.click("Remove PCR test kits A")
+  expect tab.texts(css(".recommended")) == ["Send it all Deliver 130 cartons on Feb 15, 2027."]
+}
+
+// The cold room has space for 148 cartons on February 15, so every one of them has to move.
+test "nineteen lots can all make way for the twentieth" {
+  tab = open_with(
+    [Lot { ..kits_a(), cartons: 50_000 }] + List.filled(19, Lot { ..kits_b(), cartons: 7 }),
+    limit: 3,
+  )
+  expect tab.texts(css(".instruction"))[0] == "Deliver 148 cartons on Feb 15, 2027."
+  expect tab.count(css(".room-made")) == 19
 }

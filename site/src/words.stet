@@ -45,6 +45,19 @@ pub fn instruction(schedule: Schedule, calendar: Calendar) -> Text {
   "Deliver {cartons(first.cartons)} on {day(first.day, calendar)}{later.join("")}."
 }
 
+// Names the lots, of all those in the offer, that one has made way for.
+pub fn room_made(helped_ids: [Int], lots: [Lot]) -> Text {
+  names = lots.filter(lot => helped_ids.has(lot.id)).map(lot => name_among(lot, lots))
+  "This timing makes room for {locale.list(names)}."
+}
+
+// A lot number is optional, and needn't be unique, so a title alone may not say which lot is meant.
+fn name_among(lot: Lot, lots: [Lot]) -> Text {
+  title = lot.title()
+  if not lot.code.is_empty() and lots.count(other => other.title() == title) == 1 { return title }
+  "{title} ({cartons(lot.cartons)}, expiring {locale.date(lot.expires)})"
+}
+
 // Why no more of a lot is asked for.
 pub fn reason(schedule: Schedule, limit: Obstacle, calendar: Calendar) -> Text {
   subject = if schedule.deliveries.is_empty() { "Even one carton" } else { "One more carton" }

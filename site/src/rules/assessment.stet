@@ -12,12 +12,14 @@ import ./stockpile { Overflow, Stockpile }
 // - `fate` and `overflow` are what would happen if every lot came whole, on its proposed date.
 // - `schedule` is what's recommended, and `limit` is why that isn't more.
 // - `cartons_if_unmoved` is what could be taken if no lot's date were changed.
+// - `makes_room_for` has the ids of the lots that it was moved for.
 pub data Advice {
   fate: Fate,
   overflow: Overflow?,
   schedule: Schedule,
   limit: Obstacle?,
   cartons_if_unmoved: Cartons,
+  makes_room_for: List<Int>,
 }
 
 // A lot whose arrival date isn't in the forecast has no advice.
@@ -40,7 +42,7 @@ pub fn assess(
   if_unmoved = plan.schedules.map(schedule => schedule.cartons())
   days = calendar.months().map(month => month.first)
   planner.improve_days(edit plan, days, limit)
-  _ = planner.make_way(edit plan, days)
+  moves = planner.make_way(edit plan, days)
 
   (as_offered, fates) = play_as_offered(baseline, pledges)
   advice = List.filled_by(pledges.size, at => Advice {
@@ -49,6 +51,7 @@ pub fn assess(
     schedule: plan.schedules[at],
     limit: planner.limit_of(plan, at),
     cartons_if_unmoved: if_unmoved[at],
+    makes_room_for: planner.helped_by(moves, at).map(helped => pledges[helped].lot),
   })
 
   Assessment { as_offered, plan, advice }

@@ -88,6 +88,18 @@ spec fn no_lot_loses(before: Plan, after: Plan) -> Bool {
   }
 }
 
+// The lots that this one has made way for. A move doesn't count if a later one took it back.
+pub fn helped_by(moves: [Move], mover: Size) -> List<Size> {
+  var standing = List<Move>()
+  for move in moves {
+    if move.mover != mover { continue }
+    standing.retain(earlier => (earlier.from, earlier.to) != (move.to, move.from))
+    standing.push(move)
+  }
+
+  Set.of(standing.map(move => move.helped)).keys()
+}
+
 // Why one more carton of this lot can't go with its last delivery. It's none if all are taken.
 pub fn limit_of(plan: Plan, at: Size) -> Obstacle? {
   schedule = plan.schedules[at]

@@ -95,6 +95,18 @@ test "freed room goes to whichever of a lot's deliveries makes most of it" {
   expect deliveries(plan) == [(0, 1), (2, 5)]
 }
 
+test "a lot has made way once for each that it helped, unless its delivery went back" {
+  moves = [
+    Move { mover: 0, from: 1, to: 2, helped: 4 },
+    Move { mover: 1, from: 2, to: 1, helped: 6 },
+    Move { mover: 0, from: 2, to: 3, helped: 5 },
+    Move { mover: 0, from: 3, to: 4, helped: 4 },
+    Move { mover: 1, from: 1, to: 2, helped: 7 },
+  ]
+
+  expect helped_by(moves, 0) == [4, 5] and helped_by(moves, 1) == [7] and helped_by(moves, 4) == []
+}
+
 fn small_pledges(lots: [(SmallBatch, Bool)]) -> List<Pledge> {
   List.filled_by(min(lots.size, 4), at => {
     (small, can_move) = lots[at]
