@@ -1,4 +1,4 @@
-import test_tabs { css }
+import test_tabs { BrowserTab, css }
 import ./visit { add_lot, fill_in, open_empty_page, open_page }
 
 with test_tabs
@@ -92,4 +92,24 @@ test "a lot's button leads back to its supply's forecast" {
   tab.click("Final offer")
   tab.click("Show the forecast for PCR test kits PC-1164")
   expect tab.texts(css(".supplies [aria-pressed=true]")) == ["PCR test kits"]
+}
+
+// How many of the deliveries have all their cells side by side, as a card doesn't.
+fn table_rows(tab: BrowserTab) -> Int {
+  rows = List.filled_by(tab.count(css("tbody tr")), at => "tbody tr:nth-child({at + 1})")
+  rows.count(
+    row => tab.bounding_box(css("{row} > :first-child")).y
+      == tab.bounding_box(css("{row} > :last-child")).y
+  )
+}
+
+fn is_cut_off(tab: BrowserTab) -> Bool {
+  tab.overflows_horizontally(css("html, .sheet, .sheet :has(table), tbody tr > *"))
+}
+
+test "in a window 1,280 wide, each delivery is a row of a table" {
+  tab = open_page()
+  tab.resize(1280, 800)
+  tab.click("Final offer")
+  expect table_rows(tab) == 5 and not is_cut_off(tab)
 }
