@@ -113,3 +113,21 @@ test "in a window 1,280 wide, each delivery is a row of a table" {
   tab.click("Final offer")
   expect table_rows(tab) == 5 and not is_cut_off(tab)
 }
+
+test "at any width, the deliveries are a table if there's room for one, and are never cut off" {
+  set_time_limit(120s)
+  tab = open_page()
+  fill_in(tab, "Exam gloves", 50_000, "2027-05-28", "2028-08-30")
+  tab.type("Lot number", "W".repeat(40))
+  tab.type("Units per carton", "50")
+  tab.type("Liters per carton", "1")
+  tab.click("Save lot")
+  tab.click("Final offer")
+  for width in 320..=1600 by 40 {
+    tab.resize(width, 800)
+    has_room = tab.bounding_box(css(".opening")).width >= 672.0
+    expect (width, table_rows(tab))
+      == (width, if has_room { tab.count(css("tbody tr")) } else { 0 })
+    expect (width, is_cut_off(tab)) == (width, false)
+  }
+}
