@@ -67,6 +67,15 @@ test "part of a carton can't be offered" {
   expect tab.is_visible("Save lot") and tab.count(css(".lot")) == 0
 }
 
+test "24.5 liters gets the form's own sentence" {
+  tab = open_empty_page()
+  fill_in(tab, "Exam gloves", 5, "2027-06-01", "2028-08-31")
+  tab.type("Liters per carton", "24.5")
+  tab.click("Save lot")
+  expect tab.texts(css("#problem-liters")) == ["Enter a whole number from 1 to 2,000."]
+  expect tab.count(css(".lot")) == 0
+}
+
 test "a change replaces the lot, and a canceled one leaves no trace" {
   tab = open_page()
   tab.click("Change Respirators RS-3092")
