@@ -76,6 +76,37 @@ test "24.5 liters gets the form's own sentence" {
   expect tab.count(css(".lot")) == 0
 }
 
+test "whatever is wrong with a count, it stays in its field with the form's sentence under it" {
+  set_time_limit(120s)
+  (label, field, most) = each(
+    ("Cartons", "cartons", "50,000"),
+    ("Units per carton", "pack_size", "20,000"),
+    ("Liters per carton", "liters", "2,000"),
+  )
+
+  tab = open_page()
+  before = tab.texts(css(".lot .facts"))
+  if each(true, false) {
+    fill_in(tab, "Exam gloves", 5, "2027-06-01", "2028-08-31")
+  } else {
+    tab.click("Change Respirators RS-3092")
+  }
+
+  for typed in [
+    "24.5", "24,5", ".5", "1/2", "1e3", "24 L", "many", "", "0", "-4", "99999999999999999999",
+  ] {
+    tab.type(label, typed)
+    tab.click("Save lot")
+    expect tab.texts(css("#problem-{field}")) == ["Enter a whole number from 1 to {most}."]
+    expect tab.value(label) == typed and tab.is_focused(label)
+    expect tab.texts(css(".lot .facts")) == before and not tab.screen().contains("valid.")
+  }
+
+  tab.type(label, "1,000")
+  tab.click("Save lot")
+  expect not tab.is_visible("Save lot")
+}
+
 test "a change replaces the lot, and a canceled one leaves no trace" {
   tab = open_page()
   tab.click("Change Respirators RS-3092")
