@@ -51,7 +51,8 @@ view Editor(id: Int, start: Entry) {
 
   // A click outside doesn't close this kind of dialog, so it can't lose what's been typed.
   <dialog.AlertDialog class="editor" aria-labelledby="editor-heading" on.close={close()}>
-    <form on.submit={save()}>
+    // The browser's own check would stop an unreadable entry before save could say what's wrong.
+    <form novalidate on.submit={save()}>
       <h2 id="editor-heading">
         if id == new_id { "Add a lot" } else { "Change this lot" }
       </h2>

@@ -107,6 +107,23 @@ test "whatever is wrong with a count, it stays in its field with the form's sent
   expect not tab.is_visible("Save lot")
 }
 
+test "bad counts stay while the rest of the form is filled in, and each gets its sentence" {
+  tab = open_empty_page()
+  tab.click("Add a lot")
+  tab.type("Liters per carton", "24.5")
+  tab.press("tab")
+  tab.type("Cartons", "2.5")
+  tab.click("Lot number")
+  tab.type("Supply", "Respirators")
+  tab.type("Expiry date", "2028-08-31")
+  tab.type("Arrival date", "2027-06-01")
+  tab.press_in("Lot number", "enter")
+  expect tab.texts(css(".field-error"))
+    == ["Enter a whole number from 1 to 50,000.", "Enter a whole number from 1 to 2,000."]
+  expect (tab.value("Cartons"), tab.value("Liters per carton")) == ("2.5", "24.5")
+  expect tab.count(css(".lot")) == 0 and not tab.screen().contains("valid.")
+}
+
 test "a change replaces the lot, and a canceled one leaves no trace" {
   tab = open_page()
   tab.click("Change Respirators RS-3092")
