@@ -1,0 +1,86 @@
+// Offers of twenty lots to the made-up ministry, drawn so that they compete for its need and space.
+import random { Rng }
+import time { Date }
+import ./assessment { Assessment }
+import ./batch { Packing }
+import ./catalog { Store, Supply }
+import ./donation { max_lots }
+import ./fixtures { january }
+import ./lot { Lot, Timing }
+import ./ministry
+import ./planner { DeliveryLimit }
+
+// - `usual` lots are packed like the ministry's own.
+// - `tiny` ones have thousands of small cartons, which makes each search for a count long.
+// - `one_supply` puts them all in one forecast, which makes each trial slow.
+// - `one_store` has every supply crowd the cold room, which makes lots move for each other.
+pub type Style = usual | tiny | one_supply | one_store
+
+pub fn draw_offer(style: Style, seed: u64) -> List<Lot> {
+  var rng = random.new(seed)
+  List.filled_by(max_lots, at => draw_lot(edit rng, style, at + 1))
+}
+
+fn draw_lot(edit rng: Rng, style: Style, id: Int) -> Lot {
+  supply: Supply = if style == :one_supply {
+    :gloves
+  } else {
+    Supply.all[rng.below(Supply.all.size)]
+  }
+
+  usual = ministry.usual_packing(supply)
+  (packing, most_cartons) = match style {
+    :usual => (usual, 400)
+    :tiny => (Packing { ..usual, pack_size: 1 + rng.below(3), liters: 1 }, 50_000)
+    :one_supply => (
+      Packing {
+        pack_size: 1 + rng.below(50),
+        liters: 1 + rng.below(3),
+        store: draw_store(edit rng),
+      },
+      20_000,
+    )
+    :one_store =>
+      (Packing { pack_size: 1 + rng.below(50), liters: 1 + rng.below(3), store: :cold }, 1_000)
+  }
+
+  arrives = days_after(january().today, rng.below(400))
+  Lot {
+    id,
+    supply,
+    code: "L-{id}",
+    packing,
+    cartons: 1 + rng.below(most_cartons),
+    arrives,
+    expires: days_after(arrives, rng.below(700)),
+    timing: Timing.all[rng.below(Timing.all.size)],
+  }
+}
+
+fn draw_store(edit rng: Rng) -> Store { Store.all[rng.below(Store.all.size)] }
+
+fn days_after(date: Date, days: Int) -> Date { date.plus_days(days) else panic("that's a date") }
+
+// Of each style's first 300 seeds, this one took the most work to weigh.
+table slowest_seed(style: Style) -> u64 {
+  :usual      => 204
+  :tiny       => 112
+  :one_supply => 152
+  :one_store  => 293
+}
+
+// test/work.mjs and test/browser_time.mjs hold these to their limits.
+pub fn slowest_offer(style: Style) -> List<Lot> { draw_offer(style, slowest_seed(style)) }
+
+pub fn weigh(lots: [Lot], limit: DeliveryLimit = 3) -> Assessment {
+  assessment.assess(january(), ministry.stockpile(january()), lots, limit)
+}
+
+// If a change to the drawing made these easy, the limits on their time would mean nothing.
+test "the slowest offers have lots that are cut, split and moved for others" {
+  style = each(Style.all)
+  advice = weigh(slowest_offer(style)).advice
+  expect advice.size == 20 and advice.any(it => it.limit is not none)
+  expect advice.any(it => it.schedule.deliveries.size == 3)
+  if style == :one_store { expect advice.any(it => not it.makes_room_for.is_empty()) }
+}
