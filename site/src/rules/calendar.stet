@@ -1,5 +1,5 @@
 // Ties the forecast's numbered days to real dates.
-import time { Date, YearMonth }
+import time { Date, YearMonth, days_between }
 import ./batch { Day, Units }
 
 pub const months_ahead = 24
@@ -11,15 +11,24 @@ pub data Calendar { today: Date }
 pub data Month { name: YearMonth, first: Day, end: Day }
 
 pub fn Calendar.day(self, date: Date) -> Day {
+  // Today's number is one less than its day of the month, and each later date's is one more.
+  claim result == @today.day - 1 + days_between(@today, date)
+
   Int(date.day_number()) - @today.with_day(1).day_number()
 }
 
 pub fn Calendar.date(self, day: Day) -> Date {
+  claim @day(result) == day
+
   @today.with_day(1).plus_days(day) else panic("the forecast's days are all in the calendar")
 }
 
 // The month that comes this many months after the present one.
 pub fn Calendar.month(self, offset: Int) -> Month {
+  claim result.name.year * 12 + result.name.month == @today.year * 12 + @today.month + offset
+  claim result.first == @day(result.name.first_day())
+  claim result.end - result.first == time.days_in_month(result.name.year, result.name.month)
+
   name = @today.year_month().plus_months(offset) else panic("it isn't the year 9999")
   Month { name, first: @day(name.first_day()), end: @day(name.last_day()) + 1 }
 }
@@ -28,9 +37,24 @@ pub fn Calendar.months(self) -> List<Month> {
   List.filled_by(months_ahead, offset => @month(offset))
 }
 
-pub fn Calendar.days(self) -> Size { @month(months_ahead).first }
+pub fn Calendar.days(self) -> Size {
+  // That's two years, with a leap day or without.
+  claim result == 730 or result == 731
 
-pub fn Calendar.last_date(self) -> Date { @date(@days() - 1) }
+  @month(months_ahead).first
+}
+
+pub fn Calendar.last_date(self) -> Date {
+  claim @day(result) == @days() - 1
+
+  @date(@days() - 1)
+}
+
+// Comparing two days is the same as comparing their dates, so no two dates share a day.
+pub proof fn days_follow_dates(calendar: Calendar, a: Date, b: Date) {
+  claim (calendar.day(a) < calendar.day(b)) == (a < b)
+  claim (calendar.day(a) == calendar.day(b)) == (a == b)
+}
 
 // Shares a month's use among its days, as evenly as whole units allow.
 pub fn spread(total: Units, days: Size) -> List<Units> {

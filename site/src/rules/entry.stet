@@ -29,6 +29,8 @@ pub fn Entry.blank(supply: Supply) -> Entry {
 }
 
 pub fn Entry.of(lot: Lot) -> Entry {
+  claim result.describes(lot) and result.code == lot.code
+
   Entry {
     supply: lot.supply,
     code: lot.code,
@@ -53,6 +55,17 @@ pub fn Entry.change_supply(edit self, supply: Supply) {
 
 // Returns none exactly when there are problems.
 pub fn Entry.lot(self, id: Int, calendar: Calendar) -> Lot? {
+  claim (result is not none) == @is_sound(calendar)
+  claim (result is none) == not @problems(calendar).is_empty()
+
+  // The lot is just what was typed.
+  claim if result is some(lot) {
+    @describes(lot) and lot.id == id and lot.code == unicode.trim(@code)
+  }
+
+  // The form never takes a lot that would then be left out of the advice.
+  claim if result is some(lot) { lot.pledge(calendar) is not none }
+
   if not @problems(calendar).is_empty() { return none }
 
   Lot {
@@ -69,6 +82,25 @@ pub fn Entry.lot(self, id: Int, calendar: Calendar) -> Lot? {
     expires: try @expires,
     timing: @timing,
   }
+}
+
+spec fn Entry.describes(self, lot: Lot) -> Bool {
+  (@supply, @store, @timing) == (lot.supply, lot.packing.store, lot.timing)
+    and @cartons == some(Int(lot.cartons))
+    and @pack_size == some(Int(lot.packing.pack_size))
+    and @liters == some(Int(lot.packing.liters))
+    and @arrives == some(lot.arrives)
+    and @expires == some(lot.expires)
+}
+
+spec fn Entry.is_sound(self, calendar: Calendar) -> Bool {
+  (@cartons is some(cartons) and 1 <= cartons <= 50_000)
+    and (@pack_size is some(pack_size) and 1 <= pack_size <= 20_000)
+    and (@liters is some(liters) and 1 <= liters <= 2_000)
+    and (@arrives is some(arrives)
+      and @expires is some(expires)
+      and calendar.today <= arrives <= expires
+      and arrives <= calendar.last_date())
 }
 
 // They're in the order of the form's fields.

@@ -48,6 +48,15 @@ pub fn Lot.pledge(self, calendar: Calendar) -> Pledge? {
       and (@timing != :fixed or pledge.latest == arrival)
   }
 
+  // Nor is one brought forward to less than 14 days from today.
+  claim if result is some(pledge) { pledge.earliest >= min(arrival, today + 14) }
+
+  // The search gets all the leeway that the donor gave.
+  claim if result is some(pledge) {
+    (@timing != :flexible or pledge.earliest <= today + 14)
+      and (@timing == :fixed or pledge.latest == calendar.days() - 1)
+  }
+
   (now, proposed, last) =
     (calendar.day(calendar.today), calendar.day(@arrives), calendar.days() - 1)
   if proposed < now or proposed > last { return none }
