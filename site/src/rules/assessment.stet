@@ -35,6 +35,8 @@ pub fn assess(
   claim result.plan.baseline == baseline
   claim result.plan.pledges() == lots.filter_map(lot => lot.pledge(calendar))
   claim result.advice.map(advice => advice.schedule) == result.plan.schedules
+  claim every advice in result.advice { advice.schedule.deliveries.size <= limit }
+  claim every advice in result.advice { advice.cartons_if_unmoved <= advice.schedule.cartons() }
 
   pledges = lots.filter_map(lot => lot.pledge(calendar))
   var plan = Plan.empty(baseline, pledges) else panic("the ministry's own stock fits")

@@ -34,7 +34,7 @@ pub fn most_cartons(plan: Plan, at: Size, schedule: Schedule, day: Day) -> Carto
 // Takes as much more of each lot as it can, without asking for any new day.
 pub fn fill(edit plan: Plan) {
   claim plan.baseline == old plan.baseline and plan.pledges() == (old plan).pledges()
-  claim no_lot_loses(old plan, plan)
+  claim no_lot_loses(old plan, plan) and keeps_to_limit(old plan, plan, 1)
 
   for at in by_expiry(plan) {
     fuller = topped_up(plan, at, days_of(plan.schedules[at]))
@@ -46,6 +46,7 @@ pub fn fill(edit plan: Plan) {
 // try, besides those that the donor named. No lot ends up with fewer cartons than it had.
 pub fn improve_days(edit plan: Plan, days: [Day], limit: DeliveryLimit) {
   claim plan.baseline == old plan.baseline and plan.pledges() == (old plan).pledges()
+  claim no_lot_loses(old plan, plan) and keeps_to_limit(old plan, plan, limit)
 
   for _ in 0..rounds {
     var has_changed = false
@@ -66,7 +67,7 @@ pub fn improve_days(edit plan: Plan, days: [Day], limit: DeliveryLimit) {
 // worth making. That has to come, since each move adds cartons.
 pub fn make_way(edit plan: Plan, days: [Day]) -> List<Move> {
   claim plan.baseline == old plan.baseline and plan.pledges() == (old plan).pledges()
-  claim no_lot_loses(old plan, plan)
+  claim no_lot_loses(old plan, plan) and keeps_to_limit(old plan, plan, 1)
 
   var moves = List<Move>()
   loop {
@@ -82,9 +83,16 @@ pub fn make_way(edit plan: Plan, days: [Day]) -> List<Move> {
   }
 }
 
-spec fn no_lot_loses(before: Plan, after: Plan) -> Bool {
+pub spec fn no_lot_loses(before: Plan, after: Plan) -> Bool {
   after.schedules.size == before.schedules.size and every at in 0..before.schedules.size {
     cartons_in(after.schedules[at].deliveries) >= cartons_in(before.schedules[at].deliveries)
+  }
+}
+
+// No lot gets more deliveries than it had, unless it's still within this limit.
+pub spec fn keeps_to_limit(before: Plan, after: Plan, limit: Int) -> Bool {
+  after.schedules.size == before.schedules.size and every at in 0..before.schedules.size {
+    after.schedules[at].deliveries.size <= max(limit, before.schedules[at].deliveries.size)
   }
 }
 
@@ -114,7 +122,17 @@ fn by_expiry(plan: Plan) -> List<Size> {
     .sorted_by(at => plan.schedules[at].pledge.expires)
 }
 
+spec fn is_judged_on(schedule: Schedule, day: Int) -> Bool {
+  if schedule.deliveries.is_empty() {
+    day == schedule.pledge.proposed
+  } else {
+    schedule.delivers_on(day)
+  }
+}
+
 fn days_of(schedule: Schedule) -> List<Day> {
+  claim every day: Day { result.has(day) == is_judged_on(schedule, day) }
+
   if schedule.deliveries.is_empty() { return [schedule.pledge.proposed] }
   schedule.deliveries.map(delivery => delivery.day)
 }
@@ -131,8 +149,15 @@ fn adopt(edit plan: Plan, at: Size, schedule: Schedule) {
 
 // A lot's schedule, with as many more cartons as would go on each of these days in turn.
 fn topped_up(plan: Plan, at: Size, days: [Day]) -> Schedule {
+  proved require at < plan.schedules.size
+  proved require every day in days { is_judged_on(plan.schedules[at], day) }
+  claim result.deliveries.size <= max(1, plan.schedules[at].deliveries.size)
+
   var schedule = copy plan.schedules[at]
   for day in days {
+    invariant schedule.deliveries.size <= max(1, plan.schedules[at].deliveries.size)
+    invariant every other in days { is_judged_on(schedule, other) }
+
     if can_add(plan, at, schedule, day, 1) {
       schedule = schedule.plus(day, most_cartons(plan, at, schedule, day))
     }
@@ -143,6 +168,11 @@ fn topped_up(plan: Plan, at: Size, days: [Day]) -> Schedule {
 
 // Tries both adding deliveries to the ones that the lot has, and starting it afresh.
 fn better_schedule(plan: Plan, at: Size, days: [Day], limit: DeliveryLimit) -> Schedule? {
+  claim if result is some(better) {
+    cartons_in(better.deliveries) > cartons_in(plan.schedules[at].deliveries)
+      and better.deliveries.size <= max(limit, plan.schedules[at].deliveries.size)
+  }
+
   current = plan.schedules[at]
   if current.cartons_left() == 0 { return none }
 
@@ -166,6 +196,8 @@ fn days_to_try(schedule: Schedule, days: [Day]) -> List<Day> {
 
 // Adds the best delivery that's left, again and again, until the limit or until none is worth it.
 fn extend(plan: Plan, at: Size, start: Schedule, days: [Day], limit: DeliveryLimit) -> Schedule {
+  claim result.deliveries.size <= max(limit, start.deliveries.size)
+
   var schedule = copy start
   while schedule.deliveries.size < limit and schedule.cartons_left() > 0 {
     schedule = with_best_delivery(plan, at, schedule, days) else break
@@ -175,6 +207,8 @@ fn extend(plan: Plan, at: Size, start: Schedule, days: [Day], limit: DeliveryLim
 }
 
 fn with_best_delivery(plan: Plan, at: Size, schedule: Schedule, days: [Day]) -> Schedule? {
+  claim if result is some(longer) { longer.deliveries.size <= schedule.deliveries.size + 1 }
+
   var best: Schedule? = none, needed = worth_a_change(schedule) - schedule.cartons()
   for day in days {
     if not can_add(plan, at, schedule, day, needed) { continue }
@@ -249,6 +283,7 @@ fn might_reach(plan: Plan, at: Size, cartons: Int) -> Bool {
 // since an early carton can keep bulkier stock on the shelf, and so cost several later ones.
 fn fullest(plan: Plan, at: Size) -> Schedule {
   claim cartons_in(result.deliveries) >= cartons_in(plan.schedules[at].deliveries)
+  claim result.deliveries.size <= max(1, plan.schedules[at].deliveries.size)
 
   days = days_of(plan.schedules[at])
   var best = copy plan.schedules[at]
@@ -263,7 +298,7 @@ fn fullest(plan: Plan, at: Size) -> Schedule {
 // The lot that a move is for gets the room first, and the others get what it leaves.
 fn carry_out(edit plan: Plan, move: Move) {
   claim plan.baseline == old plan.baseline and plan.pledges() == (old plan).pledges()
-  claim no_lot_loses(old plan, plan)
+  claim no_lot_loses(old plan, plan) and keeps_to_limit(old plan, plan, 1)
 
   moved = plan.schedules[move.mover].moved(move.from, move.to)
   adopt(edit plan, move.mover, moved)

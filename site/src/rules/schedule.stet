@@ -28,6 +28,14 @@ pub type Schedule { pub readonly pledge: Pledge, pub readonly deliveries: List<D
   // A donor is never asked for more cartons than they have, or for a day that they can't make.
   claim cartons_in(@deliveries) <= @pledge.cartons
   claim every delivery in @deliveries { @pledge.earliest <= delivery.day <= @pledge.latest }
+  // The deliveries are in order, and no two are on one day.
+  claim every later in 0..@deliveries.size {
+    every sooner in 0..later { @deliveries[sooner].day < @deliveries[later].day }
+  }
+
+pub spec fn Schedule.delivers_on(self, day: Int) -> Bool {
+  @deliveries.any(delivery => delivery.day == day)
+}
 
 pub spec fn cartons_in(deliveries: [Delivery]) -> Int {
   deliveries.sum(delivery => Int(delivery.cartons))
@@ -44,13 +52,18 @@ pub fn Schedule.plus(self, day: Day, cartons: Cartons) -> Schedule {
   require @pledge.earliest <= day <= @pledge.latest and cartons <= @cartons_left()
   claim result.pledge == @pledge
     and cartons_in(result.deliveries) == cartons_in(@deliveries) + cartons
+  claim result.deliveries.size
+    == @deliveries.size + if cartons == 0 or @delivers_on(day) { 0 } else { 1 }
+  claim every other: Day {
+    result.delivers_on(other) == (@delivers_on(other) or (other == day and cartons > 0))
+  }
 
   var deliveries = copy @deliveries
-  if deliveries.find_where(delivery => delivery.day == day) is some(at) {
+  at = deliveries.find_where(delivery => delivery.day >= day) else deliveries.size
+  if at < deliveries.size and deliveries[at].day == day {
     deliveries[at] = Delivery { day, cartons: deliveries[at].cartons + cartons }
   } else if cartons > 0 {
-    deliveries.push(Delivery { day, cartons })
-    deliveries.sort_by(delivery => delivery.day)
+    deliveries.insert(at, Delivery { day, cartons })
   }
 
   Schedule { pledge: @pledge, deliveries }
@@ -60,6 +73,8 @@ pub fn Schedule.plus(self, day: Day, cartons: Cartons) -> Schedule {
 pub fn Schedule.moved(self, from: Day, to: Day) -> Schedule {
   require @pledge.earliest <= to <= @pledge.latest
   claim result.pledge == @pledge and cartons_in(result.deliveries) == cartons_in(@deliveries)
+  claim result.deliveries.size <= @deliveries.size
+  claim every delivery in result.deliveries { delivery.day == to or @delivers_on(delivery.day) }
 
   var moved = Schedule.empty(@pledge)
   for delivery in @deliveries {
