@@ -5,7 +5,7 @@ import ./gain { Fate }
 import ./lot { Lot }
 import ./plan { Obstacle, Plan }
 import ./planner { DeliveryLimit }
-import ./schedule { Pledge, Schedule }
+import ./schedule { Pledge, Schedule, cartons_in }
 import ./stockpile { Overflow, Stockpile }
 
 // What's found for one lot.
@@ -14,6 +14,7 @@ import ./stockpile { Overflow, Stockpile }
 // - `cartons_if_unmoved` is what could be taken if no lot's date were changed.
 // - `makes_room_for` has the ids of the lots that it was moved for.
 pub data Advice {
+  lot: Lot,
   fate: Fate,
   overflow: Overflow?,
   schedule: Schedule,
@@ -22,8 +23,21 @@ pub data Advice {
   makes_room_for: List<Int>,
 }
 
-// A lot whose arrival date isn't in the forecast has no advice.
-pub data Assessment { as_offered: Stockpile, plan: Plan, advice: List<Advice> }
+// A lot whose arrival date isn't in the forecast has no advice. Only this file can make one of
+// these, so the final offer can rely on its claims.
+pub type Assessment {
+  pub readonly calendar: Calendar,
+  pub readonly as_offered: Stockpile,
+  pub readonly plan: Plan,
+  pub readonly advice: List<Advice>,
+}
+  // The advice is the plan's, and each piece of it is for its own lot.
+  claim @advice.map(advice => advice.schedule) == @plan.schedules
+  claim every advice in @advice { advice.lot.is_pledged_as(advice.schedule.pledge, @calendar) }
+  // Better dates never cost a lot a carton.
+  claim every advice in @advice {
+    advice.cartons_if_unmoved <= cartons_in(advice.schedule.deliveries)
+  }
 
 pub fn assess(
   calendar: Calendar,
@@ -31,14 +45,16 @@ pub fn assess(
   lots: [Lot],
   limit: DeliveryLimit,
 ) -> Assessment {
-  // The advice is a plan's, which is for this ministry and for just these lots.
-  claim result.plan.baseline == baseline
+  // The plan is for this ministry, and for just these lots.
+  claim result.calendar == calendar and result.plan.baseline == baseline
   claim result.plan.pledges() == lots.filter_map(lot => lot.pledge(calendar))
-  claim result.advice.map(advice => advice.schedule) == result.plan.schedules
-  claim every advice in result.advice { advice.schedule.deliveries.size <= limit }
-  claim every advice in result.advice { advice.cartons_if_unmoved <= advice.schedule.cartons() }
+  claim result.advice.map(advice => advice.lot)
+    == lots.filter(lot => lot.pledge(calendar) is not none)
 
-  pledges = lots.filter_map(lot => lot.pledge(calendar))
+  // No lot is split into more deliveries than the donor chose.
+  claim every advice in result.advice { advice.schedule.deliveries.size <= limit }
+
+  (weighed, pledges) = with_pledges(lots, calendar)
   var plan = Plan.empty(baseline, pledges) else panic("the ministry's own stock fits")
   planner.fill(edit plan)
   if_unmoved = plan.schedules.map(schedule => schedule.cartons())
@@ -48,6 +64,7 @@ pub fn assess(
 
   (as_offered, fates) = play_as_offered(baseline, pledges)
   advice = List.filled_by(pledges.size, at => Advice {
+    lot: weighed[at],
     fate: fates[at],
     overflow: worst_overflow(pledges[at], as_offered),
     schedule: plan.schedules[at],
@@ -56,7 +73,23 @@ pub fn assess(
     makes_room_for: planner.helped_by(moves, at).map(helped => pledges[helped].lot),
   })
 
-  Assessment { as_offered, plan, advice }
+  Assessment { calendar, as_offered, plan, advice }
+}
+
+// The lots that can be weighed, and the pledge for each.
+fn with_pledges(lots: [Lot], calendar: Calendar) -> (List<Lot>, List<Pledge>) {
+  claim result.0 == lots.filter(lot => lot.pledge(calendar) is not none)
+  claim result.1 == lots.filter_map(lot => lot.pledge(calendar))
+  claim result.0.size == result.1.size
+  claim every at, lot in result.0 { lot.is_pledged_as(result.1[at], calendar) }
+
+  var weighed = List<Lot>(), pledges = List<Pledge>()
+  for lot in lots {
+    pledges.push(lot.pledge(calendar) else continue)
+    weighed.push(lot)
+  }
+
+  (weighed, pledges)
 }
 
 // The lots are added in the order that they'd be used. Then none changes the use of an earlier
@@ -87,17 +120,30 @@ fn worst_overflow(pledge: Pledge, as_offered: Stockpile) -> Overflow? {
 }
 
 pub fn Assessment.advice_for(self, lot_id: Int) -> read Advice? {
-  @advice.first_where(advice => advice.schedule.pledge.lot == lot_id)
+  claim (result is none) == @advice.all(advice => advice.lot.id != lot_id)
+  claim if result is some(found) { found.lot.id == lot_id and @advice.has(found) }
+
+  @advice.first_where(advice => advice.lot.id == lot_id)
 }
 
 pub fn Assessment.cartons_offered(self) -> Int {
+  claim result == @advice.sum(advice => Int(advice.lot.cartons))
+
   @advice.sum(advice => Int(advice.schedule.pledge.cartons))
 }
 
 pub fn Assessment.cartons_useful(self) -> Int {
+  claim result == @plan.schedules.sum(schedule => cartons_in(schedule.deliveries))
+
   @advice.sum(advice => Int(advice.schedule.cartons()))
 }
 
 pub fn Assessment.cartons_if_unmoved(self) -> Int {
   @advice.sum(advice => Int(advice.cartons_if_unmoved))
+}
+
+// None of the summary's three figures is ever below zero.
+pub proof fn totals_are_in_order(assessment: Assessment) {
+  claim 0 <= assessment.cartons_if_unmoved() <= assessment.cartons_useful()
+  claim assessment.cartons_useful() <= assessment.cartons_offered()
 }

@@ -30,26 +30,31 @@ pub fn Lot.title(self) -> Text {
   if @code.is_empty() { @supply.label } else { "{@supply.label} {@code}" }
 }
 
+// Whether the donor could deliver on this date. It's never in the past, nor moved in a way that
+// they ruled out, nor brought forward to less than 14 days from today.
+pub spec fn Lot.can_come_on(self, date: Date, today: Date) -> Bool {
+  date >= today and match @timing {
+    :fixed => date == @arrives
+    :can_wait => date >= @arrives
+    :flexible => date >= @arrives or time.days_between(today, date) >= 14
+  }
+}
+
+// Whether a pledge is this lot, with days for its dates and no more leeway than the donor gave.
+pub spec fn Lot.is_pledged_as(self, pledge: Pledge, calendar: Calendar) -> Bool {
+  (today, arrival) = (calendar.day(calendar.today), calendar.day(@arrives))
+  (pledge.lot, pledge.supply, pledge.packing, pledge.cartons) == (@id, @supply, @packing, @cartons)
+    and (pledge.proposed, pledge.expires) == (arrival, calendar.day(@expires))
+    and pledge.earliest >= max(today, min(arrival, today + 14))
+    and (@timing == :flexible or pledge.earliest == arrival)
+    and (@timing != :fixed or pledge.latest == arrival)
+}
+
 // Returns none if the lot's arrival date has passed, or comes after the forecast.
 pub fn Lot.pledge(self, calendar: Calendar) -> Pledge? {
   spec today = calendar.day(calendar.today)
-  spec arrival = calendar.day(@arrives)
-  claim (result is not none) == (today <= arrival < calendar.days())
-  claim if result is some(pledge) {
-    (pledge.lot, pledge.supply, pledge.packing, pledge.cartons)
-        == (@id, @supply, @packing, @cartons)
-      and (pledge.proposed, pledge.expires) == (arrival, calendar.day(@expires))
-  }
-
-  // No delivery is asked for in the past, or moved in a way that the donor ruled out.
-  claim if result is some(pledge) {
-    pledge.earliest >= today
-      and (@timing == :flexible or pledge.earliest == arrival)
-      and (@timing != :fixed or pledge.latest == arrival)
-  }
-
-  // Nor is one brought forward to less than 14 days from today.
-  claim if result is some(pledge) { pledge.earliest >= min(arrival, today + 14) }
+  claim (result is not none) == (today <= calendar.day(@arrives) < calendar.days())
+  claim if result is some(pledge) { @is_pledged_as(pledge, calendar) }
 
   // The search gets all the leeway that the donor gave.
   claim if result is some(pledge) {
