@@ -2,11 +2,12 @@
 import csv
 import fields { Fields }
 import time { Date }
-import ./assessment { Assessment }
+import ./assessment { Advice, Assessment }
 import ./calendar { Calendar }
 import ./catalog { Supply }
 import ./lot { Lot }
 import ./plan { Plan }
+import ./schedule { Schedule, cartons_in }
 
 pub data Shipment {
   lot_id: Int,
@@ -24,27 +25,110 @@ pub data Shipment {
 pub Shipment is Fields
 
 // Every recommended delivery, with the earliest first.
-pub fn shipments(lots: [Lot], assessment: Assessment, calendar: Calendar) -> List<Shipment> {
+pub fn shipments(assessment: Assessment) -> List<Shipment> {
+  spec calendar = assessment.calendar
+
+  // Each of the plan's deliveries is listed once, and nothing else is.
+  claim is_permutation(
+    result.map(shipment => shipment.in_days(calendar)),
+    assessment.plan.schedules.flat_map(listed),
+  )
+  claim every at in 1..result.size { result[at - 1].date <= result[at].date }
+
+  // Each row is true to its lot, and has a date that the donor can make.
+  claim every shipment in result {
+    any advice in assessment.advice { shipment.is_from(advice.lot, calendar.today) }
+  }
+
+  // The ministry is never sent anything that has already expired.
+  claim every shipment in result { shipment.date <= shipment.expires }
+
+  // The rows add up to the page's total, and their units to the fall in each supply's shortage.
+  claim result.sum(shipment => shipment.cartons) == assessment.cartons_useful()
+  claim every supply: Supply {
+    units_of(result, supply)
+      == assessment.plan.baseline.forecast(supply).unmet.sum()
+        - assessment.plan.outcome.forecast(supply).unmet.sum()
+  }
+
   var found = List<Shipment>()
-  for lot in lots {
-    advice = assessment.advice_for(lot.id) else continue
-    for delivery in advice.schedule.deliveries {
-      found.push(Shipment {
-        lot_id: lot.id,
-        date: calendar.date(delivery.day),
-        proposed: lot.arrives,
-        supply: lot.supply,
-        code: lot.code,
-        cartons: delivery.cartons,
-        pack_size: lot.packing.pack_size,
-        units: delivery.cartons * lot.packing.pack_size,
-        storage: lot.packing.store.condition,
-        expires: lot.expires,
-      })
+  proof plan.arrives_in_time(assessment.plan)
+  for at, advice in assessment.advice {
+    spec done = assessment.plan.schedules[..at]
+
+    invariant found.map(shipment => shipment.in_days(calendar)) == done.flat_map(listed)
+    invariant every shipment in found { shipment.date <= shipment.expires }
+    invariant found.sum(shipment => shipment.cartons)
+      == done.sum(schedule => cartons_in(schedule.deliveries))
+    invariant every supply: Supply {
+      units_of(found, supply) == done.sum(schedule => schedule.units_of(supply))
     }
+
+    prove advice.schedule == assessment.plan.schedules[at]
+    found += shipments_of(advice, assessment.calendar)
+  }
+
+  prove every supply: Supply {
+    units_of(found, supply)
+      == assessment.plan.baseline.forecast(supply).unmet.sum()
+        - assessment.plan.outcome.forecast(supply).unmet.sum()
+  } by {
+    plan.every_unit_helps(assessment.plan, supply)
+    schedule.units_brought(assessment.plan.schedules, supply)
   }
 
   found.sorted_by(shipment => shipment.date)
+}
+
+spec fn Shipment.in_days(self, calendar: Calendar) -> (Int, Int, Int) {
+  (@lot_id, calendar.day(@date), @cartons)
+}
+
+spec fn listed(schedule: Schedule) -> [(Int, Int, Int)] {
+  schedule.deliveries.map(
+    delivery => (schedule.pledge.lot, Int(delivery.day), Int(delivery.cartons))
+  )
+}
+
+spec fn units_of(shipments: [Shipment], supply: Supply) -> Int {
+  shipments.sum(shipment => if shipment.supply == supply { shipment.units } else { 0 })
+}
+
+spec fn Shipment.is_from(self, lot: Lot, today: Date) -> Bool {
+  (@lot_id, @supply, @proposed, @expires) == (lot.id, lot.supply, lot.arrives, lot.expires)
+    and @code == lot.code
+    and @storage == lot.packing.store.condition
+    and @pack_size == lot.packing.pack_size
+    and 1 <= @cartons <= lot.cartons
+    and @units == @cartons * @pack_size
+    and lot.can_come_on(@date, today)
+}
+
+fn shipments_of(advice: Advice, calendar: Calendar) -> List<Shipment> {
+  proved require advice.lot.is_pledged_as(advice.schedule.pledge, calendar)
+  proved require every delivery in advice.schedule.deliveries {
+    delivery.day <= advice.schedule.pledge.expires
+  }
+
+  claim result.map(shipment => shipment.in_days(calendar)) == listed(advice.schedule)
+  claim every shipment in result { shipment.is_from(advice.lot, calendar.today) }
+  claim every shipment in result { shipment.date <= shipment.expires }
+  claim result.sum(shipment => shipment.cartons) == cartons_in(advice.schedule.deliveries)
+  claim every supply: Supply { units_of(result, supply) == advice.schedule.units_of(supply) }
+
+  lot = advice.lot
+  advice.schedule.deliveries.map(delivery => Shipment {
+    lot_id: lot.id,
+    date: calendar.date(delivery.day),
+    proposed: lot.arrives,
+    supply: lot.supply,
+    code: lot.code,
+    cartons: delivery.cartons,
+    pack_size: lot.packing.pack_size,
+    units: delivery.cartons * lot.packing.pack_size,
+    storage: lot.packing.store.condition,
+    expires: lot.expires,
+  })
 }
 
 // How far the ministry is short of one supply over the forecast, without the offer and with it.
@@ -52,6 +136,17 @@ pub data Relief { key supply: Supply, short_before: Int, short_after: Int }
 
 // Leaves out the supplies that the plan does nothing for.
 pub fn relief(plan: Plan) -> List<Relief> {
+  claim every it in result {
+    it.short_before == plan.baseline.forecast(it.supply).unmet.sum()
+      and it.short_after == plan.outcome.forecast(it.supply).unmet.sum()
+  }
+
+  claim every supply: Supply {
+    result.count(it => it.supply == supply) == Int(
+      plan.baseline.forecast(supply).unmet.sum() != plan.outcome.forecast(supply).unmet.sum()
+    )
+  }
+
   Supply.all
     .map(supply => Relief {
       supply,

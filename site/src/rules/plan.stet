@@ -59,6 +59,30 @@ pub proof fn every_unit_helps(plan: Plan, supply: Supply) {
   gain.all_is_gained(plan.baseline.forecast(supply), plan.outcome.forecast(supply))
 }
 
+// No delivery is asked for after its lot has expired, or after the forecast.
+pub proof fn arrives_in_time(plan: Plan) {
+  claim every schedule in plan.schedules {
+    every delivery in schedule.deliveries {
+      delivery.day <= schedule.pledge.expires and delivery.day < plan.baseline.days
+    }
+  }
+
+  prove every it in plan.schedules {
+    every delivery in it.deliveries {
+      delivery.day <= it.pledge.expires and delivery.day < plan.baseline.days
+    }
+  } by {
+    forecast = plan.outcome.forecast(it.pledge.supply)
+    batch = it.pledge.batch(delivery.day, delivery.cartons)
+    prove forecast.gifts.has(batch)
+    prove forecast.tracks.map(track => track.batch).has(batch)
+    if forecast.tracks.first_where(track => track.batch == batch) is some(track) {
+      prove track.unused == 0
+      prove track.used.sum() > 0
+    }
+  }
+}
+
 // Why a schedule can't be part of a plan.
 pub type Obstacle =
   | expires_unused

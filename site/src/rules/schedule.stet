@@ -106,3 +106,15 @@ pub spec fn brought_by(schedules: [Schedule], supply: Supply) -> [Batch] {
     schedule.deliveries.map(delivery => schedule.pledge.batch(delivery.day, delivery.cartons))
   })
 }
+
+pub spec fn Schedule.units_of(self, supply: Supply) -> Int {
+  if @pledge.supply != supply { return 0 }
+  @deliveries.sum(delivery => delivery.cartons * @pledge.packing.pack_size)
+}
+
+pub proof fn units_brought(schedules: [Schedule], supply: Supply) {
+  claim brought_by(schedules, supply).sum(batch => Int(batch.units()))
+    == schedules.sum(schedule => schedule.units_of(supply))
+
+  if schedules.size > 0 { units_brought(schedules[..schedules.size - 1], supply) }
+}
