@@ -156,25 +156,59 @@ pub fn relief(plan: Plan) -> List<Relief> {
     .filter(it => it.short_after != it.short_before)
 }
 
+const headings: List<Text> = [
+  "Deliver on", "Supply", "Lot number", "Cartons", "Units per carton", "Units", "Storage",
+  "Expiry date",
+]
+
 pub fn as_csv(shipments: [Shipment]) -> Text {
+  // The file reads back as the headings and then a row for each shipment, whatever a lot number has
+  // in it, and no cell can run as a formula.
+  claim result.starts_with("\u{feff}")
+  claim csv.is_written_table(result.bytes[3..], [headings] + shipments.map(cells), ',', true)
+  claim csv.is_formula_free(result.bytes[3..])
+
+  rows: List<List<Text>> = [headings] + shipments.map(cells)
   var sheet = csv.Writer.for_people(',', [:general, :general, :words])
-  sheet.write_row([
-    "Deliver on", "Supply", "Lot number", "Cartons", "Units per carton", "Units", "Storage",
-    "Expiry date",
-  ])
-  for it in shipments {
-    sheet.write_row([
-      "{it.date}",
-      it.supply.label,
-      it.code,
-      "{it.cartons}",
-      "{it.pack_size}",
-      "{it.units}",
-      it.storage,
-      "{it.expires}",
-    ])
+  for at, row in rows {
+    invariant csv.is_written_table(sheet.pending_text(), rows[..at], ',', true)
+
+    spec before = sheet.pending_text()
+    sheet.write_row(row)
+    proof csv.written_table_grows(sheet.pending_text(), before, rows, at, sheet)
   }
 
   // Without this mark, Excel garbles the degree sign.
   "\u{feff}{sheet.take_text()}"
+}
+
+fn cells(it: Shipment) -> List<Text> {
+  // Each cell reads back as what its heading says.
+  claim result.size == headings.size
+  claim every at, cell in result { it.has_under(headings[at], cell) }
+
+  [
+    "{it.date}",
+    it.supply.label,
+    it.code,
+    "{it.cartons}",
+    "{it.pack_size}",
+    "{it.units}",
+    it.storage,
+    "{it.expires}",
+  ]
+}
+
+spec fn Shipment.has_under(self, heading: Str, cell: Str) -> Bool {
+  match heading {
+    "Deliver on" => Date.parse(cell) == some(@date)
+    "Supply" => cell == @supply.label
+    "Lot number" => cell == @code
+    "Cartons" => cell.to_int() == some(@cartons)
+    "Units per carton" => cell.to_int() == some(@pack_size)
+    "Units" => cell.to_int() == some(@units)
+    "Storage" => cell == @storage
+    "Expiry date" => Date.parse(cell) == some(@expires)
+    else => false
+  }
 }

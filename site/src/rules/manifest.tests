@@ -1,0 +1,46 @@
+import ./fixtures { lot_of }
+import ./full_offers { weigh }
+
+fn read_back(lots: [Lot]) -> List<List<Text>> {
+  csv.rows(as_csv(shipments(weigh(lots))), ',').map(row => row.map(csv.unescape_formula))
+}
+
+test "the CSV has headings even if there's nothing to deliver" {
+  expect as_csv([])
+    == "\u{feff}Deliver on,Supply,Lot number,Cartons,Units per carton,Units,Storage,Expiry date\r\n"
+}
+
+test "an awkward lot number stays in its own cell" {
+  code = each("", "007", `A,"B"`, "A\r\nB", "=1+1", "'-1", "批号")
+  lot = Lot { ..lot_of(:dressings, 130, "2027-06-01", "2027-08-31"), code }
+  expect read_back([lot])[1..] == [
+    [
+      "2027-06-01",
+      "Sterile dressings",
+      code,
+      "120",
+      "400",
+      "48000",
+      "Dry, below 35 °C",
+      "2027-08-31",
+    ],
+  ]
+}
+
+// The ministry has more of these than it can use before September, so the first lot isn't wanted.
+test "a lot that's left out, or not wanted, has no row and shifts no other's" {
+  lots = [
+    lot_of(:rapid_tests, 20, "2027-06-01", "2027-08-31", id: 1),
+    lot_of(:gloves, 9, "2027-01-07", "2028-01-01", id: 2),
+    lot_of(:gloves, 7, "2027-09-01", "2028-06-01", id: 3),
+    lot_of(:dressings, 5, "2027-06-01", "2027-08-31", id: 4),
+  ]
+
+  expect shipments(weigh(lots)).map(it => (it.lot_id, it.cartons)) == [(4, 5), (3, 7)]
+}
+
+// Today is January 8, and every day sooner would let more of this lot be used.
+test "a lot that's brought forward still has 14 days' notice" {
+  lot = lot_of(:dressings, 300, "2027-03-15", "2027-03-31", timing: :flexible)
+  expect shipments(weigh([lot])).map(it => "{it.date}") == ["2027-01-22"]
+}
