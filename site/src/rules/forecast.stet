@@ -1,5 +1,6 @@
 // Plays the use of one supply forward, a day at a time, with the earliest expiry used first.
 import ./batch { Batch, Units }
+import ./queue
 import ./track { Track }
 
 // `stock` is the ministry's own, and `gifts` are donated. `needed` has the ministry's use for each
@@ -15,6 +16,7 @@ pub type Forecast {
   claim every batch in @gifts { batch.is_donated() }
   // Every batch is followed, once, over every day.
   claim is_permutation(@tracks.map(track => track.batch), @stock + @gifts)
+  claim @tracks.map(track => track.batch) == queue.in_order(@stock + @gifts)
   claim @unmet.size == @needed.size
   claim every track in @tracks { track.used.size == @needed.size }
   // No more is used than is needed, and a need only goes unmet once the shelves are empty.
@@ -33,6 +35,19 @@ pub type Forecast {
       }
     }
   }
+  // When expiry dates tie, a gift is only used once the ministry's own batch is empty.
+  claim every day in 0..@needed.size {
+    every gift in @tracks {
+      every own in @tracks {
+        if gift.used[day] > 0
+            and gift.batch.source is :lot(_)
+            and own.batch.source is :ministry
+            and own.batch.expires == gift.batch.expires {
+          is_emptied(own, day)
+        }
+      }
+    }
+  }
 
 spec fn used_on(tracks: [Track], day: Int) -> Int {
   tracks.sum(track => track.used.get(day) else 0)
@@ -46,13 +61,8 @@ pub fn Forecast.play(stock: [Batch], gifts: [Batch], needed: [Units]) -> Forecas
   require stock.all(batch => not batch.is_donated()) and gifts.all(batch => batch.is_donated())
   claim result.stock == stock and result.gifts == gifts and result.needed == needed
 
-  var queue: List<Batch> = stock + gifts
-
-  // When expiry dates tie, the ministry's own stock goes first, and then whatever came first.
-  queue.sort_by(batch => (batch.expires, batch.is_donated(), batch.arrives))
-
   var tracks = List<Track>(), unmet: List<Units> = needed
-  for batch in queue { tracks.push(Track.draw_down(batch, edit unmet)) }
+  for batch in queue.line_up(stock + gifts) { tracks.push(Track.draw_down(batch, edit unmet)) }
 
   Forecast { stock, gifts, needed, tracks, unmet }
 }
