@@ -1,5 +1,6 @@
 // Plays the use of one supply forward, a day at a time, with the earliest expiry used first.
 import ./batch { Batch, Units }
+import ./formula
 import ./queue
 import ./track { Track }
 
@@ -48,6 +49,33 @@ pub type Forecast {
       }
     }
   }
+  claim follows_formula(@tracks, @needed)
+
+pub spec fn follows_formula(tracks: [Track], needed: [Units]) -> Bool {
+  opaque
+
+  tracks.size == 0
+    or (follows_formula(tracks[..tracks.size - 1], needed)
+      and is_drawn_after(batches_of(tracks[..tracks.size - 1]), tracks[tracks.size - 1], needed))
+}
+
+pub spec fn is_drawn_after(ahead: [Batch], track: Track, needed: [Units]) -> Bool {
+  opaque
+
+  track.used.size == needed.size and every day in 0..=needed.size {
+    track.used[..day].sum() == formula.used_before(ahead, track.batch, needed, day)
+  }
+}
+
+pub spec fn batches_of(tracks: [Track]) -> [Batch] { tracks.map(track => track.batch) }
+
+spec fn leaves(queue: [Batch], needed: [Units], unmet: [Units]) -> Bool {
+  opaque
+
+  unmet.size == needed.size and every day in 0..=needed.size {
+    unmet[..day].sum() == formula.unmet_before(queue, needed, day)
+  }
+}
 
 spec fn used_on(tracks: [Track], day: Int) -> Int {
   tracks.sum(track => track.used.get(day) else 0)
@@ -62,7 +90,14 @@ pub fn Forecast.play(stock: [Batch], gifts: [Batch], needed: [Units]) -> Forecas
   claim result.stock == stock and result.gifts == gifts and result.needed == needed
 
   var tracks = List<Track>(), unmet: List<Units> = needed
-  for batch in queue.line_up(stock + gifts) { tracks.push(Track.draw_down(batch, edit unmet)) }
+  for batch in queue.line_up(stock + gifts) {
+    invariant follows_formula(tracks, needed) and leaves(batches_of(tracks), needed, unmet)
+
+    spec before = unmet
+    track = Track.draw_down(batch, edit unmet)
+    proof draws_by_formula(batches_of(tracks), needed, track, before, unmet)
+    tracks.push(track)
+  }
 
   Forecast { stock, gifts, needed, tracks, unmet }
 }
@@ -75,3 +110,25 @@ pub fn Forecast.with_gifts(self, gifts: [Batch]) -> Forecast {
 pub fn Forecast.days(self) -> Size { @needed.size }
 
 pub fn Forecast.shortage(self) -> Int { @unmet.sum(units => Int(units)) }
+
+proof fn draws_by_formula(
+  ahead: [Batch],
+  needed: [Units],
+  track: Track,
+  before: [Units],
+  after: [Units],
+) {
+  require leaves(ahead, needed, before) and track.is_drawn_from(before, after)
+  claim is_drawn_after(ahead, track, needed) and leaves(ahead + [track.batch], needed, after)
+
+  unfold leaves(ahead, needed, before)
+  prove every day in 0..=needed.size {
+    track.used[..day].sum() == formula.used_before(ahead, track.batch, needed, day)
+      and after[..day].sum() == formula.unmet_before(ahead + [track.batch], needed, day)
+  } by {
+    track.adds_up(before, after, day)
+    formula.starts_at_zero(ahead, needed, track.batch.arrives)
+    formula.starts_at_zero(ahead, needed, min(day, track.batch.expires + 1))
+    prove (ahead + [track.batch])[..ahead.size] == ahead
+  }
+}

@@ -48,3 +48,27 @@ pub fn Track.draw_down(batch: Batch, edit needed: List<Units>) -> Track {
 
 // Whether what's unused is thrown away, as opposed to being still in date when the forecast ends.
 pub fn Track.expires_in_forecast(self) -> Bool { @batch.expires < @used.size }
+
+pub spec fn Track.is_drawn_from(self, before: [Units], after: [Units]) -> Bool {
+  before.size == @used.size and after.size == @used.size and every day in 0..@used.size {
+    @used[day] == min(@held[day], before[day]) and after[day] == before[day] - @used[day]
+  }
+}
+
+// By any day, a batch has met all the need of its days on the shelf, or else it's empty.
+pub proof fn Track.adds_up(self, before: [Units], after: [Units], day: Int) {
+  require @is_drawn_from(before, after) and 0 <= day <= @used.size
+
+  spec first = max(0, @batch.arrives)
+  spec end = min(day, @batch.expires + 1)
+  claim @used[..day].sum()
+    == if end <= first {
+      0
+    } else {
+      min(@batch.units(), before[..end].sum() - before[..first].sum())
+    }
+
+  claim after[..day].sum() == before[..day].sum() - @used[..day].sum()
+
+  if day > 0 { @adds_up(before, after, day - 1) }
+}
