@@ -1,8 +1,10 @@
 // Weighs a whole offer: what would happen if it all came as proposed, and what to send instead.
 import ./batch { Cartons }
 import ./calendar { Calendar }
-import ./gain { Fate }
+import ./catalog { Supply }
+import ./gain { Fate, Share }
 import ./lot { Lot }
+import ./offered
 import ./plan { Obstacle, Plan }
 import ./planner { DeliveryLimit }
 import ./schedule { Pledge, Schedule, cartons_in }
@@ -38,6 +40,24 @@ pub type Assessment {
   claim every advice in @advice {
     advice.cartons_if_unmoved <= cartons_in(advice.schedule.deliveries)
   }
+  // "As offered" has each lot whole, on its proposed day, and is otherwise the ministry's own
+  // forecast.
+  claim offered.is_as_offered(@as_offered, @plan.baseline, @plan.pledges())
+  // A lot's fate accounts for all of its units, and no share of it is negative.
+  claim every advice in @advice {
+    advice.fate.accounts_for(advice.schedule.pledge.as_offered().units())
+  }
+  // The lots' fates add up to their supply's.
+  claim every supply: Supply {
+    every share: Share {
+      share_of(@advice, supply, share)
+        == gain.change_in(share, @plan.baseline.forecast(supply), @as_offered.forecast(supply))
+    }
+  }
+
+spec fn share_of(advice: [Advice], supply: Supply, share: Share) -> Int {
+  advice.sum(it => if it.lot.supply == supply { it.fate.share(share) } else { 0 })
+}
 
 pub fn assess(
   calendar: Calendar,
@@ -62,7 +82,7 @@ pub fn assess(
   planner.improve_days(edit plan, days, limit)
   moves = planner.make_way(edit plan, days)
 
-  (as_offered, fates) = play_as_offered(baseline, pledges)
+  (as_offered, fates) = offered.play(baseline, pledges)
   advice = List.filled_by(pledges.size, at => Advice {
     lot: weighed[at],
     fate: fates[at],
@@ -73,7 +93,27 @@ pub fn assess(
     makes_room_for: planner.helped_by(moves, at).map(helped => pledges[helped].lot),
   })
 
+  prove every supply: Supply {
+    every share: Share {
+      share_of(advice, supply, share) == offered.total_share(fates, pledges, supply, share)
+    }
+  } by {
+    same_shares(advice, fates, pledges, supply, share)
+  }
+
   Assessment { calendar, as_offered, plan, advice }
+}
+
+proof fn same_shares(
+  advice: [Advice],
+  fates: [Fate],
+  pledges: [Pledge],
+  supply: Supply,
+  share: Share,
+) {
+  require fates.size == advice.size and pledges.size == advice.size
+  require every at, it in advice { it.fate == fates[at] and it.lot.supply == pledges[at].supply }
+  claim share_of(advice, supply, share) == offered.total_share(fates, pledges, supply, share)
 }
 
 // The lots that can be weighed, and the pledge for each.
@@ -90,24 +130,6 @@ fn with_pledges(lots: [Lot], calendar: Calendar) -> (List<Lot>, List<Pledge>) {
   }
 
   (weighed, pledges)
-}
-
-// The lots are added in the order that they'd be used. Then none changes the use of an earlier
-// one, so each is charged with just the waste that it adds.
-fn play_as_offered(baseline: Stockpile, pledges: [Pledge]) -> (Stockpile, List<Fate>) {
-  var stockpile = copy baseline, fates = pledges.map(_ => Fate {})
-  order = List
-    .filled_by(pledges.size, at => at)
-    .sorted_by(at => (pledges[at].expires, pledges[at].proposed))
-  for at in order {
-    pledge = pledges[at]
-    before = stockpile.forecast(pledge.supply)
-    after = before.with_gifts(before.gifts + [pledge.as_offered()])
-    fates[at] = gain.fate_of_gifts(before, after)
-    stockpile.set_forecast(pledge.supply, after)
-  }
-
-  (stockpile, fates)
 }
 
 // The worst overflow of a lot's store, of those that happen while it has cartons there.

@@ -49,7 +49,9 @@ pub type Forecast {
       }
     }
   }
+  // The formulas give the same figures.
   claim follows_formula(@tracks, @needed)
+  claim @unmet.sum() == formula.unmet_before(batches_of(@tracks), @needed, @needed.size)
 
 pub spec fn follows_formula(tracks: [Track], needed: [Units]) -> Bool {
   opaque

@@ -1,6 +1,7 @@
 // What a forecast comes to, as formulas over runs of days. Nothing here runs. Every forecast is
 // proved to agree with these, so a rule that compares two forecasts can be proved on them.
 import ./batch { Batch, Units }
+import ./queue { is_within }
 
 // How much of the need before `day` goes unmet, if these batches are used in this order.
 pub spec fn unmet_before(queue: [Batch], needed: [Units], day: Int) -> Int {
@@ -30,4 +31,51 @@ pub proof fn starts_at_zero(queue: [Batch], needed: [Units], day: Int) {
     starts_at_zero(ahead, needed, last.arrives)
     starts_at_zero(ahead, needed, min(day, last.expires + 1))
   }
+}
+
+// More batches never leave more need unmet, over any run of days.
+pub proof fn more_meets_more(few: [Batch], many: [Batch], needed: [Units]) {
+  require is_within(few, many)
+  claim leaves_no_more(few, many, needed)
+  decreases many.size
+
+  if many.last() is some(last) {
+    rest = many[..many.size - 1]
+    if is_within(few, rest) {
+      more_meets_more(few, rest, needed)
+      one_more(few, rest, last, needed)
+    } else {
+      more_meets_more(few[..few.size - 1], rest, needed)
+      one_more_each(few[..few.size - 1], rest, last, needed)
+      prove few == few[..few.size - 1] + [last]
+    }
+
+    prove many == rest + [last]
+  }
+}
+
+pub spec fn leaves_no_more(few: [Batch], many: [Batch], needed: [Units]) -> Bool {
+  every from: Int {
+    every to: Int {
+      if from <= to {
+        0
+          <= unmet_before(many, needed, to) - unmet_before(many, needed, from)
+          <= unmet_before(few, needed, to) - unmet_before(few, needed, from)
+      }
+    }
+  }
+}
+
+proof fn one_more(few: [Batch], many: [Batch], batch: Batch, needed: [Units]) {
+  require leaves_no_more(few, many, needed)
+  claim leaves_no_more(few, many + [batch], needed)
+
+  prove (many + [batch])[..many.size] == many
+}
+
+proof fn one_more_each(few: [Batch], many: [Batch], batch: Batch, needed: [Units]) {
+  require leaves_no_more(few, many, needed)
+  claim leaves_no_more(few + [batch], many + [batch], needed)
+
+  prove (many + [batch])[..many.size] == many and (few + [batch])[..few.size] == few
 }

@@ -1,6 +1,8 @@
 // What a donation is worth: how much of it meets a need that would otherwise have gone unmet.
-import ./batch { Batch }
-import ./forecast { Forecast }
+import ./batch { Batch, Units }
+import ./forecast { Forecast, batches_of, follows_formula, is_drawn_after }
+import ./formula
+import ./queue
 import ./track { Track }
 
 part gain_proofs
@@ -12,6 +14,36 @@ part gain_proofs
 pub data Fate { gained: Int = 0, displacing: Int = 0, expired: Int = 0, left_over: Int = 0 }
 
 pub fn Fate.total(self) -> Int { @gained + @displacing + @expired + @left_over }
+
+// For claims about all four of a fate's fields.
+pub spec type Share = gained | displacing | expired | left_over
+
+pub spec fn Fate.share(self, share: Share) -> Int {
+  match share {
+    :gained => @gained
+    :displacing => @displacing
+    :expired => @expired
+    :left_over => @left_over
+  }
+}
+
+pub spec fn Fate.accounts_for(self, units: Int) -> Bool {
+  @gained + @displacing + @expired + @left_over == units
+    and @gained >= 0
+    and @displacing >= 0
+    and @expired >= 0
+    and @left_over >= 0
+}
+
+// What a share should come to, for the gifts that `after` has beyond those in `before`.
+pub spec fn change_in(share: Share, before: Forecast, after: Forecast) -> Int {
+  match share {
+    :gained => before.unmet.sum() - after.unmet.sum()
+    :displacing => lost(after.tracks, :own_stock) - lost(before.tracks, :own_stock)
+    :expired => lost(after.tracks, :expired_gift) - lost(before.tracks, :expired_gift)
+    :left_over => lost(after.tracks, :left_over_gift) - lost(before.tracks, :left_over_gift)
+  }
+}
 
 // The fate of the gifts that `after` has beyond those in `before`.
 pub fn fate_of_gifts(before: Forecast, after: Forecast) -> Fate {
@@ -27,7 +59,16 @@ pub fn fate_of_gifts(before: Forecast, after: Forecast) -> Fate {
 
   // So the gain is exactly the fall in the ministry's shortage.
   claim if is_same_ministry { result.gained == before.unmet.sum() - after.unmet.sum() }
+  claim if is_same_ministry {
+    every share: Share { result.share(share) == change_in(share, before, after) }
+  }
 
+  // More gifts never make any share negative.
+  claim if is_same_ministry and before.gifts.is_prefix_of(after.gifts) {
+    result.accounts_for(units_in(after.gifts) - units_in(before.gifts))
+  }
+
+  proof if is_same_ministry and before.gifts.is_prefix_of(after.gifts) { more_gifts(before, after) }
   proof books_balance(before)
   proof books_balance(after)
 

@@ -47,3 +47,74 @@ spec fn own_units(batch: Batch) -> Int {
 spec fn gift_units(batch: Batch) -> Int {
   if batch.is_donated() { batch.units() } else { 0 }
 }
+
+// What `lost` comes to, if these batches are used in this order.
+pub spec fn lost_from(batches: [Batch], needed: [Units], loss: Loss) -> Int {
+  last = batches.last() else return 0
+  ahead = batches[..batches.size - 1]
+  kind: Loss = if not last.is_donated() {
+    :own_stock
+  } else if last.expires < needed.size {
+    :expired_gift
+  } else {
+    :left_over_gift
+  }
+
+  unused = last.units() - formula.used_before(ahead, last, needed, needed.size)
+  lost_from(ahead, needed, loss) + if kind == loss { unused } else { 0 }
+}
+
+pub proof fn lost_by_formula(tracks: [Track], needed: [Units]) {
+  require follows_formula(tracks, needed)
+  claim every loss: Loss {
+    lost(tracks, loss) == lost_from(batches_of(tracks), needed, loss)
+  }
+
+  if tracks.last() is some(last) {
+    ahead = tracks[..tracks.size - 1]
+    unfold follows_formula(tracks, needed)
+    unfold is_drawn_after(batches_of(ahead), last, needed)
+    lost_by_formula(ahead, needed)
+    prove batches_of(tracks)[..ahead.size] == batches_of(ahead)
+    prove last.used[..needed.size] == last.used
+  }
+}
+
+proof fn more_loses_more(few: [Batch], many: [Batch], needed: [Units], loss: Loss) {
+  require queue.is_within(few, many)
+  claim lost_from(few, needed, loss) <= lost_from(many, needed, loss)
+  decreases many.size
+
+  if many.size > 0 {
+    rest = many[..many.size - 1]
+    if queue.is_within(few, rest) {
+      more_loses_more(few, rest, needed, loss)
+    } else {
+      more_loses_more(few[..few.size - 1], rest, needed, loss)
+      formula.more_meets_more(few[..few.size - 1], rest, needed)
+    }
+  }
+}
+
+// More gifts never add to the shortage, or take from any kind of loss.
+proof fn more_gifts(before: Forecast, after: Forecast) {
+  require before.stock == after.stock and before.needed == after.needed
+  require before.gifts.is_prefix_of(after.gifts)
+  claim after.unmet.sum() <= before.unmet.sum()
+  claim every loss: Loss { lost(before.tracks, loss) <= lost(after.tracks, loss) }
+
+  (few, many, needed) = (batches_of(before.tracks), batches_of(after.tracks), before.needed)
+  more = after.gifts[before.gifts.size..]
+  prove after.stock + after.gifts == before.stock + before.gifts + more
+  queue.keeps_its_order(before.stock + before.gifts, more)
+  formula.more_meets_more(few, many, needed)
+  formula.starts_at_zero(few, needed, 0)
+  formula.starts_at_zero(many, needed, 0)
+  lost_by_formula(before.tracks, needed)
+  lost_by_formula(after.tracks, needed)
+  prove every loss: Loss {
+    lost_from(few, needed, loss) <= lost_from(many, needed, loss)
+  } by {
+    more_loses_more(few, many, needed, loss)
+  }
+}

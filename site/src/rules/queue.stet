@@ -56,3 +56,44 @@ pub fn line_up(batches: [Batch]) -> List<Batch> {
 
   queue
 }
+
+// Whether `few` is `many`, in the same order, but for some batches that are left out.
+pub spec fn is_within(few: [Batch], many: [Batch]) -> Bool {
+  decreases many.size
+
+  last = few.last() else return true
+  other = many.last() else return false
+  rest = many[..many.size - 1]
+  (last == other and is_within(few[..few.size - 1], rest)) or is_within(few, rest)
+}
+
+// More batches never change the order of those that were there.
+pub proof fn keeps_its_order(batches: [Batch], more: [Batch]) {
+  claim is_within(in_order(batches), in_order(batches + more))
+  decreases more.size
+
+  if more.last() is some(last) {
+    rest = more[..more.size - 1]
+    keeps_its_order(batches, rest)
+    prove (batches + more)[..batches.size + rest.size] == batches + rest
+    stays_within(in_order(batches), in_order(batches + rest), last)
+  } else {
+    is_within_itself(in_order(batches))
+  }
+}
+
+proof fn is_within_itself(queue: [Batch]) {
+  claim is_within(queue, queue)
+
+  if queue.size > 0 { is_within_itself(queue[..queue.size - 1]) }
+}
+
+proof fn stays_within(few: [Batch], many: [Batch], batch: Batch) {
+  claim if is_within(few, many) { is_within(few, placed(many, batch)) }
+  decreases many.size
+
+  if few.size > 0 and many.size > 0 {
+    stays_within(few, many[..many.size - 1], batch)
+    stays_within(few[..few.size - 1], many[..many.size - 1], batch)
+  }
+}
