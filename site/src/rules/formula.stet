@@ -1,6 +1,7 @@
 // What a forecast comes to, as formulas over runs of days. Nothing here runs. Every forecast is
 // proved to agree with these, so a rule that compares two forecasts can be proved on them.
 import ./batch { Batch, Units }
+import ./catalog { Store }
 import ./queue { is_within }
 
 // How much of the need before `day` goes unmet, if these batches are used in this order.
@@ -20,6 +21,23 @@ pub spec fn used_before(ahead: [Batch], batch: Batch, needed: [Units], day: Int)
   end = min(day, batch.expires + 1)
   if end <= batch.arrives { return 0 }
   min(batch.units(), unmet_before(ahead, needed, end) - unmet_before(ahead, needed, batch.arrives))
+}
+
+pub spec fn held_on(ahead: [Batch], batch: Batch, needed: [Units], day: Int) -> Int {
+  if batch.arrives <= day <= batch.expires {
+    batch.units() - used_before(ahead, batch, needed, day)
+  } else {
+    0
+  }
+}
+
+// The space that these batches take up in one store on a morning.
+pub spec fn liters_on(queue: [Batch], needed: [Units], store: Store, day: Int) -> Int {
+  last = queue.last() else return 0
+  ahead = queue[..queue.size - 1]
+  cartons = held_on(ahead, last, needed, day).ceil_div(last.packing.pack_size)
+  liters_on(ahead, needed, store, day)
+    + if last.packing.store == store { cartons * last.packing.liters } else { 0 }
 }
 
 pub proof fn starts_at_zero(queue: [Batch], needed: [Units], day: Int) {

@@ -1,11 +1,15 @@
 // A recommendation. Nothing outside this file can make or change one, so the claims on Plan hold
 // for whatever the planner comes up with.
-import ./batch { Day }
+import ./batch { Batch, Day }
 import ./catalog { Store, Supply }
-import ./forecast { Forecast }
+import ./forecast { Forecast, batches_of }
+import ./formula
 import ./gain
+import ./queue
 import ./schedule { Pledge, Schedule }
 import ./stockpile { Stockpile }
+
+part plan_proofs
 
 // `baseline` is the stockpile with no donation, and `outcome` is the same with these deliveries.
 pub type Plan {
@@ -48,6 +52,52 @@ spec fn fits(forecasts: [Forecast], baseline: Stockpile) -> Bool {
 spec fn wastes_nothing(before: Forecast, after: Forecast) -> Bool {
   (every track in after.tracks { not track.batch.is_donated() or track.unused == 0 })
     and gain.lost(after.tracks, :own_stock) == gain.lost(before.tracks, :own_stock)
+}
+
+// The same two rules by formula, for schedules that haven't been played.
+pub spec fn keeps_rules(baseline: Stockpile, schedules: [Schedule]) -> Bool {
+  opaque
+
+  (every supply: Supply { would_waste_nothing(baseline, schedules, supply) })
+    and every store: Store {
+      every day in 0..baseline.days {
+        liters_with(baseline, schedules, store, day) <= baseline.capacity(store)
+      }
+    }
+}
+
+pub spec fn would_waste_nothing(
+  baseline: Stockpile,
+  schedules: [Schedule],
+  supply: Supply,
+) -> Bool {
+  (batches, needed) = (queue_of(baseline, schedules, supply), baseline.forecast(supply).needed)
+  gain.lost_from(batches, needed, :expired_gift) == 0
+    and gain.lost_from(batches, needed, :left_over_gift) == 0
+    and gain.lost_from(batches, needed, :own_stock)
+      == gain.lost_from(queue_of(baseline, [], supply), needed, :own_stock)
+}
+
+pub spec fn liters_with(baseline: Stockpile, schedules: [Schedule], store: Store, day: Int) -> Int {
+  Supply.all.sum(
+    supply => formula.liters_on(
+      queue_of(baseline, schedules, supply),
+      baseline.forecast(supply).needed,
+      store,
+      day,
+    )
+  )
+}
+
+pub spec fn queue_of(baseline: Stockpile, schedules: [Schedule], supply: Supply) -> [Batch] {
+  queue.in_order(baseline.forecast(supply).stock + schedule.brought_by(schedules, supply))
+}
+
+// Whether the rules would still be kept, if the pledge at this position had another schedule.
+pub spec fn Plan.accepts(self, at: Int, proposal: Schedule) -> Bool {
+  0 <= at < @schedules.size
+    and proposal.pledge == @schedules[at].pledge
+    and keeps_rules(@baseline, @schedules.with_item_at(at, proposal))
 }
 
 // No donor ships a unit for nothing: the ministry's shortage falls by one for each that's asked
@@ -111,18 +161,23 @@ pub spec fn Plan.pledges(self) -> [Pledge] { @schedules.map(schedule => schedule
 // Returns what would stand in the way of giving the pledge at this position another schedule.
 pub fn Plan.obstacle(self, at: Size, proposal: Schedule) -> Obstacle? {
   require at < @schedules.size and proposal.pledge == @schedules[at].pledge
+  claim (result is none) == @accepts(at, proposal)
 
-  @obstacle_to(proposal.pledge, @forecast_with(at, proposal))
+  forecast = @forecast_with(at, proposal)
+  proof @accepts_as_played(at, proposal, forecast)
+  @obstacle_to(proposal.pledge, forecast)
 }
 
 // Gives the pledge at this position another schedule, unless that would break a rule.
 pub fn Plan.adopt(edit self, at: Size, proposal: Schedule) fails Obstacle {
   require at < @schedules.size and proposal.pledge == @schedules[at].pledge
+  claim succeeds == (old self).accepts(at, proposal)
   claim @baseline == old @baseline
   claim @schedules
     == if succeeds { (old @schedules).with_item_at(at, proposal) } else { old @schedules }
 
   forecast = @forecast_with(at, proposal)
+  proof @accepts_as_played(at, proposal, forecast)
   if @obstacle_to(proposal.pledge, forecast) is some(obstacle) { fail obstacle }
   @outcome.set_forecast(proposal.pledge.supply, forecast)
   @schedules[at] = proposal

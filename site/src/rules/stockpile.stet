@@ -1,7 +1,8 @@
 // The whole stockpile: a forecast for each supply, and the shelf space that they share.
-import ./batch { Day }
+import ./batch { Day, Units }
 import ./catalog { Store, Supply }
-import ./forecast { Forecast }
+import ./forecast { Forecast, batches_of, follows_formula, is_drawn_after }
+import ./formula
 import ./track { Track }
 
 // `forecasts` has an item for each supply. `capacities` and `loads` have one for each store, in
@@ -27,7 +28,7 @@ pub spec fn liters_held(forecasts: [Forecast], store: Store, day: Int) -> Int {
   forecasts.sum(forecast => liters_in(forecast.tracks, store, day))
 }
 
-spec fn liters_in(tracks: [Track], store: Store, day: Int) -> Int {
+pub spec fn liters_in(tracks: [Track], store: Store, day: Int) -> Int {
   tracks.sum(track => {
     packing = track.batch.packing
     cartons = Int(track.held.get(day) else 0).ceil_div(packing.pack_size)
@@ -123,4 +124,19 @@ pub fn Stockpile.overflows(self, store: Store) -> List<Overflow> {
   }
 
   found
+}
+
+// The formula for space agrees with what a forecast has on its shelves.
+pub proof fn liters_by_formula(tracks: [Track], needed: [Units], store: Store, day: Int) {
+  require follows_formula(tracks, needed) and 0 <= day < needed.size
+  claim liters_in(tracks, store, day) == formula.liters_on(batches_of(tracks), needed, store, day)
+
+  if tracks.last() is some(last) {
+    ahead = tracks[..tracks.size - 1]
+    unfold follows_formula(tracks, needed)
+    unfold is_drawn_after(batches_of(ahead), last, needed)
+    liters_by_formula(ahead, needed, store, day)
+    prove batches_of(tracks)[..ahead.size] == batches_of(ahead)
+    prove last.held[day] == formula.held_on(batches_of(ahead), last.batch, needed, day)
+  }
 }

@@ -1,0 +1,95 @@
+// The rules by formula are the same as the rules on forecasts that have been played.
+part of plan
+
+pub proof fn Plan.is_sound(self) {
+  claim keeps_rules(@baseline, @schedules)
+  claim every at, current in @schedules { @accepts(at, current) }
+
+  same_rules(@baseline, @schedules, @outcome.forecasts)
+  prove every at, current in @schedules { @schedules.with_item_at(at, current) == @schedules }
+}
+
+proof fn Plan.accepts_as_played(self, at: Int, proposal: Schedule, after: Forecast) {
+  spec supply = proposal.pledge.supply
+
+  require 0 <= at < @schedules.size and proposal.pledge == @schedules[at].pledge
+  require follows(@baseline, @schedules.with_item_at(at, proposal), supply, after)
+
+  claim @accepts(at, proposal)
+    == (wastes_nothing(@baseline.forecast(supply), after)
+      and fits(@outcome.forecasts.with_item_at(Int(supply), after), @baseline))
+
+  same_rules(
+    @baseline,
+    @schedules.with_item_at(at, proposal),
+    @outcome.forecasts.with_item_at(Int(supply), after),
+  )
+}
+
+proof fn same_rules(baseline: Stockpile, schedules: [Schedule], forecasts: [Forecast]) {
+  require forecasts.size == Supply.all.size
+  require every supply: Supply { follows(baseline, schedules, supply, forecasts[Int(supply)]) }
+  claim keeps_rules(baseline, schedules)
+    == (fits(forecasts, baseline) and every supply: Supply {
+      wastes_nothing(baseline.forecast(supply), forecasts[Int(supply)])
+    })
+
+  unfold keeps_rules(baseline, schedules)
+  prove every supply: Supply {
+    would_waste_nothing(baseline, schedules, supply)
+      == wastes_nothing(baseline.forecast(supply), forecasts[Int(supply)])
+  } by {
+    same_waste(baseline, schedules, supply, forecasts[Int(supply)])
+  }
+
+  prove every store: Store {
+    every day in 0..baseline.days {
+      liters_with(baseline, schedules, store, day) == stockpile.liters_held(forecasts, store, day)
+    }
+  } by {
+    same_space(baseline, schedules, forecasts, store, day)
+  }
+}
+
+proof fn same_waste(baseline: Stockpile, schedules: [Schedule], supply: Supply, after: Forecast) {
+  spec before = baseline.forecast(supply)
+
+  require follows(baseline, schedules, supply, after)
+
+  claim would_waste_nothing(baseline, schedules, supply) == wastes_nothing(before, after)
+
+  gain.lost_by_formula(before.tracks, before.needed)
+  gain.lost_by_formula(after.tracks, before.needed)
+  prove queue_of(baseline, [], supply) == batches_of(before.tracks)
+  prove queue_of(baseline, schedules, supply) == batches_of(after.tracks)
+  prove (every track in after.tracks { not track.batch.is_donated() or track.unused == 0 })
+    == (gain.lost(after.tracks, :expired_gift) == 0
+      and gain.lost(after.tracks, :left_over_gift) == 0)
+}
+
+proof fn same_space(
+  baseline: Stockpile,
+  schedules: [Schedule],
+  forecasts: [Forecast],
+  store: Store,
+  day: Int,
+) {
+  require forecasts.size == Supply.all.size and 0 <= day < baseline.days
+  require every supply: Supply { follows(baseline, schedules, supply, forecasts[Int(supply)]) }
+  claim liters_with(baseline, schedules, store, day) == stockpile.liters_held(forecasts, store, day)
+
+  prove every supply: Supply {
+    formula.liters_on(
+      queue_of(baseline, schedules, supply),
+      baseline.forecast(supply).needed,
+      store,
+      day,
+    ) == stockpile.liters_in(forecasts[Int(supply)].tracks, store, day)
+  } by {
+    after = forecasts[Int(supply)]
+    stockpile.liters_by_formula(after.tracks, after.needed, store, day)
+    prove queue_of(baseline, schedules, supply) == batches_of(after.tracks)
+  }
+
+  prove forecasts == Supply.all.map(supply => forecasts[Int(supply)])
+}
