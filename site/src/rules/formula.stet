@@ -1,6 +1,6 @@
 // What a forecast comes to, as formulas over runs of days. Nothing here runs. Every forecast is
 // proved to agree with these, so a rule that compares two forecasts can be proved on them.
-import ./batch { Batch, Units }
+import ./batch { Batch, Packing, Units }
 import ./catalog { Store }
 import ./queue { is_within }
 
@@ -96,4 +96,19 @@ proof fn one_more_each(few: [Batch], many: [Batch], batch: Batch, needed: [Units
   claim leaves_no_more(few + [batch], many + [batch], needed)
 
   prove (many + [batch])[..many.size] == many and (few + [batch])[..few.size] == few
+}
+
+// What's been used of a batch only grows with time.
+pub proof fn only_goes_down(ahead: [Batch], batch: Batch, needed: [Units], from: Int, to: Int) {
+  require from <= to and Int.min_value() <= from and to <= Int.max_value()
+  claim used_before(ahead, batch, needed, from) <= used_before(ahead, batch, needed, to)
+
+  queue.is_within_itself(ahead)
+  more_meets_more(ahead, ahead, needed)
+}
+
+pub proof fn fewer_take_less(packing: Packing, fewer: Int, more: Int) {
+  require fewer <= more
+  claim fewer.ceil_div(packing.pack_size) * packing.liters
+    <= more.ceil_div(packing.pack_size) * packing.liters
 }

@@ -156,6 +156,19 @@ pub fn Plan.empty(baseline: Stockpile, pledges: [Pledge]) -> Plan? {
   Plan { baseline, schedules: pledges.map(Schedule.empty), outcome: baseline }
 }
 
+// The plan that has these schedules, for a caller who has proved that they keep the rules.
+pub fn Plan.of(baseline: Stockpile, schedules: [Schedule]) -> Plan {
+  proved require every forecast in baseline.forecasts { forecast.gifts.is_empty() }
+  proved require keeps_rules(baseline, schedules)
+  claim result.baseline == baseline and result.schedules == schedules
+
+  forecasts = Supply.all.map(
+    supply => baseline.forecast(supply).with_gifts(schedule.gifts_of(schedules, supply))
+  )
+  proof same_rules(baseline, schedules, forecasts)
+  Plan { baseline, schedules, outcome: Stockpile(baseline.days, forecasts, baseline.capacities) }
+}
+
 pub spec fn Plan.pledges(self) -> [Pledge] { @schedules.map(schedule => schedule.pledge) }
 
 // Returns what would stand in the way of giving the pledge at this position another schedule.

@@ -82,7 +82,7 @@ pub proof fn keeps_its_order(batches: [Batch], more: [Batch]) {
   }
 }
 
-proof fn is_within_itself(queue: [Batch]) {
+pub proof fn is_within_itself(queue: [Batch]) {
   claim is_within(queue, queue)
 
   if queue.size > 0 { is_within_itself(queue[..queue.size - 1]) }
