@@ -2,7 +2,7 @@
 // proved to agree with these, so a rule that compares two forecasts can be proved on them.
 import ./batch { Batch, Packing, Units }
 import ./catalog { Store }
-import ./queue { is_within }
+import ./queue { is_part_of, is_within }
 
 // How much of the need before `day` goes unmet, if these batches are used in this order.
 pub spec fn unmet_before(queue: [Batch], needed: [Units], day: Int) -> Int {
@@ -64,8 +64,8 @@ pub proof fn more_meets_more(few: [Batch], many: [Batch], needed: [Units]) {
       one_more(few, rest, last, needed)
     } else {
       more_meets_more(few[..few.size - 1], rest, needed)
-      one_more_each(few[..few.size - 1], rest, last, needed)
-      prove few == few[..few.size - 1] + [last]
+      one_more_each(few[..few.size - 1], rest, few[few.size - 1], last, needed)
+      prove few == few[..few.size - 1] + [few[few.size - 1]]
     }
 
     prove many == rest + [last]
@@ -91,11 +91,54 @@ proof fn one_more(few: [Batch], many: [Batch], batch: Batch, needed: [Units]) {
   prove (many + [batch])[..many.size] == many
 }
 
-proof fn one_more_each(few: [Batch], many: [Batch], batch: Batch, needed: [Units]) {
-  require leaves_no_more(few, many, needed)
-  claim leaves_no_more(few + [batch], many + [batch], needed)
+proof fn one_more_each(few: [Batch], many: [Batch], piece: Batch, whole: Batch, needed: [Units]) {
+  require leaves_no_more(few, many, needed) and is_part_of(piece, whole)
+  claim leaves_no_more(few + [piece], many + [whole], needed)
 
-  prove (many + [batch])[..many.size] == many and (few + [batch])[..few.size] == few
+  prove piece.units() <= whole.units()
+  prove (many + [whole])[..many.size] == many and (few + [piece])[..few.size] == few
+}
+
+// With more batches ahead of it, or more in it, a batch has at least as much left on any day.
+pub proof fn more_leaves_more(
+  few: [Batch],
+  many: [Batch],
+  piece: Batch,
+  whole: Batch,
+  needed: [Units],
+  day: Int,
+) {
+  require is_within(few, many) and is_part_of(piece, whole)
+  claim 0
+    <= piece.units() - used_before(few, piece, needed, day)
+    <= whole.units() - used_before(many, whole, needed, day)
+
+  prove piece.units() <= whole.units()
+
+  more_meets_more(few, many, needed)
+}
+
+pub proof fn more_takes_more(few: [Batch], many: [Batch], needed: [Units], store: Store, day: Int) {
+  require is_within(few, many)
+  claim liters_on(few, needed, store, day) <= liters_on(many, needed, store, day)
+  decreases many.size
+
+  if many.last() is some(whole) {
+    rest = many[..many.size - 1]
+    if is_within(few, rest) {
+      more_takes_more(few, rest, needed, store, day)
+      fewer_take_less(whole.packing, 0, held_on(rest, whole, needed, day))
+    } else {
+      (ahead, piece) = (few[..few.size - 1], few[few.size - 1])
+      more_takes_more(ahead, rest, needed, store, day)
+      more_leaves_more(ahead, rest, piece, whole, needed, day)
+      fewer_take_less(
+        whole.packing,
+        held_on(ahead, piece, needed, day),
+        held_on(rest, whole, needed, day),
+      )
+    }
+  }
 }
 
 // What's been used of a batch only grows with time.

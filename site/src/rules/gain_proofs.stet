@@ -80,9 +80,9 @@ pub proof fn lost_by_formula(tracks: [Track], needed: [Units]) {
   }
 }
 
-proof fn more_loses_more(few: [Batch], many: [Batch], needed: [Units], loss: Loss) {
+pub proof fn more_loses_more(few: [Batch], many: [Batch], needed: [Units], loss: Loss) {
   require queue.is_within(few, many)
-  claim lost_from(few, needed, loss) <= lost_from(many, needed, loss)
+  claim 0 <= lost_from(few, needed, loss) <= lost_from(many, needed, loss)
   decreases many.size
 
   if many.size > 0 {
@@ -91,7 +91,14 @@ proof fn more_loses_more(few: [Batch], many: [Batch], needed: [Units], loss: Los
       more_loses_more(few, rest, needed, loss)
     } else {
       more_loses_more(few[..few.size - 1], rest, needed, loss)
-      formula.more_meets_more(few[..few.size - 1], rest, needed)
+      formula.more_leaves_more(
+        few[..few.size - 1],
+        rest,
+        few[few.size - 1],
+        many[many.size - 1],
+        needed,
+        needed.size,
+      )
     }
   }
 }
@@ -106,7 +113,9 @@ proof fn more_gifts(before: Forecast, after: Forecast) {
   (few, many, needed) = (batches_of(before.tracks), batches_of(after.tracks), before.needed)
   more = after.gifts[before.gifts.size..]
   prove after.stock + after.gifts == before.stock + before.gifts + more
-  queue.keeps_its_order(before.stock + before.gifts, more)
+  queue.is_within_itself(before.stock + before.gifts)
+  queue.within_joined(before.stock + before.gifts, before.stock + before.gifts, [], more)
+  queue.keeps_its_order(before.stock + before.gifts, after.stock + after.gifts)
   formula.more_meets_more(few, many, needed)
   formula.starts_at_zero(few, needed, 0)
   formula.starts_at_zero(many, needed, 0)

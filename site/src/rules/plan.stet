@@ -109,6 +109,30 @@ pub proof fn every_unit_helps(plan: Plan, supply: Supply) {
   gain.all_is_gained(plan.baseline.forecast(supply), plan.outcome.forecast(supply))
 }
 
+// Sending fewer cartons than a plan asks for never overflows a store, or adds to any waste.
+pub proof fn less_is_safe(baseline: Stockpile, schedules: [Schedule], fuller: [Schedule]) {
+  require schedule.are_part_of(schedules, fuller)
+  claim if keeps_rules(baseline, fuller) { keeps_rules(baseline, schedules) }
+
+  unfold keeps_rules(baseline, schedules)
+  unfold keeps_rules(baseline, fuller)
+  prove every supply: Supply {
+    if would_waste_nothing(baseline, fuller, supply) {
+      would_waste_nothing(baseline, schedules, supply)
+    }
+  } by {
+    wastes_less(baseline, schedules, fuller, supply)
+  }
+
+  prove every store: Store {
+    every day in 0..baseline.days {
+      liters_with(baseline, schedules, store, day) <= liters_with(baseline, fuller, store, day)
+    }
+  } by {
+    takes_less(baseline, schedules, fuller, store, day)
+  }
+}
+
 // No delivery is asked for after its lot has expired, or after the forecast.
 pub proof fn arrives_in_time(plan: Plan) {
   claim every schedule in plan.schedules {

@@ -93,3 +93,76 @@ proof fn same_space(
 
   prove forecasts == Supply.all.map(supply => forecasts[Int(supply)])
 }
+
+proof fn shorter_queue(
+  baseline: Stockpile,
+  schedules: [Schedule],
+  fuller: [Schedule],
+  supply: Supply,
+) {
+  require schedule.are_part_of(schedules, fuller)
+  claim queue.is_within(queue_of(baseline, schedules, supply), queue_of(baseline, fuller, supply))
+  claim queue.is_within(queue_of(baseline, [], supply), queue_of(baseline, schedules, supply))
+
+  stock = baseline.forecast(supply).stock
+  (few, many) = (schedule.brought_by(schedules, supply), schedule.brought_by(fuller, supply))
+  schedule.brings_less(schedules, fuller, supply)
+  queue.is_within_itself(stock)
+  queue.within_joined(stock, stock, few, many)
+  queue.keeps_its_order(stock + few, stock + many)
+  queue.within_joined(stock, stock, schedule.brought_by([], supply), few)
+  queue.keeps_its_order(stock + schedule.brought_by([], supply), stock + few)
+}
+
+proof fn wastes_less(
+  baseline: Stockpile,
+  schedules: [Schedule],
+  fuller: [Schedule],
+  supply: Supply,
+) {
+  require schedule.are_part_of(schedules, fuller) and would_waste_nothing(baseline, fuller, supply)
+  claim would_waste_nothing(baseline, schedules, supply)
+
+  shorter_queue(baseline, schedules, fuller, supply)
+  (few, many) = (queue_of(baseline, schedules, supply), queue_of(baseline, fuller, supply))
+  needed = baseline.forecast(supply).needed
+  gain.more_loses_more(few, many, needed, :expired_gift)
+  gain.more_loses_more(few, many, needed, :left_over_gift)
+  gain.more_loses_more(few, many, needed, :own_stock)
+  gain.more_loses_more(queue_of(baseline, [], supply), few, needed, :own_stock)
+}
+
+proof fn takes_less(
+  baseline: Stockpile,
+  schedules: [Schedule],
+  fuller: [Schedule],
+  store: Store,
+  day: Int,
+) {
+  require schedule.are_part_of(schedules, fuller)
+  claim liters_with(baseline, schedules, store, day) <= liters_with(baseline, fuller, store, day)
+
+  prove every supply: Supply {
+    formula.liters_on(
+      queue_of(baseline, schedules, supply),
+      baseline.forecast(supply).needed,
+      store,
+      day,
+    )
+      <= formula.liters_on(
+        queue_of(baseline, fuller, supply),
+        baseline.forecast(supply).needed,
+        store,
+        day,
+      )
+  } by {
+    shorter_queue(baseline, schedules, fuller, supply)
+    formula.more_takes_more(
+      queue_of(baseline, schedules, supply),
+      queue_of(baseline, fuller, supply),
+      baseline.forecast(supply).needed,
+      store,
+      day,
+    )
+  }
+}

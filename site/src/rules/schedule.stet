@@ -1,6 +1,7 @@
 // What a donor could send from one lot, and the deliveries that are asked of them.
 import ./batch { Batch, Cartons, Day, Packing }
 import ./catalog { Supply }
+import ./queue
 
 // One lot as it's offered. The donor proposes to deliver it on the day `proposed`, and could on any
 // day from `earliest` through `latest`.
@@ -29,12 +30,32 @@ pub type Schedule { pub readonly pledge: Pledge, pub readonly deliveries: List<D
   claim cartons_in(@deliveries) <= @pledge.cartons
   claim every delivery in @deliveries { @pledge.earliest <= delivery.day <= @pledge.latest }
   // The deliveries are in order, and no two are on one day.
-  claim every later in 0..@deliveries.size {
-    every sooner in 0..later { @deliveries[sooner].day < @deliveries[later].day }
+  claim are_in_order(@deliveries)
+
+spec fn are_in_order(deliveries: [Delivery]) -> Bool {
+  every later in 0..deliveries.size {
+    every sooner in 0..later { deliveries[sooner].day < deliveries[later].day }
   }
+}
 
 pub spec fn Schedule.delivers_on(self, day: Int) -> Bool {
   @deliveries.any(delivery => delivery.day == day)
+}
+
+pub spec fn cartons_on(deliveries: [Delivery], day: Int) -> Int {
+  deliveries.sum(delivery => if delivery.day == day { Int(delivery.cartons) } else { 0 })
+}
+
+// Whether `fuller` brings at least as much of the same lot on every day.
+pub spec fn Schedule.is_part_of(self, fuller: Schedule) -> Bool {
+  @pledge == fuller.pledge and every day: Day {
+    cartons_on(@deliveries, day) <= cartons_on(fuller.deliveries, day)
+  }
+}
+
+pub spec fn are_part_of(schedules: [Schedule], fuller: [Schedule]) -> Bool {
+  schedules.size == fuller.size
+    and every at in 0..fuller.size { schedules[at].is_part_of(fuller[at]) }
 }
 
 pub spec fn cartons_in(deliveries: [Delivery]) -> Int {
@@ -52,6 +73,11 @@ pub fn Schedule.plus(self, day: Day, cartons: Cartons) -> Schedule {
   require @pledge.earliest <= day <= @pledge.latest and cartons <= @cartons_left()
   claim result.pledge == @pledge
     and cartons_in(result.deliveries) == cartons_in(@deliveries) + cartons
+  claim every other: Day {
+    cartons_on(result.deliveries, other)
+      == cartons_on(@deliveries, other) + if other == day { Int(cartons) } else { 0 }
+  }
+
   claim result.deliveries.size
     == @deliveries.size + if cartons == 0 or @delivers_on(day) { 0 } else { 1 }
   claim every other: Day {
@@ -117,4 +143,55 @@ pub proof fn units_brought(schedules: [Schedule], supply: Supply) {
     == schedules.sum(schedule => schedule.units_of(supply))
 
   if schedules.size > 0 { units_brought(schedules[..schedules.size - 1], supply) }
+}
+
+pub proof fn brings_less(schedules: [Schedule], fuller: [Schedule], supply: Supply) {
+  require are_part_of(schedules, fuller)
+  claim queue.is_within(brought_by(schedules, supply), brought_by(fuller, supply))
+  decreases fuller.size
+
+  if fuller.size > 0 {
+    last = fuller.size - 1
+    brings_less(schedules[..last], fuller[..last], supply)
+    delivers_less(fuller[last].pledge, schedules[last].deliveries, fuller[last].deliveries)
+    (few, many) = (brought_by([schedules[last]], supply), brought_by([fuller[last]], supply))
+    prove queue.is_within(few, many)
+    queue.within_joined(
+      brought_by(schedules[..last], supply),
+      brought_by(fuller[..last], supply),
+      few,
+      many,
+    )
+    prove brought_by(schedules, supply) == brought_by(schedules[..last], supply) + few
+    prove brought_by(fuller, supply) == brought_by(fuller[..last], supply) + many
+  }
+}
+
+proof fn delivers_less(pledge: Pledge, few: [Delivery], many: [Delivery]) {
+  require are_in_order(few) and are_in_order(many)
+  require every day: Day { cartons_on(few, day) <= cartons_on(many, day) }
+  claim queue.is_within(
+    few.map(delivery => pledge.batch(delivery.day, delivery.cartons)),
+    many.map(delivery => pledge.batch(delivery.day, delivery.cartons)),
+  )
+  decreases many.size
+
+  if few.last() is some(piece) {
+    ahead = few[..few.size - 1]
+    prove cartons_on(ahead, piece.day) == 0 and cartons_on(few, piece.day) == piece.cartons
+    if many.last() is some(whole) {
+      rest = many[..many.size - 1]
+      prove cartons_on(rest, whole.day) == 0 and cartons_on(many, whole.day) == whole.cartons
+      prove piece.day <= whole.day by {
+        prove if piece.day > whole.day { cartons_on(many, piece.day) == 0 }
+      }
+
+      if piece.day == whole.day {
+        delivers_less(pledge, ahead, rest)
+      } else {
+        prove cartons_on(few, whole.day) == 0
+        delivers_less(pledge, few, rest)
+      }
+    }
+  }
 }
