@@ -36,6 +36,11 @@ pub type Assessment {
   // The advice is the plan's, and each piece of it is for its own lot.
   claim @advice.map(advice => advice.schedule) == @plan.schedules
   claim every advice in @advice { advice.lot.is_pledged_as(advice.schedule.pledge, @calendar) }
+  // No lot could send one more carton on its days, and each that's cut has a reason.
+  claim planner.is_full(@plan)
+  claim every advice in @advice {
+    (advice.limit is none) == (cartons_in(advice.schedule.deliveries) == advice.lot.cartons)
+  }
   // Better dates never cost a lot a carton.
   claim every advice in @advice {
     advice.cartons_if_unmoved <= cartons_in(advice.schedule.deliveries)

@@ -2,8 +2,11 @@
 // recommendation smaller than it might be, but never unsafe.
 import ./batch { Cartons, Day }
 import ./periods { Periods }
-import ./plan { Obstacle, Plan }
+import ./plan { Obstacle, Plan, keeps_rules, less_is_safe }
+import ./stockpile { Stockpile }
 import ./schedule { Schedule, cartons_in }
+
+part planner_proofs
 
 // Moving one lot can make room for another, so they're gone through more than once.
 const rounds = 2
@@ -18,13 +21,37 @@ pub data Move { mover: Size, from: Day, to: Day, helped: Size }
 // Returns the most cartons that could be added to a schedule on this day, for the pledge at `at`.
 // If some cartons are refused then so are any more, which is why a binary search works.
 pub fn most_cartons(plan: Plan, at: Size, schedule: Schedule, day: Day) -> Cartons {
+  claim result <= schedule.cartons_left()
+  claim every cartons: Cartons {
+    if cartons > 0 and schedule.can_add(day, cartons) {
+      plan.accepts(at, schedule.with_more(day, cartons)) == (cartons <= result)
+    }
+  }
+
   var accepted: Cartons = 0, refused = Int(schedule.cartons_left()) + 1
   while refused - accepted > 1 {
+    invariant accepted < refused <= schedule.cartons_left() + 1
+    invariant accepted == 0 or plan.accepts(at, schedule.with_more(day, accepted))
+    invariant refused > schedule.cartons_left()
+      or not plan.accepts(at, schedule.with_more(day, refused))
+
     cartons = (accepted + refused) / 2
     if plan.obstacle(at, schedule.plus(day, cartons)) is none {
       accepted = cartons
     } else {
       refused = cartons
+    }
+  }
+
+  prove every cartons: Cartons {
+    if cartons > 0 and schedule.can_add(day, cartons) {
+      plan.accepts(at, schedule.with_more(day, cartons)) == (cartons <= accepted)
+    }
+  } by {
+    if cartons <= accepted {
+      takes_part(plan, at, schedule.with_more(day, cartons), schedule.with_more(day, accepted))
+    } else {
+      takes_part(plan, at, schedule.with_more(day, refused), schedule.with_more(day, cartons))
     }
   }
 
@@ -35,9 +62,14 @@ pub fn most_cartons(plan: Plan, at: Size, schedule: Schedule, day: Day) -> Carto
 pub fn fill(edit plan: Plan) {
   claim plan.baseline == old plan.baseline and plan.pledges() == (old plan).pledges()
   claim no_lot_loses(old plan, plan) and keeps_to_limit(old plan, plan, 1)
+  claim is_full(plan)
 
-  for at in by_expiry(plan) {
+  order = by_expiry(plan)
+  for done, at in order {
+    invariant every it in order[..done] { not takes_one_more(plan.baseline, plan.schedules, it) }
+
     fuller = topped_up(plan, at, days_of(plan.schedules[at]))
+    proof stay_full(plan, at, fuller)
     if fuller.cartons() > plan.schedules[at].cartons() { adopt(edit plan, at, fuller) }
   }
 }
@@ -47,6 +79,7 @@ pub fn fill(edit plan: Plan) {
 pub fn improve_days(edit plan: Plan, days: [Day], limit: DeliveryLimit) {
   claim plan.baseline == old plan.baseline and plan.pledges() == (old plan).pledges()
   claim no_lot_loses(old plan, plan) and keeps_to_limit(old plan, plan, limit)
+  claim is_full(plan)
 
   for _ in 0..rounds {
     var has_changed = false
@@ -68,6 +101,7 @@ pub fn improve_days(edit plan: Plan, days: [Day], limit: DeliveryLimit) {
 pub fn make_way(edit plan: Plan, days: [Day]) -> List<Move> {
   claim plan.baseline == old plan.baseline and plan.pledges() == (old plan).pledges()
   claim no_lot_loses(old plan, plan) and keeps_to_limit(old plan, plan, 1)
+  claim if is_full(old plan) { is_full(plan) }
 
   var moves = List<Move>()
   loop {
@@ -96,6 +130,24 @@ pub spec fn keeps_to_limit(before: Plan, after: Plan, limit: Int) -> Bool {
   }
 }
 
+// No lot could send one more carton on any of its days.
+pub spec fn is_full(plan: Plan) -> Bool {
+  every at in 0..plan.schedules.size { not takes_one_more(plan.baseline, plan.schedules, at) }
+}
+
+spec fn takes_one_more(baseline: Stockpile, schedules: [Schedule], at: Int) -> Bool {
+  opaque
+
+  any day: Day { takes_one_on(baseline, schedules, at, day) }
+}
+
+spec fn takes_one_on(baseline: Stockpile, schedules: [Schedule], at: Int, day: Day) -> Bool {
+  0 <= at < schedules.size
+    and is_judged_on(schedules[at], day)
+    and cartons_in(schedules[at].deliveries) < schedules[at].pledge.cartons
+    and keeps_rules(baseline, schedules.with_item_at(at, schedules[at].with_more(day, 1)))
+}
+
 // The lots that this one has made way for. A move doesn't count if a later one took it back.
 pub fn helped_by(moves: [Move], mover: Size) -> List<Size> {
   var standing = List<Move>()
@@ -110,6 +162,8 @@ pub fn helped_by(moves: [Move], mover: Size) -> List<Size> {
 
 // Why one more carton of this lot can't go with its last delivery. It's none if all are taken.
 pub fn limit_of(plan: Plan, at: Size) -> Obstacle? {
+  claim if is_full(plan) { (result is none) == (plan.schedules[at].cartons_left() == 0) }
+
   schedule = plan.schedules[at]
   if schedule.cartons_left() == 0 { return none }
   plan.obstacle(at, schedule.plus(try days_of(schedule).last(), 1))
@@ -117,6 +171,9 @@ pub fn limit_of(plan: Plan, at: Size) -> Obstacle? {
 
 // The lots that expire first get the first call on the need and the space.
 fn by_expiry(plan: Plan) -> List<Size> {
+  claim every at in result { at < plan.schedules.size }
+  claim every at in 0..plan.schedules.size { result.has(at) }
+
   List
     .filled_by(plan.schedules.size, at => Size(at))
     .sorted_by(at => plan.schedules[at].pledge.expires)
@@ -143,6 +200,7 @@ fn can_add(plan: Plan, at: Size, schedule: Schedule, day: Day, cartons: Int) -> 
 
 fn adopt(edit plan: Plan, at: Size, schedule: Schedule) {
   claim plan.baseline == old plan.baseline and plan.pledges() == (old plan).pledges()
+  claim plan.schedules == (old plan.schedules).with_item_at(at, schedule)
 
   plan.adopt(at, schedule) catch _ { panic("the plan has just said that it would take this") }
 }
@@ -150,20 +208,35 @@ fn adopt(edit plan: Plan, at: Size, schedule: Schedule) {
 // A lot's schedule, with as many more cartons as would go on each of these days in turn.
 fn topped_up(plan: Plan, at: Size, days: [Day]) -> Schedule {
   proved require at < plan.schedules.size
-  proved require every day in days { is_judged_on(plan.schedules[at], day) }
-  claim result.deliveries.size <= max(1, plan.schedules[at].deliveries.size)
+  proved require every day: Day { days.has(day) == is_judged_on(plan.schedules[at], day) }
+  spec current = plan.schedules[at]
+  claim plan.accepts(at, result) and is_top_up(current, result)
+  claim not takes_one_more(plan.baseline, plan.schedules.with_item_at(at, result), at)
 
+  proof plan.is_sound()
   var schedule = copy plan.schedules[at]
-  for day in days {
-    invariant schedule.deliveries.size <= max(1, plan.schedules[at].deliveries.size)
-    invariant every other in days { is_judged_on(schedule, other) }
+  for done, day in days {
+    invariant plan.accepts(at, schedule) and is_top_up(current, schedule)
+    invariant every other in days[..done] {
+      not takes_one_on(plan.baseline, plan.schedules.with_item_at(at, schedule), at, other)
+    }
 
     if can_add(plan, at, schedule, day, 1) {
-      schedule = schedule.plus(day, most_cartons(plan, at, schedule, day))
+      cartons = most_cartons(plan, at, schedule, day)
+      proof tops_up(plan, at, schedule, day, cartons)
+      schedule = schedule.plus(day, cartons)
     }
   }
 
   schedule
+}
+
+// Whether `fuller` has the same days, and is the same schedule unless it has more cartons.
+spec fn is_top_up(schedule: Schedule, fuller: Schedule) -> Bool {
+  schedule.is_part_of(fuller)
+    and (every day: Day { is_judged_on(fuller, day) == is_judged_on(schedule, day) })
+    and fuller.deliveries.size <= max(1, schedule.deliveries.size)
+    and (fuller == schedule or cartons_in(fuller.deliveries) > cartons_in(schedule.deliveries))
 }
 
 // Tries both adding deliveries to the ones that the lot has, and starting it afresh.
@@ -299,6 +372,7 @@ fn fullest(plan: Plan, at: Size) -> Schedule {
 fn carry_out(edit plan: Plan, move: Move) {
   claim plan.baseline == old plan.baseline and plan.pledges() == (old plan).pledges()
   claim no_lot_loses(old plan, plan) and keeps_to_limit(old plan, plan, 1)
+  claim is_full(plan)
 
   moved = plan.schedules[move.mover].moved(move.from, move.to)
   adopt(edit plan, move.mover, moved)

@@ -31,6 +31,7 @@ pub type Schedule { pub readonly pledge: Pledge, pub readonly deliveries: List<D
   claim every delivery in @deliveries { @pledge.earliest <= delivery.day <= @pledge.latest }
   // The deliveries are in order, and no two are on one day.
   claim are_in_order(@deliveries)
+  claim @deliveries.size <= cartons_in(@deliveries)
 
 spec fn are_in_order(deliveries: [Delivery]) -> Bool {
   every later in 0..deliveries.size {
@@ -68,22 +69,51 @@ pub fn Schedule.cartons(self) -> Cartons { @deliveries.sum(delivery => Int(deliv
 
 pub fn Schedule.cartons_left(self) -> Cartons { @pledge.cartons - @cartons() }
 
+pub spec fn Schedule.can_add(self, day: Int, cartons: Int) -> Bool {
+  @pledge.earliest <= day <= @pledge.latest
+    and 0 <= cartons <= @pledge.cartons - cartons_in(@deliveries)
+}
+
+// What `plus` gives, for claims about cartons that the code hasn't added.
+pub spec fn Schedule.with_more(self, day: Day, cartons: Int) -> Schedule {
+  opaque
+
+  claim result.pledge == @pledge
+  claim if cartons == 0 { result == self }
+  claim if @can_add(day, cartons) { result.is_more(self, day, cartons) }
+
+  if cartons == 0 or not @can_add(day, cartons) { return self }
+  at = @deliveries.find_where(delivery => delivery.day >= day) else @deliveries.size
+  if at < @deliveries.size and @deliveries[at].day == day {
+    joined = Delivery { day, cartons: Cartons(@deliveries[at].cartons + cartons) }
+    return Schedule { pledge: @pledge, deliveries: @deliveries.with_item_at(at, joined) }
+  }
+
+  added = Delivery { day, cartons: Cartons(cartons) }
+  Schedule { pledge: @pledge, deliveries: @deliveries[..at] + [added] + @deliveries[at..] }
+}
+
+// Whether this is `before` with these cartons added on this day, and no other change.
+spec fn Schedule.is_more(self, before: Schedule, day: Day, cartons: Int) -> Bool {
+  cartons_in(@deliveries) == cartons_in(before.deliveries) + cartons
+    and @deliveries.size
+      == before.deliveries.size + (if cartons == 0 or before.delivers_on(day) { 0 } else { 1 })
+    and (every other: Day {
+      cartons_on(@deliveries, other)
+        == cartons_on(before.deliveries, other) + if other == day { cartons } else { 0 }
+    })
+    and every other: Day {
+      @delivers_on(other) == (before.delivers_on(other) or (other == day and cartons > 0))
+    }
+}
+
 // Adds some cartons to the delivery on that day, or else makes one for them.
 pub fn Schedule.plus(self, day: Day, cartons: Cartons) -> Schedule {
   require @pledge.earliest <= day <= @pledge.latest and cartons <= @cartons_left()
-  claim result.pledge == @pledge
-    and cartons_in(result.deliveries) == cartons_in(@deliveries) + cartons
-  claim every other: Day {
-    cartons_on(result.deliveries, other)
-      == cartons_on(@deliveries, other) + if other == day { Int(cartons) } else { 0 }
-  }
+  claim result.pledge == @pledge and result.is_more(self, day, cartons)
+  claim result == @with_more(day, cartons)
 
-  claim result.deliveries.size
-    == @deliveries.size + if cartons == 0 or @delivers_on(day) { 0 } else { 1 }
-  claim every other: Day {
-    result.delivers_on(other) == (@delivers_on(other) or (other == day and cartons > 0))
-  }
-
+  proof unfold @with_more(day, cartons)
   var deliveries = copy @deliveries
   at = deliveries.find_where(delivery => delivery.day >= day) else deliveries.size
   if at < deliveries.size and deliveries[at].day == day {
