@@ -234,7 +234,7 @@ spec fn Periods.batch_stands_for(self, short: Batch, daily: Batch) -> Bool {
     and @first_day(short.expires + 1) == daily.expires + 1
 }
 
-spec fn Periods.schedules_stand_for(self, short: [Schedule], daily: [Schedule]) -> Bool {
+pub spec fn Periods.schedules_stand_for(self, short: [Schedule], daily: [Schedule]) -> Bool {
   short.size == daily.size
     and every at in 0..short.size { @schedule_stands_for(short[at], daily[at]) }
 }

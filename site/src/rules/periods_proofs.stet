@@ -7,7 +7,7 @@ pub proof fn Periods.days_are_in_order(self) {
   }
 }
 
-proof fn Periods.same_rules(
+pub proof fn Periods.same_rules(
   self,
   short: Stockpile,
   daily: Stockpile,
@@ -316,4 +316,24 @@ proof fn Periods.same_place(
       @days_are_in_order()
     }
   }
+}
+
+// Cartons that are added to a period are added to its first day.
+pub proof fn Periods.same_addition(
+  self,
+  short: Schedule,
+  daily: Schedule,
+  period: Day,
+  day: Day,
+  cartons: Int,
+) {
+  require @schedule_stands_for(short, daily) and @first_day(period) == day
+  claim @schedule_stands_for(short.with_more(period, cartons), daily.with_more(day, cartons))
+
+  @days_are_in_order()
+  unfold short.with_more(period, cartons)
+  unfold daily.with_more(day, cartons)
+  prove short.can_add(period, cartons) == daily.can_add(day, cartons)
+  prove short.deliveries.find_where(it => it.day >= period)
+    == daily.deliveries.find_where(it => it.day >= day)
 }

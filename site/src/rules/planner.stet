@@ -4,7 +4,7 @@ import ./batch { Cartons, Day }
 import ./periods { Periods }
 import ./plan { Obstacle, Plan, keeps_rules, less_is_safe }
 import ./stockpile { Stockpile }
-import ./schedule { Schedule, cartons_in }
+import ./schedule { Pledge, Schedule, cartons_in }
 
 part planner_proofs
 
@@ -107,8 +107,8 @@ pub fn make_way(edit plan: Plan, days: [Day]) -> List<Move> {
   loop {
     moves_before = moves.size
     for at in by_expiry(plan) {
-      while best_move(plan, at, days) is some(move) {
-        carry_out(edit plan, move)
+      while best_move(plan, at, days) is some((move, moved)) {
+        carry_out(edit plan, move, moved)
         moves.push(move)
       }
     }
@@ -199,10 +199,18 @@ fn can_add(plan: Plan, at: Size, schedule: Schedule, day: Day, cartons: Int) -> 
 }
 
 fn adopt(edit plan: Plan, at: Size, schedule: Schedule) {
+  proved require plan.accepts(at, schedule)
   claim plan.baseline == old plan.baseline and plan.pledges() == (old plan).pledges()
   claim plan.schedules == (old plan.schedules).with_item_at(at, schedule)
 
-  plan.adopt(at, schedule) catch _ { panic("the plan has just said that it would take this") }
+  plan.adopt(at, schedule) catch _ { ruled_out("the plan has said that it would take this") }
+}
+
+// Every call of this has to be proved never to happen.
+fn ruled_out(why: Str) -> never {
+  proved require false
+
+  panic("{why}")
 }
 
 // A lot's schedule, with as many more cartons as would go on each of these days in turn.
@@ -212,17 +220,20 @@ fn topped_up(plan: Plan, at: Size, days: [Day]) -> Schedule {
   spec current = plan.schedules[at]
   claim plan.accepts(at, result) and is_top_up(current, result)
   claim not takes_one_more(plan.baseline, plan.schedules.with_item_at(at, result), at)
+  claim (result != current) == takes_one_more(plan.baseline, plan.schedules, at)
 
   proof plan.is_sound()
   var schedule = copy plan.schedules[at]
   for done, day in days {
     invariant plan.accepts(at, schedule) and is_top_up(current, schedule)
+    invariant schedule == current or takes_one_more(plan.baseline, plan.schedules, at)
     invariant every other in days[..done] {
       not takes_one_on(plan.baseline, plan.schedules.with_item_at(at, schedule), at, other)
     }
 
     if can_add(plan, at, schedule, day, 1) {
       cartons = most_cartons(plan, at, schedule, day)
+      prove schedule != current or takes_one_on(plan.baseline, plan.schedules, at, day)
       proof tops_up(plan, at, schedule, day, cartons)
       schedule = schedule.plus(day, cartons)
     }
@@ -242,7 +253,8 @@ spec fn is_top_up(schedule: Schedule, fuller: Schedule) -> Bool {
 // Tries both adding deliveries to the ones that the lot has, and starting it afresh.
 fn better_schedule(plan: Plan, at: Size, days: [Day], limit: DeliveryLimit) -> Schedule? {
   claim if result is some(better) {
-    cartons_in(better.deliveries) > cartons_in(plan.schedules[at].deliveries)
+    plan.accepts(at, better)
+      and cartons_in(better.deliveries) > cartons_in(plan.schedules[at].deliveries)
       and better.deliveries.size <= max(limit, plan.schedules[at].deliveries.size)
   }
 
@@ -260,6 +272,8 @@ fn better_schedule(plan: Plan, at: Size, days: [Day], limit: DeliveryLimit) -> S
 
 // The days that the donor could make, with the nearest to the one that they proposed first.
 fn days_to_try(schedule: Schedule, days: [Day]) -> List<Day> {
+  claim every day in result { is_tried(schedule.pledge, days, day) }
+
   pledge = schedule.pledge
   Set.of([pledge.proposed, pledge.earliest] + days)
     .keys()
@@ -267,9 +281,15 @@ fn days_to_try(schedule: Schedule, days: [Day]) -> List<Day> {
     .sorted_by(day => (day - pledge.proposed).abs())
 }
 
+spec fn is_tried(pledge: Pledge, days: [Day], day: Day) -> Bool {
+  pledge.earliest <= day <= pledge.latest
+    and (day == pledge.proposed or day == pledge.earliest or days.has(day))
+}
+
 // Adds the best delivery that's left, again and again, until the limit or until none is worth it.
 fn extend(plan: Plan, at: Size, start: Schedule, days: [Day], limit: DeliveryLimit) -> Schedule {
   claim result.deliveries.size <= max(limit, start.deliveries.size)
+  claim result == start or plan.accepts(at, result)
 
   var schedule = copy start
   while schedule.deliveries.size < limit and schedule.cartons_left() > 0 {
@@ -280,7 +300,9 @@ fn extend(plan: Plan, at: Size, start: Schedule, days: [Day], limit: DeliveryLim
 }
 
 fn with_best_delivery(plan: Plan, at: Size, schedule: Schedule, days: [Day]) -> Schedule? {
-  claim if result is some(longer) { longer.deliveries.size <= schedule.deliveries.size + 1 }
+  claim if result is some(longer) {
+    plan.accepts(at, longer) and longer.deliveries.size <= schedule.deliveries.size + 1
+  }
 
   var best: Schedule? = none, needed = worth_a_change(schedule) - schedule.cartons()
   for day in days {
@@ -298,26 +320,45 @@ fn worth_a_change(schedule: Schedule) -> Int {
   schedule.cartons() + max(1, min(schedule.cartons() / 20, schedule.cartons_left()))
 }
 
-// The move that adds most to the lot at `at`, if it's cut for want of room and any is worth it.
-fn best_move(plan: Plan, at: Size, days: [Day]) -> Move? {
+// The move that adds most to the lot at `at`, if it's cut for want of room and any is worth it. It
+// comes with the moved lot's new schedule.
+fn best_move(plan: Plan, at: Size, days: [Day]) -> (Move, Schedule)? {
+  // What's found on the condensed plan is true of the daily one.
+  claim if result is some((move, moved)) { makes_room(plan, move, moved) }
+
   if not is_short_of_room(plan, at) { return none }
 
   periods = Periods(plan, days)
   condensed = periods.condense(plan)
   cut = condensed.schedules[at]
-  var best: Move? = none, needed = worth_a_change(cut)
+  var best: (Move, Schedule)? = none, needed = worth_a_change(cut)
   for move in moves_to_try(plan, at, days) {
+    invariant needed > cartons_in(cut.deliveries)
+    invariant if best is some((found, its_schedule)) { makes_room(plan, found, its_schedule) }
+
     if needed > cut.pledge.cartons { break }
 
     var trial = copy condensed
-    moved = trial.schedules[move.mover].moved(periods.number(move.from), periods.number(move.to))
-    trial.adopt(move.mover, moved) catch _ { continue }
+    moved = plan.schedules[move.mover].moved(move.from, move.to)
+    trial.adopt(move.mover, periods.condense_schedule(moved)) catch _ { continue }
     if not might_reach(trial, at, needed) { continue }
     cartons = fullest(trial, at).cartons()
-    if cartons >= needed { (best, needed) = (move, cartons + 1) }
+    if cartons >= needed {
+      proof same_room(periods, condensed, plan, trial, move, moved)
+      (best, needed) = ((move, moved), cartons + 1)
+    }
   }
 
   best
+}
+
+// Whether the plan would take a moved lot's schedule, and then more of the lot that it's moved for.
+spec fn makes_room(plan: Plan, move: Move, moved: Schedule) -> Bool {
+  plan.accepts(move.mover, moved)
+    and move.helped != move.mover
+    and cartons_in(moved.deliveries) == cartons_in(plan.schedules[move.mover].deliveries)
+    and moved.deliveries.size <= plan.schedules[move.mover].deliveries.size
+    and takes_one_more(plan.baseline, plan.schedules.with_item_at(move.mover, moved), move.helped)
 }
 
 // Whether, on any of a lot's days, it's only room that stops one more carton.
@@ -330,6 +371,13 @@ fn is_short_of_room(plan: Plan, at: Size) -> Bool {
 
 // Every move of another lot's delivery, with those that end nearest its proposed day first.
 fn moves_to_try(plan: Plan, helped: Size, days: [Day]) -> List<Move> {
+  claim every move in result {
+    move.helped == helped
+      and move.mover != helped
+      and move.mover < plan.schedules.size
+      and is_tried(plan.schedules[move.mover].pledge, days, move.to)
+  }
+
   var moves = List<Move>()
   for mover, schedule in plan.schedules {
     if mover == helped { continue }
@@ -356,8 +404,10 @@ fn might_reach(plan: Plan, at: Size, cartons: Int) -> Bool {
 // since an early carton can keep bulkier stock on the shelf, and so cost several later ones.
 fn fullest(plan: Plan, at: Size) -> Schedule {
   claim cartons_in(result.deliveries) >= cartons_in(plan.schedules[at].deliveries)
-  claim result.deliveries.size <= max(1, plan.schedules[at].deliveries.size)
+  claim plan.accepts(at, result) and is_top_up(plan.schedules[at], result)
+  claim (result != plan.schedules[at]) == takes_one_more(plan.baseline, plan.schedules, at)
 
+  proof plan.is_sound()
   days = days_of(plan.schedules[at])
   var best = copy plan.schedules[at]
   for first in days {
@@ -369,16 +419,16 @@ fn fullest(plan: Plan, at: Size) -> Schedule {
 }
 
 // The lot that a move is for gets the room first, and the others get what it leaves.
-fn carry_out(edit plan: Plan, move: Move) {
+fn carry_out(edit plan: Plan, move: Move, moved: Schedule) {
+  proved require makes_room(plan, move, moved)
   claim plan.baseline == old plan.baseline and plan.pledges() == (old plan).pledges()
   claim no_lot_loses(old plan, plan) and keeps_to_limit(old plan, plan, 1)
   claim is_full(plan)
 
-  moved = plan.schedules[move.mover].moved(move.from, move.to)
   adopt(edit plan, move.mover, moved)
   fuller = fullest(plan, move.helped)
   if fuller.cartons() == plan.schedules[move.helped].cartons() {
-    panic("the move added cartons when it was tried")
+    ruled_out("the move added cartons when it was tried")
   }
 
   adopt(edit plan, move.helped, fuller)

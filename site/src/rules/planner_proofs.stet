@@ -95,3 +95,45 @@ proof fn tops_up(plan: Plan, at: Int, schedule: Schedule, day: Day, cartons: Car
     still_refused(plan.baseline, before, at, fuller, at, other)
   }
 }
+
+// Room that a move frees in the condensed plan is there in the daily one too.
+proof fn same_room(
+  periods: Periods,
+  short: Plan,
+  daily: Plan,
+  trial: Plan,
+  move: Move,
+  moved: Schedule,
+) {
+  require periods.plan_stands_for(short, daily) and move.mover < daily.schedules.size
+  require trial.baseline == short.baseline
+
+  spec after = daily.schedules.with_item_at(move.mover, moved)
+
+  require periods.schedules_stand_for(trial.schedules, after)
+  require takes_one_more(trial.baseline, trial.schedules, move.helped)
+
+  claim keeps_rules(daily.baseline, after) and takes_one_more(daily.baseline, after, move.helped)
+
+  at = move.helped
+  trial.is_sound()
+  periods.same_rules(trial.baseline, daily.baseline, trial.schedules, after)
+  unfold takes_one_more(trial.baseline, trial.schedules, at)
+  prove every period: Day {
+    if takes_one_on(trial.baseline, trial.schedules, at, period) {
+      takes_one_more(daily.baseline, after, at)
+    }
+  } by {
+    prove is_judged_on(after[at], periods.first_day(period))
+    day = Day(periods.first_day(period))
+    (short_more, more) = (trial.schedules[at].with_more(period, 1), after[at].with_more(day, 1))
+    periods.same_addition(trial.schedules[at], after[at], period, day, 1)
+    periods.same_rules(
+      trial.baseline,
+      daily.baseline,
+      trial.schedules.with_item_at(at, short_more),
+      after.with_item_at(at, more),
+    )
+    prove takes_one_on(daily.baseline, after, at, day)
+  }
+}
