@@ -79,6 +79,9 @@ pub fn assess(
   // No lot is split into more deliveries than the donor chose.
   claim every advice in result.advice { advice.schedule.deliveries.size <= limit }
 
+  // The search always comes to an end.
+  claim terminates
+
   (weighed, pledges) = with_pledges(lots, calendar)
   var plan = Plan.empty(baseline, pledges) else panic("the ministry's own stock fits")
   planner.fill(edit plan)

@@ -62,7 +62,7 @@ pub fn most_cartons(plan: Plan, at: Size, schedule: Schedule, day: Day) -> Carto
 pub fn fill(edit plan: Plan) {
   claim plan.baseline == old plan.baseline and plan.pledges() == (old plan).pledges()
   claim no_lot_loses(old plan, plan) and keeps_to_limit(old plan, plan, 1)
-  claim is_full(plan)
+  claim is_full(plan) and kept_back(plan) <= kept_back(old plan)
 
   order = by_expiry(plan)
   for done, at in order {
@@ -80,6 +80,7 @@ pub fn improve_days(edit plan: Plan, days: [Day], limit: DeliveryLimit) {
   claim plan.baseline == old plan.baseline and plan.pledges() == (old plan).pledges()
   claim no_lot_loses(old plan, plan) and keeps_to_limit(old plan, plan, limit)
   claim is_full(plan)
+  claim terminates
 
   for _ in 0..rounds {
     var has_changed = false
@@ -102,12 +103,23 @@ pub fn make_way(edit plan: Plan, days: [Day]) -> List<Move> {
   claim plan.baseline == old plan.baseline and plan.pledges() == (old plan).pledges()
   claim no_lot_loses(old plan, plan) and keeps_to_limit(old plan, plan, 1)
   claim if is_full(old plan) { is_full(plan) }
+  claim terminates
 
   var moves = List<Move>()
   loop {
+    decreases kept_back(plan)
+
+    spec kept_before = kept_back(plan)
     moves_before = moves.size
     for at in by_expiry(plan) {
+      invariant moves.size >= moves_before
+        and kept_back(plan) <= kept_before - (moves.size - moves_before)
+
       while best_move(plan, at, days) is some((move, moved)) {
+        invariant moves.size >= moves_before
+          and kept_back(plan) <= kept_before - (moves.size - moves_before)
+        decreases kept_back(plan)
+
         carry_out(edit plan, move, moved)
         moves.push(move)
       }
@@ -115,6 +127,12 @@ pub fn make_way(edit plan: Plan, days: [Day]) -> List<Move> {
 
     if moves.size == moves_before { return moves }
   }
+}
+
+spec fn kept_back(plan: Plan) -> Int {
+  claim result >= 0
+
+  plan.schedules.sum(schedule => schedule.pledge.cartons - cartons_in(schedule.deliveries))
 }
 
 pub spec fn no_lot_loses(before: Plan, after: Plan) -> Bool {
@@ -293,6 +311,8 @@ fn extend(plan: Plan, at: Size, start: Schedule, days: [Day], limit: DeliveryLim
 
   var schedule = copy start
   while schedule.deliveries.size < limit and schedule.cartons_left() > 0 {
+    decreases schedule.pledge.cartons - cartons_in(schedule.deliveries)
+
     schedule = with_best_delivery(plan, at, schedule, days) else break
   }
 
@@ -301,7 +321,10 @@ fn extend(plan: Plan, at: Size, start: Schedule, days: [Day], limit: DeliveryLim
 
 fn with_best_delivery(plan: Plan, at: Size, schedule: Schedule, days: [Day]) -> Schedule? {
   claim if result is some(longer) {
-    plan.accepts(at, longer) and longer.deliveries.size <= schedule.deliveries.size + 1
+    plan.accepts(at, longer)
+      and longer.pledge == schedule.pledge
+      and cartons_in(longer.deliveries) > cartons_in(schedule.deliveries)
+      and longer.deliveries.size <= schedule.deliveries.size + 1
   }
 
   var best: Schedule? = none, needed = worth_a_change(schedule) - schedule.cartons()
@@ -423,7 +446,7 @@ fn carry_out(edit plan: Plan, move: Move, moved: Schedule) {
   proved require makes_room(plan, move, moved)
   claim plan.baseline == old plan.baseline and plan.pledges() == (old plan).pledges()
   claim no_lot_loses(old plan, plan) and keeps_to_limit(old plan, plan, 1)
-  claim is_full(plan)
+  claim is_full(plan) and kept_back(plan) < kept_back(old plan)
 
   adopt(edit plan, move.mover, moved)
   fuller = fullest(plan, move.helped)
