@@ -1,6 +1,8 @@
 // A period is a run of days in which nothing arrives after the first, or expires before the last.
 // Its need can be met all at once, and the stores are fullest on its first morning. So a plan that
 // has one day for each period takes just the same deliveries, and is far quicker to try them on.
+must only panic explicitly
+
 import ./batch { Batch, Day, Units }
 import ./catalog { Store, Supply }
 import ./forecast { Forecast }
@@ -104,6 +106,7 @@ pub fn Periods.number(self, day: Day) -> Day {
   claim if @start_on(day) { @first_day(result) == day }
   claim if @start_on(day + 1) { @first_day(result + 1) == day + 1 }
 
+  prove every at, start in @starts { at <= start }
   count = @starts.size - 1
   if day < 0 { return day }
   if day >= @starts[count] { return count + day - @starts[count] }
@@ -115,12 +118,22 @@ pub fn Periods.condense(self, plan: Plan) -> Plan {
   proved require @suit(plan)
   claim @plan_stands_for(result, plan)
 
-  forecasts = plan.baseline.forecasts.map(forecast => @condense_forecast(forecast))
-  baseline = Stockpile(@starts.size - 1, forecasts, plan.baseline.capacities)
+  baseline = @condense_stockpile(plan.baseline)
   schedules = plan.schedules.map(schedule => @condense_schedule(schedule))
   proof plan.is_sound()
   proof @same_rules(baseline, plan.baseline, schedules, plan.schedules)
   Plan.of(baseline, schedules)
+}
+
+fn Periods.condense_stockpile(self, daily: Stockpile) -> Stockpile {
+  proved require daily.days == @end()
+  proved require every forecast in daily.forecasts { @suit_stock(forecast.stock) }
+  claim @stockpile_stands_for(result, daily)
+  claim every forecast in result.forecasts { forecast.gifts.is_empty() }
+
+  var forecasts = List<Forecast>()
+  for forecast in daily.forecasts { forecasts.push(@condense_forecast(forecast)) }
+  Stockpile(@starts.size - 1, forecasts, daily.capacities)
 }
 
 fn Periods.condense_forecast(self, forecast: Forecast) -> Forecast {
@@ -135,7 +148,8 @@ fn Periods.condense_forecast(self, forecast: Forecast) -> Forecast {
 
   needed = List.filled_by(
     @starts.size - 1,
-    at => Units(forecast.needed[@starts[at]..@starts[at + 1]].sum(units => Int(units))),
+    at => Units.of(forecast.needed[@starts[at]..@starts[at + 1]].sum(units => Int(units)))
+      else panic("the ministry needs under a billion units in a period"),
   )
 
   Forecast.play(stock, [], needed)

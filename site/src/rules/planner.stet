@@ -1,5 +1,7 @@
 // Searches for a good plan. It only proposes: Plan decides, so a slip here could make a
 // recommendation smaller than it might be, but never unsafe.
+must only panic explicitly
+
 import ./batch { Cartons, Day }
 import ./periods { Periods }
 import ./plan { Obstacle, Plan, keeps_rules, less_is_safe }
@@ -21,6 +23,7 @@ pub data Move { mover: Size, from: Day, to: Day, helped: Size }
 // Returns the most cartons that could be added to a schedule on this day, for the pledge at `at`.
 // If some cartons are refused then so are any more, which is why a binary search works.
 pub fn most_cartons(plan: Plan, at: Size, schedule: Schedule, day: Day) -> Cartons {
+  proved require is_for(plan, at, schedule) and schedule.can_add(day, 0)
   claim result <= schedule.cartons_left()
   claim every cartons: Cartons {
     if cartons > 0 and schedule.can_add(day, cartons) {
@@ -129,6 +132,10 @@ pub fn make_way(edit plan: Plan, days: [Day]) -> List<Move> {
   }
 }
 
+spec fn is_for(plan: Plan, at: Size, schedule: Schedule) -> Bool {
+  at < plan.schedules.size and schedule.pledge == plan.schedules[at].pledge
+}
+
 spec fn kept_back(plan: Plan) -> Int {
   claim result >= 0
 
@@ -180,6 +187,7 @@ pub fn helped_by(moves: [Move], mover: Size) -> List<Size> {
 
 // Why one more carton of this lot can't go with its last delivery. It's none if all are taken.
 pub fn limit_of(plan: Plan, at: Size) -> Obstacle? {
+  proved require at < plan.schedules.size
   claim if is_full(plan) { (result is none) == (plan.schedules[at].cartons_left() == 0) }
 
   schedule = plan.schedules[at]
@@ -206,6 +214,8 @@ spec fn is_judged_on(schedule: Schedule, day: Int) -> Bool {
 }
 
 fn days_of(schedule: Schedule) -> List<Day> {
+  claim result.size > 0
+
   claim every day: Day { result.has(day) == is_judged_on(schedule, day) }
 
   if schedule.deliveries.is_empty() { return [schedule.pledge.proposed] }
@@ -213,6 +223,8 @@ fn days_of(schedule: Schedule) -> List<Day> {
 }
 
 fn can_add(plan: Plan, at: Size, schedule: Schedule, day: Day, cartons: Int) -> Bool {
+  proved require is_for(plan, at, schedule) and schedule.can_add(day, 0) and cartons > 0
+
   cartons <= schedule.cartons_left() and plan.obstacle(at, schedule.plus(day, cartons)) is none
 }
 
@@ -270,6 +282,7 @@ spec fn is_top_up(schedule: Schedule, fuller: Schedule) -> Bool {
 
 // Tries both adding deliveries to the ones that the lot has, and starting it afresh.
 fn better_schedule(plan: Plan, at: Size, days: [Day], limit: DeliveryLimit) -> Schedule? {
+  proved require at < plan.schedules.size
   claim if result is some(better) {
     plan.accepts(at, better)
       and cartons_in(better.deliveries) > cartons_in(plan.schedules[at].deliveries)
@@ -306,6 +319,8 @@ spec fn is_tried(pledge: Pledge, days: [Day], day: Day) -> Bool {
 
 // Adds the best delivery that's left, again and again, until the limit or until none is worth it.
 fn extend(plan: Plan, at: Size, start: Schedule, days: [Day], limit: DeliveryLimit) -> Schedule {
+  proved require is_for(plan, at, start)
+  proved require every day in days { start.can_add(day, 0) }
   claim result.deliveries.size <= max(limit, start.deliveries.size)
   claim result == start or plan.accepts(at, result)
 
@@ -320,6 +335,8 @@ fn extend(plan: Plan, at: Size, start: Schedule, days: [Day], limit: DeliveryLim
 }
 
 fn with_best_delivery(plan: Plan, at: Size, schedule: Schedule, days: [Day]) -> Schedule? {
+  proved require is_for(plan, at, schedule)
+  proved require every day in days { schedule.can_add(day, 0) }
   claim if result is some(longer) {
     plan.accepts(at, longer)
       and longer.pledge == schedule.pledge
@@ -346,6 +363,8 @@ fn worth_a_change(schedule: Schedule) -> Int {
 // The move that adds most to the lot at `at`, if it's cut for want of room and any is worth it. It
 // comes with the moved lot's new schedule.
 fn best_move(plan: Plan, at: Size, days: [Day]) -> (Move, Schedule)? {
+  proved require at < plan.schedules.size
+
   // What's found on the condensed plan is true of the daily one.
   claim if result is some((move, moved)) { makes_room(plan, move, moved) }
 
@@ -386,6 +405,8 @@ spec fn makes_room(plan: Plan, move: Move, moved: Schedule) -> Bool {
 
 // Whether, on any of a lot's days, it's only room that stops one more carton.
 fn is_short_of_room(plan: Plan, at: Size) -> Bool {
+  proved require at < plan.schedules.size
+
   schedule = plan.schedules[at]
   schedule.cartons_left() > 0
     and days_of(schedule)
@@ -417,6 +438,9 @@ fn moves_to_try(plan: Plan, helped: Size, days: [Day]) -> List<Move> {
 // A quick test that most moves fail: to come to this many cartons, a lot needs at least one of its
 // days to take an even share of the extra ones.
 fn might_reach(plan: Plan, at: Size, cartons: Int) -> Bool {
+  proved require at < plan.schedules.size
+  proved require cartons > cartons_in(plan.schedules[at].deliveries)
+
   schedule = plan.schedules[at]
   days = days_of(schedule)
   share = (cartons - schedule.cartons()).ceil_div(days.size)
@@ -426,6 +450,7 @@ fn might_reach(plan: Plan, at: Size, cartons: Int) -> Bool {
 // The most that a lot can be topped up on the days that it has. Each gets a turn at going first,
 // since an early carton can keep bulkier stock on the shelf, and so cost several later ones.
 fn fullest(plan: Plan, at: Size) -> Schedule {
+  proved require at < plan.schedules.size
   claim cartons_in(result.deliveries) >= cartons_in(plan.schedules[at].deliveries)
   claim plan.accepts(at, result) and is_top_up(plan.schedules[at], result)
   claim (result != plan.schedules[at]) == takes_one_more(plan.baseline, plan.schedules, at)
