@@ -1,7 +1,7 @@
 import json
 import test_tabs { BrowserTab, css, wait }
 import ./rules/donation { Donation }
-import ./rules/fixtures { lot_of }
+import ./rules/fixtures { date, lot_of }
 import ./rules/full_offers
 import ./rules/lot { Lot }
 import ./rules/planner { DeliveryLimit }
@@ -47,4 +47,32 @@ test "in a long offer the preview catches up once the typing pauses, and saving 
   tab.type("Cartons", "7")
   tab.click("Save lot")
   expect tab.texts(css(".headline")) == ["All 97 cartons can be put to use."]
+}
+
+// The count before the word "carton", in the part of a line that follows a lot's number.
+fn cartons_in_line(line: Str, lot: Lot, separator: Str) -> Int {
+  rest = line.cut_text(" {lot.code}{separator}").1 else return 0
+  rest.cut(' ').0.replace(",", "").to_int() else panic("a count comes first")
+}
+
+test "the copied offer either delivers or keeps back every carton of every lot" {
+  var lots = full_offers.draw_offer(each(full_offers.Style.usual, :one_store), 1)
+  lots[0] = Lot { ..lots[0], arrives: date("2027-01-07") }
+  tab = open_with(lots, limit: 3)
+  tab.click("Final offer")
+  tab.click("Copy as text")
+  lines = (tab.copied() else "").lines()
+
+  var total = 0
+  for lot in lots {
+    delivered = lines.sum(line => cartons_in_line(line, lot, ", "))
+    kept_back = lines.sum(line => cartons_in_line(line, lot, ": "))
+    expect (lot.code, delivered + kept_back) == (lot.code, Int(lot.cartons))
+    total += delivered
+  }
+
+  rows = tab.count(css("tbody tr"))
+  expect lines[2]
+    == "We offer the Maravel Ministry of Health {total.with_commas()} cartons, in {rows} deliveries."
+  expect lines.count(line => line.contains(". Expires ")) == rows
 }

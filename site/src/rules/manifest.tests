@@ -1,5 +1,7 @@
-import ./fixtures { lot_of }
-import ./full_offers { weigh }
+import ./fixtures { january, lot_of }
+import ./full_offers { Style, draw_offer, weigh }
+import ./ministry
+import ./planner { DeliveryLimit }
 
 fn read_back(lots: [Lot]) -> List<List<Text>> {
   csv.rows(as_csv(shipments(weigh(lots))), ',').map(row => row.map(csv.unescape_formula))
@@ -43,4 +45,33 @@ test "a lot that's left out, or not wanted, has no row and shifts no other's" {
 test "a lot that's brought forward still has 14 days' notice" {
   lot = lot_of(:dressings, 300, "2027-03-15", "2027-03-31", timing: :flexible)
   expect shipments(weigh([lot])).map(it => "{it.date}") == ["2027-01-22"]
+}
+
+type DaysLater = Int where 0 <= it <= 400
+
+// This is the ministry's side: it has only the CSV, and goes by real dates.
+test "a saved offer can be reopened on any day, and its CSV keeps to what the donor entered" (
+  style: Style,
+  seed: u64,
+  later: DaysLater,
+  limit: DeliveryLimit,
+) {
+  today = january().today.plus_days(later) else panic("that's a date")
+  (calendar, lots) = (Calendar { today }, draw_offer(style, seed)[..6])
+  found = assessment.assess(calendar, ministry.stockpile(calendar), lots, limit)
+  rows = csv.rows(as_csv(shipments(found)), ',')[1..]
+
+  for lot in lots {
+    its_rows = rows.filter(row => row[2] == lot.code)
+    expect its_rows.size <= if lot.arrives < today { 0 } else { Int(limit) }
+    expect its_rows.sum(row => row[3].to_int() else panic("that's a count")) <= lot.cartons
+    for row in its_rows {
+      date = Date.parse(row[0]) else panic("that's a date")
+      expect today <= date and date <= lot.expires and date <= calendar.last_date()
+      if date != lot.arrives { expect lot.timing != :fixed }
+      if date < lot.arrives {
+        expect lot.timing == :flexible and time.days_between(today, date) >= 14
+      }
+    }
+  }
 }
