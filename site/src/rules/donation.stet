@@ -41,6 +41,12 @@ pub fn Donation.example(calendar: Calendar) -> Donation {
 pub fn Donation.add(edit self, lots: [Lot]) {
   claim fails == (old @lots.size + lots.size > max_lots)
   claim @lots.size == old @lots.size + if succeeds { lots.size } else { 0 }
+  claim (old @lots).is_prefix_of(@lots)
+  claim if succeeds {
+    every at, lot in lots {
+      @lots[old @lots.size + at] == Lot { ..lot, id: Int(old @next_id + at) }
+    }
+  }
 
   if @lots.size + lots.size > max_lots { fail TooManyLots {} }
   for lot in lots {
@@ -54,6 +60,15 @@ pub fn Donation.add(edit self, lots: [Lot]) {
 // Replaces the lot that has this id. If there's none, as when another tab has removed it, it's
 // added.
 pub fn Donation.put(edit self, lot: Lot) {
+  // No other lot is lost or changed.
+  claim every other in old @lots { other.id == lot.id or @lots.has(other) }
+  claim if (old @lots).any(other => other.id == lot.id) {
+    succeeds and @lots.has(lot) and @lots.size == old @lots.size
+  } else {
+    fails == (old @lots.size == max_lots)
+      and (fails or @lots == old @lots + [Lot { ..lot, id: old @next_id }])
+  }
+
   at = @lots.find_where(other => other.id == lot.id) else return @add([lot])
   @lots[at] = lot
   @is_example = false
@@ -61,6 +76,9 @@ pub fn Donation.put(edit self, lot: Lot) {
 
 // Returns the lots that were removed.
 pub fn Donation.remove(edit self, ids: [Int]) -> List<Lot> {
+  claim result == (old @lots).filter(lot => ids.has(lot.id))
+  claim @lots == (old @lots).filter(lot => not ids.has(lot.id))
+
   removed = @lots.filter(lot => ids.has(lot.id))
   @lots.retain(lot => not ids.has(lot.id))
   @is_example = false
@@ -69,6 +87,14 @@ pub fn Donation.remove(edit self, ids: [Int]) -> List<Lot> {
 
 // Puts removed lots back where they were. Ids are given out in order, so that's by their ids.
 pub fn Donation.restore(edit self, lots: [Lot]) {
+  // Undo never loses or overwrites a lot that's been saved since.
+  claim every lot in old @lots { @lots.has(lot) }
+  claim every lot in @lots { (old @lots).has(lot) or lots.has(lot) }
+  claim fails == (old @lots.size + lots.size > max_lots)
+  claim if succeeds {
+    every lot in lots { lot.id >= @next_id or @lots.any(it => it.id == lot.id) }
+  }
+
   if @lots.size + lots.size > max_lots { fail TooManyLots {} }
   for lot in lots {
     if lot.id < @next_id and not @lots.any(other => other.id == lot.id) { @lots.push(lot) }
