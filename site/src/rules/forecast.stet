@@ -123,14 +123,12 @@ proof fn draws_by_formula(
   require leaves(ahead, needed, before) and track.is_drawn_from(before, after)
   claim is_drawn_after(ahead, track, needed) and leaves(ahead + [track.batch], needed, after)
 
-  unfold leaves(ahead, needed, before)
   prove every day in 0..=needed.size {
     track.used[..day].sum() == formula.used_before(ahead, track.batch, needed, day)
       and after[..day].sum() == formula.unmet_before(ahead + [track.batch], needed, day)
   } by {
+    // This is where the days are added up into runs.
     track.adds_up(before, after, day)
     formula.starts_at_zero(ahead, needed, track.batch.arrives)
-    formula.starts_at_zero(ahead, needed, min(day, track.batch.expires + 1))
-    prove (ahead + [track.batch])[..ahead.size] == ahead
   }
 }

@@ -61,14 +61,9 @@ pub proof fn more_meets_more(few: [Batch], many: [Batch], needed: [Units]) {
     rest = many[..many.size - 1]
     if is_within(few, rest) {
       more_meets_more(few, rest, needed)
-      one_more(few, rest, last, needed)
     } else {
       more_meets_more(few[..few.size - 1], rest, needed)
-      one_more_each(few[..few.size - 1], rest, few[few.size - 1], last, needed)
-      prove few == few[..few.size - 1] + [few[few.size - 1]]
     }
-
-    prove many == rest + [last]
   }
 }
 
@@ -82,21 +77,6 @@ pub spec fn leaves_no_more(few: [Batch], many: [Batch], needed: [Units]) -> Bool
       }
     }
   }
-}
-
-proof fn one_more(few: [Batch], many: [Batch], batch: Batch, needed: [Units]) {
-  require leaves_no_more(few, many, needed)
-  claim leaves_no_more(few, many + [batch], needed)
-
-  prove (many + [batch])[..many.size] == many
-}
-
-proof fn one_more_each(few: [Batch], many: [Batch], piece: Batch, whole: Batch, needed: [Units]) {
-  require leaves_no_more(few, many, needed) and is_part_of(piece, whole)
-  claim leaves_no_more(few + [piece], many + [whole], needed)
-
-  prove piece.units() <= whole.units()
-  prove (many + [whole])[..many.size] == many and (few + [piece])[..few.size] == few
 }
 
 // With more batches ahead of it, or more in it, a batch has at least as much left on any day.
@@ -113,8 +93,6 @@ pub proof fn more_leaves_more(
     <= piece.units() - used_before(few, piece, needed, day)
     <= whole.units() - used_before(many, whole, needed, day)
 
-  prove piece.units() <= whole.units()
-
   more_meets_more(few, many, needed)
 }
 
@@ -127,7 +105,6 @@ pub proof fn more_takes_more(few: [Batch], many: [Batch], needed: [Units], store
     rest = many[..many.size - 1]
     if is_within(few, rest) {
       more_takes_more(few, rest, needed, store, day)
-      fewer_take_less(whole.packing, 0, held_on(rest, whole, needed, day))
     } else {
       (ahead, piece) = (few[..few.size - 1], few[few.size - 1])
       more_takes_more(ahead, rest, needed, store, day)
@@ -142,7 +119,7 @@ pub proof fn more_takes_more(few: [Batch], many: [Batch], needed: [Units], store
 }
 
 // What's been used of a batch only grows with time.
-pub proof fn only_goes_down(ahead: [Batch], batch: Batch, needed: [Units], from: Int, to: Int) {
+pub proof fn use_only_grows(ahead: [Batch], batch: Batch, needed: [Units], from: Int, to: Int) {
   require from <= to and Int.min_value() <= from and to <= Int.max_value()
   claim used_before(ahead, batch, needed, from) <= used_before(ahead, batch, needed, to)
 

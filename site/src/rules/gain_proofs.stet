@@ -73,9 +73,7 @@ pub proof fn lost_by_formula(tracks: [Track], needed: [Units]) {
   if tracks.last() is some(last) {
     ahead = tracks[..tracks.size - 1]
     unfold follows_formula(tracks, needed)
-    unfold is_drawn_after(batches_of(ahead), last, needed)
     lost_by_formula(ahead, needed)
-    prove batches_of(tracks)[..ahead.size] == batches_of(ahead)
     prove last.used[..needed.size] == last.used
   }
 }
@@ -114,7 +112,6 @@ proof fn more_gifts(before: Forecast, after: Forecast) {
   more = after.gifts[before.gifts.size..]
   prove after.stock + after.gifts == before.stock + before.gifts + more
   queue.is_within_itself(before.stock + before.gifts)
-  queue.within_joined(before.stock + before.gifts, before.stock + before.gifts, [], more)
   queue.keeps_its_order(before.stock + before.gifts, after.stock + after.gifts)
   formula.more_meets_more(few, many, needed)
   formula.starts_at_zero(few, needed, 0)

@@ -18,7 +18,6 @@ pub proof fn Periods.same_rules(
   claim keeps_rules(short, short_schedules) == keeps_rules(daily, schedules)
 
   unfold keeps_rules(short, short_schedules)
-  unfold keeps_rules(daily, schedules)
   prove short.days == short.forecast(:gloves).needed.size
     and daily.days == daily.forecast(:gloves).needed.size
   prove every supply: Supply {
@@ -27,6 +26,8 @@ pub proof fn Periods.same_rules(
   } by {
     (short_need, need) = (short.forecast(supply).needed, daily.forecast(supply).needed)
     @same_queue(short, daily, short_schedules, schedules, supply)
+
+    // The ministry's waste with no gifts has to match too.
     @same_queue(short, daily, [], [], supply)
     @same_losses(
       queue_of(short, short_schedules, supply),
@@ -37,6 +38,7 @@ pub proof fn Periods.same_rules(
     @same_losses(queue_of(short, [], supply), queue_of(daily, [], supply), short_need, need)
   }
 
+  // Each morning of the condensed plan is a morning of the daily one.
   prove every store: Store {
     every period in 0..short.days {
       0 <= @first_day(period) < daily.days
@@ -47,6 +49,7 @@ pub proof fn Periods.same_rules(
     @same_load(short, daily, short_schedules, schedules, store, period, @first_day(period))
   }
 
+  // No other morning is fuller than its period's first.
   if keeps_rules(short, short_schedules) {
     prove every store: Store {
       every day in 0..daily.days {
@@ -55,7 +58,6 @@ pub proof fn Periods.same_rules(
     } by {
       period = @period_of(day, short.days)
       @same_load(short, daily, short_schedules, schedules, store, period, day)
-      prove liters_with(short, short_schedules, store, period) <= short.capacity(store)
     }
   }
 }
@@ -150,13 +152,11 @@ proof fn Periods.same_liters(
     last = daily.size - 1
     @same_liters(short[..last], daily[..last], short_need, need, store, period, day)
     @same_use(short[..last], daily[..last], short[last], daily[last], short_need, need, period)
-    @days_are_in_order()
-    formula.only_goes_down(daily[..last], daily[last], need, @first_day(period), day)
+    formula.use_only_grows(daily[..last], daily[last], need, @first_day(period), day)
     (condensed, held) = (
       formula.held_on(short[..last], short[last], short_need, period),
       formula.held_on(daily[..last], daily[last], need, day),
     )
-    prove held <= condensed and (day != @first_day(period) or held == condensed)
     formula.fewer_take_less(daily[last].packing, held, condensed)
   }
 }
@@ -187,7 +187,6 @@ proof fn Periods.same_losses(
       need,
       short_need.size,
     )
-    prove (short[last].expires < short_need.size) == (daily[last].expires < need.size)
   }
 }
 
@@ -226,6 +225,8 @@ proof fn Periods.same_unmet(
 
   if daily.size > 0 {
     last = daily.size - 1
+
+    // The batches ahead leave the same need, and the last one meets as much of it.
     @same_unmet(short[..last], daily[..last], short_need, need, period)
     @same_use(short[..last], daily[..last], short[last], daily[last], short_need, need, period)
   } else {
@@ -270,14 +271,6 @@ proof fn Periods.same_gifts(self, short: [Schedule], daily: [Schedule], supply: 
   if daily.size > 0 {
     last = daily.size - 1
     @same_gifts(short[..last], daily[..last], supply)
-    prove @batches_stand_for(
-      schedule.brought_by([short[last]], supply),
-      schedule.brought_by([daily[last]], supply),
-    )
-    prove schedule.brought_by(short, supply)
-      == schedule.brought_by(short[..last], supply) + schedule.brought_by([short[last]], supply)
-    prove schedule.brought_by(daily, supply)
-      == schedule.brought_by(daily[..last], supply) + schedule.brought_by([daily[last]], supply)
   }
 }
 
@@ -312,9 +305,7 @@ proof fn Periods.same_place(
   if daily.size > 0 {
     last = daily.size - 1
     @same_place(short[..last], daily[..last], short_batch, batch)
-    prove queue.goes_before(short_batch, short[last]) == queue.goes_before(batch, daily[last]) by {
-      @days_are_in_order()
-    }
+    prove queue.goes_before(short_batch, short[last]) == queue.goes_before(batch, daily[last])
   }
 }
 
@@ -331,9 +322,6 @@ pub proof fn Periods.same_addition(
   claim @schedule_stands_for(short.with_more(period, cartons), daily.with_more(day, cartons))
 
   @days_are_in_order()
-  unfold short.with_more(period, cartons)
-  unfold daily.with_more(day, cartons)
-  prove short.can_add(period, cartons) == daily.can_add(day, cartons)
   prove short.deliveries.find_where(it => it.day >= period)
     == daily.deliveries.find_where(it => it.day >= day)
 }

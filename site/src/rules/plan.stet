@@ -114,8 +114,6 @@ pub proof fn less_is_safe(baseline: Stockpile, schedules: [Schedule], fuller: [S
   require schedule.are_part_of(schedules, fuller)
   claim if keeps_rules(baseline, fuller) { keeps_rules(baseline, schedules) }
 
-  unfold keeps_rules(baseline, schedules)
-  unfold keeps_rules(baseline, fuller)
   prove every supply: Supply {
     if would_waste_nothing(baseline, fuller, supply) {
       would_waste_nothing(baseline, schedules, supply)
@@ -153,6 +151,11 @@ pub proof fn arrives_in_time(plan: Plan) {
     if forecast.tracks.first_where(track => track.batch == batch) is some(track) {
       prove track.unused == 0
       prove track.used.sum() > 0
+
+      // A batch that's never on the shelf in the forecast couldn't have been used.
+      prove if batch.arrives > batch.expires or batch.arrives >= track.used.size {
+        track.used.all(units => units == 0)
+      }
     }
   }
 }

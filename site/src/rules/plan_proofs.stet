@@ -6,7 +6,6 @@ pub proof fn Plan.is_sound(self) {
   claim every at, current in @schedules { @accepts(at, current) }
 
   same_rules(@baseline, @schedules, @outcome.forecasts)
-  prove every at, current in @schedules { @schedules.with_item_at(at, current) == @schedules }
 }
 
 proof fn Plan.accepts_as_played(self, at: Int, proposal: Schedule, after: Forecast) {
@@ -34,7 +33,6 @@ proof fn same_rules(baseline: Stockpile, schedules: [Schedule], forecasts: [Fore
       wastes_nothing(baseline.forecast(supply), forecasts[Int(supply)])
     })
 
-  unfold keeps_rules(baseline, schedules)
   prove every supply: Supply {
     would_waste_nothing(baseline, schedules, supply)
       == wastes_nothing(baseline.forecast(supply), forecasts[Int(supply)])
@@ -60,8 +58,6 @@ proof fn same_waste(baseline: Stockpile, schedules: [Schedule], supply: Supply, 
 
   gain.lost_by_formula(before.tracks, before.needed)
   gain.lost_by_formula(after.tracks, before.needed)
-  prove queue_of(baseline, [], supply) == batches_of(before.tracks)
-  prove queue_of(baseline, schedules, supply) == batches_of(after.tracks)
   prove (every track in after.tracks { not track.batch.is_donated() or track.unused == 0 })
     == (gain.lost(after.tracks, :expired_gift) == 0
       and gain.lost(after.tracks, :left_over_gift) == 0)
@@ -88,10 +84,7 @@ proof fn same_space(
   } by {
     after = forecasts[Int(supply)]
     stockpile.liters_by_formula(after.tracks, after.needed, store, day)
-    prove queue_of(baseline, schedules, supply) == batches_of(after.tracks)
   }
-
-  prove forecasts == Supply.all.map(supply => forecasts[Int(supply)])
 }
 
 proof fn shorter_queue(
@@ -108,10 +101,8 @@ proof fn shorter_queue(
   (few, many) = (schedule.brought_by(schedules, supply), schedule.brought_by(fuller, supply))
   schedule.brings_less(schedules, fuller, supply)
   queue.is_within_itself(stock)
-  queue.within_joined(stock, stock, few, many)
   queue.keeps_its_order(stock + few, stock + many)
   queue.within_joined(stock, stock, schedule.brought_by([], supply), few)
-  queue.keeps_its_order(stock + schedule.brought_by([], supply), stock + few)
 }
 
 proof fn wastes_less(
@@ -127,9 +118,10 @@ proof fn wastes_less(
   (few, many) = (queue_of(baseline, schedules, supply), queue_of(baseline, fuller, supply))
   needed = baseline.forecast(supply).needed
   gain.more_loses_more(few, many, needed, :expired_gift)
-  gain.more_loses_more(few, many, needed, :left_over_gift)
-  gain.more_loses_more(few, many, needed, :own_stock)
+
+  // The ministry's waste is between what it is with no gifts and with all, and those are equal.
   gain.more_loses_more(queue_of(baseline, [], supply), few, needed, :own_stock)
+  gain.more_loses_more(few, many, needed, :own_stock)
 }
 
 proof fn takes_less(

@@ -1,12 +1,13 @@
 // Searches for a good plan. It only proposes: Plan decides, so a slip here could make a
-// recommendation smaller than it might be, but never unsafe.
+// recommendation smaller than it might be, but never unsafe. It's run on whatever offer is saved,
+// so it mustn't panic or go on for ever.
 must only panic explicitly
 
 import ./batch { Cartons, Day }
 import ./periods { Periods }
 import ./plan { Obstacle, Plan, keeps_rules, less_is_safe }
-import ./stockpile { Stockpile }
 import ./schedule { Pledge, Schedule, cartons_in }
+import ./stockpile { Stockpile }
 
 part planner_proofs
 
@@ -119,8 +120,6 @@ pub fn make_way(edit plan: Plan, days: [Day]) -> List<Move> {
         and kept_back(plan) <= kept_before - (moves.size - moves_before)
 
       while best_move(plan, at, days) is some((move, moved)) {
-        invariant moves.size >= moves_before
-          and kept_back(plan) <= kept_before - (moves.size - moves_before)
         decreases kept_back(plan)
 
         carry_out(edit plan, move, moved)

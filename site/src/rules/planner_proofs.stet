@@ -1,4 +1,5 @@
-// Why a lot that can take no more stays that way, as the plan fills up.
+// Why a lot that can take no more stays that way as the plan fills up, and why a move that was
+// tried on the condensed plan can be carried out.
 part of planner
 
 proof fn takes_part(plan: Plan, at: Int, schedule: Schedule, fuller: Schedule) {
@@ -30,7 +31,6 @@ proof fn still_refused(
 
   if takes_one_on(baseline, after, at, day) {
     (few, many) = (schedules[at].with_more(day, 1), after[at].with_more(day, 1))
-    prove few.is_part_of(many)
     less_is_safe(baseline, schedules.with_item_at(at, few), after.with_item_at(at, many))
   }
 }
@@ -79,12 +79,8 @@ proof fn tops_up(plan: Plan, at: Int, schedule: Schedule, day: Day, cartons: Car
     }
   }
 
-  prove is_top_up(schedule, fuller)
-  prove before.with_item_at(at, fuller) == after
   if cartons < left {
     takes_part(plan, at, schedule.with_more(day, cartons + 1), fuller.with_more(day, 1))
-    prove after.with_item_at(at, fuller.with_more(day, 1))
-      == plan.schedules.with_item_at(at, fuller.with_more(day, 1))
   }
 
   prove every other: Day {
@@ -117,8 +113,9 @@ proof fn same_room(
 
   at = move.helped
   trial.is_sound()
+
+  // The move keeps the rules, and so does one more carton on the first day of the same period.
   periods.same_rules(trial.baseline, daily.baseline, trial.schedules, after)
-  unfold takes_one_more(trial.baseline, trial.schedules, at)
   prove every period: Day {
     if takes_one_on(trial.baseline, trial.schedules, at, period) {
       takes_one_more(daily.baseline, after, at)

@@ -3,6 +3,8 @@ import ./batch { Batch, Cartons, Day, Packing }
 import ./catalog { Supply }
 import ./queue
 
+part schedule_proofs
+
 // One lot as it's offered. The donor proposes to deliver it on the day `proposed`, and could on any
 // day from `earliest` through `latest`.
 pub data Pledge {
@@ -113,7 +115,6 @@ pub fn Schedule.plus(self, day: Day, cartons: Cartons) -> Schedule {
   claim result.pledge == @pledge and result.is_more(self, day, cartons)
   claim result == @with_more(day, cartons)
 
-  proof unfold @with_more(day, cartons)
   var deliveries = copy @deliveries
   at = deliveries.find_where(delivery => delivery.day >= day) else deliveries.size
   if at < deliveries.size and deliveries[at].day == day {
@@ -166,62 +167,4 @@ pub spec fn brought_by(schedules: [Schedule], supply: Supply) -> [Batch] {
 pub spec fn Schedule.units_of(self, supply: Supply) -> Int {
   if @pledge.supply != supply { return 0 }
   @deliveries.sum(delivery => delivery.cartons * @pledge.packing.pack_size)
-}
-
-pub proof fn units_brought(schedules: [Schedule], supply: Supply) {
-  claim brought_by(schedules, supply).sum(batch => Int(batch.units()))
-    == schedules.sum(schedule => schedule.units_of(supply))
-
-  if schedules.size > 0 { units_brought(schedules[..schedules.size - 1], supply) }
-}
-
-pub proof fn brings_less(schedules: [Schedule], fuller: [Schedule], supply: Supply) {
-  require are_part_of(schedules, fuller)
-  claim queue.is_within(brought_by(schedules, supply), brought_by(fuller, supply))
-  decreases fuller.size
-
-  if fuller.size > 0 {
-    last = fuller.size - 1
-    brings_less(schedules[..last], fuller[..last], supply)
-    delivers_less(fuller[last].pledge, schedules[last].deliveries, fuller[last].deliveries)
-    (few, many) = (brought_by([schedules[last]], supply), brought_by([fuller[last]], supply))
-    prove queue.is_within(few, many)
-    queue.within_joined(
-      brought_by(schedules[..last], supply),
-      brought_by(fuller[..last], supply),
-      few,
-      many,
-    )
-    prove brought_by(schedules, supply) == brought_by(schedules[..last], supply) + few
-    prove brought_by(fuller, supply) == brought_by(fuller[..last], supply) + many
-  }
-}
-
-proof fn delivers_less(pledge: Pledge, few: [Delivery], many: [Delivery]) {
-  require are_in_order(few) and are_in_order(many)
-  require every day: Day { cartons_on(few, day) <= cartons_on(many, day) }
-  claim queue.is_within(
-    few.map(delivery => pledge.batch(delivery.day, delivery.cartons)),
-    many.map(delivery => pledge.batch(delivery.day, delivery.cartons)),
-  )
-  decreases many.size
-
-  if few.last() is some(piece) {
-    ahead = few[..few.size - 1]
-    prove cartons_on(ahead, piece.day) == 0 and cartons_on(few, piece.day) == piece.cartons
-    if many.last() is some(whole) {
-      rest = many[..many.size - 1]
-      prove cartons_on(rest, whole.day) == 0 and cartons_on(many, whole.day) == whole.cartons
-      prove piece.day <= whole.day by {
-        prove if piece.day > whole.day { cartons_on(many, piece.day) == 0 }
-      }
-
-      if piece.day == whole.day {
-        delivers_less(pledge, ahead, rest)
-      } else {
-        prove cartons_on(few, whole.day) == 0
-        delivers_less(pledge, few, rest)
-      }
-    }
-  }
 }

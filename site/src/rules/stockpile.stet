@@ -133,8 +133,6 @@ pub proof fn liters_by_formula(tracks: [Track], needed: [Units], store: Store, d
 
   if tracks.last() is some(last) {
     ahead = tracks[..tracks.size - 1]
-    unfold follows_formula(tracks, needed)
-    unfold is_drawn_after(batches_of(ahead), last, needed)
     liters_by_formula(ahead, needed, store, day)
     prove batches_of(tracks)[..ahead.size] == batches_of(ahead)
     prove last.held[day] == formula.held_on(batches_of(ahead), last.batch, needed, day)
