@@ -4,7 +4,7 @@
 import { execFileSync } from "node:child_process";
 
 const mostWork = 2_200_000_000;
-const styles = ["usual", "tiny", "one_supply", "one_store"];
+const styles = ["usual", "tiny", "one_supply", "one_store", "restless"];
 
 const calls = styles.map((style) => `weigh(slowest_offer(:${style})).advice.size`);
 const report = JSON.parse(

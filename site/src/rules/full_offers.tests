@@ -14,7 +14,8 @@ import ./planner { DeliveryLimit }
 // - `tiny` ones have thousands of small cartons, which makes each search for a count long.
 // - `one_supply` puts them all in one forecast, which makes each trial slow.
 // - `one_store` has every supply crowd the cold room, which makes lots move for each other.
-pub type Style = usual | tiny | one_supply | one_store
+// - `restless` ones are far too big, and free to move, which makes every move worth trying.
+pub type Style = usual | tiny | one_supply | one_store | restless
 
 pub fn draw_offer(style: Style, seed: u64) -> List<Lot> {
   var rng = random.new(seed)
@@ -42,10 +43,11 @@ fn draw_lot(edit rng: Rng, style: Style, id: Int) -> Lot {
     )
     :one_store =>
       (Packing { pack_size: 1 + rng.below(50), liters: 1 + rng.below(3), store: :cold }, 1_000)
+    :restless => (Packing { pack_size: 1 + rng.below(3), liters: 1, store: :cold }, 50_000)
   }
 
   arrives = days_after(january().today, rng.below(400))
-  Lot {
+  lot = Lot {
     id,
     supply,
     code: "L-{id}",
@@ -55,6 +57,9 @@ fn draw_lot(edit rng: Rng, style: Style, id: Int) -> Lot {
     expires: days_after(arrives, rng.below(700)),
     timing: Timing.all[rng.below(Timing.all.size)],
   }
+
+  if style != :restless { return lot }
+  Lot { ..lot, expires: days_after(lot.expires, 300), timing: :flexible }
 }
 
 fn draw_store(edit rng: Rng) -> Store { Store.all[rng.below(Store.all.size)] }
@@ -67,6 +72,7 @@ table slowest_seed(style: Style) -> u64 {
   :tiny       => 112
   :one_supply => 152
   :one_store  => 293
+  :restless   => 52
 }
 
 // test/work.mjs and test/browser_time.mjs hold these to their limits.
