@@ -10,7 +10,7 @@ import ./formula
 import ./gain { Loss }
 import ./plan { Plan, keeps_rules, liters_with, queue_of, would_waste_nothing }
 import ./queue
-import ./schedule { Delivery, Pledge, Schedule }
+import ./schedule { Delivery, Pledge, Schedule, cartons_in }
 import ./stockpile { Stockpile }
 
 part periods_proofs
@@ -113,6 +113,15 @@ pub fn Periods.number(self, day: Day) -> Day {
   @starts.partition_point(start => start <= day) - 1
 }
 
+// The day on which a period begins.
+fn Periods.day(self, period: Day) -> Day {
+  proved require period >= 0 and @first_day(period) <= 4_000_000
+  claim result == @first_day(period)
+
+  inside = min(period, @starts.size - 1)
+  @starts[inside] + (period - inside)
+}
+
 // The same plan, with one day for each period.
 pub fn Periods.condense(self, plan: Plan) -> Plan {
   proved require @suit(plan)
@@ -166,6 +175,25 @@ pub fn Periods.condense_schedule(self, schedule: Schedule) -> Schedule {
     invariant @deliveries_stand_for(same.deliveries, schedule.deliveries[..at])
 
     same = same.plus(@number(delivery.day), delivery.cartons)
+  }
+
+  same
+}
+
+// The schedule for this pledge that a condensed one stands for.
+pub fn Periods.expand_schedule(self, short: Schedule, pledge: Pledge) -> Schedule {
+  proved require @pledge_stands_for(short.pledge, pledge)
+  claim result.pledge == pledge and @schedule_stands_for(short, result)
+  claim cartons_in(result.deliveries) == cartons_in(short.deliveries)
+
+  proof @days_are_in_order()
+  var same = Schedule.empty(pledge)
+  for at, delivery in short.deliveries {
+    invariant same.pledge == pledge
+    invariant cartons_in(same.deliveries) == cartons_in(short.deliveries[..at])
+    invariant @deliveries_stand_for(short.deliveries[..at], same.deliveries)
+
+    same = same.plus(@day(delivery.day), delivery.cartons)
   }
 
   same
@@ -258,7 +286,7 @@ pub spec fn Periods.schedule_stands_for(self, short: Schedule, daily: Schedule) 
     and @deliveries_stand_for(short.deliveries, daily.deliveries)
 }
 
-spec fn Periods.pledge_stands_for(self, short: Pledge, daily: Pledge) -> Bool {
+pub spec fn Periods.pledge_stands_for(self, short: Pledge, daily: Pledge) -> Bool {
   (short.lot, short.supply, short.packing, short.cartons)
       == (daily.lot, daily.supply, daily.packing, daily.cartons)
     and @first_day(short.expires + 1) == daily.expires + 1

@@ -325,3 +325,10 @@ pub proof fn Periods.same_addition(
   prove short.deliveries.find_where(it => it.day >= period)
     == daily.deliveries.find_where(it => it.day >= day)
 }
+
+pub proof fn Periods.same_cartons(self, short: Schedule, daily: Schedule) {
+  require @schedule_stands_for(short, daily)
+  claim cartons_in(short.deliveries) == cartons_in(daily.deliveries)
+
+  prove short.deliveries.map(it => Int(it.cartons)) == daily.deliveries.map(it => Int(it.cartons))
+}

@@ -291,13 +291,22 @@ fn better_schedule(plan: Plan, at: Size, days: [Day], limit: DeliveryLimit) -> S
   current = plan.schedules[at]
   if current.cartons_left() == 0 { return none }
 
-  choices = days_to_try(current, days)
-  extended = extend(plan, at, current, choices, limit)
-  afresh = extend(plan, at, Schedule.empty(current.pledge), choices, limit)
+  periods = Periods(plan, days)
+  condensed = periods.condense(plan)
+  start = condensed.schedules[at]
+  proof periods.days_are_in_order()
+  proof periods.same_cartons(start, current)
+  choices = days_to_try(current, days).map(day => periods.number(day))
+  extended = extend(condensed, at, start, choices, limit)
+  afresh = extend(condensed, at, Schedule.empty(start.pledge), choices, limit)
   is_simpler =
     afresh.cartons() >= extended.cartons() and afresh.deliveries.size < extended.deliveries.size
   best = if is_simpler or afresh.cartons() >= worth_a_change(extended) { afresh } else { extended }
-  if best.cartons() > current.cartons() { best } else { none }
+  if best.cartons() <= start.cartons() { return none }
+
+  better = periods.expand_schedule(best, current.pledge)
+  proof periods.same_verdict(condensed, plan, at, best, better)
+  better
 }
 
 // The days that the donor could make, with the nearest to the one that they proposed first.
@@ -373,11 +382,13 @@ fn best_move(plan: Plan, at: Size, days: [Day]) -> (Move, Schedule)? {
   condensed = periods.condense(plan)
   cut = condensed.schedules[at]
   var best: (Move, Schedule)? = none, needed = worth_a_change(cut)
+  in_the_way = deliveries_in_the_way(condensed, at, needed)
   for move in moves_to_try(plan, at, days) {
     invariant needed > cartons_in(cut.deliveries)
     invariant if best is some((found, its_schedule)) { makes_room(plan, found, its_schedule) }
 
     if needed > cut.pledge.cartons { break }
+    if not in_the_way.has((move.mover, periods.number(move.from))) { continue }
 
     var trial = copy condensed
     moved = plan.schedules[move.mover].moved(move.from, move.to)
@@ -432,6 +443,28 @@ fn moves_to_try(plan: Plan, helped: Size, days: [Day]) -> List<Move> {
   }
 
   moves.sorted_by(move => (move.to - plan.schedules[move.mover].pledge.proposed).abs())
+}
+
+// The lot and day of each delivery that might be keeping the lot at `at` from this many cartons.
+// Moving a delivery can't free more room than leaving it out would, so no other is worth moving.
+fn deliveries_in_the_way(plan: Plan, at: Size, cartons: Int) -> Set<(Size, Day)> {
+  proved require at < plan.schedules.size
+  proved require cartons > cartons_in(plan.schedules[at].deliveries)
+
+  var found = Set<(Size, Day)>()
+  for other, schedule in plan.schedules {
+    if other == at { continue }
+    for delivery in schedule.deliveries {
+      var trial = copy plan
+      fewer = schedule.without(delivery.day)
+      proof plan.is_sound()
+      proof takes_part(plan, other, fewer, schedule)
+      adopt(edit trial, other, fewer)
+      if might_reach(trial, at, cartons) { found.add((other, delivery.day)) }
+    }
+  }
+
+  found
 }
 
 // A quick test that most moves fail: to come to this many cartons, a lot needs at least one of its

@@ -141,6 +141,12 @@ pub fn Schedule.moved(self, from: Day, to: Day) -> Schedule {
   moved
 }
 
+pub fn Schedule.without(self, day: Day) -> Schedule {
+  claim result.is_part_of(self)
+
+  Schedule { pledge: @pledge, deliveries: @deliveries.filter(delivery => delivery.day != day) }
+}
+
 // The batches of one supply that these schedules bring.
 pub fn gifts_of(schedules: [Schedule], supply: Supply) -> List<Batch> {
   claim result == brought_by(schedules, supply)
