@@ -92,6 +92,14 @@ test "a lot that can't wait makes way by coming sooner, if its donor allows that
     == ["127 on 2027-10-01", "60 on 2027-10-01"]
 }
 
+// Once the second lot has made way, the first one's last 30 cartons could come in the spring.
+test "a lot finds a better date in the room that another has left for it" {
+  short_dated = lot_of(:pcr_tests, 210, "2027-08-15", "2027-11-30", timing: :flexible)
+  long_dated = lot_of(:pcr_tests, 140, "2027-02-15", "2028-08-31", timing: :flexible, id: 2)
+  found = assess(january(), ministry.stockpile(january()), [short_dated, long_dated], 3)
+  expect found.advice.map(advice => advice.schedule.cartons()) == [210, 140]
+}
+
 test "lots that expire long after the forecast make way like any others" {
   lots = [
     Lot { ..fixed_kits(120), expires: date("9999-12-31") },
