@@ -87,8 +87,7 @@ pub fn assess(
   planner.fill(edit plan)
   if_unmoved = plan.schedules.map(schedule => schedule.cartons())
   days = calendar.months().map(month => month.first)
-  planner.improve_days(edit plan, days, limit)
-  moves = planner.make_way(edit plan, days)
+  moves = planner.search(edit plan, days, limit)
 
   (as_offered, fates) = offered.play(baseline, pledges)
   advice = List.filled_by(pledges.size, at => Advice {

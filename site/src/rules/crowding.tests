@@ -1,7 +1,7 @@
 // Small stockpiles in which two supplies compete for the shelves. The storekeeper tries every move
 // of every delivery, and shares no code with the search.
 import random { Rng }
-import ./batch { Batch, Day, Packing, Units }
+import ./batch { Batch, Cartons, Day, Packing, Units }
 import ./catalog { Store, Supply }
 import ./fixtures { SmallDay, small_days }
 import ./forecast { Forecast }
@@ -156,12 +156,49 @@ fn World.plan_before_making_way(self, limit: DeliveryLimit) -> Plan {
   plan
 }
 
+fn World.final_plan(self, limit: DeliveryLimit) -> Plan {
+  var plan = @empty_plan()
+  planner.fill(edit plan)
+  _ = planner.search(edit plan, tried_days, limit)
+  plan
+}
+
+// The gifts if all of a lot's deliveries gave way to this one.
+fn instead(gifts: [Item], pledge: Pledge, day: Day, cartons: Cartons) -> List<Item> {
+  gifts.filter(gift => gift.batch.source != :lot(pledge.lot))
+    + [Item { supply: pledge.supply, batch: pledge.batch(day, cartons) }]
+}
+
+// Few worlds have a lot whose choices change late in the search, so each run tries several.
+fn worlds_from(seed: u64) -> List<World> {
+  List.filled_by(40, at => draw_world(seed *% 40 +% u64(at)))
+}
+
+test "no carton is kept back that its own lot could send on another day" (
+  seed: u64,
+  limit: DeliveryLimit,
+) {
+  for world in worlds_from(seed) {
+    plan = world.final_plan(limit)
+    gifts = gifts_in(plan)
+    for schedule in plan.schedules {
+      pledge = schedule.pledge
+      for day in 0..small_days {
+        if schedule.cartons_left() == 0 or not is_allowed(pledge, day) { continue }
+        expect not world.accepts(instead(gifts, pledge, day, schedule.cartons() + 1))
+        if schedule.deliveries.size < limit {
+          extra = Item { supply: pledge.supply, batch: pledge.batch(day, 1) }
+          expect not world.accepts(gifts + [extra])
+        }
+      }
+    }
+  }
+}
+
 // These lots are so small that one carton is always over 5%.
 test "no carton is kept back for room that one move would free" (seed: u64, limit: DeliveryLimit) {
   world = draw_world(seed)
-  var plan = world.plan_before_making_way(limit)
-  _ = planner.make_way(edit plan, tried_days)
-
+  plan = world.final_plan(limit)
   gifts = gifts_in(plan)
   for schedule in plan.schedules {
     if schedule.cartons_left() == 0 { continue }

@@ -78,8 +78,19 @@ pub fn fill(edit plan: Plan) {
   }
 }
 
-// Moves or splits a lot's delivery wherever that lets more of it be used. `days` are the ones to
-// try, besides those that the donor named. No lot ends up with fewer cartons than it had.
+// Finds better days for a plan that's been filled on the donor's own. `days` are the ones to try,
+// besides those that the donor named. Returns the moves by which lots made way for others.
+pub fn search(edit plan: Plan, days: [Day], limit: DeliveryLimit) -> List<Move> {
+  claim plan.baseline == old plan.baseline and plan.pledges() == (old plan).pledges()
+  claim no_lot_loses(old plan, plan) and keeps_to_limit(old plan, plan, limit)
+  claim is_full(plan)
+  claim terminates
+
+  improve_days(edit plan, days, limit)
+  make_way(edit plan, days)
+}
+
+// Moves or splits a lot's delivery wherever that lets more of it be used.
 pub fn improve_days(edit plan: Plan, days: [Day], limit: DeliveryLimit) {
   claim plan.baseline == old plan.baseline and plan.pledges() == (old plan).pledges()
   claim no_lot_loses(old plan, plan) and keeps_to_limit(old plan, plan, limit)

@@ -13,8 +13,7 @@ fn planned(stock: [Batch], capacity: Int, pledges: [Pledge], limit: DeliveryLimi
   var plan =
     Plan.empty(glove_stockpile(stock, [10; 8], capacity), pledges) else panic("the stock fits")
   fill(edit plan)
-  improve_days(edit plan, every_day, limit)
-  _ = make_way(edit plan, every_day)
+  _ = search(edit plan, every_day, limit)
   plan
 }
 
@@ -163,8 +162,7 @@ test "the storekeeper accepts every plan, and wouldn't accept one more carton in
     else panic("the stock fits")
   fill(edit plan)
   on_proposed_days = plan.schedules.map(schedule => schedule.cartons())
-  improve_days(edit plan, every_day, limit)
-  _ = make_way(edit plan, every_day)
+  _ = search(edit plan, every_day, limit)
 
   gifts = plan.outcome.forecast(:gloves).gifts
   expect storekeeper_accepts(stock, gifts, needed, capacity)
