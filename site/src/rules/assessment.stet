@@ -97,7 +97,8 @@ pub fn assess(
     schedule: plan.schedules[at],
     limit: planner.limit_of(plan, at),
     cartons_if_unmoved: if_unmoved[at],
-    makes_room_for: planner.helped_by(moves, at).map(helped => pledges[helped].lot),
+    makes_room_for: planner.helped_by(moves, at, plan.schedules[at])
+      .map(helped => pledges[helped].lot),
   })
 
   prove every supply: Supply {

@@ -19,7 +19,7 @@ pub type DeliveryLimit = Int where 1 <= it <= 3
 
 // The lot at `mover` has its delivery on the day `from` moved to the day `to`, which makes room for
 // the lot at `helped`.
-pub data Move { mover: Size, from: Day, to: Day, helped: Size }
+pub data Move { mover: Size, cartons: Cartons, from: Day, to: Day, helped: Size }
 
 // Returns the most cartons that could be added to a schedule on this day, for the pledge at `at`.
 // If some cartons are refused then so are any more, which is why a binary search works.
@@ -66,7 +66,7 @@ pub fn most_cartons(plan: Plan, at: Size, schedule: Schedule, day: Day) -> Carto
 pub fn fill(edit plan: Plan) {
   claim plan.baseline == old plan.baseline and plan.pledges() == (old plan).pledges()
   claim no_lot_loses(old plan, plan) and keeps_to_limit(old plan, plan, 1)
-  claim is_full(plan) and kept_back(plan) <= kept_back(old plan)
+  claim is_full(plan) and only_gains(old plan, plan)
 
   order = by_expiry(plan)
   for done, at in order {
@@ -86,15 +86,23 @@ pub fn search(edit plan: Plan, days: [Day], limit: DeliveryLimit) -> List<Move> 
   claim is_full(plan)
   claim terminates
 
-  improve_days(edit plan, days, limit)
-  make_way(edit plan, days)
+  // Each step can open a way for the other, so they take turns until neither adds a carton.
+  var moves = List<Move>()
+  loop {
+    decreases kept_back(plan)
+
+    before = copy plan.schedules
+    improve_days(edit plan, days, limit)
+    moves += make_way(edit plan, days)
+    if plan.schedules == before { return moves }
+  }
 }
 
 // Moves or splits a lot's delivery wherever that lets more of it be used.
 pub fn improve_days(edit plan: Plan, days: [Day], limit: DeliveryLimit) {
   claim plan.baseline == old plan.baseline and plan.pledges() == (old plan).pledges()
   claim no_lot_loses(old plan, plan) and keeps_to_limit(old plan, plan, limit)
-  claim is_full(plan)
+  claim is_full(plan) and only_gains(old plan, plan)
   claim terminates
 
   for _ in 0..rounds {
@@ -118,6 +126,7 @@ pub fn make_way(edit plan: Plan, days: [Day]) -> List<Move> {
   claim plan.baseline == old plan.baseline and plan.pledges() == (old plan).pledges()
   claim no_lot_loses(old plan, plan) and keeps_to_limit(old plan, plan, 1)
   claim if is_full(old plan) { is_full(plan) }
+  claim only_gains(old plan, plan)
   claim terminates
 
   var moves = List<Move>()
@@ -152,6 +161,11 @@ spec fn kept_back(plan: Plan) -> Int {
   plan.schedules.sum(schedule => schedule.pledge.cartons - cartons_in(schedule.deliveries))
 }
 
+// A plan is only changed if that adds cartons.
+spec fn only_gains(before: Plan, after: Plan) -> Bool {
+  after.schedules == before.schedules or kept_back(after) < kept_back(before)
+}
+
 pub spec fn no_lot_loses(before: Plan, after: Plan) -> Bool {
   after.schedules.size == before.schedules.size and every at in 0..before.schedules.size {
     cartons_in(after.schedules[at].deliveries) >= cartons_in(before.schedules[at].deliveries)
@@ -183,14 +197,13 @@ spec fn takes_one_on(baseline: Stockpile, schedules: [Schedule], at: Int, day: D
     and keeps_rules(baseline, schedules.with_item_at(at, schedules[at].with_more(day, 1)))
 }
 
-// The lots that this one has made way for. A move doesn't count if a later one took it back.
-pub fn helped_by(moves: [Move], mover: Size) -> List<Size> {
-  var standing = List<Move>()
-  for move in moves {
-    if move.mover != mover { continue }
-    standing.retain(earlier => (earlier.from, earlier.to) != (move.to, move.from))
-    standing.push(move)
-  }
+// The lots that the one at `mover`, which ended up with this schedule, has made way for. A move
+// doesn't count if as many cartons have since come back to the day that it cleared.
+pub fn helped_by(moves: [Move], mover: Size, schedule: Schedule) -> List<Size> {
+  standing = moves.filter(
+    move => move.mover == mover
+      and not schedule.deliveries.any(it => it.day == move.from and it.cartons >= move.cartons)
+  )
 
   Set.of(standing.map(move => move.helped)).keys()
 }
@@ -448,7 +461,9 @@ fn moves_to_try(plan: Plan, helped: Size, days: [Day]) -> List<Move> {
     if mover == helped { continue }
     for to in days_to_try(schedule, days) {
       for delivery in schedule.deliveries {
-        if delivery.day != to { moves.push(Move { mover, from: delivery.day, to, helped }) }
+        if delivery.day != to {
+          moves.push(Move { mover, cartons: delivery.cartons, from: delivery.day, to, helped })
+        }
       }
     }
   }

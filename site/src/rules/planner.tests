@@ -90,20 +90,27 @@ test "freed room goes to whichever of a lot's deliveries makes most of it" {
   var plan = Plan.empty(glove_stockpile([bulky], [10; 20], 8), pledges) else panic("the stock fits")
   plan.adopt(0, Schedule.empty(pledges[0]).plus(0, 1).plus(2, 2))
   plan.adopt(1, Schedule.empty(pledges[1]).plus(2, 3))
-  expect make_way(edit plan, [12]) == [Move { mover: 1, from: 2, to: 12, helped: 0 }]
+  expect make_way(edit plan, [12]) == [Move { mover: 1, cartons: 3, from: 2, to: 12, helped: 0 }]
   expect deliveries(plan) == [(0, 1), (2, 5)]
 }
 
 test "a lot has made way once for each that it helped, unless its delivery went back" {
   moves = [
-    Move { mover: 0, from: 1, to: 2, helped: 4 },
-    Move { mover: 1, from: 2, to: 1, helped: 6 },
-    Move { mover: 0, from: 2, to: 3, helped: 5 },
-    Move { mover: 0, from: 3, to: 4, helped: 4 },
-    Move { mover: 1, from: 1, to: 2, helped: 7 },
+    Move { mover: 0, cartons: 5, from: 1, to: 2, helped: 4 },
+    Move { mover: 1, cartons: 5, from: 2, to: 1, helped: 6 },
+    Move { mover: 0, cartons: 5, from: 2, to: 3, helped: 5 },
+    Move { mover: 0, cartons: 5, from: 3, to: 4, helped: 4 },
+    Move { mover: 1, cartons: 5, from: 1, to: 2, helped: 7 },
   ]
 
-  expect helped_by(moves, 0) == [4, 5] and helped_by(moves, 1) == [7] and helped_by(moves, 4) == []
+  nothing = Schedule.empty(pledge(20, 0, 7, 7))
+  expect helped_by(moves, 0, nothing.plus(4, 5)) == [4, 5]
+  expect helped_by(moves, 1, nothing.plus(2, 5)) == [7]
+  expect helped_by(moves, 4, nothing.plus(2, 5)) == []
+
+  // The lot has since found days of its own.
+  expect helped_by(moves, 0, nothing.plus(2, 4).plus(4, 5)) == [4, 5]
+  expect helped_by(moves, 0, nothing.plus(2, 6)) == [4]
 }
 
 fn small_pledges(lots: [(SmallBatch, Bool)]) -> List<Pledge> {
