@@ -100,6 +100,20 @@ test "a lot finds a better date in the room that another has left for it" {
   expect found.advice.map(advice => advice.schedule.cartons()) == [210, 140]
 }
 
+// The first lot is only in the third one's way until that has found a date of its own.
+test "a lot isn't delayed, or said to make room, if all of it could keep its date" {
+  lots = [
+    lot_of(:respirators, 20, "2027-02-15", "2028-08-31", timing: :can_wait),
+    lot_of(:gloves, 470, "2027-09-15", "2028-09-30", timing: :flexible, id: 2),
+    lot_of(:respirators, 330, "2027-02-15", "2028-09-30", timing: :flexible, id: 3),
+  ]
+
+  advice = assess(january(), ministry.stockpile(january()), lots, 1).advice
+  expect advice.map(it => it.schedule.cartons()) == [20, 470, 242]
+  expect january().date(advice[0].schedule.deliveries[0].day) == lots[0].arrives
+  expect advice[0].makes_room_for == []
+}
+
 test "lots that expire long after the forecast make way like any others" {
   lots = [
     Lot { ..fixed_kits(120), expires: date("9999-12-31") },
