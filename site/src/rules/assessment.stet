@@ -41,6 +41,12 @@ pub type Assessment {
   claim every advice in @advice {
     (advice.limit is none) == (cartons_in(advice.schedule.deliveries) == advice.lot.cartons)
   }
+  // No lot is moved or split if all that it's getting could come on its proposed day.
+  claim planner.is_settled(@plan)
+  // Only a lot that's moved or split is said to make room.
+  claim every advice in @advice {
+    advice.makes_room_for.is_empty() or not advice.schedule.keeps_its_day()
+  }
   // Better dates never cost a lot a carton.
   claim every advice in @advice {
     advice.cartons_if_unmoved <= cartons_in(advice.schedule.deliveries)

@@ -83,7 +83,7 @@ pub fn fill(edit plan: Plan) {
 pub fn search(edit plan: Plan, days: [Day], limit: DeliveryLimit) -> List<Move> {
   claim plan.baseline == old plan.baseline and plan.pledges() == (old plan).pledges()
   claim no_lot_loses(old plan, plan) and keeps_to_limit(old plan, plan, limit)
-  claim is_full(plan)
+  claim is_full(plan) and is_settled(plan)
   claim terminates
 
   // Each step can open a way for the other, so they take turns until neither adds a carton.
@@ -182,6 +182,18 @@ pub spec fn keeps_to_limit(before: Plan, after: Plan, limit: Int) -> Bool {
 // No lot could send one more carton on any of its days.
 pub spec fn is_full(plan: Plan) -> Bool {
   every at in 0..plan.schedules.size { not takes_one_more(plan.baseline, plan.schedules, at) }
+}
+
+// No lot is moved or split if all that it's getting could come on its proposed day.
+pub spec fn is_settled(plan: Plan) -> Bool {
+  every at in 0..plan.schedules.size { not could_go_back(plan.baseline, plan.schedules, at) }
+}
+
+spec fn could_go_back(baseline: Stockpile, schedules: [Schedule], at: Int) -> Bool {
+  require 0 <= at < schedules.size
+
+  not schedules[at].keeps_its_day()
+    and keeps_rules(baseline, schedules.with_item_at(at, schedules[at].on_its_day()))
 }
 
 spec fn takes_one_more(baseline: Stockpile, schedules: [Schedule], at: Int) -> Bool {

@@ -141,6 +141,18 @@ pub fn Schedule.moved(self, from: Day, to: Day) -> Schedule {
   moved
 }
 
+pub fn Schedule.keeps_its_day(self) -> Bool {
+  @deliveries.all(delivery => delivery.day == @pledge.proposed)
+}
+
+// The same cartons, all on the day that the donor proposed.
+pub fn Schedule.on_its_day(self) -> Schedule {
+  claim result.pledge == @pledge and cartons_in(result.deliveries) == cartons_in(@deliveries)
+  claim result.keeps_its_day() and result.deliveries.size <= 1
+
+  Schedule.empty(@pledge).plus(@pledge.proposed, @cartons())
+}
+
 pub fn Schedule.without(self, day: Day) -> Schedule {
   claim result.is_part_of(self)
 
