@@ -86,16 +86,48 @@ pub fn search(edit plan: Plan, days: [Day], limit: DeliveryLimit) -> List<Move> 
   claim is_full(plan) and is_settled(plan)
   claim terminates
 
-  // Each step can open a way for the other, so they take turns until neither adds a carton.
+  // Each step can open a way for another, so they take turns until none adds a carton.
   var moves = List<Move>()
   loop {
     decreases kept_back(plan)
 
+    go_back(edit plan)
     before = copy plan.schedules
     improve_days(edit plan, days, limit)
     moves += make_way(edit plan, days)
     if plan.schedules == before { return moves }
   }
+}
+
+// A later move can make an earlier one needless. So a lot goes back to its proposed day if all that
+// it's getting could now come then.
+fn go_back(edit plan: Plan) {
+  claim plan.baseline == old plan.baseline and plan.pledges() == (old plan).pledges()
+  claim no_lot_loses(old plan, plan) and keeps_to_limit(old plan, plan, 1)
+  claim is_settled(plan) and kept_back(plan) == kept_back(old plan)
+  claim terminates
+
+  while first_to_go_back(plan) is some(at) {
+    decreases plan.schedules.count(schedule => not schedule.keeps_its_day())
+
+    adopt(edit plan, at, plan.schedules[at].on_its_day())
+  }
+}
+
+fn first_to_go_back(plan: Plan) -> Size? {
+  claim if result is some(at) {
+    at < plan.schedules.size and could_go_back(plan.baseline, plan.schedules, at)
+  } else {
+    is_settled(plan)
+  }
+
+  for at, schedule in plan.schedules {
+    if not schedule.keeps_its_day() and plan.obstacle(at, schedule.on_its_day()) is none {
+      return at
+    }
+  }
+
+  none
 }
 
 // Moves or splits a lot's delivery wherever that lets more of it be used.
@@ -192,8 +224,10 @@ pub spec fn is_settled(plan: Plan) -> Bool {
 spec fn could_go_back(baseline: Stockpile, schedules: [Schedule], at: Int) -> Bool {
   require 0 <= at < schedules.size
 
-  not schedules[at].keeps_its_day()
-    and keeps_rules(baseline, schedules.with_item_at(at, schedules[at].on_its_day()))
+  (pledge, deliveries) = (schedules[at].pledge, schedules[at].deliveries)
+  unmoved = Schedule.empty(pledge).with_more(pledge.proposed, cartons_in(deliveries))
+  deliveries.any(delivery => delivery.day != pledge.proposed)
+    and keeps_rules(baseline, schedules.with_item_at(at, unmoved))
 }
 
 spec fn takes_one_more(baseline: Stockpile, schedules: [Schedule], at: Int) -> Bool {
@@ -212,6 +246,9 @@ spec fn takes_one_on(baseline: Stockpile, schedules: [Schedule], at: Int, day: D
 // The lots that the one at `mover`, which ended up with this schedule, has made way for. A move
 // doesn't count if as many cartons have since come back to the day that it cleared.
 pub fn helped_by(moves: [Move], mover: Size, schedule: Schedule) -> List<Size> {
+  claim if schedule.keeps_its_day() { result.is_empty() }
+
+  if schedule.keeps_its_day() { return [] }
   standing = moves.filter(
     move => move.mover == mover
       and not schedule.deliveries.any(it => it.day == move.from and it.cartons >= move.cartons)
