@@ -36,6 +36,15 @@ test "a lot's storage and its cartons' size decide how many fit" {
   ]
 }
 
+// The arrow keys choose each supply on the way, and dressings are usually packed 400 to a carton.
+test "a typed pack size stays while the donor steps through the supplies" {
+  tab = open_empty_page()
+  tab.click("Add a lot")
+  tab.type("Units per carton", "400")
+  for supply in ["Respirators", "Sterile dressings", "IV saline"] { tab.type("Supply", supply) }
+  expect tab.value("Units per carton") == "400"
+}
+
 test "an unfinished form says what's missing, and saves nothing until that's mended" {
   tab = open_empty_page()
   tab.click("Add a lot")
