@@ -1,7 +1,10 @@
-import test_tabs { css }
+import test_tabs { BrowserTab, css }
+import ./rules/ministry
 import ./visit { add_lot, fill_in, open_empty_page, open_page }
 
 with test_tabs
+
+const packing_labels: List<Text> = ["Units per carton", "Liters per carton", "Storage"]
 
 // From June 1 through August the ministry is short of 48,000 dressings, which is 192 cartons
 // of 250.
@@ -43,6 +46,42 @@ test "a typed pack size stays while the donor steps through the supplies" {
   tab.type("Units per carton", "400")
   for supply in ["Respirators", "Sterile dressings", "IV saline"] { tab.type("Supply", supply) }
   expect tab.value("Units per carton") == "400"
+}
+
+fn packing_in(tab: BrowserTab) -> List<Text> { packing_labels.map(label => tab.value(label)) }
+
+fn usual_for(supply: Supply) -> List<Text> {
+  usual = ministry.usual_packing(supply)
+  ["{usual.pack_size}", "{usual.liters}", usual.store.name]
+}
+
+test "whichever supplies are chosen, what the donor entered stays and the rest is the usual" {
+  set_time_limit(120s)
+  tab = open_empty_page()
+  for at, label in packing_labels {
+    for like in Supply.all {
+      entered = usual_for(like)[at]
+      tab.click("Add a lot")
+      tab.type(label, entered)
+      for supply in Supply.all {
+        tab.type("Supply", supply.label)
+        var expected = usual_for(supply)
+        expected[at] = entered
+        expect packing_in(tab) == expected
+      }
+
+      tab.click("Cancel")
+    }
+  }
+}
+
+test "a saved lot keeps its packing, whichever supply it's changed to" {
+  tab = open_page()
+  tab.click("Change PCR test kits PC-1164")
+  for supply in Supply.all {
+    tab.type("Supply", supply.label)
+    expect packing_in(tab) == ["100", "8", "cold"]
+  }
 }
 
 test "an unfinished form says what's missing, and saves nothing until that's mended" {
