@@ -62,6 +62,9 @@ test "whichever supplies are chosen, what the donor entered stays and the rest i
     for like in Supply.all {
       entered = usual_for(like)[at]
       tab.click("Add a lot")
+
+      // A select says nothing when the option that it already has is picked.
+      if label == "Storage" { tab.type(label, "cold") }
       tab.type(label, entered)
       for supply in Supply.all {
         tab.type("Supply", supply.label)

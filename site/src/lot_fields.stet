@@ -35,17 +35,19 @@ pub view LotFields(edit entry: Entry, shows_problems: Bool) {
         field={:pack_size}
         count={edit @entry.pack_size}
         problem={problem(:pack_size)}
+        on.input={@entry.entered.add(:pack_size)}
       />
       <CountField
         label="Liters per carton"
         field={:liters}
         count={edit @entry.liters}
         problem={problem(:liters)}
+        on.input={@entry.entered.add(:liters)}
       />
     </div>
     <label>
       "Storage"
-      <select value={edit @entry.store}>
+      <select value={edit @entry.store} on.change={@entry.entered.add(:store)}>
         for store in Store.all {
           <option value={store.name}>"{store.label}: {store.condition}"</option>
         }
@@ -74,7 +76,7 @@ pub view LotFields(edit entry: Entry, shows_problems: Bool) {
   </div>
 }
 
-view CountField(label: Str, field: Field, edit count: Int?, problem: Text?) {
+view CountField(label: Str, field: Field, edit count: Int?, problem: Text?, ...input) {
   <Checked label={label} field={field} problem={problem}>
     <input
       id="lot-{field.name}"
@@ -83,6 +85,7 @@ view CountField(label: Str, field: Field, edit count: Int?, problem: Text?) {
       aria-invalid={problem is not none}
       aria-describedby="problem-{field.name}"
       value={edit @count}
+      ...
     />
   </Checked>
 }

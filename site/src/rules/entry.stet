@@ -7,6 +7,10 @@ import ./catalog { Store, Supply }
 import ./lot { Lot, Timing }
 import ./ministry
 
+// The parts of a lot's packing, which start as the supply's usual ones.
+pub type Part = pack_size | liters | store
+
+// `entered` has the parts that are the donor's own, even if they happen to be the usual.
 pub data Entry {
   supply: Supply,
   code: Text = "",
@@ -17,6 +21,7 @@ pub data Entry {
   arrives: Date? = none,
   expires: Date? = none,
   timing: Timing = :can_wait,
+  entered: Set<Part> = Set(),
 }
 
 pub type Field = cartons | pack_size | liters | expires | arrives
@@ -41,15 +46,16 @@ pub fn Entry.of(lot: Lot) -> Entry {
     arrives: lot.arrives,
     expires: lot.expires,
     timing: lot.timing,
+    entered: Set.of(Part.all),
   }
 }
 
-// Whatever is still the old supply's usual packing becomes the new one's. What was typed stays.
+// What the donor entered stays, and the rest becomes the new supply's usual packing.
 pub fn Entry.change_supply(edit self, supply: Supply) {
-  (was, now) = (ministry.usual_packing(@supply), ministry.usual_packing(supply))
-  if @pack_size == Int(was.pack_size) { @pack_size = now.pack_size }
-  if @liters == Int(was.liters) { @liters = now.liters }
-  if @store == was.store { @store = now.store }
+  usual = ministry.usual_packing(supply)
+  if not @entered.has(:pack_size) { @pack_size = usual.pack_size }
+  if not @entered.has(:liters) { @liters = usual.liters }
+  if not @entered.has(:store) { @store = usual.store }
   @supply = supply
 }
 

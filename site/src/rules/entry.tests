@@ -30,7 +30,7 @@ test "dates that make no sense are each pointed out" {
 }
 
 test "a new supply brings its usual packing, but leaves what the donor typed" {
-  var entry = Entry { ..Entry.blank(:gloves), pack_size: 77 }
+  var entry = Entry { ..Entry.blank(:gloves), pack_size: 77, entered: Set.of([Part.pack_size]) }
   entry.change_supply(:pcr_tests)
   expect entry.pack_size == 77 and entry.liters == 8 and entry.store == :cold
 }
