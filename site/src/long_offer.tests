@@ -37,6 +37,18 @@ test "a full offer takes no more lots" {
     and tab.is_visible("That's as many lots as one offer can have.")
 }
 
+test "removed lots aren't lost if there's no room for them when Undo is pressed" {
+  tab = open_with_lots(20)
+  tab.click("Remove all")
+  visit.add_lot(tab, "Exam gloves", 5, "2027-06-01", "2028-08-31")
+  tab.click("Undo")
+  expect tab.count(css(".lot")) == 1
+
+  tab.click("Remove Exam gloves")
+  tab.click(css(".toast:first-child button", text: "Undo"))
+  expect tab.texts(css(".headline")) == ["120 of your 200 cartons can be put to use."]
+}
+
 test "in a long offer the preview catches up once the typing pauses, and saving needn't wait" {
   tab = open_with_lots(9)
   visit.fill_in(tab, "Sterile dressings", 5, "2027-06-01", "2027-08-31")
