@@ -1,6 +1,7 @@
 import json
 import test_tabs { BrowserTab, css, wait }
 import ./rules/donation { Donation }
+import ./rules/example
 import ./rules/fixtures { date, lot_of }
 import ./rules/full_offers
 import ./rules/lot { Lot }
@@ -47,6 +48,26 @@ test "removed lots aren't lost if there's no room for them when Undo is pressed"
   tab.click("Remove Exam gloves")
   tab.click(css(".toast:first-child button", text: "Undo"))
   expect tab.texts(css(".headline")) == ["120 of your 200 cartons can be put to use."]
+}
+
+// The example takes up five places.
+test "Undo either brings every lot back, or stays on offer for as long as it takes to make room" {
+  count = each(15, 16, 20)
+  tab = open_with_lots(count)
+  tab.click("Remove all")
+  tab.click("Show me an example")
+  undo = css(".toast:first-child button", text: "Undo")
+  tab.click(undo)
+  for lot in example.lots(fixtures.january())[..count - 15] {
+    wait(10m)
+    tab.click(undo)
+    expect tab.count(css(".lot")) <= 5
+    tab.click("Remove {lot.title()}")
+  }
+
+  if count > 15 { tab.click(undo) }
+  expect tab.count(css(".lot")) == 20
+  expect tab.texts(css(".lot h3")).count(title => title == "Sterile dressings") == count
 }
 
 test "in a long offer the preview catches up once the typing pauses, and saving needn't wait" {
