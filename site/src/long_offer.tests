@@ -38,6 +38,10 @@ test "a full offer takes no more lots" {
     and tab.is_visible("That's as many lots as one offer can have.")
 }
 
+fn undo_again(tab: BrowserTab) {
+  tab.click(css(".toast[data-kind=error] button", text: "Undo"))
+}
+
 test "removed lots aren't lost if there's no room for them when Undo is pressed" {
   tab = open_with_lots(20)
   tab.click("Remove all")
@@ -46,7 +50,7 @@ test "removed lots aren't lost if there's no room for them when Undo is pressed"
   expect tab.count(css(".lot")) == 1
 
   tab.click("Remove Exam gloves")
-  tab.click(css(".toast:first-child button", text: "Undo"))
+  undo_again(tab)
   expect tab.texts(css(".headline")) == ["120 of your 200 cartons can be put to use."]
 }
 
@@ -56,16 +60,15 @@ test "Undo either brings every lot back, or stays on offer for as long as it tak
   tab = open_with_lots(count)
   tab.click("Remove all")
   tab.click("Show me an example")
-  undo = css(".toast:first-child button", text: "Undo")
-  tab.click(undo)
+  tab.click("Undo")
   for lot in example.lots(fixtures.january())[..count - 15] {
     wait(10m)
-    tab.click(undo)
+    undo_again(tab)
     expect tab.count(css(".lot")) <= 5
     tab.click("Remove {lot.title()}")
   }
 
-  if count > 15 { tab.click(undo) }
+  if count > 15 { undo_again(tab) }
   expect tab.count(css(".lot")) == 20
   expect tab.texts(css(".lot h3")).count(title => title == "Sterile dressings") == count
 }

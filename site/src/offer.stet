@@ -62,9 +62,18 @@ pub action remove_lots(ids: List<Int>, notice: Text) {
   overlap if running
 
   removed = @saved.change(it => it.remove(ids))
-  if not removed.is_empty() and await toasts.show_with_button(notice, "Undo") {
-    @saved.change(it => it.restore(removed)) catch _ { _ = refuse() }
+  if removed.is_empty() or not await toasts.show_with_button(notice, "Undo") { return }
+
+  // This is the last copy of those lots, so it's kept until there's room or the donor gives it up.
+  no_room = "An offer can have at most {donation.max_lots} lots. Remove some, and try again."
+  while not restore(removed) {
+    if not await toasts.show_with_button(no_room, "Undo", kind: :error, duration: 0s) { return }
   }
+}
+
+fn restore(removed: [Lot]) -> Bool {
+  @saved.change(it => it.restore(removed)) catch _ { return false }
+  true
 }
 
 pub fn set_delivery_limit(limit: DeliveryLimit) { @saved.change(it => it.delivery_limit = limit) }
