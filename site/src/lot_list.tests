@@ -67,3 +67,13 @@ test "two tabs share one offer, and a lot that one removes while the other edits
   expect first.texts(css(".lot h3")) == second.texts(css(".lot h3"))
   expect second.texts(css(".headline")) == ["511 of your 680 cartons can be put to use."]
 }
+
+test "a lot isn't offered twice if one tab saves it while another removes it and undoes that" {
+  (first, second) = (open_page(), open_page())
+  first.click("Change Respirators RS-3092")
+  first.type("Cartons", "30")
+  second.click("Remove Respirators RS-3092")
+  first.click("Save lot")
+  second.click("Undo")
+  expect second.texts(css(".headline")) == ["1,111 of your 1,280 cartons can be put to use."]
+}
