@@ -62,6 +62,10 @@ pub fn Donation.add(edit self, lots: [Lot]) {
 pub fn Donation.put(edit self, lot: Lot) {
   // No other lot is lost or changed.
   claim every other in old @lots { other.id == lot.id or @lots.has(other) }
+
+  // A lot keeps its id for good, even if it was removed meanwhile. So it's never in the offer
+  // twice.
+  claim if succeeds and 1 <= lot.id < old @next_id { @lots.has(lot) }
   claim if (old @lots).any(other => other.id == lot.id) {
     succeeds and @lots.has(lot) and @lots.size == old @lots.size
   } else {
