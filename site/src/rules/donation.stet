@@ -57,25 +57,33 @@ pub fn Donation.add(edit self, lots: [Lot]) {
   @is_example = false
 }
 
-// Replaces the lot that has this id. If there's none, as when another tab has removed it, it's
-// added.
+// Replaces the lot that has this id, or puts it back if another tab has removed it. A lot whose id
+// was never given out is added.
 pub fn Donation.put(edit self, lot: Lot) {
+  spec is_there = (old @lots).any(other => other.id == lot.id)
+
   // No other lot is lost or changed.
   claim every other in old @lots { other.id == lot.id or @lots.has(other) }
+  claim fails == (not is_there and old @lots.size == max_lots)
+  claim @lots.size == old @lots.size + if is_there or fails { 0 } else { 1 }
 
-  // A lot keeps its id for good, even if it was removed meanwhile. So it's never in the offer
-  // twice.
-  claim if succeeds and 1 <= lot.id < old @next_id { @lots.has(lot) }
-  claim if (old @lots).any(other => other.id == lot.id) {
-    succeeds and @lots.has(lot) and @lots.size == old @lots.size
-  } else {
-    fails == (old @lots.size == max_lots)
-      and (fails or @lots == old @lots + [Lot { ..lot, id: old @next_id }])
+  // A lot keeps its id for good, so it's never in the offer twice.
+  claim if succeeds {
+    if is_there or 1 <= lot.id < old @next_id {
+      @lots.has(lot)
+    } else {
+      @lots == old @lots + [Lot { ..lot, id: old @next_id }]
+    }
   }
 
-  at = @lots.find_where(other => other.id == lot.id) else return @add([lot])
-  @lots[at] = lot
-  @is_example = false
+  if @lots.find_where(other => other.id == lot.id) is some(at) {
+    @lots[at] = lot
+    @is_example = false
+  } else if 1 <= lot.id < @next_id {
+    @restore([lot])
+  } else {
+    @add([lot])
+  }
 }
 
 // Returns the lots that were removed.
@@ -94,13 +102,18 @@ pub fn Donation.restore(edit self, lots: [Lot]) {
   // Undo never loses or overwrites a lot that's been saved since.
   claim every lot in old @lots { @lots.has(lot) }
   claim every lot in @lots { (old @lots).has(lot) or lots.has(lot) }
-  claim fails == (old @lots.size + lots.size > max_lots)
+
+  // Lots that are already back need no room.
+  spec gone = lots.count(lot => not (old @lots).any(it => it.id == lot.id))
+  claim fails == (old @lots.size + gone > max_lots)
+  claim if fails { @lots == old @lots } else { @lots.size <= old @lots.size + gone }
   claim if succeeds {
     every lot in lots { lot.id >= @next_id or @lots.any(it => it.id == lot.id) }
   }
 
-  if @lots.size + lots.size > max_lots { fail TooManyLots {} }
-  for lot in lots {
+  missing = lots.filter(lot => not @lots.any(other => other.id == lot.id))
+  if @lots.size + missing.size > max_lots { fail TooManyLots {} }
+  for lot in missing {
     if lot.id < @next_id and not @lots.any(other => other.id == lot.id) { @lots.push(lot) }
   }
 

@@ -13,10 +13,10 @@ test "removed lots go back in their places, once, and their ids aren't given out
   expect ids(donation) == [1, 2, 3, 4, 5, 6]
 }
 
-test "a change to a lot that has gone adds it again" {
+test "a change to a lot that has gone puts it back" {
   var donation = Donation.example(january())
   donation.put(Lot { ..donation.remove([2])[0], cartons: 9 })
-  expect ids(donation) == [1, 3, 4, 5, 6] and donation.lots[4].cartons == 9
+  expect ids(donation) == [1, 2, 3, 4, 5] and donation.lots[1].cartons == 9
 }
 
 test "an offer holds twenty lots, and no more" {
@@ -28,6 +28,15 @@ test "an offer holds twenty lots, and no more" {
   removed = donation.remove([1])
   donation.add([lot])
   expect donation.restore(removed) fails TooManyLots {}
+}
+
+test "Undo needs no room for a lot that's already back" {
+  var donation = Donation {}
+  donation.add(List.filled(20, lot_of(:gloves, 1, "2027-03-01", "2027-09-30")))
+  removed = donation.remove([1, 2])
+  donation.put(Lot { ..removed[0], cartons: 9 })
+  donation.restore(removed)
+  expect donation.lots.size == 20 and donation.lots[0].cartons == 9
 }
 
 test "a saved offer reads back, unless two of its lots share an id" {
