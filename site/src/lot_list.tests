@@ -23,6 +23,18 @@ test "an empty offer says what to do, stays empty, and can bring the example bac
   expect tab.count(css(".lot")) == 5
 }
 
+// The ministry could use all 300 cartons, if the example's 600 weren't there.
+test "a donor who adds a lot to the example is told so, and can remove just the example" {
+  tab = open_page()
+  add_lot(tab, "Exam gloves", 300, "2027-03-01", "2028-08-31")
+  expect tab.texts(css(".lots [role=note]"))
+    == ["This offer still counts 5 made-up lots from the example. Remove the example"]
+
+  tab.click("Remove the example")
+  expect tab.texts(css(".headline")) == ["All 300 cartons can be put to use."]
+  expect tab.count(css(".lots [role=note]")) == 0
+}
+
 test "a lot isn't split if the donor will only make one delivery, and that's remembered" {
   tab = open_page()
   tab.type("Deliveries for each lot", "Just one")
