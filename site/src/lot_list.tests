@@ -1,4 +1,4 @@
-import test_tabs { css, wait }
+import test_tabs { BrowserTab, css, wait }
 import ./visit { add_lot, open_empty_page, open_page }
 
 with test_tabs
@@ -33,6 +33,41 @@ test "a donor who adds a lot to the example is told so, and can remove just the 
   tab.click("Remove the example")
   expect tab.texts(css(".headline")) == ["All 300 cartons can be put to use."]
   expect tab.count(css(".lots [role=note]")) == 0
+}
+
+type Step = add | change | remove | remove_all | undo | show_example | reload
+
+fn take_step(tab: BrowserTab, step: Step) {
+  match step {
+    :add => add_lot(tab, "IV saline", 5, "2027-06-01", "2028-08-31")
+    :change => if tab.is_visible("Change Respirators RS-3092") {
+      tab.click("Change Respirators RS-3092")
+      tab.type("Lot number", "Mine")
+      tab.click("Save lot")
+    }
+    :remove => click_if_there(tab, "Remove Exam gloves GL-2210")
+    :remove_all => click_if_there(tab, "Remove all")
+    :undo => if tab.count(css(".toast")) > 0 {
+      tab.click(css(".toast:first-child button", text: "Undo"))
+    }
+    :show_example => click_if_there(tab, "Show me an example")
+    :reload => tab.reload()
+  }
+}
+
+fn click_if_there(tab: BrowserTab, label: Str) {
+  if tab.is_visible(label) { tab.click(label) }
+}
+
+test "whatever is done, the list speaks of the example exactly while it has a made-up lot" {
+  set_time_limit(120s)
+  tab = open_page()
+  for step in [each(Step.all), each(Step.all)] {
+    take_step(tab, step)
+    is_made_up = tab.texts(css(".lot h3 small")).any(code => code.contains("-"))
+    is_noted = tab.texts(css(".lots > p")).any(note => note.contains("example"))
+    expect (step, is_noted) == (step, is_made_up)
+  }
 }
 
 test "a lot isn't split if the donor will only make one delivery, and that's remembered" {
