@@ -21,12 +21,7 @@ pub view LotList() {
         "The offer that was saved in this browser couldn't be read."
       </p>
     }
-    if offer.is_example {
-      <p class="note">
-        "These lots are an example. Change any of them, or "
-        <button class="link" on.click={remove_all()}>"start your own offer"</button>"."
-      </p>
-    }
+    <ExampleNote/>
     if offer.lots.is_empty() {
       <div class="empty">
         <p>"There are no lots yet. Add what you could give, one lot number at a time."</p>
@@ -44,6 +39,31 @@ pub view LotList() {
 
 fn remove_all() {
   offer.remove_lots(offer.lots.map(lot => lot.id), "Removed all the lots.")
+}
+
+view ExampleNote() {
+  count = offer.example_ids.size
+
+  if count == 0 { return }
+
+  if count == offer.lots.size {
+    <p class="note">
+      "These lots are an example. Change any of them, or "
+      <button class="link" on.click={remove_all()}>"start your own offer"</button>"."
+    </p>
+  } else {
+    <p class="alert warning" role="note">
+      <span>
+        "This offer still counts {count.with_noun("made-up lot", "made-up lots")} from the example. "
+        <button
+          class="link"
+          on.click={offer.remove_lots(offer.example_ids, "Removed the example.")}
+        >
+          "Remove the example"
+        </button>
+      </span>
+    </p>
+  }
 }
 
 view LotCard(lot: Lot) {

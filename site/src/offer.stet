@@ -17,7 +17,7 @@ pub live calendar = dates.Calendar { today: @today }
 live saved = storage.slot("donation", Donation.example(@calendar))
 
 pub live lots = @saved.value.lots
-pub live is_example = @saved.value.is_example
+pub live example_ids = @lots.filter(example.has).map(lot => lot.id)
 pub live is_unreadable = @saved.is_unreadable
 pub live is_full = @lots.size >= donation.max_lots
 pub live delivery_limit = @saved.value.delivery_limit

@@ -11,7 +11,6 @@ pub const max_lots = 20
 pub type Donation {
   pub readonly lots: List<Lot> = [],
   pub readonly next_id: Int = 1,
-  pub readonly is_example: Bool = false,
   pub delivery_limit: DeliveryLimit = 2,
   pub donor: Text = "",
   pub contact: Text = "",
@@ -24,7 +23,7 @@ pub type Donation {
     every earlier in 0..later { @lots[earlier].id != @lots[later].id }
   }
 
-pub Donation is Json
+pub Donation is Json { removed = ["is_example"] }
 
 pub data TooManyLots {}
 
@@ -33,7 +32,6 @@ pub fn Donation.empty() -> Donation { Donation {} }
 pub fn Donation.example(calendar: Calendar) -> Donation {
   var donation = Donation.empty()
   donation.add(example.lots(calendar)) catch _ { panic("the example is small") }
-  donation.is_example = true
   donation
 }
 
@@ -53,8 +51,6 @@ pub fn Donation.add(edit self, lots: [Lot]) {
     @lots.push(Lot { ..lot, id: @next_id })
     @next_id += 1
   }
-
-  @is_example = false
 }
 
 // Replaces the lot that has this id, or puts it back if another tab has removed it. A lot whose id
@@ -78,7 +74,6 @@ pub fn Donation.put(edit self, lot: Lot) {
 
   if @lots.find_where(other => other.id == lot.id) is some(at) {
     @lots[at] = lot
-    @is_example = false
   } else if 1 <= lot.id < @next_id {
     @restore([lot])
   } else {
@@ -93,7 +88,6 @@ pub fn Donation.remove(edit self, ids: [Int]) -> List<Lot> {
 
   removed = @lots.filter(lot => ids.has(lot.id))
   @lots.retain(lot => not ids.has(lot.id))
-  @is_example = false
   removed
 }
 

@@ -39,6 +39,12 @@ test "Undo needs no room for a lot that's already back" {
   expect donation.lots.size == 20 and donation.lots[0].cartons == 9
 }
 
+test "an offer that was saved with the old flag for the example still reads" {
+  text =
+    json.encode(Donation.example(january())).replace(`"next_id"`, `"is_example":true,"next_id"`)
+  expect json.try_decode<Donation>(text) == Donation.example(january())
+}
+
 test "a saved offer reads back, unless two of its lots share an id" {
   text = json.encode(Donation.example(january()))
   expect json.try_decode<Donation>(text) == Donation.example(january())
