@@ -1,3 +1,4 @@
+import ./batch { Packing }
 import ./example
 import ./fixtures { date, january, lot_of }
 import ./ministry
@@ -36,6 +37,14 @@ test "a lot is only told of an overflow that it has a part in" {
   // On February 1 the ministry has 58 cartons left, and 358 cartons take 2,864 of 1,500 liters.
   expect found.advice[0].overflow?.liters == 1_364
   expect found.advice[1].overflow is none
+}
+
+// The ministry's saline waits behind the lot. So on October 1 the cool room has 590 cartons of that
+// and 120 of rapid test kits, which take 14,240 of its 14,000 liters.
+test "a lot is told of an overflow that it causes in another store" {
+  lot = lot_of(:saline, 600, "2027-01-08", "2027-10-31")
+  found = assessed([Lot { ..lot, packing: Packing { ..lot.packing, liters: 8, store: :main } }])
+  expect found.advice[0].overflow?.store == :cool and found.advice[0].overflow?.liters == 240
 }
 
 test "a lot whose date has passed is left out, and the rest keep their own advice" {
