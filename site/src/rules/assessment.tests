@@ -1,4 +1,5 @@
 import ./batch { Packing }
+import ./catalog { Store }
 import ./example
 import ./fixtures { date, january, lot_of }
 import ./ministry
@@ -45,6 +46,24 @@ test "a lot is told of an overflow that it causes in another store" {
   lot = lot_of(:saline, 600, "2027-01-08", "2027-10-31")
   found = assessed([Lot { ..lot, packing: Packing { ..lot.packing, liters: 8, store: :main } }])
   expect found.advice[0].overflow?.store == :cool and found.advice[0].overflow?.liters == 240
+}
+
+// The lots take next to no room, and meet all the need until they expire. With two, neither makes
+// any difference that the other wouldn't.
+test "a store overflows as offered exactly when some lot says so, and it's never a bystander" {
+  (supply, store, months) = (each(Supply.all), each(Store.all), each(4, 8, 9, 14))
+  lot = Lot {
+    ..lot_of(supply, 50, "2027-01-08", "2027-01-08"),
+    packing: Packing { pack_size: 20_000, liters: 1, store },
+    expires: january().month(months).name.last_day(),
+  }
+
+  bystander = lot_of(supply, 1, "2028-12-01", "2028-12-31", id: 3)
+  found = assessed(each([lot], [lot, Lot { ..lot, id: 2 }]) + [bystander])
+  overflows = Store.all.flat_map(it => found.as_offered.overflows(it))
+  expect found.advice.any(it => it.overflow is not none) == not overflows.is_empty()
+  expect found.advice.filter_map(it => it.overflow).all(told => overflows.has(told))
+  expect found.advice_for(3)?.overflow is none
 }
 
 test "a lot whose date has passed is left out, and the rest keep their own advice" {
