@@ -1,7 +1,8 @@
 // Weighs a whole offer: what would happen if it all came as proposed, and what to send instead.
 import ./batch { Cartons }
 import ./calendar { Calendar }
-import ./catalog { Supply }
+import ./catalog { Store, Supply }
+import ./forecast { Forecast }
 import ./gain { Fate, Share }
 import ./lot { Lot }
 import ./offered
@@ -9,6 +10,7 @@ import ./plan { Obstacle, Plan }
 import ./planner { DeliveryLimit }
 import ./schedule { Pledge, Schedule, cartons_in }
 import ./stockpile { Overflow, Stockpile }
+import ./track { Track }
 
 // What's found for one lot.
 // - `fate` and `overflow` are what would happen if every lot came whole, on its proposed date.
@@ -99,7 +101,7 @@ pub fn assess(
   advice = List.filled_by(pledges.size, at => Advice {
     lot: weighed[at],
     fate: fates[at],
-    overflow: worst_overflow(pledges[at], as_offered),
+    overflow: worst_overflow(pledges[at], baseline, as_offered),
     schedule: plan.schedules[at],
     limit: planner.limit_of(plan, at),
     cartons_if_unmoved: if_unmoved[at],
@@ -146,13 +148,33 @@ fn with_pledges(lots: [Lot], calendar: Calendar) -> (List<Lot>, List<Pledge>) {
   (weighed, pledges)
 }
 
-// The worst overflow of a lot's store, of those that happen while it has cartons there.
-fn worst_overflow(pledge: Pledge, as_offered: Stockpile) -> Overflow? {
-  tracks = as_offered.forecast(pledge.supply).tracks
-  track = try tracks.first_where(it => it.batch.source == :lot(pledge.lot))
-  as_offered.overflows(pledge.packing.store)
-    .filter(overflow => track.held[overflow.first..overflow.last + 1].any(units => units > 0))
-    .max_by(overflow => overflow.liters)
+// The worst overflow that a lot's own cartons are in. If there's none, it's the worst that the lot
+// adds to by keeping the ministry's stock on the shelf.
+fn worst_overflow(pledge: Pledge, baseline: Stockpile, as_offered: Stockpile) -> Overflow? {
+  (before, after) = (baseline.forecast(pledge.supply), as_offered.forecast(pledge.supply))
+  gift =
+    after.tracks.first_where(it => it.batch.source == :lot(pledge.lot)) else panic("it was played")
+  overflows = Store.all.flat_map(store => as_offered.overflows(store))
+  overflows.filter(it => held_during(gift, it) > 0).max_by(it => it.liters)
+    else overflows.filter(it => keeps_stock_in(it, gift, before, after)).max_by(it => it.liters)
+}
+
+// A gift that's used first leaves more of the ministry's stock than `before` has.
+fn keeps_stock_in(overflow: Overflow, gift: Track, before: Forecast, after: Forecast) -> Bool {
+  gift.used[..overflow.last].any(units => units > 0)
+    and before.tracks.any(
+      alone => alone.batch.expires > gift.batch.expires
+        and after.tracks.any(
+          own => own.batch == alone.batch
+            and held_during(own, overflow) > held_during(alone, overflow)
+        )
+    )
+}
+
+// A batch's units in the store that overflows, added up over those days.
+fn held_during(track: Track, overflow: Overflow) -> Int {
+  if track.batch.packing.store != overflow.store { return 0 }
+  track.held[overflow.first..overflow.last + 1].sum(units => Int(units))
 }
 
 pub fn Assessment.advice_for(self, lot_id: Int) -> read Advice? {
