@@ -17,6 +17,13 @@ test "the bars show what each month would allow, and picking one sets the date" 
   expect tab.has_text(css(".best"), "None of these beats Jan 8, 2027, with 200 cartons.")
 }
 
+test "picking the bar of the month that's typed moves the date to that bar's" {
+  tab = open_empty_page()
+  fill_in(tab, "Sterile dressings", 200, "2027-07-25", "2027-08-31")
+  tab.click("Jul 1, 2027: 80 cartons")
+  expect tab.texts(css("dialog .instruction")) == ["Deliver 80 cartons on Jul 1, 2027."]
+}
+
 test "the chart says so if no month would help" {
   tab = open_empty_page()
   fill_in(tab, "Rapid test kits", 20, "2027-06-01", "2027-08-31")
