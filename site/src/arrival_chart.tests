@@ -24,6 +24,21 @@ test "picking the bar of the month that's typed moves the date to that bar's" {
   expect tab.texts(css("dialog .instruction")) == ["Deliver 80 cartons on Jul 1, 2027."]
 }
 
+test "whatever date is typed, each bar can be picked, and is only checked on its own date" {
+  tab = open_empty_page()
+  fill_in(tab, "Sterile dressings", 200, "2027-01-08", "2027-03-31")
+  bars = [("Jan 8", "2027-01-08"), ("Feb 1", "2027-02-01"), ("Mar 1", "2027-03-01")]
+  for typed in ["2027-01-08", "2027-01-31", "2027-02-01", "2027-02-02", "2027-03-31"] {
+    for (day, date) in bars {
+      tab.type("Arrival date", typed)
+      bar = css(".bars [aria-label^='{day}, 2027']")
+      expect (typed, date, tab.is_checked(bar)) == (typed, date, typed == date)
+      tab.click(bar)
+      expect tab.value("Arrival date") == date and tab.is_checked(bar)
+    }
+  }
+}
+
 test "the chart says so if no month would help" {
   tab = open_empty_page()
   fill_in(tab, "Rapid test kits", 20, "2027-06-01", "2027-08-31")
