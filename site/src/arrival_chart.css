@@ -19,7 +19,7 @@ input {
 }
 
 input::before, input::after { content: none }
-input:hover, input:checked { --ink: var(--gift) }
+input:hover, input.typed-month { --ink: var(--gift) }
 input:checked { box-shadow: inset 0 0 0 1.5px var(--foreground) }
 input:disabled { --track: transparent; cursor: default }
 

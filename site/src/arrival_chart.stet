@@ -20,7 +20,8 @@ pub view ArrivalChart(lot: Lot, on.pick: Date) {
           aria-label={describe(arrival)}
           data-tip={describe(arrival)}
           style.--height="{plot.percent(arrival.cartons, lot.cartons)}%"
-          checked={arrival.date.year_month() == lot.arrives.year_month()}
+          class.typed-month={arrival.date.year_month() == lot.arrives.year_month()}
+          checked={arrival.date == lot.arrives}
           disabled={arrival.date > lot.expires}
           on.change={on.pick(arrival.date)}
         />

@@ -8,7 +8,8 @@ with test_tabs
 test "the bars show what each month would allow, and picking one sets the date" {
   tab = open_empty_page()
   fill_in(tab, "Sterile dressings", 200, "2027-07-10", "2027-08-31")
-  expect tab.is_checked("Jul 1, 2027: 80 cartons") and tab.is_disabled("Sep 1, 2027: 0 cartons")
+  expect tab.attribute(css(".typed-month"), "aria-label") == "Jul 1, 2027: 80 cartons"
+  expect tab.is_disabled("Sep 1, 2027: 0 cartons")
   expect tab.attribute("Jul 1, 2027: 80 cartons", "style")?.contains("40%") == true
 
   tab.click("May 1, 2027: 160 cartons")
