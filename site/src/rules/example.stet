@@ -31,7 +31,9 @@ pub fn lots(calendar: Calendar) -> List<Lot> {
 // Whether a lot is one of these, wherever it came from. Its dates aren't compared, since those
 // depend on the month in which it was saved.
 pub fn has(lot: Lot) -> Bool {
-  Example.all.any(row => (lot.supply, lot.cartons, lot.timing) == (row.supply, row.cartons, row.timing)
-    and lot.code == row.code
-    and lot.packing == ministry.usual_packing(row.supply))
+  Example.all.any(
+    row => (lot.supply, lot.cartons, lot.timing) == (row.supply, row.cartons, row.timing)
+      and lot.code == row.code
+      and lot.packing == ministry.usual_packing(row.supply)
+  )
 }
