@@ -112,6 +112,12 @@ pub data Overflow { store: Store, first: Day, last: Day, liters: Int }
 
 // Returns each unbroken run of days on which a store is over its capacity.
 pub fn Stockpile.overflows(self, store: Store) -> List<Overflow> {
+  // No day over capacity is missed, and no other day is reported.
+  claim every run in result { run.store == store and 0 <= run.first <= run.last < @days }
+  claim every day, liters in @load(store) {
+    (liters > @capacity(store)) == result.any(run => run.first <= day <= run.last)
+  }
+
   var found = List<Overflow>()
   for day, liters in @load(store) {
     excess = liters - @capacity(store)
