@@ -68,11 +68,11 @@ fn days_after(date: Date, days: Int) -> Date { date.plus_days(days) else panic("
 
 // Of each style's first 300 seeds, this one took the most work to weigh.
 table slowest_seed(style: Style) -> u64 {
-  :usual      => 204
-  :tiny       => 112
-  :one_supply => 152
+  :usual      => 162
+  :tiny       => 53
+  :one_supply => 165
   :one_store  => 293
-  :restless   => 52
+  :restless   => 249
 }
 
 // test/work.mjs and test/browser_time.mjs hold these to their limits.
