@@ -189,8 +189,6 @@ pub fn Periods.expand_schedule(self, short: Schedule, pledge: Pledge) -> Schedul
   proof @days_are_in_order()
   var same = Schedule.empty(pledge)
   for at, delivery in short.deliveries {
-    invariant same.pledge == pledge
-    invariant cartons_in(same.deliveries) == cartons_in(short.deliveries[..at])
     invariant @deliveries_stand_for(short.deliveries[..at], same.deliveries)
 
     same = same.plus(@day(delivery.day), delivery.cartons)

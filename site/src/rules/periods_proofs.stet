@@ -329,6 +329,4 @@ pub proof fn Periods.same_addition(
 pub proof fn Periods.same_cartons(self, short: Schedule, daily: Schedule) {
   require @schedule_stands_for(short, daily)
   claim cartons_in(short.deliveries) == cartons_in(daily.deliveries)
-
-  prove short.deliveries.map(it => Int(it.cartons)) == daily.deliveries.map(it => Int(it.cartons))
 }

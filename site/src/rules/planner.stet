@@ -367,7 +367,6 @@ fn better_schedule(plan: Plan, at: Size, days: [Day], limit: DeliveryLimit) -> S
   periods = Periods(plan, days)
   condensed = periods.condense(plan)
   start = condensed.schedules[at]
-  proof periods.days_are_in_order()
   proof periods.same_cartons(start, current)
   choices = days_to_try(current, days).map(day => periods.number(day))
   extended = extend(condensed, at, start, choices, limit)
