@@ -66,9 +66,9 @@ fn draw_store(edit rng: Rng) -> Store { Store.all[rng.below(Store.all.size)] }
 
 fn days_after(date: Date, days: Int) -> Date { date.plus_days(days) else panic("that's a date") }
 
-// Of each style's first 300 seeds, this one took the most work to weigh.
+// Of each style's first 300 seeds, this is the slowest to weigh that has a lot split in three.
 table slowest_seed(style: Style) -> u64 {
-  :usual      => 162
+  :usual      => 204
   :tiny       => 53
   :one_supply => 165
   :one_store  => 293
