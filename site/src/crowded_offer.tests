@@ -106,3 +106,49 @@ test "nineteen lots can all make way for the twentieth" {
   expect tab.texts(css(".instruction"))[0] == "Deliver 148 cartons on Feb 15, 2027."
   expect tab.count(css(".room-made")) == 19
 }
+
+// The ministry needs 40 cartons of dressings a month, and its own can wait until December.
+fn dressings_a() -> Lot {
+  Lot { ..lot_of(:dressings, 120, "2027-06-01", "2027-08-31", timing: :flexible), code: "A" }
+}
+
+fn dressings_b() -> Lot { Lot { ..dressings_a(), code: "B", timing: :fixed } }
+
+// February 1 would do as well for A, but is further off. April 1 would leave B only 80.
+test "a lot makes way for one that would expire unused, whichever was entered first" {
+  (a, b) = each((0, 1), (1, 0))
+  tab = open_with(
+    if a < b { [dressings_a(), dressings_b()] } else { [dressings_b(), dressings_a()] }
+  )
+  expect tab.texts(css(".headline")) == ["All 240 cartons can be put to use."]
+  expect tab.texts(css(".summary dl > div"))
+    == ["Useful on your dates 120", "Added by better dates 120", "Better kept back 0"]
+  expect tab.texts(css(".instruction"))[a] == "Deliver 120 cartons on Mar 1, 2027."
+  expect tab.texts(css(".instruction"))[b] == "Deliver 120 cartons on Jun 1, 2027."
+  if a < b {
+    expect tab.has_text(
+      css(".lot:first-child"),
+      "This timing lets more of Sterile dressings B be used.",
+    )
+  }
+}
+
+test "a lot makes way for one that expires later, and that only gets the need it leaves" {
+  (a, b) = each((0, 1), (1, 0))
+  longer = Lot { ..dressings_b(), cartons: 200, expires: date("2027-10-31") }
+  tab = open_with(if a < b { [dressings_a(), longer] } else { [longer, dressings_a()] })
+  expect tab.texts(css(".headline")) == ["All 320 cartons can be put to use."]
+  expect tab.texts(css(".summary dl > div"))
+    == ["Useful on your dates 200", "Added by better dates 120", "Better kept back 0"]
+  expect tab.texts(css(".recommended"))[a]
+    == "Send it all, on another date Deliver 120 cartons on Mar 1, 2027. This timing lets more of Sterile dressings B be used."
+  expect tab.texts(css(".recommended"))[b] == "Send it all Deliver 200 cartons on Jun 1, 2027."
+}
+
+test "a lot that could only make way by coming sooner stays, if its donor ruled that out" {
+  tab = open_with([Lot { ..dressings_a(), timing: :can_wait }, dressings_b()])
+  expect tab.texts(css(".recommended")) == [
+    "Send it all Deliver 120 cartons on Jun 1, 2027.",
+    "Keep it back Even one carton would expire before it was used up.",
+  ]
+}
