@@ -1,7 +1,7 @@
 import ./batch { Packing }
 import ./catalog { Store }
 import ./example
-import ./fixtures { date, january, lot_of }
+import ./fixtures { date, january, lot_of, rival_lots }
 import ./ministry
 
 fn assessed(lots: [Lot]) -> Assessment { assess(january(), ministry.stockpile(january()), lots, 2) }
@@ -148,6 +148,42 @@ test "lots that expire long after the forecast make way like any others" {
     Lot { ..waiting_kits(130), expires: date("2031-01-01") },
   ]
   expect deliveries_of(lots) == ["120 on 2027-02-15", "130 on 2027-06-01"]
+}
+
+// Each plan that comes of moving one of this lot's deliveries to another date that's tried.
+fn plans_after_a_move(plan: Plan, mover: Size) -> List<Plan> {
+  schedule = plan.schedules[mover]
+  pledge = schedule.pledge
+  var plans = List<Plan>()
+  for to in [pledge.earliest, pledge.proposed] + january().months().map(month => month.first) {
+    if to < pledge.earliest or to > pledge.latest { continue }
+    for delivery in schedule.deliveries {
+      var trial = copy plan
+      trial.adopt(mover, schedule.moved(delivery.day, to)) catch _ { continue }
+      plans.push(trial)
+    }
+  }
+
+  plans
+}
+
+// This tries every move on the daily plan, with none of the search's shortcuts.
+test "no move would let about 5% more of a cut lot be used on one of its dates" (
+  seed: u64,
+  limit: DeliveryLimit,
+) {
+  plan = assess(january(), ministry.stockpile(january()), rival_lots(seed), limit).plan
+  for mover in 0..plan.schedules.size {
+    for trial in plans_after_a_move(plan, mover) {
+      for at, cut in plan.schedules {
+        if at == mover or cut.cartons_left() == 0 { continue }
+        more = min(max(1, cut.cartons() / 20), cut.cartons_left())
+        var days = cut.deliveries.map(delivery => delivery.day)
+        if days.is_empty() { days.push(cut.pledge.proposed) }
+        expect days.all(day => trial.obstacle(at, cut.plus(day, more)) is not none)
+      }
+    }
+  }
 }
 
 test "the example tells the same five stories in any month" {

@@ -196,19 +196,20 @@ test "no carton is kept back that its own lot could send on another day" (
 }
 
 // These lots are so small that one carton is always over 5%.
-test "no carton is kept back for room that one move would free" (seed: u64, limit: DeliveryLimit) {
-  world = draw_world(seed)
-  plan = world.final_plan(limit)
-  gifts = gifts_in(plan)
-  for schedule in plan.schedules {
-    if schedule.cartons_left() == 0 { continue }
-    extras = extras_of(schedule)
-    expect not extras.any(extra => world.accepts(gifts + [extra]))
-
-    is_short_of_room = extras.any(extra => world.wastes_nothing(gifts + [extra]))
-    if not is_short_of_room { continue }
-    for moved in world.moves(gifts, schedule.pledge.lot) {
-      expect not extras.any(extra => world.accepts(moved.gifts + [extra]))
+test "no carton is kept back, for room or for waste, that one move would let be used" (
+  seed: u64,
+  limit: DeliveryLimit,
+) {
+  for world in worlds_from(seed) {
+    plan = world.final_plan(limit)
+    gifts = gifts_in(plan)
+    for schedule in plan.schedules {
+      if schedule.cartons_left() == 0 { continue }
+      extras = extras_of(schedule)
+      expect not extras.any(extra => world.accepts(gifts + [extra]))
+      for moved in world.moves(gifts, schedule.pledge.lot) {
+        expect not extras.any(extra => world.accepts(moved.gifts + [extra]))
+      }
     }
   }
 }

@@ -1,4 +1,5 @@
 // Short ways to write the batches that the rules' tests use.
+import random
 import time { Date }
 import ./batch { Batch, Cartons, Day, Packing, Source, Units }
 import ./calendar { Calendar }
@@ -100,4 +101,23 @@ pub fn lot_of(
     expires: date(expires),
     timing,
   }
+}
+
+// Four lots of one supply, packed as usual, which compete for its need as well as for its store.
+pub fn rival_lots(seed: u64) -> List<Lot> {
+  var rng = random.new(seed)
+  supply = Supply.all[rng.below(Supply.all.size)]
+  List.filled_by(4, at => {
+    month = 1 + rng.below(10)
+    Lot {
+      id: at + 1,
+      supply,
+      code: "",
+      packing: ministry.usual_packing(supply),
+      cartons: 10 + 10 * rng.below(30),
+      arrives: january().month(month).name.first_day(),
+      expires: january().month(month + 1 + rng.below(12)).name.last_day(),
+      timing: Timing.all[rng.below(Timing.all.size)],
+    }
+  })
 }
