@@ -21,4 +21,4 @@ p { margin: 0 }
 .declined { --tone: var(--destructive); background: var(--destructive-soft) }
 
 .verdict { margin: 0; color: var(--tone); font: 700 0.95rem/1.4 var(--font-sans) }
-.room-made, .reason { color: var(--muted-foreground) }
+.way-made, .reason { color: var(--muted-foreground) }

@@ -23,8 +23,8 @@ pub view AdviceView(advice: Advice) {
     if not schedule.deliveries.is_empty() {
       <p class="instruction">{words.instruction(schedule, offer.calendar)}</p>
     }
-    if not advice.makes_room_for.is_empty() {
-      <p class="room-made">{words.room_made(advice.makes_room_for, offer.lots)}</p>
+    if not advice.makes_way_for.is_empty() {
+      <p class="way-made">{words.way_made(advice.makes_way_for, offer.lots)}</p>
     }
     if advice.limit is some(limit) {
       <p class="reason">{words.reason(schedule, limit, offer.calendar)}</p>

@@ -1,4 +1,4 @@
-// Offers whose lots want the same shelves at the same time.
+// Offers whose lots want the same shelves, or would meet the same need, at the same time.
 import json
 import test_tabs { BrowserTab, css }
 import ./rules/donation { Donation }
@@ -34,7 +34,7 @@ test "a lot that can wait makes way for one that can't, whichever was entered fi
     == ["Useful on your dates 148", "Added by better dates 102", "Better kept back 0"]
   expect tab.texts(css(".recommended"))[a] == "Send it all Deliver 120 cartons on Feb 15, 2027."
   expect tab.texts(css(".recommended"))[b]
-    == "Send it all, on another date Deliver 130 cartons on Jun 1, 2027. This timing makes room for PCR test kits A."
+    == "Send it all, on another date Deliver 130 cartons on Jun 1, 2027. This timing lets more of PCR test kits A be used."
 }
 
 test "a lot makes way for one of another supply" {
@@ -46,8 +46,8 @@ test "a lot makes way for one of another supply" {
   expect tab.texts(css(".headline")) == ["All 774 cartons can be put to use."]
   expect tab.texts(css(".instruction"))
     == ["Deliver 374 cartons on Feb 16, 2027.", "Deliver 400 cartons on May 1, 2027."]
-  expect tab.texts(css(".room-made"))
-    == ["This timing makes room for Sterile dressings (374 cartons, expiring Jul 31, 2028)."]
+  expect tab.texts(css(".way-made"))
+    == ["This timing lets more of Sterile dressings (374 cartons, expiring Jul 31, 2028) be used."]
 }
 
 test "a lot waits no longer than lets all of it be used" {
@@ -83,15 +83,15 @@ test "no lot makes way when both fit" {
 test "a lot that's moved twice names both lots, and tells apart two that share a number" {
   sooner = Lot { ..kits_a(), cartons: 30, expires: date("2028-11-30") }
   tab = open_with([sooner, Lot { ..kits_a(), cartons: 90 }, kits_b()])
-  expect tab.texts(css(".room-made")) == [
-    "This timing makes room for PCR test kits A (30 cartons, expiring Nov 30, 2028) and PCR test kits A (90 cartons, expiring Dec 31, 2028).",
+  expect tab.texts(css(".way-made")) == [
+    "This timing lets more of PCR test kits A (30 cartons, expiring Nov 30, 2028) and PCR test kits A (90 cartons, expiring Dec 31, 2028) be used.",
   ]
 }
 
 test "the preview says who a new lot would make way for, and it goes back once that lot has gone" {
   tab = open_with([kits_a()])
   visit.fill_in(tab, "PCR test kits", 130, "2027-02-15", "2028-06-30")
-  expect tab.texts(css("dialog .room-made")) == ["This timing makes room for PCR test kits A."]
+  expect tab.texts(css("dialog .way-made")) == ["This timing lets more of PCR test kits A be used."]
   tab.click("Save lot")
   tab.click("Remove PCR test kits A")
   expect tab.texts(css(".recommended")) == ["Send it all Deliver 130 cartons on Feb 15, 2027."]
@@ -104,7 +104,7 @@ test "nineteen lots can all make way for the twentieth" {
     limit: 3,
   )
   expect tab.texts(css(".instruction"))[0] == "Deliver 148 cartons on Feb 15, 2027."
-  expect tab.count(css(".room-made")) == 19
+  expect tab.count(css(".way-made")) == 19
 }
 
 // The ministry needs 40 cartons of dressings a month, and its own can wait until December.

@@ -46,9 +46,9 @@ pub fn instruction(schedule: Schedule, calendar: Calendar) -> Text {
 }
 
 // Names the lots, of all those in the offer, that one has made way for.
-pub fn room_made(helped_ids: [Int], lots: [Lot]) -> Text {
+pub fn way_made(helped_ids: [Int], lots: [Lot]) -> Text {
   names = lots.filter(lot => helped_ids.has(lot.id)).map(lot => name_among(lot, lots))
-  "This timing makes room for {locale.list(names)}."
+  "This timing lets more of {locale.list(names)} be used."
 }
 
 // A lot number is optional, and needn't be unique, so a title alone may not say which lot is meant.

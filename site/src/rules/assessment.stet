@@ -16,7 +16,7 @@ import ./track { Track }
 // - `fate` and `overflow` are what would happen if every lot came whole, on its proposed date.
 // - `schedule` is what's recommended, and `limit` is why that isn't more.
 // - `cartons_if_unmoved` is what could be taken if no lot's date were changed.
-// - `makes_room_for` has the ids of the lots that it was moved for.
+// - `makes_way_for` has the ids of the lots that it was moved for.
 pub data Advice {
   lot: Lot,
   fate: Fate,
@@ -24,7 +24,7 @@ pub data Advice {
   schedule: Schedule,
   limit: Obstacle?,
   cartons_if_unmoved: Cartons,
-  makes_room_for: List<Int>,
+  makes_way_for: List<Int>,
 }
 
 // A lot whose arrival date isn't in the forecast has no advice. Only this file can make one of
@@ -45,9 +45,9 @@ pub type Assessment {
   }
   // No lot is moved or split if all that it's getting could come on its proposed day.
   claim planner.is_settled(@plan)
-  // Only a lot that's moved or split is said to make room.
+  // Only a lot that's moved or split is said to make way.
   claim every advice in @advice {
-    advice.makes_room_for.is_empty() or not advice.schedule.keeps_its_day()
+    advice.makes_way_for.is_empty() or not advice.schedule.keeps_its_day()
   }
   // Better dates never cost a lot a carton.
   claim every advice in @advice {
@@ -105,7 +105,7 @@ pub fn assess(
     schedule: plan.schedules[at],
     limit: planner.limit_of(plan, at),
     cartons_if_unmoved: if_unmoved[at],
-    makes_room_for: planner.helped_by(moves, at, plan.schedules[at])
+    makes_way_for: planner.helped_by(moves, at, plan.schedules[at])
       .map(helped => pledges[helped].lot),
   })
 

@@ -129,7 +129,7 @@ test "a lot finds a better date in the room that another has left for it" {
 }
 
 // The first lot is only in the third one's way until that has found a date of its own.
-test "a lot isn't delayed, or said to make room, if all of it could keep its date" {
+test "a lot isn't delayed, or said to make way, if all of it could keep its date" {
   lots = [
     lot_of(:respirators, 20, "2027-02-15", "2028-08-31", timing: :can_wait),
     lot_of(:gloves, 470, "2027-09-15", "2028-09-30", timing: :flexible, id: 2),
@@ -139,7 +139,7 @@ test "a lot isn't delayed, or said to make room, if all of it could keep its dat
   advice = assess(january(), ministry.stockpile(january()), lots, 1).advice
   expect advice.map(it => it.schedule.cartons()) == [20, 470, 242]
   expect january().date(advice[0].schedule.deliveries[0].day) == lots[0].arrives
-  expect advice[0].makes_room_for == []
+  expect advice[0].makes_way_for == []
 }
 
 test "lots that expire long after the forecast make way like any others" {
@@ -148,6 +148,17 @@ test "lots that expire long after the forecast make way like any others" {
     Lot { ..waiting_kits(130), expires: date("2031-01-01") },
   ]
   expect deliveries_of(lots) == ["120 on 2027-02-15", "130 on 2027-06-01"]
+}
+
+// If lots made way for waste before they'd all found their dates, this would come to 397.
+test "making way for waste costs none of the cartons that better dates would bring" {
+  found = assessed([
+    lot_of(:pcr_tests, 170, "2027-07-01", "2027-11-30", timing: :flexible),
+    lot_of(:pcr_tests, 290, "2027-10-01", "2028-04-30", timing: :can_wait, id: 2),
+    lot_of(:pcr_tests, 220, "2027-08-01", "2028-05-31", id: 3),
+  ])
+
+  expect found.cartons_useful() == 411
 }
 
 // Each plan that comes of moving one of this lot's deliveries to another date that's tried.

@@ -7,7 +7,7 @@ import ./fixtures { SmallDay, small_days }
 import ./forecast { Forecast }
 import ./periods { Periods }
 import ./plan { Plan }
-import ./planner { DeliveryLimit }
+import ./planner { Cut, DeliveryLimit }
 import ./schedule { Pledge, Schedule }
 import ./stockpile { Stockpile }
 import ./storekeeper
@@ -214,11 +214,15 @@ test "no carton is kept back, for room or for waste, that one move would let be 
   }
 }
 
-test "making way costs no carton, store or donor anything" (seed: u64, limit: DeliveryLimit) {
+test "making way costs no carton, store or donor anything" (
+  seed: u64,
+  limit: DeliveryLimit,
+  kind: Cut,
+) {
   world = draw_world(seed)
   before = world.plan_before_making_way(limit)
   var plan = copy before
-  moves = planner.make_way(edit plan, tried_days)
+  moves = planner.make_way(edit plan, tried_days, kind)
 
   expect world.accepts(gifts_in(plan))
   expect moves.is_empty() == (plan.schedules == before.schedules)
@@ -232,11 +236,12 @@ test "making way costs no carton, store or donor anything" (seed: u64, limit: De
 test "no move gains more than the one that's made, or as much on a nearer day" (
   seed: u64,
   limit: DeliveryLimit,
+  kind: Cut,
 ) {
   world = draw_world(seed)
   before = world.plan_before_making_way(limit)
   var plan = copy before
-  made = planner.make_way(edit plan, tried_days).first() else return
+  made = planner.make_way(edit plan, tried_days, kind).first() else return
 
   cut = before.schedules[made.helped]
   scores = Map.of(world.moves(gifts_in(before), cut.pledge.lot), moved => {

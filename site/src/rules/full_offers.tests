@@ -88,5 +88,5 @@ test "the slowest offers have lots that are cut, split and moved for others" {
   advice = weigh(slowest_offer(style)).advice
   expect advice.size == 20 and advice.any(it => it.limit is not none)
   expect advice.any(it => it.schedule.deliveries.size == 3)
-  if style == :one_store { expect advice.any(it => not it.makes_room_for.is_empty()) }
+  if style == :one_store { expect advice.any(it => not it.makes_way_for.is_empty()) }
 }

@@ -17,8 +17,12 @@ const rounds = 2
 // How many deliveries the donor is willing to make of one lot.
 pub type DeliveryLimit = Int where 1 <= it <= 3
 
-// The lot at `mover` has its delivery on the day `from` moved to the day `to`, which makes room for
-// the lot at `helped`.
+// A lot is cut for room if, on any of its days, one more carton would waste nothing but wouldn't
+// fit.
+pub type Cut = for_room | for_waste
+
+// The lot at `mover` has its delivery on the day `from` moved to the day `to`, which lets more of
+// the lot at `helped` be used.
 pub data Move { mover: Size, cartons: Cartons, from: Day, to: Day, helped: Size }
 
 // Returns the most cartons that could be added to a schedule on this day, for the pledge at `at`.
@@ -94,7 +98,10 @@ pub fn search(edit plan: Plan, days: [Day], limit: DeliveryLimit) -> List<Move> 
     go_back(edit plan)
     before = copy plan.schedules
     improve_days(edit plan, days, limit)
-    moves += make_way(edit plan, days)
+    moves += make_way(edit plan, days, :for_room)
+
+    // A move for waste can use up need that a better date would have made more of, so it goes last.
+    if plan.schedules == before { moves += make_way(edit plan, days, :for_waste) }
     if plan.schedules == before { return moves }
   }
 }
@@ -152,9 +159,9 @@ pub fn improve_days(edit plan: Plan, days: [Day], limit: DeliveryLimit) {
   fill(edit plan)
 }
 
-// Moves whole deliveries out of the way of the lots that are cut for want of room, until no move is
+// Moves whole deliveries out of the way of the lots that have this kind of cut, until no move is
 // worth making. That has to come, since each move adds cartons.
-pub fn make_way(edit plan: Plan, days: [Day]) -> List<Move> {
+pub fn make_way(edit plan: Plan, days: [Day], kind: Cut) -> List<Move> {
   claim plan.baseline == old plan.baseline and plan.pledges() == (old plan).pledges()
   claim no_lot_loses(old plan, plan) and keeps_to_limit(old plan, plan, 1)
   claim if is_full(old plan) { is_full(plan) }
@@ -171,7 +178,7 @@ pub fn make_way(edit plan: Plan, days: [Day]) -> List<Move> {
       invariant moves.size >= moves_before
         and kept_back(plan) <= kept_before - (moves.size - moves_before)
 
-      while best_move(plan, at, days) is some((move, moved)) {
+      while best_move(plan, at, days, kind) is some((move, moved)) {
         decreases kept_back(plan)
 
         carry_out(edit plan, move, moved)
@@ -440,15 +447,15 @@ fn worth_a_change(schedule: Schedule) -> Int {
   schedule.cartons() + max(1, min(schedule.cartons() / 20, schedule.cartons_left()))
 }
 
-// The move that adds most to the lot at `at`, if it's cut for want of room and any is worth it. It
+// The move that adds most to the lot at `at`, if it has this kind of cut and any is worth it. It
 // comes with the moved lot's new schedule.
-fn best_move(plan: Plan, at: Size, days: [Day]) -> (Move, Schedule)? {
+fn best_move(plan: Plan, at: Size, days: [Day], kind: Cut) -> (Move, Schedule)? {
   proved require at < plan.schedules.size
 
   // What's found on the condensed plan is true of the daily one.
-  claim if result is some((move, moved)) { makes_room(plan, move, moved) }
+  claim if result is some((move, moved)) { helps(plan, move, moved) }
 
-  if not is_short_of_room(plan, at) { return none }
+  if cut_of(plan, at) != kind { return none }
 
   periods = Periods(plan, days)
   condensed = periods.condense(plan)
@@ -457,7 +464,7 @@ fn best_move(plan: Plan, at: Size, days: [Day]) -> (Move, Schedule)? {
   in_the_way = deliveries_in_the_way(condensed, at, needed)
   for move in moves_to_try(plan, at, days) {
     invariant needed > cartons_in(cut.deliveries)
-    invariant if best is some((found, its_schedule)) { makes_room(plan, found, its_schedule) }
+    invariant if best is some((found, its_schedule)) { helps(plan, found, its_schedule) }
 
     if needed > cut.pledge.cartons { break }
     if not in_the_way.has((move.mover, periods.number(move.from))) { continue }
@@ -477,7 +484,7 @@ fn best_move(plan: Plan, at: Size, days: [Day]) -> (Move, Schedule)? {
 }
 
 // Whether the plan would take a moved lot's schedule, and then more of the lot that it's moved for.
-spec fn makes_room(plan: Plan, move: Move, moved: Schedule) -> Bool {
+spec fn helps(plan: Plan, move: Move, moved: Schedule) -> Bool {
   plan.accepts(move.mover, moved)
     and move.helped != move.mover
     and cartons_in(moved.deliveries) == cartons_in(plan.schedules[move.mover].deliveries)
@@ -485,14 +492,15 @@ spec fn makes_room(plan: Plan, move: Move, moved: Schedule) -> Bool {
     and takes_one_more(plan.baseline, plan.schedules.with_item_at(move.mover, moved), move.helped)
 }
 
-// Whether, on any of a lot's days, it's only room that stops one more carton.
-fn is_short_of_room(plan: Plan, at: Size) -> Bool {
+// It's none for a lot that's all to be sent.
+fn cut_of(plan: Plan, at: Size) -> Cut? {
   proved require at < plan.schedules.size
 
   schedule = plan.schedules[at]
-  schedule.cartons_left() > 0
-    and days_of(schedule)
-      .any(day => plan.obstacle(at, schedule.plus(day, 1)) is some(:no_room(_, _)))
+  if schedule.cartons_left() == 0 { return none }
+  lacks_room =
+    days_of(schedule).any(day => plan.obstacle(at, schedule.plus(day, 1)) is some(:no_room(_, _)))
+  if lacks_room { :for_room } else { :for_waste }
 }
 
 // Every move of another lot's delivery, with those that end nearest its proposed day first.
@@ -520,7 +528,8 @@ fn moves_to_try(plan: Plan, helped: Size, days: [Day]) -> List<Move> {
 }
 
 // The lot and day of each delivery that might be keeping the lot at `at` from this many cartons.
-// Moving a delivery can't free more room than leaving it out would, so no other is worth moving.
+// Moving a delivery can't free more room or need than leaving it out would, so no other is worth
+// moving.
 fn deliveries_in_the_way(plan: Plan, at: Size, cartons: Int) -> Set<(Size, Day)> {
   proved require at < plan.schedules.size
   proved require cartons > cartons_in(plan.schedules[at].deliveries)
@@ -572,9 +581,9 @@ fn fullest(plan: Plan, at: Size) -> Schedule {
   best
 }
 
-// The lot that a move is for gets the room first, and the others get what it leaves.
+// The lot that a move is for gets the first call on what it frees, and the others get the rest.
 fn carry_out(edit plan: Plan, move: Move, moved: Schedule) {
-  proved require makes_room(plan, move, moved)
+  proved require helps(plan, move, moved)
   claim plan.baseline == old plan.baseline and plan.pledges() == (old plan).pledges()
   claim no_lot_loses(old plan, plan) and keeps_to_limit(old plan, plan, 1)
   claim is_full(plan) and kept_back(plan) < kept_back(old plan)

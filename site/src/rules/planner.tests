@@ -90,7 +90,8 @@ test "freed room goes to whichever of a lot's deliveries makes most of it" {
   var plan = Plan.empty(glove_stockpile([bulky], [10; 20], 8), pledges) else panic("the stock fits")
   plan.adopt(0, Schedule.empty(pledges[0]).plus(0, 1).plus(2, 2))
   plan.adopt(1, Schedule.empty(pledges[1]).plus(2, 3))
-  expect make_way(edit plan, [12]) == [Move { mover: 1, cartons: 3, from: 2, to: 12, helped: 0 }]
+  expect make_way(edit plan, [12], :for_room)
+    == [Move { mover: 1, cartons: 3, from: 2, to: 12, helped: 0 }]
   expect deliveries(plan) == [(0, 1), (2, 5)]
 }
 

@@ -92,7 +92,7 @@ proof fn tops_up(plan: Plan, at: Int, schedule: Schedule, day: Day, cartons: Car
   }
 }
 
-// Room that a move frees in the condensed plan is there in the daily one too.
+// Room or need that a move frees in the condensed plan is there in the daily one too.
 proof fn same_room(
   periods: Periods,
   short: Plan,
