@@ -152,3 +152,32 @@ test "a lot that could only make way by coming sooner stays, if its donor ruled 
     "Keep it back Even one carton would expire before it was used up.",
   ]
 }
+
+// The useful cartons, as the page shows them for each choice of deliveries in turn.
+fn totals_for(lots: [Lot]) -> List<Int> {
+  tab = open_with(lots)
+  ["Just one", "Up to two", "Up to three"].map(choice => {
+    tab.type("Deliveries for each lot", choice)
+    tab.texts(css(".headline"))[0].cut(' ').0.to_int() else panic("a count comes first")
+  })
+}
+
+test "allowing a second delivery doesn't lower the total" {
+  totals = totals_for([
+    lot_of(:pcr_tests, 333, "2027-03-23", "2029-01-31"),
+    lot_of(:pcr_tests, 305, "2027-03-24", "2028-04-30", timing: :can_wait),
+  ])
+
+  expect totals[0] >= 367
+  expect totals == totals.sorted()
+}
+
+test "allowing a third delivery doesn't lower the total" {
+  totals = totals_for([
+    lot_of(:pcr_tests, 318, "2027-03-29", "2028-12-31"),
+    lot_of(:pcr_tests, 386, "2027-05-06", "2028-08-31", timing: :can_wait),
+  ])
+
+  expect totals[0] >= 374 and totals[1] >= 428
+  expect totals == totals.sorted()
+}
