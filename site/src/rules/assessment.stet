@@ -205,3 +205,16 @@ pub proof fn totals_are_in_order(assessment: Assessment) {
   claim 0 <= assessment.cartons_if_unmoved() <= assessment.cartons_useful()
   claim assessment.cartons_useful() <= assessment.cartons_offered()
 }
+
+// Allowing more deliveries never lowers the total, though a single lot may get fewer.
+pub proof fn more_deliveries_lose_nothing(
+  calendar: Calendar,
+  baseline: Stockpile,
+  lots: [Lot],
+  fewer: DeliveryLimit,
+  more: DeliveryLimit,
+) {
+  require fewer <= more
+  claim assess(calendar, baseline, lots, fewer).cartons_useful()
+    <= assess(calendar, baseline, lots, more).cartons_useful()
+}

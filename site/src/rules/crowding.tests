@@ -214,6 +214,15 @@ test "no carton is kept back, for room or for waste, that one move would let be 
   }
 }
 
+test "allowing more deliveries never lowers the total" (seed: u64) {
+  limits: List<DeliveryLimit> = [1, 2, 3]
+  for world in worlds_from(seed) {
+    totals =
+      limits.map(limit => gifts_in(world.final_plan(limit)).sum(gift => Int(gift.batch.cartons)))
+    expect totals == totals.sorted()
+  }
+}
+
 test "making way costs no carton, store or donor anything" (
   seed: u64,
   limit: DeliveryLimit,
