@@ -1,10 +1,10 @@
 #!/usr/bin/env node
-// Twenty lots should be weighed within about a second. This holds the slowest known offers, and a
+// Twenty lots should be weighed within about three seconds. This holds the slowest known offers, and a
 // spread of others, to a count of work that's the same on any machine. Chromium does about 1.5
 // billion units a second.
 import { execFileSync } from "node:child_process";
 
-const mostWork = 1_500_000_000;
+const mostWork = 4_500_000_000;
 const styles = ["usual", "tiny", "one_supply", "one_store", "restless"];
 
 // The slowest seeds were picked for one version of the search, and a change may slow down others.

@@ -1,5 +1,5 @@
 // Weighs a whole offer: what would happen if it all came as proposed, and what to send instead.
-import ./batch { Cartons }
+import ./batch { Cartons, Day }
 import ./calendar { Calendar }
 import ./catalog { Store, Supply }
 import ./forecast { Forecast }
@@ -7,7 +7,7 @@ import ./gain { Fate, Share }
 import ./lot { Lot }
 import ./offered
 import ./plan { Obstacle, Plan }
-import ./planner { DeliveryLimit }
+import ./planner { DeliveryLimit, Found }
 import ./schedule { Pledge, Schedule, cartons_in }
 import ./stockpile { Overflow, Stockpile }
 import ./track { Track }
@@ -91,11 +91,8 @@ pub fn assess(
   claim terminates
 
   (weighed, pledges) = with_pledges(lots, calendar)
-  var plan = Plan.empty(baseline, pledges) else panic("the ministry's own stock fits")
-  planner.fill(edit plan)
-  if_unmoved = plan.schedules.map(schedule => schedule.cartons())
-  days = calendar.months().map(month => month.first)
-  moves = planner.search(edit plan, days, limit)
+  unmoved = on_proposed_days(baseline, pledges)
+  Found { plan, moves } = planner.best_plan(unmoved, month_starts(calendar), limit)
 
   (as_offered, fates) = offered.play(baseline, pledges)
   advice = List.filled_by(pledges.size, at => Advice {
@@ -104,7 +101,7 @@ pub fn assess(
     overflow: worst_overflow(pledges[at], baseline, as_offered),
     schedule: plan.schedules[at],
     limit: planner.limit_of(plan, at),
-    cartons_if_unmoved: if_unmoved[at],
+    cartons_if_unmoved: unmoved.schedules[at].cartons(),
     makes_way_for: planner.helped_by(moves, at, plan.schedules[at])
       .map(helped => pledges[helped].lot),
   })
@@ -119,6 +116,14 @@ pub fn assess(
 
   Assessment { calendar, as_offered, plan, advice }
 }
+
+fn on_proposed_days(baseline: Stockpile, pledges: [Pledge]) -> Plan {
+  var plan = Plan.empty(baseline, pledges) else panic("the ministry's own stock fits")
+  planner.fill(edit plan)
+  plan
+}
+
+fn month_starts(calendar: Calendar) -> List<Day> { calendar.months().map(month => month.first) }
 
 proof fn same_shares(
   advice: [Advice],
@@ -215,6 +220,12 @@ pub proof fn more_deliveries_lose_nothing(
   more: DeliveryLimit,
 ) {
   require fewer <= more
-  claim assess(calendar, baseline, lots, fewer).cartons_useful()
-    <= assess(calendar, baseline, lots, more).cartons_useful()
+  claim if assess(calendar, baseline, lots, fewer) returns few {
+    if assess(calendar, baseline, lots, more) returns many {
+      few.cartons_useful() <= many.cartons_useful()
+    }
+  }
+
+  start = on_proposed_days(baseline, with_pledges(lots, calendar).1)
+  planner.higher_limit_sends_as_much(start, month_starts(calendar), fewer, more)
 }

@@ -159,8 +159,7 @@ fn World.plan_before_making_way(self, limit: DeliveryLimit) -> Plan {
 fn World.final_plan(self, limit: DeliveryLimit) -> Plan {
   var plan = @empty_plan()
   planner.fill(edit plan)
-  _ = planner.search(edit plan, tried_days, limit)
-  plan
+  planner.best_plan(plan, tried_days, limit).plan
 }
 
 // The gifts if all of a lot's deliveries gave way to this one.

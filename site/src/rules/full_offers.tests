@@ -68,11 +68,11 @@ fn days_after(date: Date, days: Int) -> Date { date.plus_days(days) else panic("
 
 // Of each style's first 300 seeds, this is the slowest to weigh that has a lot split in three.
 table slowest_seed(style: Style) -> u64 {
-  :usual      => 204
-  :tiny       => 53
-  :one_supply => 165
+  :usual      => 87
+  :tiny       => 165
+  :one_supply => 203
   :one_store  => 293
-  :restless   => 249
+  :restless   => 207
 }
 
 // test/work.mjs and test/browser_time.mjs hold these to their limits.

@@ -25,6 +25,9 @@ pub type Cut = for_room | for_waste
 // the lot at `helped` be used.
 pub data Move { mover: Size, cartons: Cartons, from: Day, to: Day, helped: Size }
 
+// A plan, and the moves by which its lots made way for others.
+pub data Found { plan: Plan, moves: List<Move> = [] }
+
 // Returns the most cartons that could be added to a schedule on this day, for the pledge at `at`.
 // If some cartons are refused then so are any more, which is why a binary search works.
 pub fn most_cartons(plan: Plan, at: Size, schedule: Schedule, day: Day) -> Cartons {
@@ -83,15 +86,45 @@ pub fn fill(edit plan: Plan) {
 }
 
 // Finds better days for a plan that's been filled on the donor's own. `days` are the ones to try,
-// besides those that the donor named. Returns the moves by which lots made way for others.
-pub fn search(edit plan: Plan, days: [Day], limit: DeliveryLimit) -> List<Move> {
-  claim plan.baseline == old plan.baseline and plan.pledges() == (old plan).pledges()
-  claim no_lot_loses(old plan, plan) and keeps_to_limit(old plan, plan, limit)
-  claim is_full(plan) and is_settled(plan)
+// besides those that the donor named.
+pub fn best_plan(start: Plan, days: [Day], limit: DeliveryLimit) -> Found {
+  claim improves(start, result.plan, limit)
+  claim terminates
+
+  just_one = search(Found { plan: start }, days, 1)
+  if limit == 1 { return just_one }
+  up_to_two = no_worse_than(just_one, start, days, 2)
+  if limit == 2 { return up_to_two }
+  no_worse_than(up_to_two, start, days, limit)
+}
+
+// One lot's extra delivery can shut another lot out. If that does worse than a lower limit did, the
+// search goes on from the lower limit's plan instead.
+fn no_worse_than(lower: Found, start: Plan, days: [Day], limit: DeliveryLimit) -> Found {
+  claim improves(start, result.plan, limit) or improves(lower.plan, result.plan, limit)
+  claim sent(result.plan) >= sent(lower.plan)
+
+  afresh = search(Found { plan: start }, days, limit)
+  if cartons_sent(afresh.plan) >= cartons_sent(lower.plan) {
+    afresh
+  } else {
+    search(lower, days, limit)
+  }
+}
+
+fn cartons_sent(plan: Plan) -> Int {
+  claim result == sent(plan)
+
+  plan.schedules.sum(schedule => Int(schedule.cartons()))
+}
+
+// Changes a plan a step at a time, for as long as that adds cartons.
+fn search(from: Found, days: [Day], limit: DeliveryLimit) -> Found {
+  claim improves(from.plan, result.plan, limit)
   claim terminates
 
   // Each step can open a way for another, so they take turns until none adds a carton.
-  var moves = List<Move>()
+  var plan = copy from.plan, moves = copy from.moves
   loop {
     decreases kept_back(plan)
 
@@ -102,7 +135,7 @@ pub fn search(edit plan: Plan, days: [Day], limit: DeliveryLimit) -> List<Move> 
 
     // A move for waste can use up need that a better date would have made more of, so it goes last.
     if plan.schedules == before { moves += make_way(edit plan, days, :for_waste) }
-    if plan.schedules == before { return moves }
+    if plan.schedules == before { return Found { plan, moves } }
   }
 }
 
@@ -194,6 +227,10 @@ spec fn is_for(plan: Plan, at: Size, schedule: Schedule) -> Bool {
   at < plan.schedules.size and schedule.pledge == plan.schedules[at].pledge
 }
 
+pub spec fn sent(plan: Plan) -> Int {
+  plan.schedules.sum(schedule => cartons_in(schedule.deliveries))
+}
+
 spec fn kept_back(plan: Plan) -> Int {
   claim result >= 0
 
@@ -203,6 +240,16 @@ spec fn kept_back(plan: Plan) -> Int {
 // A plan is only changed if that adds cartons.
 spec fn only_gains(before: Plan, after: Plan) -> Bool {
   after.schedules == before.schedules or kept_back(after) < kept_back(before)
+}
+
+// What every search promises of the plan that it ends with.
+pub spec fn improves(before: Plan, after: Plan, limit: Int) -> Bool {
+  after.baseline == before.baseline
+    and after.pledges() == before.pledges()
+    and no_lot_loses(before, after)
+    and keeps_to_limit(before, after, limit)
+    and is_full(after)
+    and is_settled(after)
 }
 
 pub spec fn no_lot_loses(before: Plan, after: Plan) -> Bool {

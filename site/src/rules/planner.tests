@@ -13,8 +13,7 @@ fn planned(stock: [Batch], capacity: Int, pledges: [Pledge], limit: DeliveryLimi
   var plan =
     Plan.empty(glove_stockpile(stock, [10; 8], capacity), pledges) else panic("the stock fits")
   fill(edit plan)
-  _ = search(edit plan, every_day, limit)
-  plan
+  best_plan(plan, every_day, limit).plan
 }
 
 fn deliveries(plan: Plan, at: Size = 0) -> List<(Day, Cartons)> {
@@ -170,7 +169,7 @@ test "the storekeeper accepts every plan, and wouldn't accept one more carton in
     else panic("the stock fits")
   fill(edit plan)
   on_proposed_days = plan.schedules.map(schedule => schedule.cartons())
-  _ = search(edit plan, every_day, limit)
+  plan = best_plan(plan, every_day, limit).plan
 
   gifts = plan.outcome.forecast(:gloves).gifts
   expect storekeeper_accepts(stock, gifts, needed, capacity)

@@ -134,3 +134,15 @@ proof fn same_room(
     prove takes_one_on(daily.baseline, after, at, day)
   }
 }
+
+pub proof fn higher_limit_sends_as_much(
+  start: Plan,
+  days: [Day],
+  lower: DeliveryLimit,
+  higher: DeliveryLimit,
+) {
+  require lower <= higher
+  claim if best_plan(start, days, lower) returns few {
+    if best_plan(start, days, higher) returns many { sent(few.plan) <= sent(many.plan) }
+  }
+}
