@@ -1,5 +1,5 @@
 import test_tabs { BrowserTab, css, wait }
-import ./visit { add_lot, open_empty_page, open_page }
+import ./visit { add_lot, fill_in, open_empty_page, open_page }
 
 with test_tabs
 
@@ -94,6 +94,44 @@ test "a saved lot whose arrival date has passed is left out until it gets a new 
   later.type("Arrival date", "2027-02-01")
   later.click("Save lot")
   expect later.texts(css(".headline")) == ["All 5 cartons can be put to use."]
+}
+
+// Saves some gloves for January 9 and some dressings for April 1, and comes back on January 10.
+fn reopen_with_gloves(timing: Str, expires: Str) -> BrowserTab {
+  tab = open_empty_page()
+  fill_in(tab, "Exam gloves", 700, "2027-01-09", expires)
+  tab.type("It can arrive", timing)
+  tab.click("Save lot")
+  add_lot(tab, "Sterile dressings", 7, "2027-04-01", "2027-12-31")
+  tab.close()
+  wait(48h)
+  open_page()
+}
+
+test "a lot that can wait stays in the offer once its date has passed" {
+  tab = reopen_with_gloves(each("That date or later", "Sooner or later"), "2028-10-31")
+  expect tab.texts(css(".headline")) == ["All 707 cartons can be put to use."]
+  expect tab.texts(css(".summary dl > div"))
+    == ["Useful on your dates 441", "Added by better dates 266", "Better kept back 0"]
+  expect tab.texts(css(".instruction"))
+    == ["Deliver 700 cartons on Apr 1, 2027.", "Deliver 7 cartons on Apr 1, 2027."]
+  expect tab.texts(css(".lot .alert"))
+    == ["Jan 9, 2027 has passed, so this lot is weighed as if it were proposed for Jan 24, 2027."]
+
+  tab.click("Change Exam gloves")
+  tab.click("Save lot")
+  expect tab.value("Arrival date") == "2027-01-09" and tab.is_visible("That date has passed.")
+}
+
+test "a lot that's left out is still counted, as kept back" {
+  (timing, expires) =
+    each(("Only on that date", "2028-10-31"), ("That date or later", "2027-01-23"))
+  tab = reopen_with_gloves(timing, expires)
+  expect tab.texts(css(".headline")) == ["7 of your 707 cartons can be put to use."]
+  expect tab.texts(css(".summary dl > div"))
+    == ["Useful on your dates 7", "Added by better dates 0", "Better kept back 700"]
+  expect tab.texts(css(".lot .alert"))
+    == ["This lot is left out, since its arrival date has passed. Give it a new one."]
 }
 
 test "a page that's left open overnight notices the new day" {
