@@ -84,6 +84,9 @@ pub fn assess(
   claim result.advice.map(advice => advice.lot)
     == lots.filter(lot => lot.pledge(calendar) is not none)
 
+  // The total is of every lot in the list, whether or not it's weighed.
+  claim result.cartons_offered() == lots.sum(lot => Int(lot.cartons))
+
   // No lot is split into more deliveries than the donor chose.
   claim every advice in result.advice { advice.schedule.deliveries.size <= limit }
 

@@ -40,9 +40,16 @@ pub spec fn Lot.can_come_on(self, date: Date, today: Date) -> Bool {
   }
 }
 
+// The day that a lot is weighed for. If its own has passed and it can move, that's 14 days from
+// today.
+spec fn Lot.day_weighed_for(self, calendar: Calendar) -> Int {
+  (today, arrival) = (calendar.day(calendar.today), calendar.day(@arrives))
+  if arrival < today and @timing != :fixed { today + 14 } else { arrival }
+}
+
 // Whether a pledge is this lot, with days for its dates and no more leeway than the donor gave.
 pub spec fn Lot.is_pledged_as(self, pledge: Pledge, calendar: Calendar) -> Bool {
-  (today, arrival) = (calendar.day(calendar.today), calendar.day(@arrives))
+  (today, arrival) = (calendar.day(calendar.today), @day_weighed_for(calendar))
   (pledge.lot, pledge.supply, pledge.packing, pledge.cartons) == (@id, @supply, @packing, @cartons)
     and (pledge.proposed, pledge.expires) == (arrival, calendar.day(@expires))
     and pledge.earliest >= max(today, min(arrival, today + 14))
@@ -53,7 +60,9 @@ pub spec fn Lot.is_pledged_as(self, pledge: Pledge, calendar: Calendar) -> Bool 
 // Returns none if the lot's arrival date has passed, or comes after the forecast.
 pub fn Lot.pledge(self, calendar: Calendar) -> Pledge? {
   spec today = calendar.day(calendar.today)
-  claim (result is not none) == (today <= calendar.day(@arrives) < calendar.days())
+  spec arrival = @day_weighed_for(calendar)
+  claim (result is not none)
+    == (today <= arrival < calendar.days() and arrival <= calendar.day(@expires))
   claim if result is some(pledge) { @is_pledged_as(pledge, calendar) }
 
   // The search gets all the leeway that the donor gave.
