@@ -91,9 +91,10 @@ fn cartons_in_line(line: Str, lot: Lot, separator: Str) -> Int {
   rest.cut(' ').0.replace(",", "").to_int() else panic("a count comes first")
 }
 
-test "the copied offer either delivers or keeps back every carton of every lot" {
+test "the copied offer and the summary each account for every carton of every lot" {
   var lots = full_offers.draw_offer(each(full_offers.Style.usual, :one_store), 1)
-  lots[0] = Lot { ..lots[0], arrives: date("2027-01-07") }
+  lots[0] = Lot { ..lots[0], arrives: date("2027-01-07"), timing: :fixed }
+  lots[1] = Lot { ..lots[1], arrives: date("2027-01-07"), timing: :can_wait }
   tab = open_with(lots, limit: 3)
   tab.click("Final offer")
   tab.click("Copy as text")
@@ -106,6 +107,12 @@ test "the copied offer either delivers or keeps back every carton of every lot" 
     expect (lot.code, delivered + kept_back) == (lot.code, Int(lot.cartons))
     total += delivered
   }
+
+  offered = lots.sum(lot => Int(lot.cartons))
+  figures = tab.texts(css(".summary dd")).filter_map(it => it.replace(",", "").to_int())
+  expect tab.texts(css(".headline"))
+    == ["{total.with_commas()} of your {offered.with_commas()} cartons can be put to use."]
+  expect figures.size == 3 and figures.sum() == offered
 
   rows = tab.count(css("tbody tr"))
   expect lines[2]

@@ -105,6 +105,9 @@ view LotCard(lot: Lot) {
       <span>"Expires {locale.date(lot.expires)}"</span>
     </p>
     if offer.assessment.advice_for(lot.id) is some(advice) {
+      if lot.arrives < offer.calendar.today {
+        <p class="alert">{words.date_passed(lot, advice.schedule, offer.calendar)}</p>
+      }
       <AdviceView advice={advice}/>
     } else {
       <p class="alert warning">{words.why_left_out(lot, offer.calendar)}</p>

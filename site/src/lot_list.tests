@@ -79,9 +79,15 @@ test "a lot isn't split if the donor will only make one delivery, and that's rem
   expect tab.texts(css(".instruction")).has("Deliver 182 cartons on Mar 15, 2027.")
 }
 
-test "a saved lot whose arrival date has passed is left out until it gets a new one" {
+fn add_fixed_gloves(tab: BrowserTab, arrives: Str) {
+  fill_in(tab, "Exam gloves", 5, arrives, "2028-08-31")
+  tab.type("It can arrive", "Only on that date")
+  tab.click("Save lot")
+}
+
+test "a saved lot whose only date has passed is left out until it gets a new one" {
   tab = open_empty_page()
-  add_lot(tab, "Exam gloves", 5, "2027-01-09", "2028-08-31")
+  add_fixed_gloves(tab, "2027-01-09")
   tab.close()
   wait(48h)
 
@@ -136,7 +142,7 @@ test "a lot that's left out is still counted, as kept back" {
 
 test "a page that's left open overnight notices the new day" {
   tab = open_empty_page()
-  add_lot(tab, "Exam gloves", 5, "2027-01-08", "2028-08-31")
+  add_fixed_gloves(tab, "2027-01-08")
   expect tab.count(css(".recommended")) == 1
   wait(13h)
   expect tab.count(css(".recommended")) == 0

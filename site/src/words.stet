@@ -84,6 +84,10 @@ pub table leeway(timing: Timing) -> Str {
   :flexible => ", or sooner or later"
 }
 
+pub fn date_passed(lot: Lot, schedule: Schedule, calendar: Calendar) -> Text {
+  "{locale.date(lot.arrives)} has passed, so this lot is weighed as if it were proposed for {day(schedule.pledge.proposed, calendar)}."
+}
+
 pub fn why_left_out(lot: Lot, calendar: Calendar) -> Text {
   fault = if lot.arrives < calendar.today { "has passed" } else { "is over two years away" }
   "This lot is left out, since its arrival date {fault}. Give it a new one."

@@ -27,13 +27,14 @@ pub data Advice {
   makes_way_for: List<Int>,
 }
 
-// A lot whose arrival date isn't in the forecast has no advice. Only this file can make one of
-// these, so the final offer can rely on its claims.
+// A lot that can't come within the forecast is `left_out`, and has no advice. Only this file can
+// make one of these, so the final offer can rely on its claims.
 pub type Assessment {
   pub readonly calendar: Calendar,
   pub readonly as_offered: Stockpile,
   pub readonly plan: Plan,
   pub readonly advice: List<Advice>,
+  left_out: List<Lot>,
 }
   // The advice is the plan's, and each piece of it is for its own lot.
   claim @advice.map(advice => advice.schedule) == @plan.schedules
@@ -117,16 +118,31 @@ pub fn assess(
     same_shares(advice, fates, pledges, supply, share)
   }
 
-  Assessment { calendar, as_offered, plan, advice }
+  left_out = lots.filter(lot => lot.pledge(calendar) is none)
+  proof all_are_counted(lots, calendar, advice)
+  Assessment { calendar, as_offered, plan, advice, left_out }
 }
 
 fn on_proposed_days(baseline: Stockpile, pledges: [Pledge]) -> Plan {
+  claim result.baseline == baseline and result.pledges() == pledges
+  claim every schedule in result.schedules { schedule.deliveries.size <= 1 }
+
   var plan = Plan.empty(baseline, pledges) else panic("the ministry's own stock fits")
   planner.fill(edit plan)
   plan
 }
 
 fn month_starts(calendar: Calendar) -> List<Day> { calendar.months().map(month => month.first) }
+
+proof fn all_are_counted(lots: [Lot], calendar: Calendar, advice: [Advice]) {
+  require advice.map(it => it.lot) == lots.filter(lot => lot.pledge(calendar) is not none)
+  claim advice.sum(it => Int(it.lot.cartons))
+      + lots.filter(lot => lot.pledge(calendar) is none).sum(lot => Int(lot.cartons))
+    == lots.sum(lot => Int(lot.cartons))
+
+  prove advice.sum(it => Int(it.lot.cartons))
+    == advice.map(it => it.lot).sum(lot => Int(lot.cartons))
+}
 
 proof fn same_shares(
   advice: [Advice],
@@ -193,9 +209,7 @@ pub fn Assessment.advice_for(self, lot_id: Int) -> read Advice? {
 }
 
 pub fn Assessment.cartons_offered(self) -> Int {
-  claim result == @advice.sum(advice => Int(advice.lot.cartons))
-
-  @advice.sum(advice => Int(advice.schedule.pledge.cartons))
+  @advice.sum(advice => Int(advice.lot.cartons)) + @left_out.sum(lot => Int(lot.cartons))
 }
 
 pub fn Assessment.cartons_useful(self) -> Int {

@@ -66,14 +66,14 @@ test "a store overflows as offered exactly when some lot says so, and it's never
   expect found.advice_for(3)?.overflow is none
 }
 
-test "a lot whose date has passed is left out, and the rest keep their own advice" {
+test "a lot whose only date has passed is left out, and the rest keep their own advice" {
   found = assessed([
     lot_of(:gloves, 9, "2027-01-07", "2028-01-01", id: 4),
     lot_of(:gloves, 7, "2027-09-01", "2028-06-01", id: 5),
   ])
 
   expect found.advice_for(4) is none and found.advice_for(5)?.schedule.cartons() == 7
-  expect found.cartons_offered() == 7
+  expect found.cartons_offered() == 16
 }
 
 fn deliveries_of(lots: [Lot]) -> List<Text> {

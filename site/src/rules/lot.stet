@@ -5,7 +5,8 @@ import ./calendar { Calendar }
 import ./catalog { Supply }
 import ./schedule { Pledge }
 
-// A delivery that's brought forward still leaves the donor this long to ship it.
+// A delivery that's brought forward, or whose date has passed, leaves the donor this long to ship
+// it.
 pub const notice_days = 14
 
 pub table Timing | label: Str {
@@ -31,12 +32,14 @@ pub fn Lot.title(self) -> Text {
 }
 
 // Whether the donor could deliver on this date. It's never in the past, nor moved in a way that
-// they ruled out, nor brought forward to less than 14 days from today.
+// they ruled out. It's at least 14 days from today if it's brought forward, or if theirs has
+// passed.
 pub spec fn Lot.can_come_on(self, date: Date, today: Date) -> Bool {
-  date >= today and match @timing {
+  has_notice = time.days_between(today, date) >= 14
+  date >= today and (@arrives >= today or has_notice) and match @timing {
     :fixed => date == @arrives
     :can_wait => date >= @arrives
-    :flexible => date >= @arrives or time.days_between(today, date) >= 14
+    :flexible => date >= @arrives or has_notice
   }
 }
 
@@ -57,7 +60,7 @@ pub spec fn Lot.is_pledged_as(self, pledge: Pledge, calendar: Calendar) -> Bool 
     and (@timing != :fixed or pledge.latest == arrival)
 }
 
-// Returns none if the lot's arrival date has passed, or comes after the forecast.
+// Returns none if the lot can only come in the past, after it expires or after the forecast.
 pub fn Lot.pledge(self, calendar: Calendar) -> Pledge? {
   spec today = calendar.day(calendar.today)
   spec arrival = @day_weighed_for(calendar)
@@ -71,16 +74,17 @@ pub fn Lot.pledge(self, calendar: Calendar) -> Pledge? {
       and (@timing == :fixed or pledge.latest == calendar.days() - 1)
   }
 
-  (now, proposed, last) =
-    (calendar.day(calendar.today), calendar.day(@arrives), calendar.days() - 1)
-  if proposed < now or proposed > last { return none }
+  (now, typed, last) = (calendar.day(calendar.today), calendar.day(@arrives), calendar.days() - 1)
+  proposed = if typed >= now or @timing == :fixed { typed } else { now + notice_days }
+  expires = calendar.day(@expires)
+  if proposed < now or proposed > min(last, expires) { return none }
 
   Pledge {
     lot: @id,
     supply: @supply,
     packing: @packing,
     cartons: @cartons,
-    expires: calendar.day(@expires),
+    expires,
     proposed,
     earliest: if @timing == :flexible { min(proposed, now + notice_days) } else { proposed },
     latest: if @timing == :fixed { proposed } else { last },

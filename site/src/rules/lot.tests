@@ -16,8 +16,16 @@ test "a donor may propose a date that's sooner than the usual notice" {
   expect window("2027-01-08", :flexible) == (7, 730)
 }
 
-test "a lot that arrives in the past or after the forecast can't be weighed" {
-  expect window("2027-01-07", :flexible) is none
+test "a lot that can move is given 14 days once its date has passed, if it keeps that long" {
+  timing = each(Timing.can_wait, :flexible)
+  expect window("2027-01-07", timing) == (21, 730)
+  expect lot_of(:gloves, 1, "2026-03-01", "2027-01-22", timing: timing).pledge(january())?.proposed
+    == 21
+  expect lot_of(:gloves, 1, "2026-03-01", "2027-01-21", timing: timing).pledge(january()) is none
+}
+
+test "a lot that can only arrive in the past or after the forecast can't be weighed" {
+  expect window("2027-01-07", :fixed) is none
   expect window("2028-12-31", :fixed) == (730, 730)
   expect window("2029-01-01", :flexible) is none
 }

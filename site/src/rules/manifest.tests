@@ -63,12 +63,17 @@ test "a saved offer can be reopened on any day, and its CSV keeps to what the do
 
   for lot in lots {
     its_rows = rows.filter(row => row[2] == lot.code)
-    expect its_rows.size <= if lot.arrives < today { 0 } else { Int(limit) }
+    has_passed = lot.arrives < today
+    is_left_out =
+      has_passed and (lot.timing == :fixed or time.days_between(today, lot.expires) < 14)
+    expect (found.advice_for(lot.id) is none) == is_left_out
+    expect its_rows.size <= if is_left_out { 0 } else { Int(limit) }
     expect its_rows.sum(row => row[3].to_int() else panic("that's a count")) <= lot.cartons
     for row in its_rows {
       date = Date.parse(row[0]) else panic("that's a date")
       expect today <= date and date <= lot.expires and date <= calendar.last_date()
       if date != lot.arrives { expect lot.timing != :fixed }
+      if has_passed { expect time.days_between(today, date) >= 14 }
       if date < lot.arrives {
         expect lot.timing == :flexible and time.days_between(today, date) >= 14
       }
