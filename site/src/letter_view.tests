@@ -131,3 +131,32 @@ test "at any width, the deliveries are a table if there's room for one, and are 
     expect (width, is_cut_off(tab)) == (width, false)
   }
 }
+
+const example_note = "This offer counts 5 made-up lots from the example."
+
+test "the final offer says that it counts the example's lots, until they're removed" {
+  tab = open_page()
+  add_lot(tab, "Exam gloves", 300, "2027-03-01", "2028-08-31")
+  tab.click("Final offer")
+  expect tab.has_text(css(".sheet"), example_note)
+  tab.click("Copy as text")
+  expect (tab.copied() else "").contains(example_note)
+  tab.click("Download CSV")
+
+  tab.click("Remove the example")
+  expect not tab.has_text(css(".sheet"), "example")
+  tab.click("Copy as text")
+  expect not (tab.copied() else "").contains("example")
+  tab.click("Download CSV")
+  expect tab.downloads().map(file => file.name)
+    == ["example-donation-offer.csv", "donation-offer.csv"]
+}
+
+test "the example's lots are owned up to above the deliveries, on the screen and in print" {
+  tab = open_page()
+  add_lot(tab, "Exam gloves", 300, "2027-03-01", "2028-08-31")
+  tab.click("Final offer")
+  tab.set_printing(each(false, true))
+  note = css(".sheet p", text: example_note)
+  expect tab.is_visible(note) and tab.bounding_box(note).y < tab.bounding_box(css(".sheet table")).y
+}
