@@ -1,22 +1,10 @@
 // Offers whose lots want the same shelves, or would meet the same need, at the same time.
-import json
 import test_tabs { BrowserTab, css }
-import ./rules/donation { Donation }
 import ./rules/fixtures { date, lot_of }
 import ./rules/lot { Lot }
-import ./rules/planner { DeliveryLimit }
-import ./visit { open_page }
+import ./visit { open_with }
 
 with test_tabs
-
-fn open_with(lots: [Lot], limit: DeliveryLimit = 2) -> BrowserTab {
-  var saved = Donation.empty()
-  saved.add(lots)
-  saved.delivery_limit = limit
-  tab = open_page()
-  tab.store(:local, "donation", json.encode(saved))
-  tab
-}
 
 fn kits_a() -> Lot {
   Lot { ..lot_of(:pcr_tests, 120, "2027-02-15", "2028-12-31"), code: "A" }

@@ -1,5 +1,8 @@
 import test_tabs { BrowserTab, css }
-import ./visit { add_lot, fill_in, open_empty_page, open_page }
+import ./rules/example
+import ./rules/fixtures { january, lot_of }
+import ./rules/lot { Lot }
+import ./visit { add_lot, fill_in, open_empty_page, open_page, open_with }
 
 with test_tabs
 
@@ -159,4 +162,36 @@ test "the example's lots are owned up to above the deliveries, on the screen and
   tab.set_printing(each(false, true))
   note = css(".sheet p", text: example_note)
   expect tab.is_visible(note) and tab.bounding_box(note).y < tab.bounding_box(css(".sheet table")).y
+}
+
+fn notes_in(text: Str) -> List<Text> {
+  text.lines().filter(line => line.contains("example")).map(line => Text(line))
+}
+
+// None of the example's second lot is wanted, so on its own it leaves nothing to deliver.
+test "whichever of the example's lots are left, all that leaves the page says how many" {
+  (first, end, count) = each(
+    (0, 0, ""),
+    (1, 2, "1 made-up lot"),
+    (4, 5, "1 made-up lot"),
+    (1, 4, "3 made-up lots"),
+    (0, 5, "5 made-up lots"),
+  )
+  own: List<Lot> = each([], [lot_of(:saline, 5, "2027-06-01", "2028-08-31")])
+  tab = open_with(example.lots(january())[first..end] + own)
+  notes: List<Text> = if count.is_empty() {
+    []
+  } else {
+    ["This offer counts {count} from the example."]
+  }
+
+  tab.click("Final offer")
+  expect tab.texts(css(".sheet p")).flat_map(notes_in) == notes
+  if tab.is_visible("There's nothing to offer yet") { return }
+
+  tab.click("Copy as text")
+  (above, below) = (tab.copied() else "").cut_text("\nDeliveries\n")
+  expect notes_in(above) == notes and below is not none
+  tab.click("Download CSV")
+  expect tab.downloads()[0].name.starts_with("example-") == not notes.is_empty()
 }

@@ -1,23 +1,11 @@
-import json
 import test_tabs { BrowserTab, css, wait }
-import ./rules/donation { Donation }
 import ./rules/example
 import ./rules/fixtures { date, lot_of }
 import ./rules/full_offers
 import ./rules/lot { Lot }
-import ./rules/planner { DeliveryLimit }
-import ./visit { open_page }
+import ./visit { open_with }
 
 with test_tabs
-
-fn open_with(lots: [Lot], limit: DeliveryLimit = 2) -> BrowserTab {
-  var saved = Donation.empty()
-  saved.add(lots)
-  saved.delivery_limit = limit
-  tab = open_page()
-  tab.store(:local, "donation", json.encode(saved))
-  tab
-}
 
 // Each lot has ten cartons of dressings, and the ministry needs 120 in all while they're in date.
 fn open_with_lots(count: Size) -> BrowserTab {

@@ -1,7 +1,11 @@
 // What the page's tests share.
 import clock { FakeClock }
+import json
 import test_tabs { BrowserTab, open_tab }
+import ./rules/donation { Donation }
 import ./rules/fixtures { date }
+import ./rules/lot { Lot }
+import ./rules/planner { DeliveryLimit }
 
 // Opens the page at noon on January 8, 2027, the day for which the tests' figures were worked out.
 pub fn open_page() -> BrowserTab {
@@ -13,6 +17,15 @@ pub fn open_empty_page() -> BrowserTab {
   tab = open_page()
   tab.click("start your own offer")
   tab.click("Dismiss")
+  tab
+}
+
+pub fn open_with(lots: [Lot], limit: DeliveryLimit = 2) -> BrowserTab {
+  var saved = Donation.empty()
+  saved.add(lots)
+  saved.delivery_limit = limit
+  tab = open_page()
+  tab.store(:local, "donation", json.encode(saved))
   tab
 }
 
