@@ -16,6 +16,15 @@ pub live kept_back = offer.lots.filter_map(note_on)
 
 pub live opening = opening_for(offer.donor.trim(), @shipments)
 
+// The ministry never sees the list of lots, so the offer itself has to say what's made up.
+pub live example_note = note_on_example(offer.example_ids.size)
+pub live file_name = if @example_note is none { "donation-offer.csv" } else { "example-donation-offer.csv" }
+
+fn note_on_example(count: Int) -> Text? {
+  if count == 0 { return none }
+  "This offer counts {words.made_up_lots(count)} from the example."
+}
+
 fn opening_for(donor: Str, deliveries: [Shipment]) -> Text {
   subject: Text = if donor.is_empty() { "We offer" } else { "{donor} offers" }
   cartons = words.cartons(deliveries.sum(it => it.cartons))
@@ -37,8 +46,9 @@ fn note_on(lot: Lot) -> Text? {
 }
 
 pub fn as_text() -> Text {
-  var parts: List<Text> = [
-    "{title}, {locale.date(offer.calendar.today, :long)}",
+  var parts: List<Text> = ["{title}, {locale.date(offer.calendar.today, :long)}"]
+  if @example_note is some(note) { parts.push(note) }
+  parts += [
     @opening,
     listed("Deliveries", @shipments.map(shipment_line)),
     listed("What this adds", @benefits),

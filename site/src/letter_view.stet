@@ -13,6 +13,7 @@ pub view LetterView() {
   if letter.shipments.is_empty() {
     <div class="sheet">
       <h2>"There's nothing to offer yet"</h2>
+      <ExampleNote/>
       <p>
         if offer.lots.is_empty() {
           "Add a lot, and the part of it that's useful will be written up here."
@@ -48,6 +49,7 @@ view Letter() {
       <h2>{letter.title}</h2>
       <span>{locale.date(offer.calendar.today, :long)}</span>
     </header>
+    <ExampleNote/>
     <p class="opening">{letter.opening}</p>
     <Deliveries/>
     <Notes heading="What this adds" lines={letter.benefits}/>
@@ -55,6 +57,10 @@ view Letter() {
     <p class="assurance">{letter.assurance}</p>
     if not offer.contact.is_blank() { <p>"Contact: {offer.contact.trim()}"</p> }
   </article>
+}
+
+view ExampleNote() {
+  if letter.example_note is some(note) { <p class="alert warning" role="note">{note}</p> }
 }
 
 view Deliveries() {
@@ -111,9 +117,7 @@ view Buttons() {
   <div class="buttons">
     <button class="primary" on.click={Window.print()}><Icon name={icons.printer}/>"Print"</button>
     <button on.click={copy_letter()}><Icon name={icons.clipboard}/>"Copy as text"</button>
-    <button
-      on.click={Files.download(File([manifest.as_csv(letter.shipments)], "donation-offer.csv"))}
-    >
+    <button on.click={Files.download(File([manifest.as_csv(letter.shipments)], letter.file_name))}>
       <Icon name={icons.download}/>"Download CSV"
     </button>
     <span>"This page sends nothing to anyone."</span>

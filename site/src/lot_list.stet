@@ -54,7 +54,7 @@ view ExampleNote() {
   } else {
     <p class="alert warning" role="note">
       <span>
-        "This offer still counts {count.with_noun("made-up lot", "made-up lots")} from the example. "
+        "This offer still counts {words.made_up_lots(count)} from the example. "
         <button
           class="link"
           on.click={offer.remove_lots(offer.example_ids, "Removed the example.")}

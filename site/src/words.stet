@@ -11,6 +11,8 @@ pub fn cartons(count: Int) -> Text { count.with_noun("carton", "cartons") }
 
 pub fn units(count: Int, supply: Supply) -> Text { count.with_noun(supply.unit, supply.units) }
 
+pub fn made_up_lots(count: Int) -> Text { count.with_noun("made-up lot", "made-up lots") }
+
 // A table gives a number as bare digits.
 pub fn grouped(cell: Str) -> Text { cell.to_int()?.with_commas() else cell }
 
