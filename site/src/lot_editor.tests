@@ -127,6 +127,15 @@ test "24.5 liters gets the form's own sentence" {
   expect tab.count(css(".lot")) == 0
 }
 
+test "with 24.5 liters, the preview waits for those, and not for the cartons or the dates" {
+  tab = open_empty_page()
+  fill_in(tab, "Exam gloves", 5, "2027-06-01", "2028-08-31")
+  tab.type("Liters per carton", "24.5")
+  expect tab.texts(css(".waiting")) == [
+    "Once you've entered or corrected the liters per carton, you'll see here how much of this lot could be used.",
+  ]
+}
+
 test "whatever is wrong with a count, it stays in its field with the form's sentence under it" {
   set_time_limit(120s)
   (label, field, most) = each(
