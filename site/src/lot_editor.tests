@@ -136,6 +136,32 @@ test "with 24.5 liters, the preview waits for those, and not for the cartons or 
   ]
 }
 
+test "whichever fields are blank or wrong, the preview names just those" {
+  fields: List<(Text, Text, Text)> = [
+    ("Cartons", "5", "2.5"),
+    ("Units per carton", "1000", "0"),
+    ("Liters per carton", "24", "24.5"),
+    ("Expiry date", "2028-08-31", "2027-01-07"),
+    ("Arrival date", "2027-06-01", "2027-01-07"),
+  ]
+
+  is_blank = each(false, true)
+  tab = open_empty_page()
+  tab.click("Add a lot")
+  for choice in 1..32 {
+    var at_fault = List<Text>()
+    for at, (label, right, wrong) in fields {
+      is_at_fault = (choice >> at) & 1 == 1
+      tab.type(label, if not is_at_fault { right } else if is_blank { "" } else { wrong })
+      if is_at_fault { at_fault.push(label) }
+    }
+
+    sentence = tab.texts(css(".waiting"))[0]
+    labels = fields.map(field => field.0)
+    expect labels.filter(label => sentence.contains(label.lower_ascii())) == at_fault
+  }
+}
+
 test "whatever is wrong with a count, it stays in its field with the form's sentence under it" {
   set_time_limit(120s)
   (label, field, most) = each(
