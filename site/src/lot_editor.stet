@@ -8,6 +8,7 @@ import ./offer
 import ./rules/catalog { Supply }
 import ./rules/entry as entries { Entry }
 import ./rules/lot as lots { Lot }
+import ./words
 
 // No saved lot has this id.
 const new_id = 0
@@ -61,9 +62,7 @@ view Editor(id: Int, start: Entry) {
         if @finished is some(lot) {
           <Preview key={id} lot={Lot { ..lot, code: "" }} on.pick={@entry.arrives = value}/>
         } else {
-          <p class="waiting">
-            "Once the cartons and both dates are in, you'll see here how much of this lot could be used."
-          </p>
+          <p class="waiting">{words.waiting_for(@entry.problems(offer.calendar))}</p>
         }
       </aside>
       <footer>

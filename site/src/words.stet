@@ -2,6 +2,7 @@
 import locale
 import ./rules/calendar { Calendar }
 import ./rules/catalog { Store, Supply }
+import ./rules/entry { Field, Problem }
 import ./rules/lot { Lot, Timing }
 import ./rules/plan { Obstacle }
 import ./rules/schedule { Schedule }
@@ -84,6 +85,20 @@ pub table leeway(timing: Timing) -> Str {
   :fixed    => " only"
   :can_wait => " or later"
   :flexible => ", or sooner or later"
+}
+
+table field_name(field: Field) -> Str {
+  :cartons   => "the cartons"
+  :pack_size => "the units per carton"
+  :liters    => "the liters per carton"
+  :expires   => "the expiry date"
+  :arrives   => "the arrival date"
+}
+
+// Why a lot can't be previewed yet. A field that can't be read looks the same as a blank one.
+pub fn waiting_for(problems: [Problem]) -> Text {
+  names = problems.map(problem => Text(field_name(problem.field)))
+  "Once you've entered or corrected {locale.list(names)}, you'll see here how much of this lot could be used."
 }
 
 pub fn date_passed(lot: Lot, schedule: Schedule, calendar: Calendar) -> Text {
