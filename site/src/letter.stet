@@ -18,7 +18,12 @@ pub live opening = opening_for(offer.donor.trim(), @shipments)
 
 // The ministry never sees the list of lots, so the offer itself has to say what's made up.
 pub live example_note = note_on_example(offer.example_ids.size)
-pub live file_name = if @example_note is none { "donation-offer.csv" } else { "example-donation-offer.csv" }
+
+pub live file_name = if @example_note is none {
+  "donation-offer.csv"
+} else {
+  "example-donation-offer.csv"
+}
 
 fn note_on_example(count: Int) -> Text? {
   if count == 0 { return none }
