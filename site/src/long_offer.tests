@@ -15,7 +15,7 @@ fn open_with_lots(count: Size) -> BrowserTab {
 // test/browser_time.mjs times this test, and finds it by its title.
 test "the slowest offer is weighed and shown" {
   set_time_limit(120s)
-  tab = open_with(full_offers.slowest_offer(:restless), limit: 3)
+  tab = open_with(full_offers.slowest_offer(:short_dated), limit: 3)
   expect tab.count(css(".lot .recommended")) == 20
 }
 

@@ -15,7 +15,8 @@ import ./planner { DeliveryLimit }
 // - `one_supply` puts them all in one forecast, which makes each trial slow.
 // - `one_store` has every supply crowd the cold room, which makes lots move for each other.
 // - `restless` ones are far too big, and free to move, which makes every move worth trying.
-pub type Style = usual | tiny | one_supply | one_store | restless
+// - `short_dated` ones are small cartons of one supply, free to move, which make way for waste.
+pub type Style = usual | tiny | one_supply | one_store | restless | short_dated
 
 pub fn draw_offer(style: Style, seed: u64) -> List<Lot> {
   var rng = random.new(seed)
@@ -23,7 +24,7 @@ pub fn draw_offer(style: Style, seed: u64) -> List<Lot> {
 }
 
 fn draw_lot(edit rng: Rng, style: Style, id: Int) -> Lot {
-  supply: Supply = if style == :one_supply {
+  supply: Supply = if style is :one_supply | :short_dated {
     :gloves
   } else {
     Supply.all[rng.below(Supply.all.size)]
@@ -44,6 +45,8 @@ fn draw_lot(edit rng: Rng, style: Style, id: Int) -> Lot {
     :one_store =>
       (Packing { pack_size: 1 + rng.below(50), liters: 1 + rng.below(3), store: :cold }, 1_000)
     :restless => (Packing { pack_size: 1 + rng.below(3), liters: 1, store: :cold }, 50_000)
+    :short_dated =>
+      (Packing { pack_size: 1 + rng.below(8), liters: 1, store: draw_store(edit rng) }, 50_000)
   }
 
   arrives = days_after(january().today, rng.below(400))
@@ -58,8 +61,11 @@ fn draw_lot(edit rng: Rng, style: Style, id: Int) -> Lot {
     timing: Timing.all[rng.below(Timing.all.size)],
   }
 
-  if style != :restless { return lot }
-  Lot { ..lot, expires: days_after(lot.expires, 300), timing: :flexible }
+  match style {
+    :restless => Lot { ..lot, expires: days_after(lot.expires, 300), timing: :flexible }
+    :short_dated => Lot { ..lot, expires: days_after(arrives, rng.below(300)), timing: :flexible }
+    else => lot
+  }
 }
 
 fn draw_store(edit rng: Rng) -> Store { Store.all[rng.below(Store.all.size)] }
@@ -68,15 +74,30 @@ fn days_after(date: Date, days: Int) -> Date { date.plus_days(days) else panic("
 
 // Of each style's first 300 seeds, this is the slowest to weigh that has a lot split in three.
 table slowest_seed(style: Style) -> u64 {
-  :usual      => 87
-  :tiny       => 165
-  :one_supply => 203
-  :one_store  => 293
-  :restless   => 207
+  :usual       => 87
+  :tiny        => 165
+  :one_supply  => 203
+  :one_store   => 293
+  :restless    => 207
+  :short_dated => 12
 }
 
 // test/work.mjs and test/browser_time.mjs hold these to their limits.
 pub fn slowest_offer(style: Style) -> List<Lot> { draw_offer(style, slowest_seed(style)) }
+
+// Of the same seeds, this is the one whose first five lots are the slowest to weigh.
+table slowest_short_seed(style: Style) -> u64 {
+  :usual       => 46
+  :tiny        => 234
+  :one_supply  => 285
+  :one_store   => 244
+  :restless    => 118
+  :short_dated => 13
+}
+
+pub fn slowest_short_offer(style: Style) -> List<Lot> {
+  draw_offer(style, slowest_short_seed(style))[..5]
+}
 
 pub fn weigh(lots: [Lot], limit: DeliveryLimit = 3) -> Assessment {
   assessment.assess(january(), ministry.stockpile(january()), lots, limit)
@@ -88,5 +109,5 @@ test "the slowest offers have lots that are cut, split and moved for others" {
   advice = weigh(slowest_offer(style)).advice
   expect advice.size == 20 and advice.any(it => it.limit is not none)
   expect advice.any(it => it.schedule.deliveries.size == 3)
-  if style == :one_store { expect advice.any(it => not it.makes_way_for.is_empty()) }
+  if style is :one_store | :short_dated { expect advice.any(it => not it.makes_way_for.is_empty()) }
 }
