@@ -27,7 +27,7 @@ pub view AdviceView(advice: Advice) {
       <p class="way-made">{words.way_made(advice.makes_way_for, offer.lots)}</p>
     }
     if advice.limit is some(limit) {
-      <p class="reason">{words.reason(schedule, limit, offer.calendar)}</p>
+      <p class="reason">{words.reason(schedule, limit, offer.calendar, :donor)}</p>
     }
   </div>
 }

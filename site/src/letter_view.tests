@@ -195,3 +195,27 @@ test "whichever of the example's lots are left, all that leaves the page says ho
   tab.click("Download CSV")
   expect tab.downloads()[0].name.starts_with("example-") == not notes.is_empty()
 }
+
+test "what's not included is worded for the ministry, and the cards still speak to the donor" {
+  gloves = lot_of(:gloves, 300, "2027-03-01", "2028-08-31", timing: :can_wait)
+  passed = lot_of(:saline, 5, "2027-01-07", "2028-08-31")
+  too_late = lot_of(:saline, 6, "2029-01-01", "2029-08-31")
+  tab = open_with(example.lots(january()) + [gloves, passed, too_late])
+  tab.click("Final offer")
+  lines = tab.texts(css("[aria-label='Not included'] li"))
+  expect lines[2..] == [
+    "Exam gloves: 200 cartons. One more carton would leave part of another lot in this offer unused.",
+    "IV saline: 5 cartons. This lot is left out, since its arrival date has passed.",
+    "IV saline: 6 cartons. This lot is left out, since its arrival date is over two years away.",
+  ]
+
+  tab.click("Copy as text")
+  copied = tab.copied() else ""
+  expect lines.all(line => copied.lines().has("- {line}"))
+  expect not copied.lower_ascii().contains("you")
+
+  expect tab.texts(css(".lot .reason")).last()
+    == "One more carton would leave part of another of your lots unused."
+  expect tab.texts(css(".lot .alert")).map(it => it.ends_with(" Give it a new one."))
+    == [true, true]
+}

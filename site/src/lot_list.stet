@@ -110,7 +110,7 @@ view LotCard(lot: Lot) {
       }
       <AdviceView advice={advice}/>
     } else {
-      <p class="alert warning">{words.why_left_out(lot, offer.calendar)}</p>
+      <p class="alert warning">"{words.why_left_out(lot, offer.calendar)} Give it a new one."</p>
     }
   </li>
 }

@@ -61,14 +61,20 @@ fn name_among(lot: Lot, lots: [Lot]) -> Text {
   "{title} ({cartons(lot.cartons)}, expiring {locale.date(lot.expires)})"
 }
 
+// The donor reads the lots' cards, and the ministry reads the final offer.
+pub table Reader | another_lot: Str {
+  donor          | "another of your lots"
+  ministry       | "another lot in this offer"
+}
+
 // Why no more of a lot is asked for.
-pub fn reason(schedule: Schedule, limit: Obstacle, calendar: Calendar) -> Text {
+pub fn reason(schedule: Schedule, limit: Obstacle, calendar: Calendar, reader: Reader) -> Text {
   subject = if schedule.deliveries.is_empty() { "Even one carton" } else { "One more carton" }
   outcome: Text = match limit {
     :expires_unused => "would expire before it was used up"
     :outlasts_forecast => "wouldn't be used up in the two years that the ministry plans for"
     :displaces_stock => "would push the ministry's own stock into waste"
-    :displaces_gift => "would leave part of another of your lots unused"
+    :displaces_gift => "would leave part of {reader.another_lot} unused"
     :no_room(store, when) => "wouldn't fit in the {store_name(store)} on {day(when, calendar)}"
   }
 
@@ -107,5 +113,5 @@ pub fn date_passed(lot: Lot, schedule: Schedule, calendar: Calendar) -> Text {
 
 pub fn why_left_out(lot: Lot, calendar: Calendar) -> Text {
   fault = if lot.arrives < calendar.today { "has passed" } else { "is over two years away" }
-  "This lot is left out, since its arrival date {fault}. Give it a new one."
+  "This lot is left out, since its arrival date {fault}."
 }

@@ -8,7 +8,7 @@ test "each obstacle has its own reason" {
   obstacles: List<Obstacle> = [
     :expires_unused, :outlasts_forecast, :displaces_stock, :displaces_gift, :no_room(:cool, 31),
   ]
-  expect obstacles.map(obstacle => reason(schedule, obstacle, january())) == [
+  expect obstacles.map(obstacle => reason(schedule, obstacle, january(), :donor)) == [
     "One more carton would expire before it was used up.",
     "One more carton wouldn't be used up in the two years that the ministry plans for.",
     "One more carton would push the ministry's own stock into waste.",
