@@ -3,6 +3,7 @@ import json { Json }
 import ./calendar { Calendar }
 import ./example
 import ./lot { Lot }
+import ./margins { Margins }
 import ./planner { DeliveryLimit }
 
 // The advice is worked out again at each change, and with more lots than this that gets slow.
@@ -12,6 +13,7 @@ pub type Donation {
   pub readonly lots: List<Lot> = [],
   pub readonly next_id: Int = 1,
   pub delivery_limit: DeliveryLimit = 2,
+  pub margins: Margins = Margins {},
   pub donor: Text = "",
   pub contact: Text = "",
 }

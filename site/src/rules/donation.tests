@@ -50,3 +50,19 @@ test "a saved offer reads back, unless two of its lots share an id" {
   expect json.try_decode<Donation>(text) == Donation.example(january())
   expect json.try_decode<Donation>(text.replace(`"id":2`, `"id":1`)) is none
 }
+
+test "an offer that was saved before there were margins reads, with none" {
+  text = `{"lots":[{"id":3,"supply":"saline","code":"","packing":{"pack_size":20,"liters":16,"store":"cool"},"cartons":5,"arrives":"2027-06-01","expires":"2028-08-31","timing":"fixed"}],"next_id":4,"delivery_limit":1,"donor":"","contact":""}`
+  saved = json.decode<Donation>(text)
+  expect saved.lots == [lot_of(:saline, 5, "2027-06-01", "2028-08-31", id: 3)]
+  expect saved.margins == Margins { offer: 0, own: Map() }
+}
+
+test "margins read back, unless one isn't among the choices" {
+  var saved = Donation.empty()
+  saved.margins.offer = 30
+  saved.margins.set_own(:saline, 0)
+  text = json.encode(saved)
+  expect json.try_decode<Donation>(text) == saved
+  expect json.try_decode<Donation>(text.replace(":30", each(":-10", ":35", ":60"))) is none
+}

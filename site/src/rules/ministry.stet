@@ -5,6 +5,7 @@ import ./batch { Batch, Cartons, Packing, Units }
 import ./calendar { Calendar, spread }
 import ./catalog { Store, Supply }
 import ./forecast { Forecast }
+import ./margins { Margin, Margins }
 import ./stockpile { Stockpile }
 
 pub const name = "Maravel Ministry of Health"
@@ -67,10 +68,14 @@ pub fn monthly_use(supply: Supply, month: YearMonth) -> Units {
   use.average * use.season.percents[month.month - 1] / 100
 }
 
-// The stockpile as it would go on with no donation.
-pub fn stockpile(calendar: Calendar) -> Stockpile {
+// The stockpile as it would go on with no donation, if each supply's use were less by its margin.
+pub fn stockpile(calendar: Calendar, margins: Margins = Margins {}) -> Stockpile {
   forecasts = Supply.all.map(
-    supply => Forecast.play(stock(supply, calendar), [], daily_use(supply, calendar))
+    supply => Forecast.play(
+      stock(supply, calendar),
+      [],
+      daily_use(supply, calendar, margins.of(supply)),
+    )
   )
   Stockpile(calendar.days(), forecasts, Store.all.map(capacity_in_liters))
 }
@@ -85,7 +90,9 @@ fn stock(supply: Supply, calendar: Calendar) -> List<Batch> {
   })
 }
 
-fn daily_use(supply: Supply, calendar: Calendar) -> List<Units> {
-  calendar.months()
-    .flat_map(month => spread(monthly_use(supply, month.name), month.end - month.first))
+fn daily_use(supply: Supply, calendar: Calendar, margin: Margin) -> List<Units> {
+  calendar.months().flat_map(month => {
+    total = monthly_use(supply, month.name) * (100 - margin) / 100
+    spread(total, month.end - month.first)
+  })
 }
