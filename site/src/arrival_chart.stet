@@ -8,7 +8,7 @@ import ./rules/lot { Lot }
 import ./words
 
 pub view ArrivalChart(lot: Lot, on.pick: Date) {
-  live arrivals = options.by_month(lot, offer.baseline, offer.calendar)
+  live arrivals = options.by_month(lot, offer.outlook.slower, offer.calendar)
 
   <fieldset>
     <legend class="eyebrow">"When would it help most?"</legend>

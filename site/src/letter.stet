@@ -11,7 +11,7 @@ pub const title = "Offer of emergency supplies"
 pub const assurance = "By the ministry's made-up forecast, every unit here is used by its expiry date, no store overflows on any day, and none of the ministry's own stock is pushed into waste."
 
 pub live shipments = manifest.shipments(offer.assessment)
-pub live benefits = manifest.relief(offer.assessment.plan).map(benefit)
+pub live benefits = manifest.relief(offer.assessment.at_forecast).map(benefit)
 pub live kept_back = offer.lots.filter_map(note_on)
 
 pub live opening = opening_for(offer.donor.trim(), @shipments)

@@ -8,7 +8,7 @@ import ./rules/calendar as dates
 import ./rules/donation { Donation }
 import ./rules/example
 import ./rules/lot { Lot }
-import ./rules/ministry
+import ./rules/outlook as outlooks
 import ./rules/planner { DeliveryLimit }
 
 var today = local_today()
@@ -21,11 +21,13 @@ pub live example_ids = @lots.filter(example.has).map(lot => lot.id)
 pub live is_unreadable = @saved.is_unreadable
 pub live is_full = @lots.size >= donation.max_lots
 pub live delivery_limit = @saved.value.delivery_limit
+pub live margins = @saved.value.margins
 pub live donor = @saved.value.donor
 pub live contact = @saved.value.contact
 
-pub live baseline = ministry.stockpile(@calendar)
-pub live assessment = assessing.assess(@calendar, @baseline, @lots, @delivery_limit)
+pub live outlook = outlooks.Outlook(@calendar, @margins)
+pub live baseline = @outlook.forecast
+pub live assessment = assessing.assess(@calendar, @outlook, @lots, @delivery_limit)
 
 fn local_today() -> Date {
   locale.local_date(Clock.now()) else panic("the clock is within the calendar")
@@ -50,7 +52,7 @@ pub fn advice_if_saved(lot: Lot) -> assessing.Advice? {
   var trial = copy @saved.value
   trial.put(lot) catch _ { return none }
   id = if trial.next_id == @saved.value.next_id { lot.id } else { trial.next_id - 1 }
-  assessing.assess(@calendar, @baseline, trial.lots, @delivery_limit).advice_for(id)
+  assessing.assess(@calendar, @outlook, trial.lots, @delivery_limit).advice_for(id)
 }
 
 pub fn load_example() {

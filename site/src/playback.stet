@@ -21,7 +21,7 @@ var chosen_supply: Supply? = none
 pub live stockpile = match @scenario {
   :no_donation => offer.baseline
   :as_offered => offer.assessment.as_offered
-  :recommended => offer.assessment.plan.outcome
+  :recommended => offer.assessment.at_forecast.outcome
 }
 
 pub live last_day = offer.baseline.days - 1

@@ -6,6 +6,7 @@ import ./forecast { Forecast }
 import ./gain { Fate, Share }
 import ./lot { Lot }
 import ./offered
+import ./outlook { Outlook }
 import ./plan { Obstacle, Plan }
 import ./planner { DeliveryLimit, Found }
 import ./schedule { Pledge, Schedule, cartons_in }
@@ -14,7 +15,9 @@ import ./track { Track }
 
 // What's found for one lot.
 // - `fate` and `overflow` are what would happen if every lot came whole, on its proposed date.
+//   They're at the ministry's forecast, and the rest is at slower use.
 // - `schedule` is what's recommended, and `limit` is why that isn't more.
+// - `is_cut_by_margin` says that the forecast's use would take more.
 // - `cartons_if_unmoved` is what could be taken if no lot's date were changed.
 // - `makes_way_for` has the ids of the lots that it was moved for.
 pub data Advice {
@@ -23,26 +26,34 @@ pub data Advice {
   overflow: Overflow?,
   schedule: Schedule,
   limit: Obstacle?,
+  is_cut_by_margin: Bool,
   cartons_if_unmoved: Cartons,
   makes_way_for: List<Int>,
 }
 
+// `plan` is found at slower use, and `at_forecast` plays its deliveries at the ministry's forecast.
 // A lot that can't come within the forecast is `left_out`, and has no advice. Only this file can
 // make one of these, so the final offer can rely on its claims.
 pub type Assessment {
   pub readonly calendar: Calendar,
   pub readonly as_offered: Stockpile,
   pub readonly plan: Plan,
+  pub readonly at_forecast: Plan,
   pub readonly advice: List<Advice>,
   left_out: List<Lot>,
 }
   // The advice is the plan's, and each piece of it is for its own lot.
   claim @advice.map(advice => advice.schedule) == @plan.schedules
+  claim @at_forecast.schedules == @plan.schedules
   claim every advice in @advice { advice.lot.is_pledged_as(advice.schedule.pledge, @calendar) }
   // No lot could send one more carton on its days, and each that's cut has a reason.
   claim planner.is_full(@plan)
   claim every advice in @advice {
     (advice.limit is none) == (cartons_in(advice.schedule.deliveries) == advice.lot.cartons)
+  }
+  // The margin is blamed exactly when the forecast's use would take that carton.
+  claim every at, advice in @advice {
+    advice.is_cut_by_margin == planner.takes_one_more(@at_forecast.baseline, @plan.schedules, at)
   }
   // No lot is moved or split if all that it's getting could come on its proposed day.
   claim planner.is_settled(@plan)
@@ -56,7 +67,7 @@ pub type Assessment {
   }
   // "As offered" has each lot whole, on its proposed day, and is otherwise the ministry's own
   // forecast.
-  claim offered.is_as_offered(@as_offered, @plan.baseline, @plan.pledges())
+  claim offered.is_as_offered(@as_offered, @at_forecast.baseline, @plan.pledges())
   // A lot's fate accounts for all of its units, and no share of it is negative.
   claim every advice in @advice {
     advice.fate.accounts_for(advice.schedule.pledge.as_offered().units())
@@ -64,8 +75,11 @@ pub type Assessment {
   // The lots' fates add up to their supply's.
   claim every supply: Supply {
     every share: Share {
-      share_of(@advice, supply, share)
-        == gain.change_in(share, @plan.baseline.forecast(supply), @as_offered.forecast(supply))
+      share_of(@advice, supply, share) == gain.change_in(
+        share,
+        @at_forecast.baseline.forecast(supply),
+        @as_offered.forecast(supply),
+      )
     }
   }
 
@@ -75,12 +89,13 @@ spec fn share_of(advice: [Advice], supply: Supply, share: Share) -> Int {
 
 pub fn assess(
   calendar: Calendar,
-  baseline: Stockpile,
+  outlook: Outlook,
   lots: [Lot],
   limit: DeliveryLimit,
 ) -> Assessment {
   // The plan is for this ministry, and for just these lots.
-  claim result.calendar == calendar and result.plan.baseline == baseline
+  claim result.calendar == calendar and result.plan.baseline == outlook.slower
+  claim result.at_forecast.baseline == outlook.forecast
   claim result.plan.pledges() == lots.filter_map(lot => lot.pledge(calendar))
   claim result.advice.map(advice => advice.lot)
     == lots.filter(lot => lot.pledge(calendar) is not none)
@@ -91,20 +106,25 @@ pub fn assess(
   // No lot is split into more deliveries than the donor chose.
   claim every advice in result.advice { advice.schedule.deliveries.size <= limit }
 
+  // With no margin, none is blamed.
+  claim if outlook.slower == outlook.forecast { result.advice.all(it => not it.is_cut_by_margin) }
+
   // The search always comes to an end.
   claim terminates
 
   (weighed, pledges) = with_pledges(lots, calendar)
-  unmoved = on_proposed_days(baseline, pledges)
+  unmoved = on_proposed_days(outlook.slower, pledges)
   Found { plan, moves } = planner.best_plan(unmoved, month_starts(calendar), limit)
 
-  (as_offered, fates) = offered.play(baseline, pledges)
+  at_forecast = plan.replayed(outlook.forecast)
+  (as_offered, fates) = offered.play(outlook.forecast, pledges)
   advice = List.filled_by(pledges.size, at => Advice {
     lot: weighed[at],
     fate: fates[at],
-    overflow: worst_overflow(pledges[at], baseline, as_offered),
+    overflow: worst_overflow(pledges[at], outlook.forecast, as_offered),
     schedule: plan.schedules[at],
     limit: planner.limit_of(plan, at),
+    is_cut_by_margin: planner.would_take_more(at_forecast, at),
     cartons_if_unmoved: unmoved.schedules[at].cartons(),
     makes_way_for: planner.helped_by(moves, at, plan.schedules[at])
       .map(helped => pledges[helped].lot),
@@ -120,7 +140,7 @@ pub fn assess(
 
   left_out = lots.filter(lot => lot.pledge(calendar) is none)
   proof all_are_counted(lots, calendar, advice)
-  Assessment { calendar, as_offered, plan, advice, left_out }
+  Assessment { calendar, as_offered, plan, at_forecast, advice, left_out }
 }
 
 fn on_proposed_days(baseline: Stockpile, pledges: [Pledge]) -> Plan {
@@ -231,18 +251,18 @@ pub proof fn totals_are_in_order(assessment: Assessment) {
 // Allowing more deliveries never lowers the total, though a single lot may get fewer.
 pub proof fn more_deliveries_lose_nothing(
   calendar: Calendar,
-  baseline: Stockpile,
+  outlook: Outlook,
   lots: [Lot],
   fewer: DeliveryLimit,
   more: DeliveryLimit,
 ) {
   require fewer <= more
-  claim if assess(calendar, baseline, lots, fewer) returns few {
-    if assess(calendar, baseline, lots, more) returns many {
+  claim if assess(calendar, outlook, lots, fewer) returns few {
+    if assess(calendar, outlook, lots, more) returns many {
       few.cartons_useful() <= many.cartons_useful()
     }
   }
 
-  start = on_proposed_days(baseline, with_pledges(lots, calendar).1)
+  start = on_proposed_days(outlook.slower, with_pledges(lots, calendar).1)
   planner.higher_limit_sends_as_much(start, month_starts(calendar), fewer, more)
 }

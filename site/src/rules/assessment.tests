@@ -2,9 +2,8 @@ import ./batch { Packing }
 import ./catalog { Store }
 import ./example
 import ./fixtures { date, january, lot_of, rival_lots }
-import ./ministry
 
-fn assessed(lots: [Lot]) -> Assessment { assess(january(), ministry.stockpile(january()), lots, 2) }
+fn assessed(lots: [Lot]) -> Assessment { assess(january(), Outlook(january()), lots, 2) }
 
 // From March 15 through July the ministry uses 8,775 + 4 × 16,000 dressings. Its own last 4,775
 // keep until August, so they aren't displaced.
@@ -124,7 +123,7 @@ test "a lot that can't wait makes way by coming sooner, if its donor allows that
 test "a lot finds a better date in the room that another has left for it" {
   short_dated = lot_of(:pcr_tests, 210, "2027-08-15", "2027-11-30", timing: :flexible)
   long_dated = lot_of(:pcr_tests, 140, "2027-02-15", "2028-08-31", timing: :flexible, id: 2)
-  found = assess(january(), ministry.stockpile(january()), [short_dated, long_dated], 3)
+  found = assess(january(), Outlook(january()), [short_dated, long_dated], 3)
   expect found.advice.map(advice => advice.schedule.cartons()) == [210, 140]
 }
 
@@ -136,7 +135,7 @@ test "a lot isn't delayed, or said to make way, if all of it could keep its date
     lot_of(:respirators, 330, "2027-02-15", "2028-09-30", timing: :flexible, id: 3),
   ]
 
-  advice = assess(january(), ministry.stockpile(january()), lots, 1).advice
+  advice = assess(january(), Outlook(january()), lots, 1).advice
   expect advice.map(it => it.schedule.cartons()) == [20, 470, 242]
   expect january().date(advice[0].schedule.deliveries[0].day) == lots[0].arrives
   expect advice[0].makes_way_for == []
@@ -183,7 +182,7 @@ test "no move would let about 5% more of a cut lot be used on one of its dates" 
   seed: u64,
   limit: DeliveryLimit,
 ) {
-  plan = assess(january(), ministry.stockpile(january()), rival_lots(seed), limit).plan
+  plan = assess(january(), Outlook(january()), rival_lots(seed), limit).plan
   for mover in 0..plan.schedules.size {
     for trial in plans_after_a_move(plan, mover) {
       for at, cut in plan.schedules {
@@ -202,7 +201,7 @@ test "the example tells the same five stories in any month" {
     today: date("2027-01-31").plus_months(each(0..12)) else panic("that's a date"),
   }
 
-  found = assess(calendar, ministry.stockpile(calendar), example.lots(calendar), 2)
+  found = assess(calendar, Outlook(calendar), example.lots(calendar), 2)
   [gloves, rapid_tests, dressings, pcr_tests, respirators] =
     found.advice else panic("it has five lots")
 

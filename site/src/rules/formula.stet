@@ -132,3 +132,7 @@ pub proof fn fewer_take_less(packing: Packing, fewer: Int, more: Int) {
   claim fewer.ceil_div(packing.pack_size) * packing.liters
     <= more.ceil_div(packing.pack_size) * packing.liters
 }
+
+pub spec fn needs_no_less(slow: [Units], fast: [Units]) -> Bool {
+  slow.size == fast.size and every day in 0..slow.size { slow[day] <= fast[day] }
+}

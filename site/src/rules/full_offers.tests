@@ -7,7 +7,9 @@ import ./catalog { Store, Supply }
 import ./donation { max_lots }
 import ./fixtures { january }
 import ./lot { Lot, Timing }
+import ./margins { Margins }
 import ./ministry
+import ./outlook { Outlook }
 import ./planner { DeliveryLimit }
 
 // - `usual` lots are packed like the ministry's own.
@@ -99,8 +101,8 @@ pub fn slowest_short_offer(style: Style) -> List<Lot> {
   draw_offer(style, slowest_short_seed(style))[..5]
 }
 
-pub fn weigh(lots: [Lot], limit: DeliveryLimit = 3) -> Assessment {
-  assessment.assess(january(), ministry.stockpile(january()), lots, limit)
+pub fn weigh(lots: [Lot], limit: DeliveryLimit = 3, margins: Margins = Margins {}) -> Assessment {
+  assessment.assess(january(), Outlook(january(), margins), lots, limit)
 }
 
 // If a change to the drawing made these easy, the limits on their time would mean nothing.

@@ -43,12 +43,13 @@ pub fn shipments(assessment: Assessment) -> List<Shipment> {
   // The ministry is never sent anything that has already expired.
   claim every shipment in result { shipment.date <= shipment.expires }
 
-  // The rows add up to the page's total, and their units to the fall in each supply's shortage.
+  // The rows add up to the page's total, and their units to the fall in each supply's shortage at
+  // the ministry's forecast.
   claim result.sum(shipment => shipment.cartons) == assessment.cartons_useful()
   claim every supply: Supply {
     units_of(result, supply)
-      == assessment.plan.baseline.forecast(supply).unmet.sum()
-        - assessment.plan.outcome.forecast(supply).unmet.sum()
+      == assessment.at_forecast.baseline.forecast(supply).unmet.sum()
+        - assessment.at_forecast.outcome.forecast(supply).unmet.sum()
   }
 
   var found = List<Shipment>()
@@ -70,10 +71,10 @@ pub fn shipments(assessment: Assessment) -> List<Shipment> {
 
   prove every supply: Supply {
     units_of(found, supply)
-      == assessment.plan.baseline.forecast(supply).unmet.sum()
-        - assessment.plan.outcome.forecast(supply).unmet.sum()
+      == assessment.at_forecast.baseline.forecast(supply).unmet.sum()
+        - assessment.at_forecast.outcome.forecast(supply).unmet.sum()
   } by {
-    plan.every_unit_helps(assessment.plan, supply)
+    plan.every_unit_helps(assessment.at_forecast, supply)
     schedule.units_brought(assessment.plan.schedules, supply)
   }
 

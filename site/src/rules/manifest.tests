@@ -1,6 +1,6 @@
 import ./fixtures { january, lot_of }
 import ./full_offers { Style, draw_offer, weigh }
-import ./ministry
+import ./outlook { Outlook }
 import ./planner { DeliveryLimit }
 
 fn read_back(lots: [Lot]) -> List<List<Text>> {
@@ -58,7 +58,7 @@ test "a saved offer can be reopened on any day, and its CSV keeps to what the do
 ) {
   today = january().today.plus_days(later) else panic("that's a date")
   (calendar, lots) = (Calendar { today }, draw_offer(style, seed)[..6])
-  found = assessment.assess(calendar, ministry.stockpile(calendar), lots, limit)
+  found = assessment.assess(calendar, Outlook(calendar), lots, limit)
   rows = csv.rows(as_csv(shipments(found)), ',')[1..]
 
   for lot in lots {

@@ -196,6 +196,14 @@ pub fn Plan.of(baseline: Stockpile, schedules: [Schedule]) -> Plan {
   Plan { baseline, schedules, outcome: Stockpile(baseline.days, forecasts, baseline.capacities) }
 }
 
+// The same deliveries, played against faster use. That's a plan too, so it keeps all the same rules.
+pub fn Plan.replayed(self, faster: Stockpile) -> Plan {
+  proved require faster.is_no_slower_than(@baseline)
+  claim result.baseline == faster and result.schedules == @schedules
+
+  Plan.of(faster, @schedules)
+}
+
 pub spec fn Plan.pledges(self) -> [Pledge] { @schedules.map(schedule => schedule.pledge) }
 
 // Returns what would stand in the way of giving the pledge at this position another schedule.

@@ -284,7 +284,7 @@ spec fn could_go_back(baseline: Stockpile, schedules: [Schedule], at: Int) -> Bo
     and keeps_rules(baseline, schedules.with_item_at(at, unmoved))
 }
 
-spec fn takes_one_more(baseline: Stockpile, schedules: [Schedule], at: Int) -> Bool {
+pub spec fn takes_one_more(baseline: Stockpile, schedules: [Schedule], at: Int) -> Bool {
   opaque
 
   any day: Day { takes_one_on(baseline, schedules, at, day) }
@@ -319,6 +319,15 @@ pub fn limit_of(plan: Plan, at: Size) -> Obstacle? {
   schedule = plan.schedules[at]
   if schedule.cartons_left() == 0 { return none }
   plan.obstacle(at, schedule.plus(try days_of(schedule).last(), 1))
+}
+
+// Whether this lot could send one more carton on any of its days.
+pub fn would_take_more(plan: Plan, at: Size) -> Bool {
+  proved require at < plan.schedules.size
+  claim result == takes_one_more(plan.baseline, plan.schedules, at)
+
+  schedule = plan.schedules[at]
+  days_of(schedule).any(day => can_add(plan, at, schedule, day, 1))
 }
 
 // The lots that expire first get the first call on the need and the space.

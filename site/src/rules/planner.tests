@@ -188,6 +188,26 @@ test "the storekeeper accepts every plan, and wouldn't accept one more carton in
   }
 }
 
+test "the storekeeper accepts a plan at any use that's no slower on any day" (
+  small_stock: [SmallBatch; 2],
+  lots: List<(SmallBatch, Bool)>,
+  small_needs: [SmallCount; small_days],
+  extra_needs: [SmallCount; small_days],
+  spare_liters: SmallCount,
+  limit: DeliveryLimit,
+) {
+  (stock, slower) = (as_stock(small_stock), as_units(small_needs))
+  capacity = peak_liters(stock, slower) + spare_liters
+  var plan = Plan.empty(glove_stockpile(stock, slower, capacity), small_pledges(lots))
+    else panic("the stock fits")
+  fill(edit plan)
+  gifts = best_plan(plan, every_day, limit).plan.outcome.forecast(:gloves).gifts
+
+  faster = List.filled_by(small_days, day => Units(slower[day] + extra_needs[day]))
+  expect storekeeper_accepts(stock, gifts, faster, capacity)
+  expect storekeeper.keep_ledger(stock + gifts, faster).left[stock.size..].sum() == 0
+}
+
 test "a single lot gets the most cartons that any one day allows" (
   small_stock: [SmallBatch; 2],
   lot: SmallBatch,

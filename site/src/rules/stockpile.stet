@@ -81,6 +81,16 @@ pub fn Stockpile.capacity(self, store: Store) -> Int { @capacities[Int(store)] }
 
 pub fn Stockpile.load(self, store: Store) -> [Int] { @loads[Int(store)] }
 
+// Whether this has the same stock and stores as `slower`, no gifts, and at least as much use of each
+// supply on every day.
+pub spec fn Stockpile.is_no_slower_than(self, slower: Stockpile) -> Bool {
+  @days == slower.days and @capacities == slower.capacities and every supply: Supply {
+    @forecast(supply).gifts.is_empty()
+      and @forecast(supply).stock == slower.forecast(supply).stock
+      and formula.needs_no_less(slower.forecast(supply).needed, @forecast(supply).needed)
+  }
+}
+
 // The load that a store would have if this were the forecast for `supply`.
 pub fn Stockpile.load_with(self, supply: Supply, forecast: Forecast, store: Store) -> List<Int> {
   require forecast.needed.size == @days

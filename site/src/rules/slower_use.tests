@@ -1,0 +1,71 @@
+// Offers to the made-up ministry, weighed with a margin.
+import ./assessment { Assessment }
+import ./catalog { Supply }
+import ./example
+import ./fixtures { january, lot_of }
+import ./full_offers { weigh }
+import ./gain { Fate }
+import ./lot { Lot }
+import ./margins { Margin, Margins }
+
+fn weigh_at(margin: Margin, lots: [Lot]) -> Assessment {
+  weigh(lots, limit: 2, margins: Margins { offer: margin })
+}
+
+fn all_but(supply: Supply, own: Margin, offer: Margin) -> Margins {
+  var chosen = Margins { offer }
+  chosen.set_own(supply, own)
+  chosen
+}
+
+fn deliveries_in(found: Assessment) -> List<Text> {
+  found.plan.schedules
+    .flat_map(it => it.deliveries)
+    .map(it => "{it.cartons} on {january().date(it.day)}")
+}
+
+test "each margin cuts a short-dated lot further, and its fate as offered stays at the forecast" {
+  lots = [lot_of(:dressings, 300, "2027-03-15", "2027-07-31")]
+  advice = margins.choices.map(margin => weigh_at(margin, lots).advice[0])
+  expect advice.map(it => it.schedule.cartons()) == [181, 163, 145, 127, 106, 70]
+  expect advice.map(it => it.is_cut_by_margin) == [false, true, true, true, true, true]
+  expect advice[2].limit == :expires_unused and advice[5].limit == :displaces_stock
+  expect advice.all(it => it.fate == Fate { gained: 72_775, expired: 47_225 })
+}
+
+test "other supplies' margins cut a lot that shares their store" {
+  lot = lot_of(:gloves, 700, "2027-04-01", "2028-10-31")
+  expect (weigh_at(0, [lot]).cartons_useful(), weigh_at(20, [lot]).cartons_useful()) == (700, 556)
+
+  chosen = all_but(:gloves, 0, 50)
+  advice = weigh([lot], limit: 2, margins: chosen).advice[0]
+  expect advice.schedule.cartons() == 654 and advice.is_cut_by_margin
+  expect advice.limit == :no_room(:main, january().day(lot.arrives))
+
+  waiting = Lot { ..lot, timing: :can_wait }
+  expect deliveries_in(weigh([waiting], limit: 1, margins: chosen)) == ["700 on 2027-05-01"]
+}
+
+test "a margin may only move a lot" {
+  lots = [lot_of(:pcr_tests, 180, "2027-03-15", "2028-12-31", timing: :can_wait)]
+  expect deliveries_in(weigh(lots, limit: 1)) == ["180 on 2027-03-15"]
+
+  found = weigh(lots, limit: 1, margins: all_but(:pcr_tests, 20, 0))
+  expect deliveries_in(found) == ["180 on 2027-05-01"] and found.cartons_if_unmoved() == 163
+  expect not found.advice[0].is_cut_by_margin
+}
+
+test "stock that would expire anyway at slower use doesn't stop a lot" {
+  lots = [lot_of(:gloves, 400, "2028-01-01", "2028-12-31")]
+  found = weigh_at(50, lots)
+  expect gain.count_lost(found.plan.baseline.forecast(:gloves), :own_stock) == 50_000
+  expect (weigh_at(0, lots).cartons_useful(), found.cartons_useful()) == (400, 270)
+}
+
+test "the margin isn't blamed for a lot that the forecast's use wouldn't take either" {
+  found = weigh_at(20, example.lots(january()))
+  (rapid_tests, dressings) = (found.advice[1], found.advice[2])
+  expect found.cartons_useful() >= 945
+  expect dressings.schedule.cartons() == 145 and dressings.is_cut_by_margin
+  expect rapid_tests.schedule.cartons() == 0 and not rapid_tests.is_cut_by_margin
+}
