@@ -23,4 +23,6 @@ h3 small { color: var(--muted-foreground); font: 0.8rem var(--font-sans) }
 .note { margin: 0; color: var(--muted-foreground); font-size: 0.9rem }
 .empty { border: 1px dashed var(--input); border-radius: var(--radius) }
 
-footer { display: flex; gap: 0.75rem; align-items: end; justify-content: space-between }
+.options { display: grid; grid-template-columns: repeat(2, minmax(0, 1fr)); gap: 0.35rem 0.75rem; align-items: end }
+
+footer { display: flex; justify-content: end }

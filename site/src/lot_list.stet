@@ -3,6 +3,7 @@ import icons { Icon }
 import locale
 import ./advice_view { AdviceView }
 import ./lot_editor
+import ./margin_fields { OfferMargin }
 import ./offer
 import ./results
 import ./rules/lot { Lot }
@@ -21,6 +22,7 @@ pub view LotList() {
         "The offer that was saved in this browser couldn't be read."
       </p>
     }
+    <Options/>
     <ExampleNote/>
     if offer.lots.is_empty() {
       <div class="empty">
@@ -31,7 +33,7 @@ pub view LotList() {
       <ul>
         for lot in offer.lots { <LotCard lot={lot}/> }
       </ul>
-      <Options/>
+      <Footer/>
       <button class="primary" on.click={results.show_final_offer()}>"See the final offer"</button>
     }
   </section>
@@ -116,7 +118,7 @@ view LotCard(lot: Lot) {
 }
 
 view Options() {
-  <footer>
+  <div class="options">
     <label>
       "Deliveries for each lot"
       <select value={offer.delivery_limit} on.change={offer.set_delivery_limit(value)}>
@@ -125,8 +127,12 @@ view Options() {
         <option value="3">"Up to three"</option>
       </select>
     </label>
-    <button class="ghost" on.click={remove_all()}>"Remove all"</button>
-  </footer>
+    <OfferMargin/>
+  </div>
+}
+
+view Footer() {
+  <footer><button class="ghost" on.click={remove_all()}>"Remove all"</button></footer>
   if offer.is_full {
     <p class="note">"That's as many lots as one offer can have."</p>
   }

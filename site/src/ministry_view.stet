@@ -2,6 +2,7 @@
 import locale
 import extra/data_table
 import ./lot_editor
+import ./margin_fields { SupplyMargins }
 import ./offer
 import ./rules/catalog { Store }
 import ./rules/ministry
@@ -14,6 +15,11 @@ pub view MinistryView() {
       <h2>"What it will run short of"</h2>
       <p>"With no donation, through {locale.date(offer.calendar.last_date(), :month_and_year)}."</p>
       <NeedTable/>
+    </section>
+    <section>
+      <h2>"Allow for slower use of each supply"</h2>
+      if offer.margins.slow_any_use() { <p>"The tables here stay at the ministry's forecast."</p> }
+      <SupplyMargins/>
     </section>
     <section class="stock">
       <h2>"What it has"</h2>

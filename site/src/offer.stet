@@ -5,9 +5,11 @@ import time { Date }
 import widgets/toasts
 import ./rules/assessment as assessing
 import ./rules/calendar as dates
+import ./rules/catalog { Supply }
 import ./rules/donation { Donation }
 import ./rules/example
 import ./rules/lot { Lot }
+import ./rules/margins { Margin }
 import ./rules/outlook as outlooks
 import ./rules/planner { DeliveryLimit }
 
@@ -79,6 +81,12 @@ fn restore(removed: [Lot]) -> Bool {
 }
 
 pub fn set_delivery_limit(limit: DeliveryLimit) { @saved.change(it => it.delivery_limit = limit) }
+
+pub fn set_margin(margin: Margin) { @saved.change(it => it.margins.offer = margin) }
+
+pub fn set_own_margin(supply: Supply, margin: Margin?) {
+  @saved.change(it => it.margins.set_own(supply, margin))
+}
 
 pub fn set_donor(name: Str) { @saved.change(it => it.donor = name) }
 

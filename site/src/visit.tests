@@ -42,3 +42,10 @@ pub fn add_lot(tab: BrowserTab, supply: Str, cartons: Int, arrives: Str, expires
   fill_in(tab, supply, cartons, arrives, expires)
   tab.click("Save lot")
 }
+
+pub fn set_margin(tab: BrowserTab, choice: Str) { tab.type("Allow for slower use", choice) }
+
+pub fn set_own_margin(tab: BrowserTab, supply: Str, choice: Str) {
+  tab.click("Ministry's stock")
+  tab.type("Margin for {supply}", choice)
+}

@@ -4,6 +4,7 @@ import ./rules/calendar { Calendar }
 import ./rules/catalog { Store, Supply }
 import ./rules/entry { Field, Problem }
 import ./rules/lot { Lot, Timing }
+import ./rules/margins { Margin, Margins }
 import ./rules/plan { Obstacle }
 import ./rules/schedule { Schedule }
 import ./rules/stockpile { Overflow }
@@ -22,6 +23,14 @@ pub fn volume(liters: Int) -> Text { "{liters.with_commas()} L" }
 pub fn day(number: Int, calendar: Calendar) -> Text { locale.date(calendar.date(number)) }
 
 pub fn store_name(store: Store) -> Text { store.label.lower_ascii() }
+
+pub fn margin(percent: Margin) -> Text { if percent == 0 { "None" } else { "{percent}%" } }
+
+pub fn differing_margins(chosen: Margins) -> Text? {
+  names = chosen.differing().map(supply => "{supply.label} ({margin(chosen.of(supply))})")
+  if names.is_empty() { return none }
+  "The margin differs for {locale.list(names)}."
+}
 
 pub table Verdict | label: Str                     | tone: Literal {
   as_offered      | "Send it all"                  | "success"

@@ -69,3 +69,14 @@ test "the margin isn't blamed for a lot that the forecast's use wouldn't take ei
   expect dressings.schedule.cartons() == 145 and dressings.is_cut_by_margin
   expect rapid_tests.schedule.cartons() == 0 and not rapid_tests.is_cut_by_margin
 }
+
+test "the margin is blamed if the forecast's use would take a carton on any of a lot's dates" {
+  found = weigh_at(10, [
+    lot_of(:pcr_tests, 180, "2027-08-01", "2028-05-31", timing: :can_wait),
+    lot_of(:pcr_tests, 260, "2027-06-01", "2028-01-31", timing: :flexible, id: 2),
+  ])
+
+  // The 187 cartons fill the cold room at any use, so only the March delivery could be larger.
+  expect deliveries_in(found)[1..] == ["48 on 2027-03-01", "187 on 2027-06-01"]
+  expect found.advice[1].is_cut_by_margin
+}
