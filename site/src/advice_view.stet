@@ -26,8 +26,8 @@ pub view AdviceView(advice: Advice) {
     if not advice.makes_way_for.is_empty() {
       <p class="way-made">{words.way_made(advice.makes_way_for, offer.lots)}</p>
     }
-    if advice.limit is some(limit) {
-      <p class="reason">{words.reason(schedule, limit, offer.calendar, :donor)}</p>
+    if words.why_cut(advice, offer.calendar, :donor) is some(reason) {
+      <p class="reason">{reason}</p>
     }
   </div>
 }

@@ -46,7 +46,7 @@ fn note_on(lot: Lot) -> Text? {
   advice = offer.assessment.advice_for(lot.id)
     else return "{lot.title()}: {words.cartons(lot.cartons)}. {words.why_left_out(lot, offer.calendar)}"
 
-  reason = words.reason(advice.schedule, try advice.limit, offer.calendar, :ministry)
+  reason = try words.why_cut(advice, offer.calendar, :ministry)
   "{lot.title()}: {words.cartons(advice.schedule.cartons_left())}. {reason}"
 }
 

@@ -18,7 +18,7 @@ pub view MinistryView() {
     </section>
     <section>
       <h2>"Allow for slower use of each supply"</h2>
-      if offer.margins.slow_any_use() { <p>"The tables here stay at the ministry's forecast."</p> }
+      if offer.has_margin { <p>"The tables here stay at the ministry's forecast."</p> }
       <SupplyMargins/>
     </section>
     <section class="stock">

@@ -27,9 +27,18 @@ pub live margins = @saved.value.margins
 pub live donor = @saved.value.donor
 pub live contact = @saved.value.contact
 
+pub live has_margin = @margins.slow_any_use()
 pub live outlook = outlooks.Outlook(@calendar, @margins)
 pub live baseline = @outlook.forecast
-pub live assessment = assessing.assess(@calendar, @outlook, @lots, @delivery_limit)
+
+// This doesn't read the margins, so choosing another takes one search and not two.
+pub live without_margins = assessing.assess(@calendar, outlooks.Outlook(@calendar), @lots, @delivery_limit)
+
+pub live assessment = if @has_margin {
+  assessing.assess(@calendar, @outlook, @lots, @delivery_limit)
+} else {
+  @without_margins
+}
 
 fn local_today() -> Date {
   locale.local_date(Clock.now()) else panic("the clock is within the calendar")

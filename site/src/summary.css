@@ -2,6 +2,7 @@
 .summary > div { flex: 1 1 30rem }
 
 .headline { margin: 0; font: 600 clamp(1.6rem, 3.2vw, 2.35rem) / 1.15 var(--font-heading) }
+.cost { margin: 0.4rem 0 0; color: #f8d48a; font-size: 1.05rem; font-weight: 600 }
 .lead { max-width: 44rem; margin: 0.5rem 0 0; color: #c9e4de }
 
 dl { display: grid; grid-template-columns: repeat(3, auto); gap: 1.25rem; margin: 0 }

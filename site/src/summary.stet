@@ -10,6 +10,9 @@ pub view Summary() {
   <div class="summary">
     <div>
       <p class="headline" role="status">{headline(useful, offered)}</p>
+      if offer.has_margin {
+        <p class="cost" role="status">{cost(offer.without_margins.cartons_useful() - useful)}</p>
+      }
       <p class="lead">
         "Supplies that expire on the shelf are a burden, and not a gift. This form plays your lots forward against the ministry's stock, use and space, and finds what's worth sending, and when."
       </p>
@@ -38,6 +41,12 @@ fn headline(useful: Int, offered: Int) -> Text {
 
   share: Text = if useful == 0 { "None" } else { useful.with_commas() }
   "{share} of your {words.cartons(offered)} can be put to use."
+}
+
+// The search isn't perfect, so it may even find fewer cartons with no margin.
+fn cost(more: Int) -> Text {
+  if more <= 0 { return "The margin for slower use costs nothing." }
+  "{more.with_noun("more carton", "more cartons")} would be recommended with no margin."
 }
 
 view Figure(name: Str, cartons: Int, ...div) {

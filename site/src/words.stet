@@ -1,5 +1,6 @@
 // How the page words its figures and its advice.
 import locale
+import ./rules/assessment { Advice }
 import ./rules/calendar { Calendar }
 import ./rules/catalog { Store, Supply }
 import ./rules/entry { Field, Problem }
@@ -24,7 +25,9 @@ pub fn day(number: Int, calendar: Calendar) -> Text { locale.date(calendar.date(
 
 pub fn store_name(store: Store) -> Text { store.label.lower_ascii() }
 
-pub fn margin(percent: Margin) -> Text { if percent == 0 { "None" } else { "{percent}%" } }
+pub fn margin(percent: Margin) -> Text {
+  if percent == 0 { "None" } else { "{percent}%" }
+}
 
 pub fn differing_margins(chosen: Margins) -> Text? {
   names = chosen.differing().map(supply => "{supply.label} ({margin(chosen.of(supply))})")
@@ -76,8 +79,15 @@ pub table Reader | another_lot: Str {
   ministry       | "another lot in this offer"
 }
 
-// Why no more of a lot is asked for.
-pub fn reason(schedule: Schedule, limit: Obstacle, calendar: Calendar, reader: Reader) -> Text {
+// Why no more of a lot is asked for. It's none for a lot that's all to be sent.
+pub fn why_cut(advice: Advice, calendar: Calendar, reader: Reader) -> Text? {
+  harm = reason(advice.schedule, try advice.limit, calendar, reader)
+  if not advice.is_cut_by_margin { return harm }
+  "{harm} The margin for slower use holds this lot back: at the ministry's forecast, more of it could be sent."
+}
+
+// What would go wrong with one more carton.
+fn reason(schedule: Schedule, limit: Obstacle, calendar: Calendar, reader: Reader) -> Text {
   subject = if schedule.deliveries.is_empty() { "Even one carton" } else { "One more carton" }
   outcome: Text = match limit {
     :expires_unused => "would expire before it was used up"
