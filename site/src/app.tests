@@ -1,5 +1,5 @@
 import test_tabs { css }
-import ./visit { add_lot, fill_in, open_empty_page, open_page }
+import ./visit { add_lot, fill_in, open_empty_page, open_page, set_margin, set_own_margin }
 
 with test_tabs
 
@@ -49,6 +49,11 @@ test "each lot says what would become of it as it's offered" {
 test "every tab and the form fit a phone, and a small laptop" {
   tab = open_page()
   tab.resize(each(360, 1000), 800)
+  if each(false, true) {
+    set_margin(tab, "20%")
+    set_own_margin(tab, "IV saline", "None")
+  }
+
   for name in ["Final offer", "Ministry's stock", "Forecast"] {
     tab.click(name)
     expect not tab.overflows_horizontally(css("html"))

@@ -2,7 +2,7 @@
 import icons { Icon }
 import ./news_view { NewsView }
 import ./offer
-import ./playback { Scenario }
+import ./playback { Pace, Scenario }
 import ./stores_view { StoresView }
 import ./supply_view { SupplyView }
 import ./words
@@ -18,9 +18,28 @@ pub view ForecastView() {
         }
       </div>
       <Player/>
+      if offer.has_margin { <PaceChoice/> }
     </div>
     <section aria-label="Storage space"><NewsView/><StoresView/></section>
     <section id="supply-charts" aria-label="Stock and use"><SupplyView/></section>
+  </div>
+}
+
+view PaceChoice() {
+  <div class="pace">
+    <div class="segmented" role="group" aria-label="Use to show">
+      for pace in Pace.all {
+        <button aria-pressed={pace == playback.pace} on.click={playback.show_pace(pace)}>
+          {pace.label}
+        </button>
+      }
+    </div>
+    <p>
+      match playback.pace {
+        :forecast => "Shown at the ministry's forecast, with no margin."
+        :slower => "Shown at slower use. The margin is {words.margins(offer.margins)}."
+      }
+    </p>
   </div>
 }
 

@@ -1,5 +1,6 @@
 import test_tabs { BrowserTab, css, wait }
-import ./visit { open_empty_page, open_page }
+import ./rules/fixtures { lot_of }
+import ./visit { open_empty_page, open_page, open_with, set_margin }
 
 with test_tabs
 
@@ -95,4 +96,66 @@ test "a store's chart stacks its load against its capacity, under a line for the
   expect outline.contains("L73 38.52L") and outline.contains("L73 98.36L")
   expect tab.attribute(css(".store.cold .capacity"), "style")?.contains("61.47") == true
   expect tab.attribute(css(".store.cold .cursor"), "style")?.contains("9.98") == true
+}
+
+fn pace_shown(tab: BrowserTab) -> List<Text> {
+  tab.texts(css(".pace [aria-pressed=true], .pace p"))
+}
+
+fn donated_on_shelf(tab: BrowserTab) -> List<Text> {
+  tab.texts(css(".shelf .legend li")).filter(line => line.starts_with("Yours"))
+}
+
+test "with a margin, each future plays at the forecast's use or at slower use" {
+  tab = open_with([lot_of(:dressings, 300, "2027-03-15", "2027-07-31")])
+  expect not tab.is_visible("Slower use")
+
+  set_margin(tab, "20%")
+  expect pace_shown(tab) == ["Forecast use", "Shown at the ministry's forecast, with no margin."]
+  expect donated_on_shelf(tab) == ["Yours, used: 72,775", "Yours, expires: 47,225"]
+  tab.click("As recommended")
+  expect donated_on_shelf(tab) == ["Yours, used: 58,000"]
+  tab.click("No donation")
+  expect tab.has_text(css(".sum"), "196,000 dressings short")
+
+  tab.click("Slower use")
+  expect pace_shown(tab)
+    == ["Slower use", "Shown at slower use. The margin is 20% for every supply."]
+  expect tab.has_text(css(".sum"), "119,200 dressings short")
+  tab.click("As recommended")
+  expect donated_on_shelf(tab) == ["Yours, used: 58,000"]
+  expect tab.has_text(css(".sum"), "= 58,000 dressings gained")
+  tab.click("As offered")
+  expect donated_on_shelf(tab) == ["Yours, used: 58,220", "Yours, expires: 61,780"]
+  tab.type("Day", "211")
+  expect tab.has_text(css(".news"), "Of your sterile dressings, 61,780 expire unused.")
+  tab.click("Month by month, in figures")
+  expect tab.texts(css("details tbody tr:nth-child(7)")) == ["July 2027 12,800 0 12,800 0 0 61,780"]
+
+  set_margin(tab, "None")
+  expect pace_shown(tab) == [] and not tab.screen().lower_ascii().contains("margin")
+  expect donated_on_shelf(tab) == ["Yours, used: 72,775", "Yours, expires: 47,225"]
+}
+
+test "stock that would expire anyway at slower use isn't shown as pushed into waste" {
+  tab = open_with([lot_of(:gloves, 400, "2028-01-01", "2028-12-31")])
+  set_margin(tab, "50%")
+  tab.click("Slower use")
+  tab.click("As recommended")
+  expect tab.texts(css(".sum"))
+    == ["270,000 of yours used − 0 pushed into waste = 270,000 gloves gained"]
+  expect tab.texts(css(".shelf .legend li"))
+    == ["Ministry's, used: 450,000", "Yours, used: 270,000", "Ministry's, expires anyway: 50,000"]
+}
+
+// The ministry's 10,800 liters of dressings come on October 1. At 20% less use it still has 68 of
+// its cartons of gloves then, so none of the lot's has been opened, and 818 take 19,632 liters.
+test "the stores follow the use that's shown, and open on its worst day" {
+  tab = open_with([lot_of(:gloves, 750, "2027-04-01", "2028-10-31")])
+  set_margin(tab, "20%")
+  expect date_shown(tab) == "Jan 8, 2027" and tab.count(css(".store path.ink-expired")) == 0
+
+  tab.click("Slower use")
+  expect date_shown(tab) == "Oct 1, 2027"
+  expect tab.texts(css(".store.main figcaption")) == ["Main store 30,432 of 28,000 L 2,432 L over"]
 }

@@ -1,4 +1,4 @@
-// Which future is being shown, which day of it, and which supply.
+// Which future is being shown, at which use, which day of it, and which supply.
 import ./offer
 import ./rules/assessment { Advice }
 import ./rules/batch { Day }
@@ -13,34 +13,57 @@ pub table Scenario | label: Str {
   recommended      | "As recommended"
 }
 
+pub table Pace | label: Str {
+  forecast | "Forecast use"
+  slower | "Slower use"
+}
+
 pub var scenario = Scenario.as_offered
 pub var is_playing = false
+var chosen_pace = Pace.forecast
 var chosen_day: Day? = none
 var chosen_supply: Supply? = none
 
+pub live pace = if offer.has_margin { @chosen_pace } else { Pace.forecast }
+
+live plan = match @pace {
+  :forecast => offer.assessment.at_forecast
+  :slower => offer.assessment.plan
+}
+
+live as_offered = match @pace {
+  :forecast => offer.assessment.as_offered
+  :slower => offer.assessment.as_offered_at_slower_use()
+}
+
+pub live baseline = @plan.baseline
+
 pub live stockpile = match @scenario {
-  :no_donation => offer.baseline
-  :as_offered => offer.assessment.as_offered
-  :recommended => offer.assessment.at_forecast.outcome
+  :no_donation => @baseline
+  :as_offered => @as_offered
+  :recommended => @plan.outcome
 }
 
 pub live last_day = offer.baseline.days - 1
 
 // Until the donor picks a day, they're shown the one that most needs their attention.
 live opening_day =
-  space.worst_day(offer.assessment.as_offered) else offer.calendar.day(offer.calendar.today)
+  space.worst_day(@as_offered) else offer.calendar.day(offer.calendar.today)
 
 pub live day = Day(min(@chosen_day else @opening_day, @last_day))
 
 pub live supply = @chosen_supply else opening_supply(offer.assessment.advice)
 
-// That's the supply of the first lot that would cause waste, or else just of the first lot.
+// That's the supply of the first lot that would cause waste, or else just of the first lot. It
+// goes by the cards, so the same supply stays in view while the two uses are compared.
 fn opening_supply(advice: [Advice]) -> Supply {
   wasteful: read Advice? = advice.first_where(it => it.fate.gained < it.fate.total())
   wasteful?.schedule.pledge.supply else advice.first()?.schedule.pledge.supply else :gloves
 }
 
 pub fn show(next: Scenario) { @scenario = next }
+
+pub fn show_pace(next: Pace) { @chosen_pace = next }
 
 pub fn show_supply(next: Supply) { @chosen_supply = next }
 

@@ -9,7 +9,7 @@ import ./rules/gain
 import ./rules/shelf { Destiny, Portion }
 import ./words
 
-live baseline = offer.baseline.forecast(playback.supply)
+live baseline = playback.baseline.forecast(playback.supply)
 live forecast = playback.stockpile.forecast(playback.supply)
 live portions = Destiny.all.map(destiny => shelf.portion(destiny, @baseline, @forecast))
 live months = offer.calendar.months().map(month => shelf.figures_for(month, @forecast))

@@ -35,6 +35,19 @@ pub fn differing_margins(chosen: Margins) -> Text? {
   "The margin differs for {locale.list(names)}."
 }
 
+// Such as "none for exam gloves and 50% for every other supply".
+pub fn margins(chosen: Margins) -> Text {
+  differing = chosen.differing()
+  var parts =
+    differing.map(supply => "{margin(chosen.of(supply)).lower_ascii()} for {supply.plural}")
+  if differing.size < Supply.all.size {
+    rest = if differing.is_empty() { "every supply" } else { "every other supply" }
+    parts.push("{margin(chosen.offer).lower_ascii()} for {rest}")
+  }
+
+  locale.list(parts)
+}
+
 pub table Verdict | label: Str                     | tone: Literal {
   as_offered      | "Send it all"                  | "success"
   moved           | "Send it all, on another date" | "primary"

@@ -16,3 +16,14 @@ test "each obstacle has its own reason" {
     "One more carton wouldn't fit in the cool room on Feb 1, 2027.",
   ]
 }
+
+test "the margins are given for every supply, whether none, some or all of them differ" {
+  var chosen = Margins { offer: 50 }
+  expect margins(chosen) == "50% for every supply"
+
+  chosen.set_own(:gloves, 0)
+  expect margins(chosen) == "none for exam gloves and 50% for every other supply"
+
+  for supply in Supply.all[1..] { chosen.set_own(supply, 10) }
+  expect margins(chosen).ends_with("10% for rapid test kits, and 10% for PCR test kits")
+}

@@ -221,6 +221,13 @@ fn held_during(track: Track, overflow: Overflow) -> Int {
   track.held[overflow.first..overflow.last + 1].sum(units => Int(units))
 }
 
+// Only the Forecast tab shows this, so it isn't worked out until it's asked for.
+pub fn Assessment.as_offered_at_slower_use(self) -> Stockpile {
+  claim offered.is_as_offered(result, @plan.baseline, @plan.pledges())
+
+  offered.play(@plan.baseline, @plan.schedules.map(schedule => schedule.pledge)).0
+}
+
 pub fn Assessment.advice_for(self, lot_id: Int) -> read Advice? {
   claim (result is none) == @advice.all(advice => advice.lot.id != lot_id)
   claim if result is some(found) { found.lot.id == lot_id and @advice.has(found) }
