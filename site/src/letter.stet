@@ -8,7 +8,13 @@ import ./words
 
 pub const title = "Offer of emergency supplies"
 
-pub const assurance = "By the ministry's made-up forecast, every unit here is used by its expiry date, no store overflows on any day, and none of the ministry's own stock is pushed into waste."
+const promise = "By the ministry's made-up forecast, every unit here is used by its expiry date, no store overflows on any day, and none of the ministry's own stock is pushed into waste."
+
+pub live assurance: Text = if offer.has_margin { "{promise} That holds at this offer's slower use too." } else { promise }
+
+pub live margin_note: Text? = if offer.has_margin {
+  "This offer allows for slower use than the ministry forecasts. The margin taken off each month's use is {words.margins(offer.margins)}."
+} else { none }
 
 pub live shipments = manifest.shipments(offer.assessment)
 pub live benefits = manifest.relief(offer.assessment.at_forecast).map(benefit)
@@ -53,14 +59,15 @@ fn note_on(lot: Lot) -> Text? {
 pub fn as_text() -> Text {
   var parts: List<Text> = ["{title}, {locale.date(offer.calendar.today, :long)}"]
   if @example_note is some(note) { parts.push(note) }
+  parts.push(@opening)
+  if @margin_note is some(note) { parts.push(note) }
   parts += [
-    @opening,
     listed("Deliveries", @shipments.map(shipment_line)),
     listed("What this adds", @benefits),
   ]
 
   if not @kept_back.is_empty() { parts.push(listed("Not included", @kept_back)) }
-  parts.push(assurance)
+  parts.push(@assurance)
   if not offer.contact.is_blank() { parts.push("Contact: {offer.contact.trim()}") }
   parts.join("\n\n")
 }

@@ -21,6 +21,7 @@ pub view LetterView() {
           "No part of these lots can be recommended, for the reasons below."
         }
       </p>
+      <MarginNote/>
       <Notes heading="Not included" lines={letter.kept_back}/>
     </div>
   } else {
@@ -51,6 +52,7 @@ view Letter() {
     </header>
     <ExampleNote/>
     <p class="opening">{letter.opening}</p>
+    <MarginNote/>
     <Deliveries/>
     <Notes heading="What this adds" lines={letter.benefits}/>
     <Notes heading="Not included" lines={letter.kept_back}/>
@@ -61,6 +63,10 @@ view Letter() {
 
 view ExampleNote() {
   if letter.example_note is some(note) { <p class="alert warning" role="note">{note}</p> }
+}
+
+view MarginNote() {
+  if letter.margin_note is some(note) { <p class="margins">{note}</p> }
 }
 
 view Deliveries() {

@@ -2,9 +2,13 @@ import test_tabs { BrowserTab, css }
 import ./rules/example
 import ./rules/fixtures { january, lot_of }
 import ./rules/lot { Lot }
-import ./visit { add_lot, fill_in, open_empty_page, open_page, open_with }
+import ./visit {
+  add_lot, fill_in, open_empty_page, open_page, open_with, set_margin, set_own_margin,
+}
 
 with test_tabs
+
+const promise = "By the ministry's made-up forecast, every unit here is used by its expiry date, no store overflows on any day, and none of the ministry's own stock is pushed into waste."
 
 test "the final offer lists each delivery by date, what it adds, and what's kept back" {
   tab = open_page()
@@ -56,7 +60,7 @@ test "the offer can be signed, copied and downloaded, and a lot number can't run
     Not included
     - Sterile dressings =1+1: 10 cartons. One more carton would expire before it was used up.
 
-    {letter.assurance}
+    {promise}
 
     Contact: ada@harbor.example
     """
@@ -218,4 +222,52 @@ test "what's not included is worded for the ministry, and the cards still speak 
     == "One more carton would leave part of another of your lots unused."
   expect tab.texts(css(".lot .alert")).map(it => it.ends_with(" Give it a new one."))
     == [true, true]
+}
+
+fn margin_note(margins: Str) -> Text {
+  "This offer allows for slower use than the ministry forecasts. The margin taken off each month's use is {margins}."
+}
+
+test "the final offer states its margin and promises to hold at it, with shortages at the forecast" {
+  tab = open_with([lot_of(:dressings, 300, "2027-03-15", "2027-07-31")])
+  set_margin(tab, "20%")
+  tab.click("Final offer")
+  sentences: List<Text> = [
+    margin_note("20% for every supply"),
+    "Sterile dressings: 58,000 dressings, which cuts the two-year shortage from 196,000 to 138,000.",
+    "Sterile dressings: 155 cartons. One more carton would expire before it was used up. The margin for slower use holds this lot back: at the ministry's forecast, more of it could be sent.",
+    "{promise} That holds at this offer's slower use too.",
+  ]
+
+  tab.click("Copy as text")
+  for sentence in sentences { expect (tab.copied() else "").contains(sentence) }
+  tab.click("Download CSV")
+  expect tab.downloads()[0].text().lines()[1..]
+    == [`2027-03-15,Sterile dressings,,145,400,58000,"Dry, below 35 °C",2027-07-31`]
+
+  for is_printing in [true, false] {
+    tab.set_printing(is_printing)
+    for sentence in sentences {
+      expect tab.is_visible(css(".sheet :is(p, li)", text: sentence))
+    }
+  }
+
+  set_margin(tab, "None")
+  tab.click("Copy as text")
+  expect not tab.screen().lower_ascii().contains("margin") and tab.is_visible(promise)
+  expect (tab.copied() else "").ends_with(promise) and not (tab.copied() else "").contains("slower")
+}
+
+test "the final offer gives each margin that differs, even if there's nothing to deliver" {
+  tab = open_with([
+    each(
+      lot_of(:gloves, 700, "2027-04-01", "2028-10-31"),
+      lot_of(:rapid_tests, 20, "2027-06-01", "2027-08-31"),
+    ),
+  ])
+  set_margin(tab, "50%")
+  set_own_margin(tab, "Exam gloves", "None")
+  tab.click("Final offer")
+  expect tab.texts(css(".sheet .margins"))
+    == [margin_note("none for exam gloves and 50% for every other supply")]
 }
