@@ -36,8 +36,8 @@ view PaceChoice() {
     </div>
     <p>
       match playback.pace {
-        :forecast => "Shown at the ministry's forecast, with no margin."
-        :slower => "Shown at slower use. The margin is {words.margins(offer.margins)}."
+        :forecast => "Shown at the use that the ministry forecasts."
+        :slower => "Shown at slower use: the forecast less each supply's margin."
       }
     </p>
   </div>

@@ -111,7 +111,7 @@ test "with a margin, each future plays at the forecast's use or at slower use" {
   expect not tab.is_visible("Slower use")
 
   set_margin(tab, "20%")
-  expect pace_shown(tab) == ["Forecast use", "Shown at the ministry's forecast, with no margin."]
+  expect pace_shown(tab) == ["Forecast use", "Shown at the use that the ministry forecasts."]
   expect donated_on_shelf(tab) == ["Yours, used: 72,775", "Yours, expires: 47,225"]
   tab.click("As recommended")
   expect donated_on_shelf(tab) == ["Yours, used: 58,000"]
@@ -120,7 +120,7 @@ test "with a margin, each future plays at the forecast's use or at slower use" {
 
   tab.click("Slower use")
   expect pace_shown(tab)
-    == ["Slower use", "Shown at slower use. The margin is 20% for every supply."]
+    == ["Slower use", "Shown at slower use: the forecast less each supply's margin."]
   expect tab.has_text(css(".sum"), "119,200 dressings short")
   tab.click("As recommended")
   expect donated_on_shelf(tab) == ["Yours, used: 58,000"]
