@@ -10,11 +10,17 @@ pub const title = "Offer of emergency supplies"
 
 const promise = "By the ministry's made-up forecast, every unit here is used by its expiry date, no store overflows on any day, and none of the ministry's own stock is pushed into waste."
 
-pub live assurance: Text = if offer.has_margin { "{promise} That holds at this offer's slower use too." } else { promise }
+pub live assurance: Text = if offer.has_margin {
+  "{promise} That holds at this offer's slower use too."
+} else {
+  promise
+}
 
 pub live margin_note: Text? = if offer.has_margin {
   "This offer allows for slower use than the ministry forecasts. The margin taken off each month's use is {words.margins(offer.margins)}."
-} else { none }
+} else {
+  none
+}
 
 pub live shipments = manifest.shipments(offer.assessment)
 pub live benefits = manifest.relief(offer.assessment.at_forecast).map(benefit)

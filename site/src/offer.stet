@@ -32,7 +32,8 @@ pub live outlook = outlooks.Outlook(@calendar, @margins)
 pub live baseline = @outlook.forecast
 
 // This doesn't read the margins, so choosing another takes one search and not two.
-pub live without_margins = assessing.assess(@calendar, outlooks.Outlook(@calendar), @lots, @delivery_limit)
+pub live without_margins =
+  assessing.assess(@calendar, outlooks.Outlook(@calendar), @lots, @delivery_limit)
 
 pub live assessment = if @has_margin {
   assessing.assess(@calendar, @outlook, @lots, @delivery_limit)

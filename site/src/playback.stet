@@ -14,8 +14,8 @@ pub table Scenario | label: Str {
 }
 
 pub table Pace | label: Str {
-  forecast | "Forecast use"
-  slower | "Slower use"
+  forecast     | "Forecast use"
+  slower       | "Slower use"
 }
 
 pub var scenario = Scenario.as_offered
@@ -47,8 +47,7 @@ pub live stockpile = match @scenario {
 pub live last_day = offer.baseline.days - 1
 
 // Until the donor picks a day, they're shown the one that most needs their attention.
-live opening_day =
-  space.worst_day(@as_offered) else offer.calendar.day(offer.calendar.today)
+live opening_day = space.worst_day(@as_offered) else offer.calendar.day(offer.calendar.today)
 
 pub live day = Day(min(@chosen_day else @opening_day, @last_day))
 

@@ -196,7 +196,8 @@ pub fn Plan.of(baseline: Stockpile, schedules: [Schedule]) -> Plan {
   Plan { baseline, schedules, outcome: Stockpile(baseline.days, forecasts, baseline.capacities) }
 }
 
-// The same deliveries, played against faster use. That's a plan too, so it keeps all the same rules.
+// The same deliveries, played against faster use. That's a plan too, so it keeps all the same
+// rules.
 pub fn Plan.replayed(self, faster: Stockpile) -> Plan {
   proved require faster.is_no_slower_than(@baseline)
   claim result.baseline == faster and result.schedules == @schedules

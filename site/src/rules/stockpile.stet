@@ -81,8 +81,8 @@ pub fn Stockpile.capacity(self, store: Store) -> Int { @capacities[Int(store)] }
 
 pub fn Stockpile.load(self, store: Store) -> [Int] { @loads[Int(store)] }
 
-// Whether this has the same stock and stores as `slower`, no gifts, and at least as much use of each
-// supply on every day.
+// Whether this has the same stock and stores as `slower`, no gifts, and at least as much use of
+// each supply on every day.
 pub spec fn Stockpile.is_no_slower_than(self, slower: Stockpile) -> Bool {
   @days == slower.days and @capacities == slower.capacities and every supply: Supply {
     @forecast(supply).gifts.is_empty()
