@@ -1,7 +1,7 @@
 #!/usr/bin/env node
 // Twenty lots should be weighed within about three seconds, and five at once. This holds the slowest
 // drawn offers, and a spread of others, to a count of work that's the same on any machine. Chromium
-// does at least 1.5 billion units a second.
+// does at least 1.5 billion units a second. With a margin, weighing may take twice as long.
 import { execFileSync } from "node:child_process";
 
 const mostWork = { 5: 300_000_000, 20: 4_500_000_000 };
@@ -14,16 +14,24 @@ const offers = styles.flatMap((style) => [
   ...[0, 1, 2, 3, 4, 5].map((seed) => [`draw_offer(:${style}, ${seed})`, 20]),
 ]);
 
-const calls = offers.map(([offer]) => `weigh(${offer}).advice.size`);
+const trials = [
+  ...offers.map(([offer, lots]) => [`weigh(${offer})`, lots, mostWork[lots]]),
+  ...offers
+    .filter(([offer]) => offer.startsWith("slowest"))
+    .flatMap(([offer, lots]) =>
+      [10, 30, 50].map((margin) => [`weigh_with_margin(${offer}, ${margin})`, lots, 2 * mostWork[lots]]),
+    ),
+];
+
+const calls = trials.map(([call]) => `${call}.advice.size`);
 const report = JSON.parse(
   execFileSync("stet", [
-    "eval", "site/src/rules/full_offers.tests", "--cost", "--json", "--for", "3m", ...calls,
+    "eval", "site/src/rules/full_offers.tests", "--cost", "--json", "--for", "6m", ...calls,
   ]),
 );
 
-for (const [at, [offer, lots]] of offers.entries()) {
+for (const [at, [call, lots, most]] of trials.entries()) {
   const { ending, results, work } = report.lines[at].cases[0];
-  const most = mostWork[lots];
-  console.log(`${offer}: ${ending} after ${work} units of work, of ${most} allowed`);
+  console.log(`${call}: ${ending} after ${work} units of work, of ${most} allowed`);
   if (!(ending === "finished" && results[0] === `${lots}` && work <= most)) process.exitCode = 1;
 }

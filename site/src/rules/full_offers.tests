@@ -7,7 +7,7 @@ import ./catalog { Store, Supply }
 import ./donation { max_lots }
 import ./fixtures { january }
 import ./lot { Lot, Timing }
-import ./margins { Margins }
+import ./margins { Margin, Margins }
 import ./ministry
 import ./outlook { Outlook }
 import ./planner { DeliveryLimit }
@@ -103,6 +103,12 @@ pub fn slowest_short_offer(style: Style) -> List<Lot> {
 
 pub fn weigh(lots: [Lot], limit: DeliveryLimit = 3, margins: Margins = Margins {}) -> Assessment {
   assessment.assess(january(), Outlook(january(), margins), lots, limit)
+}
+
+// With a margin the page searches twice, to say what the margin costs.
+pub fn weigh_with_margin(lots: [Lot], margin: Margin) -> Assessment {
+  _ = weigh(lots)
+  weigh(lots, margins: Margins { offer: margin })
 }
 
 // If a change to the drawing made these easy, the limits on their time would mean nothing.
