@@ -4,6 +4,8 @@ import ./batch { Batch, Packing, Units }
 import ./catalog { Store }
 import ./queue { is_part_of, is_within }
 
+part formula_proofs
+
 // How much of the need before `day` goes unmet, if these batches are used in this order.
 pub spec fn unmet_before(queue: [Batch], needed: [Units], day: Int) -> Int {
   decreases (queue.size, 0)

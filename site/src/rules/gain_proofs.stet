@@ -124,3 +124,28 @@ proof fn more_gifts(before: Forecast, after: Forecast) {
     more_loses_more(few, many, needed, loss)
   }
 }
+
+pub proof fn faster_loses_less(batches: [Batch], slow: [Units], fast: [Units]) {
+  require formula.needs_no_less(slow, fast)
+  claim every loss: Loss {
+    0 <= lost_from(batches, fast, loss) <= lost_from(batches, slow, loss)
+  }
+
+  if batches.last() is some(last) {
+    ahead = batches[..batches.size - 1]
+    faster_loses_less(ahead, slow, fast)
+    formula.faster_uses_more(ahead, last, slow, fast, slow.size)
+  }
+}
+
+// Every unit either meets a need or is lost.
+pub proof fn met_or_lost(batches: [Batch], needed: [Units]) {
+  claim units_in(batches)
+    == needed.sum()
+      - formula.unmet_before(batches, needed, needed.size)
+      + lost_from(batches, needed, :own_stock)
+      + lost_from(batches, needed, :expired_gift)
+      + lost_from(batches, needed, :left_over_gift)
+
+  if batches.size > 0 { met_or_lost(batches[..batches.size - 1], needed) }
+}

@@ -2,7 +2,7 @@
 // the present month, so that the page never goes stale.
 import time { YearMonth }
 import ./batch { Batch, Cartons, Packing, Units }
-import ./calendar { Calendar, spread }
+import ./calendar { Calendar, Month, spread }
 import ./catalog { Store, Supply }
 import ./forecast { Forecast }
 import ./margins { Margin, Margins }
@@ -70,11 +70,24 @@ pub fn monthly_use(supply: Supply, month: YearMonth) -> Units {
 
 // The stockpile as it would go on with no donation, if each supply's use were less by its margin.
 pub fn stockpile(calendar: Calendar, margins: Margins = Margins {}) -> Stockpile {
+  // Margins change nothing but use, and never raise that on any day.
+  claim result.capacities == Store.all.map(capacity_in_liters)
+  claim every supply: Supply {
+    result.forecast(supply).gifts.is_empty()
+      and result.forecast(supply).stock == stock(supply, calendar)
+      and result.forecast(supply).needed == daily_use(supply, calendar.months(), margins.of(supply))
+      and is_on_its_side(
+        result.forecast(supply).needed,
+        quietest_days(supply, calendar.months()),
+        margins.of(supply),
+      )
+  }
+
   forecasts = Supply.all.map(
     supply => Forecast.play(
       stock(supply, calendar),
       [],
-      daily_use(supply, calendar, margins.of(supply)),
+      daily_use(supply, calendar.months(), margins.of(supply)),
     )
   )
   Stockpile(calendar.days(), forecasts, Store.all.map(capacity_in_liters))
@@ -90,9 +103,42 @@ fn stock(supply: Supply, calendar: Calendar) -> List<Batch> {
   })
 }
 
-fn daily_use(supply: Supply, calendar: Calendar, margin: Margin) -> List<Units> {
-  calendar.months().flat_map(month => {
-    total = monthly_use(supply, month.name) * (100 - margin) / 100
-    spread(total, month.end - month.first)
-  })
+fn daily_use(supply: Supply, months: [Month], margin: Margin) -> List<Units> {
+  claim is_on_its_side(result, quietest_days(supply, months), margin)
+
+  var needed = List<Units>()
+  for done, month in months {
+    invariant is_on_its_side(needed, quietest_days(supply, months[..done]), margin)
+
+    needed += use_in(month, supply, margin)
+  }
+
+  needed
+}
+
+fn use_in(month: Month, supply: Supply, margin: Margin) -> List<Units> {
+  // It's the month's use less the margin, rounded down, which is all of it if there's no margin.
+  spec usual = monthly_use(supply, month.name)
+  claim 0 <= usual * 100 - usual * margin - result.sum() * 100 < 100
+  claim is_on_its_side(result, quietest_in(month, supply), margin)
+
+  spread(monthly_use(supply, month.name) * (100 - margin) / 100, month.end - month.first)
+}
+
+// For each day, the least that the forecast needs on any day of that month.
+spec fn quietest_days(supply: Supply, months: [Month]) -> [Int] {
+  months.flat_map(month => quietest_in(month, supply))
+}
+
+spec fn quietest_in(month: Month, supply: Supply) -> [Int] {
+  days = max(1, month.end - month.first)
+  range_list(0, days).map(_ => monthly_use(supply, month.name) / days)
+}
+
+// Spreading rounds some days up. But even the least margin takes off more than that adds, so the
+// forecast's quietest day comes between the two uses.
+spec fn is_on_its_side(needed: [Units], quietest: [Int], margin: Margin) -> Bool {
+  needed.size == quietest.size and every day in 0..needed.size {
+    if margin == 0 { needed[day] >= quietest[day] } else { needed[day] <= quietest[day] }
+  }
 }

@@ -10,7 +10,9 @@ pub type Outlook { pub readonly forecast: Stockpile, pub readonly slower: Stockp
   claim @forecast.is_no_slower_than(@slower)
 
 pub fn Outlook.new(calendar: Calendar, margins: Margins = Margins {}) -> Outlook {
-  claim if not margins.slow_any_use() { result.slower == result.forecast }
+  claim result.forecast == ministry.stockpile(calendar)
+  claim result.slower
+    == if margins.slow_any_use() { ministry.stockpile(calendar, margins) } else { result.forecast }
 
   forecast = ministry.stockpile(calendar)
   if not margins.slow_any_use() { return Outlook { forecast, slower: forecast } }

@@ -131,6 +131,27 @@ pub proof fn less_is_safe(baseline: Stockpile, schedules: [Schedule], fuller: [S
   }
 }
 
+// However use runs from day to day, so long as it's never below the plan's, no store overflows and
+// every donated unit is used. The ministry loses no more stock than at that use with no donation.
+pub proof fn faster_is_safe(plan: Plan, faster: Stockpile) {
+  require faster.is_no_slower_than(plan.baseline)
+  claim keeps_rules(faster, plan.schedules)
+
+  plan.is_sound()
+  prove every supply: Supply { would_waste_nothing(faster, plan.schedules, supply) } by {
+    faster_wastes_nothing(plan.baseline, faster, plan.schedules, supply)
+  }
+
+  prove every store: Store {
+    every day in 0..faster.days {
+      liters_with(faster, plan.schedules, store, day)
+        <= liters_with(plan.baseline, plan.schedules, store, day)
+    }
+  } by {
+    faster_takes_less(plan.baseline, faster, plan.schedules, store, day)
+  }
+}
+
 // No delivery is asked for after its lot has expired, or after the forecast.
 pub proof fn arrives_in_time(plan: Plan) {
   claim every schedule in plan.schedules {
@@ -202,6 +223,7 @@ pub fn Plan.replayed(self, faster: Stockpile) -> Plan {
   proved require faster.is_no_slower_than(@baseline)
   claim result.baseline == faster and result.schedules == @schedules
 
+  proof faster_is_safe(self, faster)
   Plan.of(faster, @schedules)
 }
 

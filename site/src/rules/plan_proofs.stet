@@ -158,3 +158,64 @@ proof fn takes_less(
     )
   }
 }
+
+proof fn faster_wastes_nothing(
+  slower: Stockpile,
+  faster: Stockpile,
+  schedules: [Schedule],
+  supply: Supply,
+) {
+  require faster.is_no_slower_than(slower) and would_waste_nothing(slower, schedules, supply)
+  claim would_waste_nothing(faster, schedules, supply)
+
+  (own, all) = (queue_of(slower, [], supply), queue_of(slower, schedules, supply))
+  (slow, fast) = (slower.forecast(supply).needed, faster.forecast(supply).needed)
+  shorter_queue(slower, schedules, schedules, supply)
+  gain.faster_loses_less(all, slow, fast)
+  gain.faster_loses_less(own, slow, fast)
+  gain.more_loses_more(own, all, fast, :own_stock)
+  gain.more_loses_more(own, all, slow, :expired_gift)
+  gain.more_loses_more(own, all, slow, :left_over_gift)
+
+  // The gifts were all gain at the slower use, and gain no less now. So they can't displace
+  // anything.
+  formula.faster_gains_more(own, all, slow, fast)
+  gain.met_or_lost(own, slow)
+  gain.met_or_lost(all, slow)
+  gain.met_or_lost(own, fast)
+  gain.met_or_lost(all, fast)
+}
+
+proof fn faster_takes_less(
+  slower: Stockpile,
+  faster: Stockpile,
+  schedules: [Schedule],
+  store: Store,
+  day: Int,
+) {
+  require faster.is_no_slower_than(slower)
+  claim liters_with(faster, schedules, store, day) <= liters_with(slower, schedules, store, day)
+
+  prove every supply: Supply {
+    formula.liters_on(
+      queue_of(faster, schedules, supply),
+      faster.forecast(supply).needed,
+      store,
+      day,
+    )
+      <= formula.liters_on(
+        queue_of(slower, schedules, supply),
+        slower.forecast(supply).needed,
+        store,
+        day,
+      )
+  } by {
+    formula.faster_takes_less(
+      queue_of(slower, schedules, supply),
+      slower.forecast(supply).needed,
+      faster.forecast(supply).needed,
+      store,
+      day,
+    )
+  }
+}
