@@ -14,24 +14,7 @@ proof fn faster_leaves_more(batches: [Batch], slow: [Units], fast: [Units]) {
     }
   }
 
-  if batches.size > 0 {
-    faster_leaves_more(batches[..batches.size - 1], slow, fast)
-  } else {
-    prove every from in 0..=slow.size {
-      every to in from..=slow.size {
-        0 <= slow[..to].sum() - slow[..from].sum() <= fast[..to].sum() - fast[..from].sum()
-      }
-    } by {
-      faster_needs_more(slow, fast, from, to)
-    }
-  }
-}
-
-proof fn faster_needs_more(slow: [Units], fast: [Units], from: Int, to: Int) {
-  require needs_no_less(slow, fast) and 0 <= from <= to <= slow.size
-  claim 0 <= slow[..to].sum() - slow[..from].sum() <= fast[..to].sum() - fast[..from].sum()
-
-  if to > from { faster_needs_more(slow, fast, from, to - 1) }
+  if batches.size > 0 { faster_leaves_more(batches[..batches.size - 1], slow, fast) }
 }
 
 // By any day, faster use has taken at least as much of a batch.
@@ -64,7 +47,6 @@ pub proof fn faster_takes_less(
     ahead = batches[..batches.size - 1]
     faster_takes_less(ahead, slow, fast, store, day)
     faster_uses_more(ahead, last, slow, fast, day)
-    fewer_take_less(last.packing, held_on(ahead, last, fast, day), held_on(ahead, last, slow, day))
   }
 }
 

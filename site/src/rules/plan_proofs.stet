@@ -172,7 +172,6 @@ proof fn faster_wastes_nothing(
   (slow, fast) = (slower.forecast(supply).needed, faster.forecast(supply).needed)
   shorter_queue(slower, schedules, schedules, supply)
   gain.faster_loses_less(all, slow, fast)
-  gain.faster_loses_less(own, slow, fast)
   gain.more_loses_more(own, all, fast, :own_stock)
   gain.more_loses_more(own, all, slow, :expired_gift)
   gain.more_loses_more(own, all, slow, :left_over_gift)
