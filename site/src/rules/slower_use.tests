@@ -1,12 +1,18 @@
 // Offers to the made-up ministry, weighed with a margin.
+import random { Rng }
 import ./assessment { Assessment }
-import ./catalog { Supply }
+import ./batch { Units }
+import ./calendar
+import ./catalog { Store, Supply }
 import ./example
 import ./fixtures { january, lot_of }
-import ./full_offers { weigh }
+import ./forecast { Forecast }
+import ./full_offers { Style, draw_offer, weigh }
 import ./gain { Fate }
 import ./lot { Lot }
 import ./margins { Margin, Margins }
+import ./ministry
+import ./stockpile { Stockpile }
 
 fn weigh_at(margin: Margin, lots: [Lot]) -> Assessment {
   weigh(lots, limit: 2, margins: Margins { offer: margin })
@@ -79,4 +85,40 @@ test "the margin is blamed if the forecast's use would take a carton on any of a
   // The 187 cartons fill the cold room at any use, so only the March delivery could be larger.
   expect deliveries_in(found)[1..] == ["48 on 2027-03-01", "187 on 2027-06-01"]
   expect found.advice[1].is_cut_by_margin
+}
+
+// Most days have just the slower use, and now and then one has a rush on top of it.
+fn uneven_use(supply: Supply, margin: Margin, edit rng: Rng) -> List<Units> {
+  var needed = List<Units>()
+  for month in january().months() {
+    usual = ministry.monthly_use(supply, month.name)
+    for slower in calendar.spread(usual - (usual * margin).ceil_div(100), month.end - month.first) {
+      needed.push(slower + if rng.below(60) == 0 { rng.below(usual / 4) } else { 0 })
+    }
+  }
+
+  needed
+}
+
+test "with any mix of margins, an offer wastes and overflows nothing in an uneven, quiet year" (
+  style: Style,
+  seed: u64,
+) {
+  var rng = random.new(seed), chosen = Margins {}
+  percents = Supply.all.map(_ => margins.choices[rng.below(6)])
+  for supply in Supply.all { chosen.set_own(supply, percents[Int(supply)]) }
+  sent = weigh(draw_offer(style, seed)[..5], margins: chosen).at_forecast.outcome
+
+  var played = List<Forecast>()
+  for supply in Supply.all {
+    needed = uneven_use(supply, percents[Int(supply)], edit rng)
+    alone = Forecast.play(sent.forecast(supply).stock, [], needed)
+    helped = alone.with_gifts(sent.forecast(supply).gifts)
+    expect helped.tracks.all(track => not track.batch.is_donated() or track.unused == 0)
+    expect gain.count_lost(helped, :own_stock) == gain.count_lost(alone, :own_stock)
+    played.push(helped)
+  }
+
+  stores = Stockpile(sent.days, played, sent.capacities)
+  expect Store.all.flat_map(store => stores.overflows(store)) == []
 }
