@@ -11,7 +11,7 @@ test "a first visit shows the example, with advice for each lot" {
   expect tab.texts(css(".summary dl > div"))
     == ["Useful on your dates 907", "Added by better dates 214", "Better kept back 169"]
   expect tab.texts(css(".lot .recommended")) == [
-    "Send it all, on another date Deliver 600 cartons on May 1, 2027.",
+    "Send it all, on another date Deliver 600 cartons on May 3, 2027.",
     "Keep it back Even one carton would push the ministry's own stock into waste.",
     "Send part Deliver 181 cartons on Mar 15, 2027. One more carton would expire before it was used up.",
     "Send it all, in stages Deliver 182 cartons on Mar 15, 2027, then 118 on Sep 1, 2027.",

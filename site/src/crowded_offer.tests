@@ -33,7 +33,7 @@ test "a lot makes way for one of another supply" {
 
   expect tab.texts(css(".headline")) == ["All 774 cartons can be put to use."]
   expect tab.texts(css(".instruction"))
-    == ["Deliver 374 cartons on Feb 16, 2027.", "Deliver 400 cartons on May 1, 2027."]
+    == ["Deliver 374 cartons on Feb 16, 2027.", "Deliver 400 cartons on May 3, 2027."]
   expect tab.texts(css(".way-made"))
     == ["This timing lets more of Sterile dressings (374 cartons, expiring Jul 31, 2028) be used."]
 }
@@ -45,11 +45,13 @@ test "a lot waits no longer than lets all of it be used" {
   expect tab.texts(css(".summary .kept")) == ["Better kept back 49"]
 }
 
+// With 120 cartons of respirators, June 1 and July 1 would do as well as May 3.
 test "of the dates that gain most, the nearest to the proposed one is taken" {
   gloves = lot_of(:gloves, 600, "2027-02-15", "2028-10-31")
-  respirators = lot_of(:respirators, 150, "2027-02-15", "2028-06-30", timing: :can_wait)
+  (cartons, useful) = each((120, 571), (150, 534))
+  respirators = lot_of(:respirators, cartons, "2027-02-15", "2028-06-30", timing: :can_wait)
   expect open_with([gloves, respirators], limit: 1).texts(css(".instruction"))
-    == ["Deliver 531 cartons on Feb 15, 2027.", "Deliver 150 cartons on May 1, 2027."]
+    == ["Deliver {useful} cartons on Feb 15, 2027.", "Deliver {cartons} cartons on May 3, 2027."]
 }
 
 test "a lot whose date is fixed doesn't make way" {

@@ -18,7 +18,7 @@ test "the final offer lists each delivery by date, what it adds, and what's kept
   expect tab.texts(css("tbody tr")) == [
     "Mar 15, 2027 Sterile dressings DR-8831 181 72,400 Dry, below 35 °C Jul 31, 2027",
     "Mar 15, 2027 PCR test kits PC-1164 182 18,200 2 to 8 °C Apr 30, 2028",
-    "May 1, 2027 moved from Feb 15, 2027 Exam gloves GL-2210 600 600,000 Dry, below 35 °C Aug 31, 2028",
+    "May 3, 2027 moved from Feb 15, 2027 Exam gloves GL-2210 600 600,000 Dry, below 35 °C Aug 31, 2028",
     "Jul 15, 2027 Respirators RS-3092 40 9,600 Dry, below 35 °C Feb 29, 2028",
     "Sep 1, 2027 moved from Mar 15, 2027 PCR test kits PC-1164 118 11,800 2 to 8 °C Apr 30, 2028",
   ]

@@ -51,17 +51,17 @@ test "a margin that only moves a lot costs nothing" {
     limit: 1,
   )
   set_own_margin(tab, "PCR test kits", "20%")
-  expect tab.texts(css(".instruction")) == ["Deliver 180 cartons on May 1, 2027."]
+  expect tab.texts(css(".instruction")) == ["Deliver 180 cartons on May 3, 2027."]
   expect figures(tab) == ["163", "17", "0"] and cost_shown(tab) == [no_cost]
 }
 
 test "a margin that happens to find more cartons costs nothing" {
   tab = open_with([
     lot_of(:pcr_tests, 160, "2027-08-01", "2028-01-31", timing: :flexible),
-    lot_of(:pcr_tests, 210, "2027-09-01", "2028-06-30", timing: :can_wait),
+    lot_of(:pcr_tests, 210, "2027-09-01", "2028-07-02", timing: :can_wait),
   ])
 
-  expect tab.texts(css(".headline")) == ["339 of your 370 cartons can be put to use."]
+  expect tab.texts(css(".headline")) == ["340 of your 370 cartons can be put to use."]
   set_margin(tab, "10%")
   expect tab.texts(css(".headline")) == ["All 370 cartons can be put to use."]
   expect cost_shown(tab) == [no_cost]

@@ -114,7 +114,7 @@ pub fn assess(
 
   (weighed, pledges) = with_pledges(lots, calendar)
   unmoved = on_proposed_days(outlook.slower, pledges)
-  Found { plan, moves } = planner.best_plan(unmoved, month_starts(calendar), limit)
+  Found { plan, moves } = planner.best_plan(unmoved, first_weekdays(calendar), limit)
 
   at_forecast = plan.replayed(outlook.forecast)
   (as_offered, fates) = offered.play(outlook.forecast, pledges)
@@ -152,7 +152,9 @@ fn on_proposed_days(baseline: Stockpile, pledges: [Pledge]) -> Plan {
   plan
 }
 
-fn month_starts(calendar: Calendar) -> List<Day> { calendar.months().map(month => month.first) }
+fn first_weekdays(calendar: Calendar) -> List<Day> {
+  calendar.months().map(month => calendar.weekday_from(month.first))
+}
 
 proof fn all_are_counted(lots: [Lot], calendar: Calendar, advice: [Advice]) {
   require advice.map(it => it.lot) == lots.filter(lot => lot.pledge(calendar) is not none)
@@ -271,5 +273,5 @@ pub proof fn more_deliveries_lose_nothing(
   }
 
   start = on_proposed_days(outlook.slower, with_pledges(lots, calendar).1)
-  planner.higher_limit_sends_as_much(start, month_starts(calendar), fewer, more)
+  planner.higher_limit_sends_as_much(start, first_weekdays(calendar), fewer, more)
 }

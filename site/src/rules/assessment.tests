@@ -1,4 +1,5 @@
 import ./batch { Packing }
+import ./calendar { Month }
 import ./catalog { Store }
 import ./example
 import ./fixtures { date, january, lot_of, rival_lots }
@@ -107,7 +108,7 @@ test "a lot that's crowded out altogether is judged on its proposed date" {
 
 test "lots go on making way until no move would help" {
   expect deliveries_of([fixed_kits(120), waiting_kits(65), waiting_kits(65, id: 3)])
-    == ["120 on 2027-02-15", "65 on 2027-05-01", "65 on 2027-06-01"]
+    == ["120 on 2027-02-15", "65 on 2027-05-03", "65 on 2027-06-01"]
 }
 
 // The ministry uses 69 cartons from July through September, and only 48 from August.
@@ -160,12 +161,25 @@ test "making way for waste costs none of the cartons that better dates would bri
   expect found.cartons_useful() == 411
 }
 
+// The ministry needs 40 cartons of dressings a month, so 120 are only all used if they come by
+// Saturday, May 1.
+test "a lot comes a month sooner if it couldn't all be used from the Monday" {
+  lot = lot_of(:dressings, 120, "2027-06-01", "2027-07-31", timing: :flexible)
+  expect deliveries_of([lot]) == ["120 on 2027-04-01"]
+  expect deliveries_of([Lot { ..lot, cartons: 117 }]) == ["117 on 2027-05-03"]
+}
+
+fn first_weekday_of(month: Month) -> Day {
+  dates = month.name.first_day().through(month.name.last_day())
+  january().day(dates.first_where(it => it.weekday() is not 6 | 7) else panic("a month has one"))
+}
+
 // Each plan that comes of moving one of this lot's deliveries to another date that's tried.
 fn plans_after_a_move(plan: Plan, mover: Size) -> List<Plan> {
   schedule = plan.schedules[mover]
   pledge = schedule.pledge
   var plans = List<Plan>()
-  for to in [pledge.earliest, pledge.proposed] + january().months().map(month => month.first) {
+  for to in [pledge.earliest, pledge.proposed] + january().months().map(first_weekday_of) {
     if to < pledge.earliest or to > pledge.latest { continue }
     for delivery in schedule.deliveries {
       var trial = copy plan

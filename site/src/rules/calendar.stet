@@ -4,6 +4,9 @@ import ./batch { Day, Units }
 
 pub const months_ahead = 24
 
+// The days of the week count from 1 for Monday.
+const friday = 5
+
 // The forecast starts on the first of this month, when the ministry counts its stock.
 pub data Calendar { today: Date }
 
@@ -21,6 +24,12 @@ pub fn Calendar.date(self, day: Day) -> Date {
   claim @day(result) == day
 
   @today.with_day(1).plus_days(day) else panic("the forecast's days are all in the calendar")
+}
+
+// This day, or the Monday after if it's a Saturday or a Sunday.
+pub fn Calendar.weekday_from(self, day: Day) -> Day {
+  weekday = @date(day).weekday()
+  if weekday <= friday { day } else { day + 8 - weekday }
 }
 
 // The month that comes this many months after the present one.

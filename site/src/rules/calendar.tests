@@ -15,4 +15,11 @@ test "every date survives the trip to a day and back" (any_date: Date) {
   expect calendar.date(calendar.day(any_date)) == any_date
 }
 
+test "a Saturday or a Sunday gives way to the Monday after, and a weekday stays" {
+  calendar = Calendar { today: date(each("2027-01-08", "2027-01-31")) }
+
+  // Day 0 is a Friday.
+  expect List.filled_by(9, day => calendar.weekday_from(day)) == [0, 3, 3, 3, 4, 5, 6, 7, 10]
+}
+
 expect spread(10, 4) == [2, 3, 2, 3]

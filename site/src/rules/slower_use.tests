@@ -49,7 +49,7 @@ test "other supplies' margins cut a lot that shares their store" {
   expect advice.limit == :no_room(:main, january().day(lot.arrives))
 
   waiting = Lot { ..lot, timing: :can_wait }
-  expect deliveries_in(weigh([waiting], limit: 1, margins: chosen)) == ["700 on 2027-05-01"]
+  expect deliveries_in(weigh([waiting], limit: 1, margins: chosen)) == ["700 on 2027-05-03"]
 }
 
 test "a margin may only move a lot" {
@@ -57,7 +57,7 @@ test "a margin may only move a lot" {
   expect deliveries_in(weigh(lots, limit: 1)) == ["180 on 2027-03-15"]
 
   found = weigh(lots, limit: 1, margins: all_but(:pcr_tests, 20, 0))
-  expect deliveries_in(found) == ["180 on 2027-05-01"] and found.cartons_if_unmoved() == 163
+  expect deliveries_in(found) == ["180 on 2027-05-03"] and found.cartons_if_unmoved() == 163
   expect not found.advice[0].is_cut_by_margin
 }
 
