@@ -118,11 +118,11 @@ test "a lot that can wait stays in the offer once its date has passed" {
   tab = reopen_with_gloves(each("That date or later", "Sooner or later"), "2028-10-31")
   expect tab.texts(css(".headline")) == ["All 707 cartons can be put to use."]
   expect tab.texts(css(".summary dl > div"))
-    == ["Useful on your dates 441", "Added by better dates 266", "Better kept back 0"]
+    == ["Useful on your dates 447", "Added by better dates 260", "Better kept back 0"]
   expect tab.texts(css(".instruction"))
     == ["Deliver 700 cartons on Apr 1, 2027.", "Deliver 7 cartons on Apr 1, 2027."]
   expect tab.texts(css(".lot .alert"))
-    == ["Jan 9, 2027 has passed, so this lot is weighed as if it were proposed for Jan 24, 2027."]
+    == ["Jan 9, 2027 has passed, so this lot is weighed as if it were proposed for Jan 25, 2027."]
 
   tab.click("Change Exam gloves")
   tab.click("Save lot")

@@ -7,9 +7,9 @@ import ./rules/fixtures { date }
 import ./rules/lot { Lot }
 import ./rules/planner { DeliveryLimit }
 
-// Opens the page at noon on January 8, 2027, the day for which the tests' figures were worked out.
-pub fn open_page() -> BrowserTab {
-  noon = date("2027-01-08").start_of_day() + 12h
+// Opens the page at noon. Most of the tests' figures were worked out for Friday, January 8, 2027.
+pub fn open_page(today: Str = "2027-01-08") -> BrowserTab {
+  noon = date(today).start_of_day() + 12h
   with Clock = (FakeClock { ms: noon.ms() }) { open_tab("/") }
 }
 
@@ -20,11 +20,11 @@ pub fn open_empty_page() -> BrowserTab {
   tab
 }
 
-pub fn open_with(lots: [Lot], limit: DeliveryLimit = 2) -> BrowserTab {
+pub fn open_with(lots: [Lot], limit: DeliveryLimit = 2, today: Str = "2027-01-08") -> BrowserTab {
   var saved = Donation.empty()
   saved.add(lots)
   saved.delivery_limit = limit
-  tab = open_page()
+  tab = open_page(today: today)
   tab.store(:local, "donation", json.encode(saved))
   tab
 }

@@ -1,7 +1,7 @@
 // Offers for which the page would otherwise pick a Saturday or a Sunday.
-import test_tabs { BrowserTab, css }
+import test_tabs { BrowserTab, css, wait }
 import ./rules/fixtures { lot_of }
-import ./visit { open_page, open_with }
+import ./visit { add_lot, open_empty_page, open_page, open_with }
 
 with test_tabs
 
@@ -60,4 +60,36 @@ test "a Saturday or a Sunday that the donor typed stays" {
 
   tab.click("Final offer")
   expect tab.count(css("tbody tr")) == 2 and tab.count(css(".sheet .moved")) == 0
+}
+
+test "a lot that's brought forward waits for Monday, with the cartons that can still be used" {
+  lot = lot_of(:dressings, 122, "2027-03-15", "2027-04-30", timing: :flexible)
+  tab = open_with([lot], today: "2027-01-09")
+  expect tab.texts(css(".recommended"))
+    == ["Send it all, on another date Deliver 122 cartons on Jan 25, 2027."]
+
+  // From Saturday the ministry would use 4,646 + 48,000 dressings, and from Monday 3,613 + 48,000.
+  tab.click("Change Sterile dressings")
+  tab.type("Cartons", "131")
+  tab.click("Save lot")
+  expect tab.texts(css(".recommended")) == [
+    "Send part Deliver 129 cartons on Jan 25, 2027. One more carton would expire before it was used up.",
+  ]
+}
+
+test "a lot whose date has passed is weighed for a weekday, and moved from the typed date" {
+  (days_later, expected) = each((1, "Jan 25"), (2, "Jan 25"), (3, "Jan 25"), (4, "Jan 26"))
+  first = open_empty_page()
+  add_lot(first, "Sterile dressings", 100, "2027-01-08", "2027-12-31")
+  first.close()
+  wait(24h * days_later)
+
+  tab = open_page()
+  expect instructions(tab) == ["Deliver 100 cartons on {expected}, 2027."]
+  expect tab.texts(css(".lot .alert")) == [
+    "Jan 8, 2027 has passed, so this lot is weighed as if it were proposed for {expected}, 2027.",
+  ]
+
+  tab.click("Final offer")
+  expect tab.texts(css("tbody tr > :first-child")) == ["{expected}, 2027 moved from Jan 8, 2027"]
 }

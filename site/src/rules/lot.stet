@@ -43,11 +43,19 @@ pub spec fn Lot.can_come_on(self, date: Date, today: Date) -> Bool {
   }
 }
 
-// The day that a lot is weighed for. If its own has passed and it can move, that's 14 days from
-// today.
+// That's 14 days from today, or the Monday after if today is a Saturday or a Sunday.
+spec fn day_after_notice(calendar: Calendar) -> Int {
+  calendar.day(calendar.today) + match calendar.today.weekday() {
+    6 => 16
+    7 => 15
+    else => 14
+  }
+}
+
+// The day that a lot is weighed for, which is its own unless that has passed and it can move.
 spec fn Lot.day_weighed_for(self, calendar: Calendar) -> Int {
   (today, arrival) = (calendar.day(calendar.today), calendar.day(@arrives))
-  if arrival < today and @timing != :fixed { today + 14 } else { arrival }
+  if arrival < today and @timing != :fixed { day_after_notice(calendar) } else { arrival }
 }
 
 // Whether a pledge is this lot, with days for its dates and no more leeway than the donor gave.
@@ -68,14 +76,16 @@ pub fn Lot.pledge(self, calendar: Calendar) -> Pledge? {
     == (today <= arrival < calendar.days() and arrival <= calendar.day(@expires))
   claim if result is some(pledge) { @is_pledged_as(pledge, calendar) }
 
-  // The search gets all the leeway that the donor gave.
+  // The search gets all the leeway that the donor gave, from the first weekday that they could
+  // make.
   claim if result is some(pledge) {
-    (@timing != :flexible or pledge.earliest <= today + 14)
+    (@timing != :flexible or pledge.earliest <= day_after_notice(calendar))
       and (@timing == :fixed or pledge.latest == calendar.days() - 1)
   }
 
   (now, typed, last) = (calendar.day(calendar.today), calendar.day(@arrives), calendar.days() - 1)
-  proposed = if typed >= now or @timing == :fixed { typed } else { now + notice_days }
+  soonest = calendar.weekday_from(now + notice_days)
+  proposed = if typed >= now or @timing == :fixed { typed } else { soonest }
   expires = calendar.day(@expires)
   if proposed < now or proposed > min(last, expires) { return none }
 
@@ -86,7 +96,7 @@ pub fn Lot.pledge(self, calendar: Calendar) -> Pledge? {
     cartons: @cartons,
     expires,
     proposed,
-    earliest: if @timing == :flexible { min(proposed, now + notice_days) } else { proposed },
+    earliest: if @timing == :flexible { min(proposed, soonest) } else { proposed },
     latest: if @timing == :fixed { proposed } else { last },
   }
 }

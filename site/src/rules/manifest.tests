@@ -61,18 +61,20 @@ test "a saved offer can be reopened on any day, and its CSV keeps to what the do
   found = assessment.assess(calendar, Outlook(calendar), lots, limit)
   rows = csv.rows(as_csv(shipments(found)), ',')[1..]
 
+  // Notice that would be up on a weekend runs to the Monday.
+  notice = if today.weekday() <= 5 { 14 } else { 22 - today.weekday() }
   for lot in lots {
     its_rows = rows.filter(row => row[2] == lot.code)
     has_passed = lot.arrives < today
     is_left_out =
-      has_passed and (lot.timing == :fixed or time.days_between(today, lot.expires) < 14)
+      has_passed and (lot.timing == :fixed or time.days_between(today, lot.expires) < notice)
     expect (found.advice_for(lot.id) is none) == is_left_out
     expect its_rows.size <= if is_left_out { 0 } else { Int(limit) }
     expect its_rows.sum(row => row[3].to_int() else panic("that's a count")) <= lot.cartons
     for row in its_rows {
       date = Date.parse(row[0]) else panic("that's a date")
       expect today <= date and date <= lot.expires and date <= calendar.last_date()
-      if date != lot.arrives { expect lot.timing != :fixed }
+      if date != lot.arrives { expect lot.timing != :fixed and date.weekday() <= 5 }
       if has_passed { expect time.days_between(today, date) >= 14 }
       if date < lot.arrives {
         expect lot.timing == :flexible and time.days_between(today, date) >= 14
