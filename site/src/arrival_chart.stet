@@ -20,10 +20,10 @@ pub view ArrivalChart(lot: Lot, on.pick: Date) {
           aria-label={describe(arrival)}
           data-tip={describe(arrival)}
           style.--height="{plot.percent(arrival.cartons, lot.cartons)}%"
-          class.typed-month={arrival.date.year_month() == lot.arrives.year_month()}
+          class.typed-month={arrival.month == lot.arrives.year_month()}
           checked={arrival.date == lot.arrives}
-          disabled={arrival.date > lot.expires}
-          on.change={on.pick(arrival.date)}
+          disabled={not can_be_picked(arrival, lot)}
+          on.change={if arrival.date is some(date) { on.pick(date) }}
         />
       }
     </div>
@@ -35,14 +35,20 @@ pub view ArrivalChart(lot: Lot, on.pick: Date) {
   </fieldset>
 }
 
+fn can_be_picked(arrival: Arrival, lot: Lot) -> Bool {
+  arrival.date is some(date) and date <= lot.expires
+}
+
 fn describe(arrival: Arrival) -> Text {
-  "{locale.date(arrival.date)}: {words.cartons(arrival.cartons)}"
+  date = arrival.date
+    else return "{locale.date(arrival.month.first_day(), :month_and_year)}: no weekday left"
+  "{locale.date(date)}: {words.cartons(arrival.cartons)}"
 }
 
 fn best(months: [Arrival]) -> Text {
   most = months.map(it => it.cartons).max() else 0
-  if most > 0 and months.first_where(it => it.cartons == most) is some(first) {
-    return "None of these beats {locale.date(first.date)}, with {words.cartons(most)}."
+  if most > 0 and months.first_where(it => it.cartons == most)?.date is some(first) {
+    return "None of these beats {locale.date(first)}, with {words.cartons(most)}."
   }
 
   "No month would help."

@@ -1,4 +1,4 @@
-import test_tabs { css }
+import test_tabs { BrowserTab, css }
 import ./visit { fill_in, open_empty_page }
 
 with test_tabs
@@ -12,9 +12,10 @@ test "the bars show what each month would allow, and picking one sets the date" 
   expect tab.is_disabled("Sep 1, 2027: 0 cartons")
   expect tab.attribute("Jul 1, 2027: 80 cartons", "style")?.contains("40%") == true
 
-  tab.click("May 1, 2027: 160 cartons")
-  expect tab.value("Arrival date") == "2027-05-01"
-  expect tab.texts(css("dialog .instruction")) == ["Deliver 160 cartons on May 1, 2027."]
+  // From Monday, May 3, the ministry uses 14,968 + 3 × 16,000 dressings.
+  tab.click("May 3, 2027: 157 cartons")
+  expect tab.value("Arrival date") == "2027-05-03"
+  expect tab.texts(css("dialog .instruction")) == ["Deliver 157 cartons on May 3, 2027."]
   expect tab.has_text(css(".best"), "None of these beats Jan 8, 2027, with 200 cartons.")
 }
 
@@ -44,4 +45,44 @@ test "the chart says so if no month would help" {
   tab = open_empty_page()
   fill_in(tab, "Rapid test kits", 20, "2027-06-01", "2027-08-31")
   expect tab.has_text(css(".best"), "No month would help.")
+}
+
+fn open_with_saline(today: Str, arrives: Str = "2027-05-15") -> BrowserTab {
+  tab = open_empty_page(today: today)
+  fill_in(tab, "IV saline", 500, arrives, "2028-03-31")
+  tab
+}
+
+// Picks the bar of a month of 2027, and returns the arrival date that it sets.
+fn pick_month(tab: BrowserTab, month: Int) -> Text {
+  tab.click(css(".bars input:nth-child({month})"))
+  tab.value("Arrival date")
+}
+
+test "each bar is for its month's first weekday" {
+  tab = open_with_saline("2027-01-08")
+  expect tab.has_text(css(".best"), "None of these beats May 3, 2027, with 500 cartons.")
+  expect [1, 5, 6, 8].map(month => pick_month(tab, month))
+    == ["2027-01-08", "2027-05-03", "2027-06-01", "2027-08-02"]
+}
+
+test "this month's bar is for the first weekday from today on" {
+  (today, date) =
+    each(("2027-01-09", "2027-01-11"), ("2027-01-10", "2027-01-11"), ("2027-01-29", "2027-01-29"))
+  expect pick_month(open_with_saline(today), 1) == date
+}
+
+test "a month with no weekday left keeps its place, but can't be picked" {
+  today = each("2027-01-30", "2027-01-31")
+  tab = open_with_saline(today, arrives: each("2027-05-15", today))
+  expect tab.count(css(".bars input")) == 24 and tab.count(css(".bars :checked")) == 0
+  expect tab.is_disabled("January 2027: no weekday left")
+  expect pick_month(tab, 2) == "2027-02-01" and tab.count(css(".bars :checked")) == 1
+}
+
+test "a month can't be picked if the lot expires before its first weekday" {
+  tab = open_empty_page()
+  fill_in(tab, "Sterile dressings", 200, "2027-05-01", "2027-05-02")
+  expect tab.is_disabled("May 3, 2027: 0 cartons")
+  expect tab.texts(css("dialog .instruction")) == ["Deliver 2 cartons on May 1, 2027."]
 }

@@ -13,8 +13,8 @@ pub fn open_page(today: Str = "2027-01-08") -> BrowserTab {
   with Clock = (FakeClock { ms: noon.ms() }) { open_tab("/") }
 }
 
-pub fn open_empty_page() -> BrowserTab {
-  tab = open_page()
+pub fn open_empty_page(today: Str = "2027-01-08") -> BrowserTab {
+  tab = open_page(today: today)
   tab.click("start your own offer")
   tab.click("Dismiss")
   tab

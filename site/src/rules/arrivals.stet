@@ -1,5 +1,5 @@
 // How much of one lot could be used if it came in each month, for a donor who's choosing a date.
-import time { Date }
+import time { Date, YearMonth }
 import ./batch { Cartons }
 import ./calendar { Calendar }
 import ./lot { Lot }
@@ -7,17 +7,20 @@ import ./plan { Plan }
 import ./planner
 import ./stockpile { Stockpile }
 
-pub data Arrival { key date: Date, cartons: Cartons }
+// A month that has no weekday left has no date, and no cartons.
+pub data Arrival { key month: YearMonth, date: Date?, cartons: Cartons }
 
-// Tries today, and then the first of each month, with the lot on its own and in one delivery.
+// Tries each month's first weekday from today on, with the lot on its own and in one delivery.
 pub fn by_month(lot: Lot, baseline: Stockpile, calendar: Calendar) -> List<Arrival> {
   pledge = Lot { ..lot, arrives: min(calendar.today, lot.expires), timing: :can_wait }.pledge(
     calendar
   ) else return []
   plan = Plan.empty(baseline, [pledge]) else panic("the ministry's own stock fits")
   calendar.months().map(month => {
-    day = max(month.first, pledge.earliest)
+    day = calendar.weekday_from(max(month.first, pledge.earliest))
+    if day >= month.end { return Arrival { month: month.name, date: none, cartons: 0 } }
     Arrival {
+      month: month.name,
       date: calendar.date(day),
       cartons: planner.most_cartons(plan, 0, plan.schedules[0], day),
     }
