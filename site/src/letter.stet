@@ -8,6 +8,8 @@ import ./words
 
 pub const title = "Offer of emergency supplies"
 
+pub const weekend_note = "The delivery dates avoid weekends, except where the donor proposed one."
+
 const promise = "By the ministry's made-up forecast, every unit here is used by its expiry date, no store overflows on any day, and none of the ministry's own stock is pushed into waste."
 
 pub live assurance: Text = if offer.has_margin {
@@ -69,6 +71,7 @@ pub fn as_text() -> Text {
   if @margin_note is some(note) { parts.push(note) }
   parts += [
     listed("Deliveries", @shipments.map(shipment_line)),
+    weekend_note,
     listed("What this adds", @benefits),
   ]
 

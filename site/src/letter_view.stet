@@ -54,6 +54,7 @@ view Letter() {
     <p class="opening">{letter.opening}</p>
     <MarginNote/>
     <Deliveries/>
+    <p>{letter.weekend_note}</p>
     <Notes heading="What this adds" lines={letter.benefits}/>
     <Notes heading="Not included" lines={letter.kept_back}/>
     <p class="assurance">{letter.assurance}</p>

@@ -54,6 +54,8 @@ test "the offer can be signed, copied and downloaded, and a lot number can't run
     Deliveries
     - Jun 1, 2027: Sterile dressings =1+1, 120 cartons of 400. Dry, below 35 °C. Expires Aug 31, 2027.
 
+    The delivery dates avoid weekends, except where the donor proposed one.
+
     What this adds
     - Sterile dressings: 48,000 dressings, which cuts the two-year shortage from 196,000 to 148,000.
 

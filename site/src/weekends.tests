@@ -93,3 +93,10 @@ test "a lot whose date has passed is weighed for a weekday, and moved from the t
   tab.click("Final offer")
   expect tab.texts(css("tbody tr > :first-child")) == ["{expected}, 2027 moved from Jan 8, 2027"]
 }
+
+test "the final offer says that its dates avoid weekends, on the screen and in print" {
+  tab = open_page()
+  tab.click("Final offer")
+  tab.set_printing(each(false, true))
+  expect tab.is_visible("The delivery dates avoid weekends, except where the donor proposed one.")
+}
