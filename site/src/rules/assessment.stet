@@ -61,6 +61,12 @@ pub type Assessment {
   claim every advice in @advice {
     advice.makes_way_for.is_empty() or not advice.schedule.keeps_its_day()
   }
+  // No delivery is on a weekend, unless that's the date that the donor typed for its lot.
+  claim every advice in @advice {
+    every delivery in advice.schedule.deliveries {
+      advice.lot.suits_carrier(delivery.day, @calendar)
+    }
+  }
   // Better dates never cost a lot a carton.
   claim every advice in @advice {
     advice.cartons_if_unmoved <= cartons_in(advice.schedule.deliveries)
@@ -116,6 +122,8 @@ pub fn assess(
   unmoved = on_proposed_days(outlook.slower, pledges)
   Found { plan, moves } = planner.best_plan(unmoved, first_weekdays(calendar), limit)
 
+  proof avoids_weekends(weighed, unmoved, plan, calendar, first_weekdays(calendar))
+
   at_forecast = plan.replayed(outlook.forecast)
   (as_offered, fates) = offered.play(outlook.forecast, pledges)
   advice = List.filled_by(pledges.size, at => Advice {
@@ -145,7 +153,9 @@ pub fn assess(
 
 fn on_proposed_days(baseline: Stockpile, pledges: [Pledge]) -> Plan {
   claim result.baseline == baseline and result.pledges() == pledges
-  claim every schedule in result.schedules { schedule.deliveries.size <= 1 }
+  claim every schedule in result.schedules {
+    schedule.deliveries.size <= 1 and schedule.keeps_its_day()
+  }
 
   var plan = Plan.empty(baseline, pledges) else panic("the ministry's own stock fits")
   planner.fill(edit plan)
@@ -153,7 +163,23 @@ fn on_proposed_days(baseline: Stockpile, pledges: [Pledge]) -> Plan {
 }
 
 fn first_weekdays(calendar: Calendar) -> List<Day> {
+  claim every day in result { not calendar.is_weekend(day) }
+
   calendar.months().map(month => calendar.weekday_from(month.first))
+}
+
+// The search only adds days that it was given, or that a lot's pledge names.
+proof fn avoids_weekends(lots: [Lot], unmoved: Plan, plan: Plan, calendar: Calendar, days: [Day]) {
+  require lots.size == unmoved.schedules.size
+  require every at, schedule in unmoved.schedules {
+    lots[at].is_pledged_as(schedule.pledge, calendar) and schedule.keeps_its_day()
+  }
+
+  require planner.keeps_to_days(unmoved, plan, days)
+  require every day in days { not calendar.is_weekend(day) }
+  claim every at, schedule in plan.schedules {
+    every delivery in schedule.deliveries { lots[at].suits_carrier(delivery.day, calendar) }
+  }
 }
 
 proof fn all_are_counted(lots: [Lot], calendar: Calendar, advice: [Advice]) {

@@ -22,12 +22,21 @@ pub fn Calendar.day(self, date: Date) -> Day {
 
 pub fn Calendar.date(self, day: Day) -> Date {
   claim @day(result) == day
+  claim @is_weekend(day) == (result.weekday() is 6 | 7)
 
   @today.with_day(1).plus_days(day) else panic("the forecast's days are all in the calendar")
 }
 
+// Whether a day is a Saturday or a Sunday.
+pub spec fn Calendar.is_weekend(self, day: Int) -> Bool {
+  (@today.weekday() + day - @day(@today)).floor_mod(7) is 6 | 0
+}
+
 // This day, or the Monday after if it's a Saturday or a Sunday.
 pub fn Calendar.weekday_from(self, day: Day) -> Day {
+  claim day <= result <= day + 2 and not @is_weekend(result)
+  claim every skipped in day..result { @is_weekend(skipped) }
+
   weekday = @date(day).weekday()
   if weekday <= friday { day } else { day + 8 - weekday }
 }

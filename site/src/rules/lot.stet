@@ -58,6 +58,11 @@ spec fn Lot.day_weighed_for(self, calendar: Calendar) -> Int {
   if arrival < today and @timing != :fixed { day_after_notice(calendar) } else { arrival }
 }
 
+// The donor's carrier only delivers on a weekend if that's the very date that they typed.
+pub spec fn Lot.suits_carrier(self, day: Int, calendar: Calendar) -> Bool {
+  day == calendar.day(@arrives) or not calendar.is_weekend(day)
+}
+
 // Whether a pledge is this lot, with days for its dates and no more leeway than the donor gave.
 pub spec fn Lot.is_pledged_as(self, pledge: Pledge, calendar: Calendar) -> Bool {
   (today, arrival) = (calendar.day(calendar.today), @day_weighed_for(calendar))
@@ -66,6 +71,8 @@ pub spec fn Lot.is_pledged_as(self, pledge: Pledge, calendar: Calendar) -> Bool 
     and pledge.earliest >= max(today, min(arrival, today + 14))
     and (@timing == :flexible or pledge.earliest == arrival)
     and (@timing != :fixed or pledge.latest == arrival)
+    and @suits_carrier(pledge.proposed, calendar)
+    and @suits_carrier(pledge.earliest, calendar)
 }
 
 // Returns none if the lot can only come in the past, after it expires or after the forecast.

@@ -43,6 +43,11 @@ pub fn shipments(assessment: Assessment) -> List<Shipment> {
   // The ministry is never sent anything that has already expired.
   claim every shipment in result { shipment.date <= shipment.expires }
 
+  // No row is on a Saturday or a Sunday, unless that's the very date that the donor typed.
+  claim every shipment in result {
+    shipment.date.weekday() <= 5 or shipment.date == shipment.proposed
+  }
+
   // The rows add up to the page's total, and their units to the fall in each supply's shortage at
   // the ministry's forecast.
   claim result.sum(shipment => shipment.cartons) == assessment.cartons_useful()
@@ -59,6 +64,10 @@ pub fn shipments(assessment: Assessment) -> List<Shipment> {
 
     invariant found.map(shipment => shipment.in_days(calendar)) == done.flat_map(listed)
     invariant every shipment in found { shipment.date <= shipment.expires }
+    invariant every shipment in found {
+      shipment.date.weekday() <= 5 or shipment.date == shipment.proposed
+    }
+
     invariant found.sum(shipment => shipment.cartons)
       == done.sum(schedule => cartons_in(schedule.deliveries))
     invariant every supply: Supply {
@@ -109,11 +118,16 @@ fn shipments_of(advice: Advice, calendar: Calendar) -> List<Shipment> {
   proved require advice.lot.is_pledged_as(advice.schedule.pledge, calendar)
   proved require every delivery in advice.schedule.deliveries {
     delivery.day <= advice.schedule.pledge.expires
+      and advice.lot.suits_carrier(delivery.day, calendar)
   }
 
   claim result.map(shipment => shipment.in_days(calendar)) == listed(advice.schedule)
   claim every shipment in result { shipment.is_from(advice.lot, calendar.today) }
   claim every shipment in result { shipment.date <= shipment.expires }
+  claim every shipment in result {
+    shipment.date.weekday() <= 5 or shipment.date == shipment.proposed
+  }
+
   claim result.sum(shipment => shipment.cartons) == cartons_in(advice.schedule.deliveries)
   claim every supply: Supply { units_of(result, supply) == advice.schedule.units_of(supply) }
 

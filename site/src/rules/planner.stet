@@ -74,6 +74,7 @@ pub fn fill(edit plan: Plan) {
   claim plan.baseline == old plan.baseline and plan.pledges() == (old plan).pledges()
   claim no_lot_loses(old plan, plan) and keeps_to_limit(old plan, plan, 1)
   claim is_full(plan) and only_gains(old plan, plan)
+  claim keeps_to_days(old plan, plan, [])
 
   order = by_expiry(plan)
   for done, at in order {
@@ -88,7 +89,7 @@ pub fn fill(edit plan: Plan) {
 // Finds better days for a plan that's been filled on the donor's own. `days` are the ones to try,
 // besides those that the donor named.
 pub fn best_plan(start: Plan, days: [Day], limit: DeliveryLimit) -> Found {
-  claim improves(start, result.plan, limit)
+  claim improves(start, result.plan, days, limit)
   claim terminates
 
   just_one = search(Found { plan: start }, days, 1)
@@ -101,7 +102,7 @@ pub fn best_plan(start: Plan, days: [Day], limit: DeliveryLimit) -> Found {
 // One lot's extra delivery can shut another lot out. If that does worse than a lower limit did, the
 // search goes on from the lower limit's plan instead.
 fn no_worse_than(lower: Found, start: Plan, days: [Day], limit: DeliveryLimit) -> Found {
-  claim improves(start, result.plan, limit) or improves(lower.plan, result.plan, limit)
+  claim improves(start, result.plan, days, limit) or improves(lower.plan, result.plan, days, limit)
   claim sent(result.plan) >= sent(lower.plan)
 
   afresh = search(Found { plan: start }, days, limit)
@@ -120,12 +121,13 @@ fn cartons_sent(plan: Plan) -> Int {
 
 // Changes a plan a step at a time, for as long as that adds cartons.
 fn search(from: Found, days: [Day], limit: DeliveryLimit) -> Found {
-  claim improves(from.plan, result.plan, limit)
+  claim improves(from.plan, result.plan, days, limit)
   claim terminates
 
   // Each step can open a way for another, so they take turns until none adds a carton.
   var plan = copy from.plan, moves = copy from.moves
   loop {
+    invariant keeps_to_days(from.plan, plan, days)
     decreases kept_back(plan)
 
     go_back(edit plan)
@@ -145,6 +147,7 @@ fn go_back(edit plan: Plan) {
   claim plan.baseline == old plan.baseline and plan.pledges() == (old plan).pledges()
   claim no_lot_loses(old plan, plan) and keeps_to_limit(old plan, plan, 1)
   claim is_settled(plan) and kept_back(plan) == kept_back(old plan)
+  claim keeps_to_days(old plan, plan, [])
   claim terminates
 
   while first_to_go_back(plan) is some(at) {
@@ -175,11 +178,16 @@ pub fn improve_days(edit plan: Plan, days: [Day], limit: DeliveryLimit) {
   claim plan.baseline == old plan.baseline and plan.pledges() == (old plan).pledges()
   claim no_lot_loses(old plan, plan) and keeps_to_limit(old plan, plan, limit)
   claim is_full(plan) and only_gains(old plan, plan)
+  claim keeps_to_days(old plan, plan, days)
   claim terminates
 
   for _ in 0..rounds {
+    invariant keeps_to_days(old plan, plan, days)
+
     var has_changed = false
     for at in by_expiry(plan) {
+      invariant keeps_to_days(old plan, plan, days)
+
       if better_schedule(plan, at, days, limit) is some(better) {
         adopt(edit plan, at, better)
         has_changed = true
@@ -198,11 +206,12 @@ pub fn make_way(edit plan: Plan, days: [Day], kind: Cut) -> List<Move> {
   claim plan.baseline == old plan.baseline and plan.pledges() == (old plan).pledges()
   claim no_lot_loses(old plan, plan) and keeps_to_limit(old plan, plan, 1)
   claim if is_full(old plan) { is_full(plan) }
-  claim only_gains(old plan, plan)
+  claim only_gains(old plan, plan) and keeps_to_days(old plan, plan, days)
   claim terminates
 
   var moves = List<Move>()
   loop {
+    invariant keeps_to_days(old plan, plan, days)
     decreases kept_back(plan)
 
     spec kept_before = kept_back(plan)
@@ -210,8 +219,10 @@ pub fn make_way(edit plan: Plan, days: [Day], kind: Cut) -> List<Move> {
     for at in by_expiry(plan) {
       invariant moves.size >= moves_before
         and kept_back(plan) <= kept_before - (moves.size - moves_before)
+      invariant keeps_to_days(old plan, plan, days)
 
       while best_move(plan, at, days, kind) is some((move, moved)) {
+        invariant keeps_to_days(old plan, plan, days)
         decreases kept_back(plan)
 
         carry_out(edit plan, move, moved)
@@ -243,11 +254,12 @@ spec fn only_gains(before: Plan, after: Plan) -> Bool {
 }
 
 // What every search promises of the plan that it ends with.
-pub spec fn improves(before: Plan, after: Plan, limit: Int) -> Bool {
+pub spec fn improves(before: Plan, after: Plan, days: [Day], limit: Int) -> Bool {
   after.baseline == before.baseline
     and after.pledges() == before.pledges()
     and no_lot_loses(before, after)
     and keeps_to_limit(before, after, limit)
+    and keeps_to_days(before, after, days)
     and is_full(after)
     and is_settled(after)
 }
@@ -262,6 +274,21 @@ pub spec fn no_lot_loses(before: Plan, after: Plan) -> Bool {
 pub spec fn keeps_to_limit(before: Plan, after: Plan, limit: Int) -> Bool {
   after.schedules.size == before.schedules.size and every at in 0..before.schedules.size {
     after.schedules[at].deliveries.size <= max(limit, before.schedules[at].deliveries.size)
+  }
+}
+
+// No lot gets a new day, unless it's one of these or one that its pledge names.
+pub spec fn keeps_to_days(before: Plan, after: Plan, days: [Day]) -> Bool {
+  after.schedules.size == before.schedules.size and every at in 0..before.schedules.size {
+    only_adds_tried_days(before.schedules[at], after.schedules[at], days)
+  }
+}
+
+spec fn only_adds_tried_days(before: Schedule, after: Schedule, days: [Day]) -> Bool {
+  after.pledge == before.pledge and every day: Day {
+    if after.delivers_on(day) {
+      before.delivers_on(day) or is_tried(before.pledge, days, day)
+    }
   }
 }
 
@@ -422,6 +449,7 @@ fn better_schedule(plan: Plan, at: Size, days: [Day], limit: DeliveryLimit) -> S
     plan.accepts(at, better)
       and cartons_in(better.deliveries) > cartons_in(plan.schedules[at].deliveries)
       and better.deliveries.size <= max(limit, plan.schedules[at].deliveries.size)
+      and only_adds_tried_days(plan.schedules[at], better, days)
   }
 
   current = plan.schedules[at]
@@ -441,6 +469,8 @@ fn better_schedule(plan: Plan, at: Size, days: [Day], limit: DeliveryLimit) -> S
 
   better = periods.expand_schedule(best, current.pledge)
   proof periods.same_verdict(condensed, plan, at, best, better)
+  prove every period in choices { is_tried(current.pledge, days, periods.first_day(period)) }
+  proof same_days(periods, start, current, best, better, choices, days)
   better
 }
 
@@ -455,9 +485,9 @@ fn days_to_try(schedule: Schedule, days: [Day]) -> List<Day> {
     .sorted_by(day => (day - pledge.proposed).abs())
 }
 
-spec fn is_tried(pledge: Pledge, days: [Day], day: Day) -> Bool {
+spec fn is_tried(pledge: Pledge, days: [Day], day: Int) -> Bool {
   pledge.earliest <= day <= pledge.latest
-    and (day == pledge.proposed or day == pledge.earliest or days.has(day))
+    and (day == pledge.proposed or day == pledge.earliest or days.any(it => it == day))
 }
 
 // Adds the best delivery that's left, again and again, until the limit or until none is worth it.
@@ -466,6 +496,9 @@ fn extend(plan: Plan, at: Size, start: Schedule, days: [Day], limit: DeliveryLim
   proved require every day in days { start.can_add(day, 0) }
   claim result.deliveries.size <= max(limit, start.deliveries.size)
   claim result == start or plan.accepts(at, result)
+  claim every day: Day {
+    if result.delivers_on(day) { start.delivers_on(day) or days.has(day) }
+  }
 
   var schedule = copy start
   while schedule.deliveries.size < limit and schedule.cartons_left() > 0 {
@@ -485,6 +518,9 @@ fn with_best_delivery(plan: Plan, at: Size, schedule: Schedule, days: [Day]) -> 
       and longer.pledge == schedule.pledge
       and cartons_in(longer.deliveries) > cartons_in(schedule.deliveries)
       and longer.deliveries.size <= schedule.deliveries.size + 1
+      and every day: Day {
+        if longer.delivers_on(day) { schedule.delivers_on(day) or days.has(day) }
+      }
   }
 
   var best: Schedule? = none, needed = worth_a_change(schedule) - schedule.cartons()
@@ -510,6 +546,9 @@ fn best_move(plan: Plan, at: Size, days: [Day], kind: Cut) -> (Move, Schedule)? 
 
   // What's found on the condensed plan is true of the daily one.
   claim if result is some((move, moved)) { helps(plan, move, moved) }
+  claim if result is some((move, moved)) {
+    only_adds_tried_days(plan.schedules[move.mover], moved, days)
+  }
 
   if cut_of(plan, at) != kind { return none }
 
@@ -520,7 +559,10 @@ fn best_move(plan: Plan, at: Size, days: [Day], kind: Cut) -> (Move, Schedule)? 
   in_the_way = deliveries_in_the_way(condensed, at, needed)
   for move in moves_to_try(plan, at, days) {
     invariant needed > cartons_in(cut.deliveries)
-    invariant if best is some((found, its_schedule)) { helps(plan, found, its_schedule) }
+    invariant if best is some((found, its_schedule)) {
+      helps(plan, found, its_schedule)
+        and only_adds_tried_days(plan.schedules[found.mover], its_schedule, days)
+    }
 
     if needed > cut.pledge.cartons { break }
     if not in_the_way.has((move.mover, periods.number(move.from))) { continue }
@@ -643,6 +685,13 @@ fn carry_out(edit plan: Plan, move: Move, moved: Schedule) {
   claim plan.baseline == old plan.baseline and plan.pledges() == (old plan).pledges()
   claim no_lot_loses(old plan, plan) and keeps_to_limit(old plan, plan, 1)
   claim is_full(plan) and kept_back(plan) < kept_back(old plan)
+  claim every at, schedule in plan.schedules {
+    only_adds_tried_days(
+      if at == move.mover { moved } else { (old plan).schedules[at] },
+      schedule,
+      [],
+    )
+  }
 
   adopt(edit plan, move.mover, moved)
   fuller = fullest(plan, move.helped)

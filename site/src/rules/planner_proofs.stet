@@ -135,6 +135,32 @@ proof fn same_room(
   }
 }
 
+// Periods that are picked in the condensed plan start on the days that were to be tried.
+proof fn same_days(
+  periods: Periods,
+  start: Schedule,
+  current: Schedule,
+  best: Schedule,
+  better: Schedule,
+  choices: [Day],
+  days: [Day],
+) {
+  require periods.schedule_stands_for(start, current) and periods.schedule_stands_for(best, better)
+  require better.pledge == current.pledge
+  require every period in choices { is_tried(current.pledge, days, periods.first_day(period)) }
+  require every period: Day {
+    if best.delivers_on(period) { start.delivers_on(period) or choices.has(period) }
+  }
+
+  claim only_adds_tried_days(current, better, days)
+
+  prove every at, delivery in better.deliveries {
+    current.delivers_on(delivery.day) or is_tried(current.pledge, days, delivery.day)
+  } by {
+    prove best.delivers_on(best.deliveries[at].day)
+  }
+}
+
 pub proof fn higher_limit_sends_as_much(
   start: Plan,
   days: [Day],
