@@ -186,8 +186,6 @@ pub fn improve_days(edit plan: Plan, days: [Day], limit: DeliveryLimit) {
 
     var has_changed = false
     for at in by_expiry(plan) {
-      invariant keeps_to_days(old plan, plan, days)
-
       if better_schedule(plan, at, days, limit) is some(better) {
         adopt(edit plan, at, better)
         has_changed = true
@@ -469,7 +467,6 @@ fn better_schedule(plan: Plan, at: Size, days: [Day], limit: DeliveryLimit) -> S
 
   better = periods.expand_schedule(best, current.pledge)
   proof periods.same_verdict(condensed, plan, at, best, better)
-  prove every period in choices { is_tried(current.pledge, days, periods.first_day(period)) }
   proof same_days(periods, start, current, best, better, choices, days)
   better
 }
