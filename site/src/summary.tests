@@ -67,6 +67,21 @@ test "a margin that happens to find more cartons costs nothing" {
   expect cost_shown(tab) == [no_cost]
 }
 
+// At 10%, 167 cartons could be used from Saturday, January 1, but only 164 from the Monday. To send
+// the rest, the first lot would have to move while the second takes another date.
+test "the cost is what the search finds, even where it misses a gain that takes two moves" {
+  tab = open_with([
+    lot_of(:pcr_tests, 160, "2027-08-01", "2028-01-31", timing: :flexible),
+    lot_of(:pcr_tests, 210, "2027-09-01", "2028-06-30", timing: :can_wait),
+  ])
+
+  expect tab.texts(css(".headline")) == ["339 of your 370 cartons can be put to use."]
+  set_margin(tab, "10%")
+  expect tab.texts(css(".instruction"))
+    == ["Deliver 160 cartons on Jul 1, 2027.", "Deliver 164 cartons on Jan 3, 2028."]
+  expect cost_shown(tab) == ["15 more cartons would be recommended with no margin."]
+}
+
 test "the cost follows the lots, and a lot that isn't wanted anyway doesn't blame the margin" {
   tab = open_page()
   set_margin(tab, "20%")
