@@ -28,6 +28,9 @@ pub live shipments = manifest.shipments(offer.assessment)
 pub live benefits = manifest.relief(offer.assessment.at_forecast).map(benefit)
 pub live kept_back = offer.lots.filter_map(note_on)
 
+pub live storage_warnings =
+  offer.lots.filter(lot => @shipments.any(it => it.lot_id == lot.id)).filter_map(storage_warning)
+
 pub live opening = opening_for(offer.donor.trim(), @shipments)
 
 // The ministry never sees the list of lots, so the offer itself has to say what's made up.
@@ -55,6 +58,12 @@ fn benefit(relief: Relief) -> Text {
   "{relief.supply.label}: {gained}, which cuts the two-year shortage from {relief.short_before.with_commas()} to {relief.short_after.with_commas()}."
 }
 
+// A lot number is optional, so the expiry date helps to say which rows are meant.
+fn storage_warning(lot: Lot) -> Text? {
+  subject = "{lot.title()} (expiring {locale.date(lot.expires)})"
+  words.storage_warning(subject, lot.supply, lot.packing.store)
+}
+
 // It's none for a lot that's all to be sent.
 fn note_on(lot: Lot) -> Text? {
   advice = offer.assessment.advice_for(lot.id)
@@ -69,6 +78,7 @@ pub fn as_text() -> Text {
   if @example_note is some(note) { parts.push(note) }
   parts.push(@opening)
   if @margin_note is some(note) { parts.push(note) }
+  parts += @storage_warnings
   parts += [
     listed("Deliveries", @shipments.map(shipment_line)),
     weekend_note,

@@ -53,6 +53,9 @@ view Letter() {
     <ExampleNote/>
     <p class="opening">{letter.opening}</p>
     <MarginNote/>
+    for at, warning in letter.storage_warnings key at {
+      <p class="alert warning storage-warning" role="note">{warning}</p>
+    }
     <Deliveries/>
     <p>{letter.weekend_note}</p>
     <Notes heading="What this adds" lines={letter.benefits}/>

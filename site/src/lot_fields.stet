@@ -4,6 +4,7 @@ import ./offer
 import ./rules/catalog { Store, Supply }
 import ./rules/entry as entries { Entry, Field }
 import ./rules/lot { Timing }
+import ./words
 
 pub view LotFields(edit entry: Entry, shows_problems: Bool) {
   fn problem(field: Field) -> Text? {
@@ -53,6 +54,9 @@ pub view LotFields(edit entry: Entry, shows_problems: Bool) {
         }
       </select>
     </label>
+    if words.storage_warning("This lot", @entry.supply, @entry.store) is some(warning) {
+      <p class="alert warning storage-warning" role="alert">{warning}</p>
+    }
     <div class="line">
       <DateField
         label="Expiry date"

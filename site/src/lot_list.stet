@@ -106,6 +106,9 @@ view LotCard(lot: Lot) {
       <span>"Arrives {locale.date(lot.arrives)}{words.leeway(lot.timing)}"</span>
       <span>"Expires {locale.date(lot.expires)}"</span>
     </p>
+    if words.storage_warning("This lot", lot.supply, packing.store) is some(warning) {
+      <p class="alert warning storage-warning">{warning}</p>
+    }
     if offer.assessment.advice_for(lot.id) is some(advice) {
       if lot.arrives < offer.calendar.today {
         <p class="alert">{words.date_passed(lot, advice.schedule, offer.calendar)}</p>

@@ -6,6 +6,7 @@ import ./rules/catalog { Store, Supply }
 import ./rules/entry { Field, Problem }
 import ./rules/lot { Lot, Timing }
 import ./rules/margins { Margin, Margins }
+import ./rules/ministry
 import ./rules/plan { Obstacle }
 import ./rules/schedule { Schedule }
 import ./rules/stockpile { Overflow }
@@ -24,6 +25,13 @@ pub fn volume(liters: Int) -> Text { "{liters.with_commas()} L" }
 pub fn day(number: Int, calendar: Calendar) -> Text { locale.date(calendar.date(number)) }
 
 pub fn store_name(store: Store) -> Text { store.label.lower_ascii() }
+
+// It's none for a lot that would be kept where the ministry keeps that supply.
+pub fn storage_warning(subject: Str, supply: Supply, store: Store) -> Text? {
+  own = ministry.usual_packing(supply).store
+  if store == own { return none }
+  "{subject} would be kept in the {store_name(store)} ({store.condition}), but the ministry keeps its own in the {store_name(own)} ({own.condition})."
+}
 
 pub fn margin(percent: Margin) -> Text {
   if percent == 0 { "None" } else { "{percent}%" }
