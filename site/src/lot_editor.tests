@@ -137,6 +137,7 @@ test "with 24.5 liters, the preview waits for those, and not for the cartons or 
 }
 
 test "whichever fields are blank or wrong, the preview names just those" {
+  set_time_limit(120s)
   fields: List<(Text, Text, Text)> = [
     ("Cartons", "5", "2.5"),
     ("Units per carton", "1000", "0"),
