@@ -40,3 +40,28 @@ test "the ministry's stock says that its figures start over" {
   tab.click("Ministry's stock")
   expect tab.has_text(css(".stock"), "The ministry's figures start over each month.")
 }
+
+fn line_after_promise(lines: [Text]) -> Text? {
+  lines.get(try lines.find_where(line => line.contains("no store overflows")) + 1)
+}
+
+test "wherever the promise is made, its terms follow it, whatever the month and the margin" {
+  set_time_limit(120s)
+  (today, expected) = each(
+    ("2027-01-01", terms("January 2027", "Jan 31, 2027")),
+    ("2027-04-30", terms("April 2027", "Apr 30, 2027")),
+    ("2027-12-31", terms("December 2027", "Dec 31, 2027")),
+    ("2028-02-09", terms("February 2028", "Feb 29, 2028")),
+  )
+
+  tab = open_page(today: today)
+  tab.click("Final offer")
+  for margin in ["10%", "None"] {
+    set_margin(tab, margin)
+    expect line_after_promise(tab.texts(css(".sheet p"))) == expected
+    expect line_after_promise(copied_lines(tab)) == expected
+  }
+
+  tab.set_printing(true)
+  expect tab.is_visible(expected)
+}
