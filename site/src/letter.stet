@@ -1,5 +1,6 @@
 // The final offer's sentences, which the page shows and also copies as plain text.
 import locale
+import time { Date }
 import ./offer
 import ./rules/lot { Lot }
 import ./rules/manifest { Relief, Shipment }
@@ -17,6 +18,9 @@ pub live assurance: Text = if offer.has_margin {
 } else {
   promise
 }
+
+// An early delivery may not fit, and part of a late one may expire.
+pub live terms = terms_until(ministry.last_date_of_figures(offer.calendar))
 
 pub live margin_note: Text? = if offer.has_margin {
   "This offer allows for slower use than the ministry forecasts. The margin taken off each month's use is {words.margins(offer.margins)}."
@@ -40,6 +44,10 @@ pub live file_name = if @example_note is none {
   "donation-offer.csv"
 } else {
   "example-donation-offer.csv"
+}
+
+fn terms_until(last_date: Date) -> Text {
+  "This promise needs exactly these delivery dates, and rests on the ministry's figures for {locale.date(last_date, :month_and_year)}. The offer must be weighed again if it isn't agreed by {locale.date(last_date)}."
 }
 
 fn note_on_example(count: Int) -> Text? {
@@ -86,7 +94,7 @@ pub fn as_text() -> Text {
   ]
 
   if not @kept_back.is_empty() { parts.push(listed("Not included", @kept_back)) }
-  parts.push(@assurance)
+  parts += [@assurance, @terms]
   if not offer.contact.is_blank() { parts.push("Contact: {offer.contact.trim()}") }
   parts.join("\n\n")
 }

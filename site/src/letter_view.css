@@ -29,7 +29,10 @@ small { display: block; font-weight: 400 }
 .opening { font: 1.25rem/1.35 var(--font-heading) }
 .moved { color: var(--primary-text); white-space: normal }
 .notes ul { margin: 0.3rem 0 0; padding-inline-start: 1.1rem }
-.assurance { padding-top: 1rem; border-top: 1px solid var(--border); color: var(--muted-foreground) }
+
+/* A printout mustn't have the promise on one sheet and its terms on the next. */
+.promise { display: grid; gap: 0.5rem; padding-top: 1rem; border-top: 1px solid var(--border); break-inside: avoid }
+.assurance { color: var(--muted-foreground) }
 
 .buttons { display: flex; flex-wrap: wrap; gap: 0.5rem; align-items: center; margin-bottom: 1rem }
 .buttons span { margin-inline-start: auto; color: var(--muted-foreground); font-size: 0.85rem }

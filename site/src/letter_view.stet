@@ -60,7 +60,10 @@ view Letter() {
     <p>{letter.weekend_note}</p>
     <Notes heading="What this adds" lines={letter.benefits}/>
     <Notes heading="Not included" lines={letter.kept_back}/>
-    <p class="assurance">{letter.assurance}</p>
+    <div class="promise">
+      <p class="assurance">{letter.assurance}</p>
+      <p>{letter.terms}</p>
+    </div>
     if not offer.contact.is_blank() { <p>"Contact: {offer.contact.trim()}"</p> }
   </article>
 }

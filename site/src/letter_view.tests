@@ -10,6 +10,8 @@ with test_tabs
 
 const promise = "By the ministry's made-up forecast, every unit here is used by its expiry date, no store overflows on any day, and none of the ministry's own stock is pushed into waste."
 
+const terms = "This promise needs exactly these delivery dates, and rests on the ministry's figures for January 2027. The offer must be weighed again if it isn't agreed by Jan 31, 2027."
+
 test "the final offer lists each delivery by date, what it adds, and what's kept back" {
   tab = open_page()
   tab.click("See the final offer")
@@ -63,6 +65,8 @@ test "the offer can be signed, copied and downloaded, and a lot number can't run
     - Sterile dressings =1+1: 10 cartons. One more carton would expire before it was used up.
 
     {promise}
+
+    {terms}
 
     Contact: ada@harbor.example
     """
@@ -257,7 +261,8 @@ test "the final offer states its margin and promises to hold at it, with shortag
   set_margin(tab, "None")
   tab.click("Copy as text")
   expect not tab.screen().lower_ascii().contains("margin") and tab.is_visible(promise)
-  expect (tab.copied() else "").ends_with(promise) and not (tab.copied() else "").contains("slower")
+  expect (tab.copied() else "").ends_with("{promise}\n\n{terms}")
+    and not (tab.copied() else "").contains("slower")
 }
 
 test "the final offer gives each margin that differs, even if there's nothing to deliver" {

@@ -23,7 +23,9 @@ pub view MinistryView() {
     </section>
     <section class="stock">
       <h2>"What it has"</h2>
-      <p>"As counted on {words.day(0, offer.calendar)}, with the orders that are on their way."</p>
+      <p>
+        "As counted on {words.day(0, offer.calendar)}, with the orders that are on their way. The ministry's figures start over each month."
+      </p>
       <StockTable/>
     </section>
     <section>

@@ -1,6 +1,6 @@
 // The ministry's stock, orders and monthly use, all of which are made up. Their dates count from
 // the present month, so that the page never goes stale.
-import time { YearMonth }
+import time { Date, YearMonth }
 import ./batch { Batch, Cartons, Packing, Units }
 import ./calendar { Calendar, Month, spread }
 import ./catalog { Store, Supply }
@@ -91,6 +91,27 @@ pub fn stockpile(calendar: Calendar, margins: Margins = Margins {}) -> Stockpile
     )
   )
   Stockpile(calendar.days(), forecasts, Store.all.map(capacity_in_liters))
+}
+
+// The next day, the figures start over from a new month.
+pub fn last_date_of_figures(calendar: Calendar) -> Date { calendar.today.year_month().last_day() }
+
+// An offer that's agreed by that date rests on the very figures that it was weighed against.
+pub proof fn figures_stand(weighed: Calendar, agreed: Calendar, margins: Margins) {
+  require weighed.today <= agreed.today <= last_date_of_figures(weighed)
+  claim every date: Date { agreed.day(date) == weighed.day(date) }
+  claim if stockpile(weighed, margins) returns first {
+    if stockpile(agreed, margins) returns later {
+      every supply: Supply {
+        later.forecast(supply).stock == first.forecast(supply).stock
+          and later.forecast(supply).needed == first.forecast(supply).needed
+      }
+    }
+  }
+
+  prove if weighed.months() returns months {
+    if agreed.months() returns later { identical(later, months) }
+  }
 }
 
 fn stock(supply: Supply, calendar: Calendar) -> List<Batch> {
