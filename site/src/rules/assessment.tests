@@ -174,13 +174,17 @@ fn first_weekday_of(month: Month) -> Day {
   january().day(dates.first_where(it => it.weekday() is not 6 | 7) else panic("a month has one"))
 }
 
+fn tried_days(pledge: Pledge) -> List<Day> {
+  ([pledge.earliest, pledge.proposed] + january().months().map(first_weekday_of)).filter(
+    day => pledge.earliest <= day <= pledge.latest
+  )
+}
+
 // Each plan that comes of moving one of this lot's deliveries to another date that's tried.
 fn plans_after_a_move(plan: Plan, mover: Size) -> List<Plan> {
   schedule = plan.schedules[mover]
-  pledge = schedule.pledge
   var plans = List<Plan>()
-  for to in [pledge.earliest, pledge.proposed] + january().months().map(first_weekday_of) {
-    if to < pledge.earliest or to > pledge.latest { continue }
+  for to in tried_days(schedule.pledge) {
     for delivery in schedule.deliveries {
       var trial = copy plan
       trial.adopt(mover, schedule.moved(delivery.day, to)) catch _ { continue }
@@ -205,6 +209,36 @@ test "no move would let about 5% more of a cut lot be used on one of its dates" 
         var days = cut.deliveries.map(delivery => delivery.day)
         if days.is_empty() { days.push(cut.pledge.proposed) }
         expect days.all(day => trial.obstacle(at, cut.plus(day, more)) is not none)
+      }
+    }
+  }
+}
+
+fn filled_afresh(plan: Plan, at: Size, days: [Day]) -> Cartons {
+  var schedule = Schedule.empty(plan.schedules[at].pledge)
+  for day in days.sorted() {
+    schedule = schedule.plus(day, planner.most_cartons(plan, at, schedule, day))
+  }
+
+  schedule.cartons()
+}
+
+// This too is on the daily plan, with none of the search's shortcuts.
+test "no new date for one of a cut lot's own deliveries would send about 5% more of it" (
+  seed: u64,
+  limit: DeliveryLimit,
+) {
+  // Lots that are twice as large are more often split.
+  lots = rival_lots(seed)[..each(1, 2, 4)].map(lot => Lot { ..lot, cartons: 2 * lot.cartons })
+  plan = assess(january(), Outlook(january()), lots, limit).plan
+  for at, cut in plan.schedules {
+    if cut.cartons_left() == 0 { continue }
+    more = min(max(1, cut.cartons() / 20), cut.cartons_left())
+    days = cut.deliveries.map(delivery => delivery.day)
+    for from in days {
+      for to in tried_days(cut.pledge).filter(day => day != from) {
+        changed = days.map(day => if day == from { to } else { day })
+        expect filled_afresh(plan, at, changed) < cut.cartons() + more
       }
     }
   }

@@ -194,6 +194,50 @@ test "no carton is kept back that its own lot could send on another day" (
   }
 }
 
+// How many of a lot's cartons go, one at a time, on these days from the earliest on.
+fn World.filled_afresh(self, gifts: [Item], pledge: Pledge, days: [Day]) -> Int {
+  var sent = gifts.filter(gift => gift.batch.source != :lot(pledge.lot)), count = 0
+  for day in days.sorted() {
+    carton = Item { supply: pledge.supply, batch: pledge.batch(day, 1) }
+    while count < pledge.cartons and @accepts(sent + [carton]) {
+      sent.push(carton)
+      count += 1
+    }
+  }
+
+  count
+}
+
+// What a lot would send for each new day that one of its deliveries could be given.
+fn World.new_days(self, gifts: [Item], schedule: Schedule) -> List<(Day, Int)> {
+  days = schedule.deliveries.map(delivery => delivery.day)
+  var found = List<(Day, Int)>()
+  for at, from in days {
+    for to in 0..small_days {
+      if to == from or not is_allowed(schedule.pledge, to) { continue }
+      changed = days[..at] + [to] + days[at + 1..]
+      found.push((to, @filled_afresh(gifts, schedule.pledge, changed)))
+    }
+  }
+
+  found
+}
+
+test "no carton is kept back that a new day for one of its lot's deliveries would send" (
+  seed: u64,
+  limit: DeliveryLimit,
+) {
+  for world in worlds_from(seed) {
+    plan = world.final_plan(limit)
+    for schedule in plan.schedules {
+      if schedule.cartons_left() == 0 { continue }
+      for (_, cartons) in world.new_days(gifts_in(plan), schedule) {
+        expect cartons <= schedule.cartons()
+      }
+    }
+  }
+}
+
 // These lots are so small that one carton is always over 5%.
 test "no carton is kept back, for room or for waste, that one move would let be used" (
   seed: u64,
