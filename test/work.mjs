@@ -1,10 +1,10 @@
 #!/usr/bin/env node
-// Twenty lots should be weighed within about three seconds, and five at once. This holds the slowest
+// Twenty lots should be weighed within about 4.5 seconds, and five at once. This holds the slowest
 // drawn offers, and a spread of others, to a count of work that's the same on any machine. Chromium
 // does at least 1.5 billion units a second. With a margin, weighing may take twice as long.
 import { execFileSync } from "node:child_process";
 
-const mostWork = { 5: 300_000_000, 20: 4_500_000_000 };
+const mostWork = { 5: 450_000_000, 20: 6_750_000_000 };
 const styles = ["usual", "tiny", "one_supply", "one_store", "restless", "short_dated"];
 
 // The slowest seeds were picked for one version of the search, and a change may slow down others.

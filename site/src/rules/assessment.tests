@@ -214,7 +214,7 @@ test "no move would let about 5% more of a cut lot be used on one of its dates" 
   }
 }
 
-fn filled_afresh(plan: Plan, at: Size, days: [Day]) -> Cartons {
+fn most_on(plan: Plan, at: Size, days: [Day]) -> Cartons {
   var schedule = Schedule.empty(plan.schedules[at].pledge)
   for day in days.sorted() {
     schedule = schedule.plus(day, planner.most_cartons(plan, at, schedule, day))
@@ -238,7 +238,7 @@ test "no new date for one of a cut lot's own deliveries would send about 5% more
     for from in days {
       for to in tried_days(cut.pledge).filter(day => day != from) {
         changed = days.map(day => if day == from { to } else { day })
-        expect filled_afresh(plan, at, changed) < cut.cartons() + more
+        expect most_on(plan, at, changed) < cut.cartons() + more
       }
     }
   }

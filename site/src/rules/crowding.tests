@@ -304,6 +304,31 @@ test "no move gains more than the one that's made, or as much on a nearer day" (
   expect scores.get((Int(made.mover), made.from, made.to)) == scores.values().max()
 }
 
+// With one lot, nothing else in the plan changes while its days do.
+test "a delivery's new day is the one that gains most, and in a tie the nearest" (seed: u64) {
+  (first, second) = each((0, 3), (3, 6), (5, 6))
+  for drawn in worlds_from(seed) {
+    pledge = Pledge { ..drawn.pledges[0], cartons: 30, earliest: 0, latest: small_days - 1 }
+    world = World { ..drawn, pledges: [pledge] }
+    var plan = world.empty_plan()
+    plan.adopt(0, Schedule.empty(pledge).plus(first, 1).plus(second, 1)) catch _ { continue }
+    planner.fill(edit plan)
+
+    before = copy plan.schedules[0]
+    choices = world.new_days(gifts_in(plan), before)
+    planner.change_days(edit plan, tried_days)
+    after = plan.schedules[0]
+    most = max(before.cartons(), choices.map(it => it.1).max() else 0)
+    expect after.cartons() == most
+    if most == before.cartons() { expect after == before }
+
+    nearest = choices.filter(it => it.1 == most).map(it => (it.0 - pledge.proposed).abs()).min()
+    for delivery in after.deliveries.filter(it => it.day != first and it.day != second) {
+      expect (delivery.day - pledge.proposed).abs() == nearest
+    }
+  }
+}
+
 test "a condensed plan takes as many cartons as the daily one" (seed: u64, day: SmallDay) {
   plan = draw_world(seed).plan_before_making_way(2)
   periods = Periods(plan, [day])

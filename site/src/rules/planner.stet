@@ -135,8 +135,11 @@ fn search(from: Found, days: [Day], limit: DeliveryLimit) -> Found {
     improve_days(edit plan, days, limit)
     moves += make_way(edit plan, days, :for_room)
 
-    // A move for waste can use up need that a better date would have made more of, so it goes last.
+    // A move for waste can use up need that a better date would have made more of, so it waits.
     if plan.schedules == before { moves += make_way(edit plan, days, :for_waste) }
+
+    // This step is the slowest, and by going last it can only add to what the others find.
+    if plan.schedules == before { change_days(edit plan, days) }
     if plan.schedules == before { return Found { plan, moves } }
   }
 }
@@ -193,6 +196,23 @@ pub fn improve_days(edit plan: Plan, days: [Day], limit: DeliveryLimit) {
     }
 
     if not has_changed { break }
+  }
+
+  fill(edit plan)
+}
+
+// Gives one of a lot's deliveries another day, wherever that lets about 5% more of it be used.
+pub fn change_days(edit plan: Plan, days: [Day]) {
+  claim plan.baseline == old plan.baseline and plan.pledges() == (old plan).pledges()
+  claim no_lot_loses(old plan, plan) and keeps_to_limit(old plan, plan, 1)
+  claim is_full(plan) and only_gains(old plan, plan)
+  claim keeps_to_days(old plan, plan, days)
+  claim terminates
+
+  for at in by_expiry(plan) {
+    invariant keeps_to_days(old plan, plan, days)
+
+    if best_change(plan, at, days) is some(better) { adopt(edit plan, at, better) }
   }
 
   fill(edit plan)
@@ -469,6 +489,103 @@ fn better_schedule(plan: Plan, at: Size, days: [Day], limit: DeliveryLimit) -> S
   proof periods.same_verdict(condensed, plan, at, best, better)
   proof same_days(periods, start, current, best, better, choices, days)
   better
+}
+
+// The lot's schedule after the change of one day that gains most, if any is worth it.
+fn best_change(plan: Plan, at: Size, days: [Day]) -> Schedule? {
+  proved require at < plan.schedules.size
+  claim if result is some(better) {
+    plan.accepts(at, better)
+      and cartons_in(better.deliveries) > cartons_in(plan.schedules[at].deliveries)
+      and better.deliveries.size <= plan.schedules[at].deliveries.size
+      and only_adds_tried_days(plan.schedules[at], better, days)
+  }
+
+  // better_schedule tries every day for a lot that has just one.
+  current = plan.schedules[at]
+  if current.cartons_left() == 0 or current.deliveries.size < 2 { return none }
+
+  periods = Periods(plan, days)
+  condensed = periods.condense(plan)
+  start = condensed.schedules[at]
+  proof periods.same_cartons(start, current)
+  choices = days_to_try(current, days).map(day => periods.number(day))
+  best = try with_best_day(condensed, at, choices)
+
+  better = periods.expand_schedule(best, current.pledge)
+  proof periods.same_verdict(condensed, plan, at, best, better)
+  proof same_days(periods, start, current, best, better, choices, days)
+  better
+}
+
+// Tries each of these days in place of each of the lot's own. In a tie, the first of them stands.
+fn with_best_day(plan: Plan, at: Size, days: [Day]) -> Schedule? {
+  proved require at < plan.schedules.size
+  proved require every day in days { plan.schedules[at].can_add(day, 0) }
+  claim if result is some(better) { is_better_dated(plan, at, better, days) }
+
+  current = plan.schedules[at]
+  var best: Schedule? = none, needed = worth_a_change(current)
+  for to in days {
+    invariant needed > cartons_in(current.deliveries)
+    invariant if best is some(found) { is_better_dated(plan, at, found, days) }
+
+    for delivery in current.deliveries {
+      invariant needed > cartons_in(current.deliveries)
+      invariant if best is some(found) { is_better_dated(plan, at, found, days) }
+
+      if delivery.day == to { continue }
+      better = filled_afresh(plan, at, current.moved(delivery.day, to), needed) else continue
+      (best, needed) = (better, better.cartons() + 1)
+    }
+  }
+
+  best
+}
+
+// Whether a lot could send more in no more deliveries, on its own days or some of these.
+spec fn is_better_dated(plan: Plan, at: Size, better: Schedule, days: [Day]) -> Bool {
+  plan.accepts(at, better)
+    and cartons_in(better.deliveries) > cartons_in(plan.schedules[at].deliveries)
+    and better.deliveries.size <= plan.schedules[at].deliveries.size
+    and every day: Day {
+      if better.delivers_on(day) { plan.schedules[at].delivers_on(day) or days.has(day) }
+    }
+}
+
+// Empties a schedule, and fills its days again from the earliest on. It's none unless that comes to
+// as many cartons as are needed.
+fn filled_afresh(plan: Plan, at: Size, dated: Schedule, needed: Int) -> Schedule? {
+  proved require is_for(plan, at, dated) and needed > 0
+  claim if result is some(filled) {
+    plan.accepts(at, filled)
+      and cartons_in(filled.deliveries) >= needed
+      and filled.deliveries.size <= dated.deliveries.size
+      and every day: Day {
+        if filled.delivers_on(day) { dated.delivers_on(day) }
+      }
+  }
+
+  if needed > dated.pledge.cartons { return none }
+
+  var schedule = Schedule.empty(dated.pledge)
+  for done, delivery in dated.deliveries {
+    invariant schedule.pledge == dated.pledge and schedule.deliveries.size <= done
+    invariant cartons_in(schedule.deliveries) == 0 or plan.accepts(at, schedule)
+    invariant every day: Day {
+      if schedule.delivers_on(day) { dated.delivers_on(day) }
+    }
+
+    // Most fall short, and one try often shows it: a later day may have room, but can't cure waste.
+    missing = needed - schedule.cartons()
+    if missing > 0 and plan.obstacle(at, schedule.plus(delivery.day, missing)) is some(obstacle) {
+      if obstacle is not :no_room(_, _) or done == dated.deliveries.size - 1 { return none }
+    }
+
+    schedule = schedule.plus(delivery.day, most_cartons(plan, at, schedule, delivery.day))
+  }
+
+  if schedule.cartons() >= needed { schedule } else { none }
 }
 
 // The days that the donor could make, with the nearest to the one that they proposed first.

@@ -75,6 +75,17 @@ test "a lot that has to move anyway goes on its best day, and not on one that's 
   expect deliveries(plan) == [(2, 100)]
 }
 
+// The ministry's cartons are only in the way on day 0. A twentieth of 192, or of 191, is 9.
+test "one of two deliveries only gets a new day for about 5% more, or for all the rest" {
+  (in_the_way, offered, first_day) = each((8, 300, 0), (9, 300, 1), (8, 200, 1))
+  stockpile = glove_stockpile([own(in_the_way, 0, 0)], [0, 1000, 1000], 100)
+  lot = pledge(offered, 0, 2, 2)
+  var plan = Plan.empty(stockpile, [lot]) else panic("the stock fits")
+  plan.adopt(0, Schedule.empty(lot).plus(0, 100 - in_the_way).plus(2, 100))
+  change_days(edit plan, [1, 2])
+  expect deliveries(plan) == [(first_day, if first_day == 0 { 92 } else { 100 }), (2, 100)]
+}
+
 test "a lot gets the room that another leaves when it moves" {
   pledges = [pledge(2, 0, 1, 2, lot: 1), pledge(4, 1, 7, 7, lot: 2)]
   plan = planned([own(5, 0, 0), own(2, 1, 1)], 5, pledges)
