@@ -104,8 +104,8 @@ fn dressings_a() -> Lot {
 
 fn dressings_b() -> Lot { Lot { ..dressings_a(), code: "B", timing: :fixed } }
 
-// February 1 would do as well for A, but is further off. April 1 would leave B only 80.
-test "a lot makes way for one that would expire unused, whichever was entered first" {
+// B can't move, so it has the first call. February 1 would do as well for A, but is further off.
+test "a lot comes sooner if another has all the need on its date, whichever was entered first" {
   (a, b) = each((0, 1), (1, 0))
   tab = open_with(
     if a < b { [dressings_a(), dressings_b()] } else { [dressings_b(), dressings_a()] }
@@ -115,18 +115,16 @@ test "a lot makes way for one that would expire unused, whichever was entered fi
     == ["Useful on your dates 120", "Added by better dates 120", "Better kept back 0"]
   expect tab.texts(css(".instruction"))[a] == "Deliver 120 cartons on Mar 1, 2027."
   expect tab.texts(css(".instruction"))[b] == "Deliver 120 cartons on Jun 1, 2027."
-  if a < b {
-    expect tab.has_text(
-      css(".lot:first-child"),
-      "This timing lets more of Sterile dressings B be used.",
-    )
-  }
+  expect tab.count(css(".way-made")) == 0
+}
+
+fn longer_b() -> Lot {
+  Lot { ..dressings_b(), cartons: 200, expires: date("2027-10-31") }
 }
 
 test "a lot makes way for one that expires later, and that only gets the need it leaves" {
   (a, b) = each((0, 1), (1, 0))
-  longer = Lot { ..dressings_b(), cartons: 200, expires: date("2027-10-31") }
-  tab = open_with(if a < b { [dressings_a(), longer] } else { [longer, dressings_a()] })
+  tab = open_with(if a < b { [dressings_a(), longer_b()] } else { [longer_b(), dressings_a()] })
   expect tab.texts(css(".headline")) == ["All 320 cartons can be put to use."]
   expect tab.texts(css(".summary dl > div"))
     == ["Useful on your dates 200", "Added by better dates 120", "Better kept back 0"]
@@ -136,10 +134,18 @@ test "a lot makes way for one that expires later, and that only gets the need it
 }
 
 test "a lot that could only make way by coming sooner stays, if its donor ruled that out" {
-  tab = open_with([Lot { ..dressings_a(), timing: :can_wait }, dressings_b()])
+  tab = open_with([Lot { ..dressings_a(), timing: :can_wait }, longer_b()])
   expect tab.texts(css(".recommended")) == [
     "Send it all Deliver 120 cartons on Jun 1, 2027.",
+    "Send part Deliver 80 cartons on Jun 1, 2027. One more carton would expire before it was used up.",
+  ]
+}
+
+test "of two lots that expire together and want the same need, the one that can't move gets it" {
+  tab = open_with([Lot { ..dressings_a(), timing: :can_wait }, dressings_b()])
+  expect tab.texts(css(".recommended")) == [
     "Keep it back Even one carton would expire before it was used up.",
+    "Send it all Deliver 120 cartons on Jun 1, 2027.",
   ]
 }
 

@@ -51,7 +51,7 @@ live opening_day = space.worst_day(@as_offered) else offer.calendar.day(offer.ca
 
 pub live day = Day(min(@chosen_day else @opening_day, @last_day))
 
-pub live supply = @chosen_supply else opening_supply(offer.assessment.advice)
+pub live supply = @chosen_supply else opening_supply(offer.assessment.advice_on(offer.lots))
 
 // That's the supply of the first lot that would cause waste, or else just of the first lot. It
 // goes by the cards, so the same supply stays in view while the two uses are compared.

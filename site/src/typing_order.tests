@@ -15,3 +15,13 @@ test "two lots that expire together get the same deliveries in either order, on 
   expect tab.texts(css(".instruction"))[b]
     == "Deliver 187 cartons on Jan 3, 2028, then 170 on Jul 3, 2028."
 }
+
+test "the final offer's rows for one day, and the forecast's first supply, go by the donor's order" {
+  gloves = lot_of(:gloves, 5, "2027-09-01", "2028-12-31")
+  saline = lot_of(:saline, 5, "2027-09-01", "2028-06-30")
+  lots = each([gloves, saline], [saline, gloves])
+  tab = open_with(lots)
+  expect tab.texts(css(".supplies [aria-pressed=true]")) == [lots[0].title()]
+  tab.click("Final offer")
+  expect tab.texts(css("tbody tr > :nth-child(2)")) == lots.map(lot => lot.title())
+}

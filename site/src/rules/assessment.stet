@@ -9,6 +9,7 @@ import ./offered
 import ./outlook { Outlook }
 import ./plan { Obstacle, Plan }
 import ./planner { DeliveryLimit, Found }
+import ./precedence
 import ./schedule { Pledge, Schedule, cartons_in }
 import ./stockpile { Overflow, Stockpile }
 import ./track { Track }
@@ -32,8 +33,9 @@ pub data Advice {
 }
 
 // `plan` is found at slower use, and `at_forecast` plays its deliveries at the ministry's forecast.
-// A lot that can't come within the forecast is `left_out`, and has no advice. Only this file can
-// make one of these, so the final offer can rely on its claims.
+// `advice` is in order of precedence, and not as the lots were typed. A lot that can't come within
+// the forecast is `left_out`, and has no advice. Only this file can make one of these, so the final
+// offer can rely on its claims.
 pub type Assessment {
   pub readonly calendar: Calendar,
   pub readonly as_offered: Stockpile,
@@ -102,9 +104,10 @@ pub fn assess(
   // The plan is for this ministry, and for just these lots.
   claim result.calendar == calendar and result.plan.baseline == outlook.slower
   claim result.at_forecast.baseline == outlook.forecast
-  claim result.plan.pledges() == lots.filter_map(lot => lot.pledge(calendar))
+  spec in_order = precedence.in_order(lots, calendar)
+  claim result.plan.pledges() == in_order.filter_map(lot => lot.pledge(calendar))
   claim result.advice.map(advice => advice.lot)
-    == lots.filter(lot => lot.pledge(calendar) is not none)
+    == in_order.filter(lot => lot.pledge(calendar) is not none)
 
   // The total is of every lot in the list, whether or not it's weighed.
   claim result.cartons_offered() == lots.sum(lot => Int(lot.cartons))
@@ -118,7 +121,8 @@ pub fn assess(
   // The search always comes to an end.
   claim terminates
 
-  (weighed, pledges) = with_pledges(lots, calendar)
+  ranked = precedence.in_order(lots, calendar)
+  (weighed, pledges) = with_pledges(ranked, calendar)
   unmoved = on_proposed_days(outlook.slower, pledges)
   Found { plan, moves } = planner.best_plan(unmoved, first_weekdays(calendar), limit)
 
@@ -146,8 +150,8 @@ pub fn assess(
     same_shares(advice, fates, pledges, supply, share)
   }
 
-  left_out = lots.filter(lot => lot.pledge(calendar) is none)
-  proof all_are_counted(lots, calendar, advice)
+  left_out = ranked.filter(lot => lot.pledge(calendar) is none)
+  proof all_are_counted(ranked, calendar, advice)
   Assessment { calendar, as_offered, plan, at_forecast, advice, left_out }
 }
 
@@ -263,6 +267,11 @@ pub fn Assessment.advice_for(self, lot_id: Int) -> read Advice? {
   @advice.first_where(advice => advice.lot.id == lot_id)
 }
 
+// The advice for each of these lots that has any, in their own order.
+pub fn Assessment.advice_on(self, lots: [Lot]) -> List<Advice> {
+  lots.filter_map(lot => @advice_for(lot.id))
+}
+
 pub fn Assessment.cartons_offered(self) -> Int {
   @advice.sum(advice => Int(advice.lot.cartons)) + @left_out.sum(lot => Int(lot.cartons))
 }
@@ -298,6 +307,7 @@ pub proof fn more_deliveries_lose_nothing(
     }
   }
 
-  start = on_proposed_days(outlook.slower, with_pledges(lots, calendar).1)
+  pledges = with_pledges(precedence.in_order(lots, calendar), calendar).1
+  start = on_proposed_days(outlook.slower, pledges)
   planner.higher_limit_sends_as_much(start, first_weekdays(calendar), fewer, more)
 }

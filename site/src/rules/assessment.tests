@@ -25,7 +25,7 @@ test "two lots of one supply share its need, whichever was entered first" {
   later = lot_of(:dressings, 100, "2027-04-01", "2027-06-30", id: 1)
   sooner = lot_of(:dressings, 60, "2027-04-01", "2027-05-31", id: 2)
   found = assessed([later, sooner])
-  expect found.advice.map(advice => advice.fate)
+  expect found.advice_on([later, sooner]).map(advice => advice.fate)
     == [Fate { gained: 24_000, expired: 16_000 }, Fate { gained: 24_000 }]
   expect (found.cartons_offered(), found.cartons_useful()) == (160, 120)
 }
@@ -77,11 +77,13 @@ test "a lot whose only date has passed is left out, and the rest keep their own 
 }
 
 fn deliveries_of(lots: [Lot]) -> List<Text> {
-  assessed(lots).advice.map(
-    advice => advice.schedule.deliveries
-      .map(it => "{it.cartons} on {january().date(it.day)}")
-      .join(", ")
-  )
+  assessed(lots)
+    .advice_on(lots)
+    .map(
+      advice => advice.schedule.deliveries
+        .map(it => "{it.cartons} on {january().date(it.day)}")
+        .join(", ")
+    )
 }
 
 // On February 15 the cold room has space for 148 cartons of these.
@@ -136,7 +138,7 @@ test "a lot isn't delayed, or said to make way, if all of it could keep its date
     lot_of(:respirators, 330, "2027-02-15", "2028-09-30", timing: :flexible, id: 3),
   ]
 
-  advice = assess(january(), Outlook(january()), lots, 1).advice
+  advice = assess(january(), Outlook(january()), lots, 1).advice_on(lots)
   expect advice.map(it => it.schedule.cartons()) == [20, 470, 242]
   expect january().date(advice[0].schedule.deliveries[0].day) == lots[0].arrives
   expect advice[0].makes_way_for == []
@@ -249,9 +251,10 @@ test "the example tells the same five stories in any month" {
     today: date("2027-01-31").plus_months(each(0..12)) else panic("that's a date"),
   }
 
-  found = assess(calendar, Outlook(calendar), example.lots(calendar), 2)
+  lots = example.lots(calendar)
+  found = assess(calendar, Outlook(calendar), lots, 2)
   [gloves, rapid_tests, dressings, pcr_tests, respirators] =
-    found.advice else panic("it has five lots")
+    found.advice_on(lots) else panic("it has five lots")
 
   expect gloves.overflow is not none and gloves.schedule.cartons() == 600
   expect gloves.schedule.deliveries.size == 1 and gloves.cartons_if_unmoved < 600

@@ -1,6 +1,6 @@
 // A lot as the donor describes it, with real dates.
 import time { Date }
-import ./batch { Cartons, Packing }
+import ./batch { Cartons, Day, Packing }
 import ./calendar { Calendar }
 import ./catalog { Supply }
 import ./schedule { Pledge }
@@ -53,7 +53,7 @@ spec fn day_after_notice(calendar: Calendar) -> Int {
 }
 
 // The day that a lot is weighed for, which is its own unless that has passed and it can move.
-spec fn Lot.day_weighed_for(self, calendar: Calendar) -> Int {
+pub spec fn Lot.day_weighed_for(self, calendar: Calendar) -> Int {
   (today, arrival) = (calendar.day(calendar.today), calendar.day(@arrives))
   if arrival < today and @timing != :fixed { day_after_notice(calendar) } else { arrival }
 }
@@ -75,6 +75,17 @@ pub spec fn Lot.is_pledged_as(self, pledge: Pledge, calendar: Calendar) -> Bool 
     and @suits_carrier(pledge.earliest, calendar)
 }
 
+// The first weekday that leaves the donor their notice.
+pub fn soonest_day(calendar: Calendar) -> Day {
+  calendar.weekday_from(calendar.day(calendar.today) + notice_days)
+}
+
+// A lot whose date has passed counts as proposed for the soonest day, if it can move.
+pub fn Lot.proposed_day(self, soonest: Day, calendar: Calendar) -> Day {
+  (now, typed) = (calendar.day(calendar.today), calendar.day(@arrives))
+  if typed >= now or @timing == :fixed { typed } else { soonest }
+}
+
 // Returns none if the lot can only come in the past, after it expires or after the forecast.
 pub fn Lot.pledge(self, calendar: Calendar) -> Pledge? {
   spec today = calendar.day(calendar.today)
@@ -90,9 +101,8 @@ pub fn Lot.pledge(self, calendar: Calendar) -> Pledge? {
       and (@timing == :fixed or pledge.latest == calendar.days() - 1)
   }
 
-  (now, typed, last) = (calendar.day(calendar.today), calendar.day(@arrives), calendar.days() - 1)
-  soonest = calendar.weekday_from(now + notice_days)
-  proposed = if typed >= now or @timing == :fixed { typed } else { soonest }
+  (now, soonest, last) = (calendar.day(calendar.today), soonest_day(calendar), calendar.days() - 1)
+  proposed = @proposed_day(soonest, calendar)
   expires = calendar.day(@expires)
   if proposed < now or proposed > min(last, expires) { return none }
 

@@ -24,7 +24,8 @@ pub data Shipment {
 
 pub Shipment is Fields
 
-// Every recommended delivery, with the earliest first.
+// Every recommended delivery, with the earliest first. Those of one day are in the donor's order,
+// which is that of their lots' ids.
 pub fn shipments(assessment: Assessment) -> List<Shipment> {
   spec calendar = assessment.calendar
 
@@ -87,7 +88,7 @@ pub fn shipments(assessment: Assessment) -> List<Shipment> {
     schedule.units_brought(assessment.plan.schedules, supply)
   }
 
-  found.sorted_by(shipment => shipment.date)
+  found.sorted_by(shipment => (shipment.date, shipment.lot_id))
 }
 
 spec fn Shipment.in_days(self, calendar: Calendar) -> (Int, Int, Int) {

@@ -375,7 +375,8 @@ pub fn would_take_more(plan: Plan, at: Size) -> Bool {
   days_of(schedule).any(day => can_add(plan, at, schedule, day, 1))
 }
 
-// The lots that expire first get the first call on the need and the space.
+// The lots that expire first get the first call on the need and the space. Like every tie between
+// lots, one here goes by their order in the plan.
 fn by_expiry(plan: Plan) -> List<Size> {
   claim every at in result { at < plan.schedules.size }
   claim every at in 0..plan.schedules.size { result.has(at) }

@@ -69,8 +69,10 @@ test "stock that would expire anyway at slower use doesn't stop a lot" {
 }
 
 test "the margin isn't blamed for a lot that the forecast's use wouldn't take either" {
-  found = weigh_at(20, example.lots(january()))
-  (rapid_tests, dressings) = (found.advice[1], found.advice[2])
+  lots = example.lots(january())
+  found = weigh_at(20, lots)
+  advice = found.advice_on(lots)
+  (rapid_tests, dressings) = (advice[1], advice[2])
   expect found.cartons_useful() >= 945
   expect dressings.schedule.cartons() == 145 and dressings.is_cut_by_margin
   expect rapid_tests.schedule.cartons() == 0 and not rapid_tests.is_cut_by_margin
@@ -83,8 +85,8 @@ test "the margin is blamed if the forecast's use would take a carton on any of a
   ])
 
   // The 187 cartons fill the cold room at any use, so only the March delivery could be larger.
-  expect deliveries_in(found)[1..] == ["48 on 2027-03-01", "187 on 2027-06-01"]
-  expect found.advice[1].is_cut_by_margin
+  expect deliveries_in(found)[..2] == ["48 on 2027-03-01", "187 on 2027-06-01"]
+  expect deliveries_in(found).size == 3 and found.advice_for(2)?.is_cut_by_margin == true
 }
 
 // Most days have just the slower use, and now and then one has a rush on top of it.
