@@ -86,3 +86,11 @@ test "a month can't be picked if the lot expires before its first weekday" {
   expect tab.is_disabled("May 3, 2027: 0 cartons")
   expect tab.texts(css("dialog .instruction")) == ["Deliver 2 cartons on May 1, 2027."]
 }
+
+// The lot expires before Monday, which is the first of the chart's dates.
+test "the chart doesn't deny that a typed date between its own would help" {
+  tab = open_empty_page(today: "2027-01-09")
+  fill_in(tab, "Sterile dressings", 2, "2027-01-09", "2027-01-10")
+  expect tab.texts(css("dialog .instruction")) == ["Deliver 2 cartons on Jan 9, 2027."]
+  expect tab.texts(css(".best")) == ["None of the chart's dates would help."]
+}
