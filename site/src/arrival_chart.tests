@@ -94,3 +94,33 @@ test "the chart doesn't deny that a typed date between its own would help" {
   expect tab.texts(css("dialog .instruction")) == ["Deliver 2 cartons on Jan 9, 2027."]
   expect tab.texts(css(".best")) == ["None of the chart's dates would help."]
 }
+
+// Each bar's date and cartons. A month with no weekday left has neither.
+fn bars(tab: BrowserTab) -> List<(Text, Int)> {
+  List
+    .filled_by(24, at => tab.attribute(css(".bars input:nth-child({at + 1})"), "aria-label"))
+    .filter_map(label => {
+      (date, rest) = (try label).cut_text(": ")
+      (Text(date), try (try rest).cut(' ').0.to_int())
+    })
+}
+
+// Some of these lots help on no date, some on a bar's, and some only on a date between the bars.
+test "the chart's sentence is true of its bars, and speaks of no other date" {
+  tab = open_empty_page(today: each("2027-01-09", "2027-01-30"))
+  fill_in(tab, "Sterile dressings", 200, "2027-01-30", "2027-01-31")
+  for supply in ["Sterile dressings", "Rapid test kits", "PCR test kits"] {
+    tab.type("Supply", supply)
+    for expires in ["2027-01-31", "2027-02-01", "2027-08-31"] {
+      tab.type("Expiry date", expires)
+      helpful = bars(tab).filter(bar => bar.1 > 0)
+      expected: Text = if helpful.min_by(bar => -bar.1) is some((date, cartons)) {
+        "None of these beats {date}, with {cartons.with_noun("carton", "cartons")}. That's for this lot on its own, in one delivery."
+      } else {
+        "None of the chart's dates would help."
+      }
+
+      expect tab.texts(css(".best")) == [expected]
+    }
+  }
+}
