@@ -31,7 +31,7 @@ pub view ArrivalChart(lot: Lot, on.pick: Date) {
       <span>{locale.date(offer.calendar.today, :month_and_year)}</span>
       <span>{locale.date(offer.calendar.last_date(), :month_and_year)}</span>
     </div>
-    <p class="best">"{best(@arrivals)} That's for this lot on its own, in one delivery."</p>
+    <p class="best">{best(@arrivals)}</p>
   </fieldset>
 }
 
@@ -48,8 +48,9 @@ fn describe(arrival: Arrival) -> Text {
 fn best(months: [Arrival]) -> Text {
   most = months.map(it => it.cartons).max() else 0
   if most > 0 and months.first_where(it => it.cartons == most)?.date is some(first) {
-    return "None of these beats {locale.date(first)}, with {words.cartons(most)}."
+    return "None of these beats {locale.date(first)}, with {words.cartons(most)}. That's for this lot on its own, in one delivery."
   }
 
-  "No month would help."
+  // A date between the bars still might.
+  "None of the chart's dates would help."
 }

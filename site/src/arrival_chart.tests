@@ -41,10 +41,10 @@ test "whatever date is typed, each bar can be picked, and is only checked on its
   }
 }
 
-test "the chart says so if no month would help" {
+test "the chart says so if none of its dates would help" {
   tab = open_empty_page()
   fill_in(tab, "Rapid test kits", 20, "2027-06-01", "2027-08-31")
-  expect tab.has_text(css(".best"), "No month would help.")
+  expect tab.has_text(css(".best"), "None of the chart's dates would help.")
 }
 
 fn open_with_saline(today: Str, arrives: Str = "2027-05-15") -> BrowserTab {
