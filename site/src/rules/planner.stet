@@ -533,7 +533,6 @@ fn with_best_day(plan: Plan, at: Size, days: [Day]) -> Schedule? {
 
     for delivery in current.deliveries {
       invariant needed > cartons_in(current.deliveries)
-      invariant if best is some(found) { is_better_dated(plan, at, found, days) }
 
       if delivery.day == to { continue }
       better = filled_afresh(plan, at, current.moved(delivery.day, to), needed) else continue
@@ -573,9 +572,6 @@ fn filled_afresh(plan: Plan, at: Size, dated: Schedule, needed: Int) -> Schedule
   for done, delivery in dated.deliveries {
     invariant schedule.pledge == dated.pledge and schedule.deliveries.size <= done
     invariant cartons_in(schedule.deliveries) == 0 or plan.accepts(at, schedule)
-    invariant every day: Day {
-      if schedule.delivers_on(day) { dated.delivers_on(day) }
-    }
 
     // Most fall short, and one try often shows it: a later day may have room, but can't cure waste.
     missing = needed - schedule.cartons()

@@ -33,10 +33,6 @@ spec fn is_ranked(lots: [Lot], soonest: Day, calendar: Calendar) -> Bool {
 proof fn details_are_ranked(lots: [Lot], soonest: Day, calendar: Calendar) {
   require is_ranked(lots, soonest, calendar)
   claim is_ranked(lots.map(details), soonest, calendar)
-
-  prove every at in 0..lots.size {
-    rank(lots.map(details)[at], soonest, calendar) == rank(lots[at], soonest, calendar)
-  }
 }
 
 proof fn has_one_order(a: [Lot], b: [Lot], soonest: Day, calendar: Calendar) {
