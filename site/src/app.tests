@@ -1,5 +1,8 @@
 import test_tabs { css }
-import ./visit { add_lot, fill_in, open_empty_page, open_page, set_margin, set_own_margin }
+import ./rules/fixtures { lot_of }
+import ./visit {
+  add_lot, fill_in, open_empty_page, open_page, open_with, set_margin, set_own_margin,
+}
 
 with test_tabs
 
@@ -44,6 +47,13 @@ test "each lot says what would become of it as it's offered" {
   // On March 15 the ministry has 5 cartons of PCR kits left, and 305 take 2,440 of 1,500 liters.
   expect tab.texts(css(".lot .overflow")).last()
     == "The cold room would overflow by up to 940 L, from Mar 15, 2027 to Aug 9, 2027."
+}
+
+test "an overflow that lasts one day is given by that day" {
+  tab = open_with([lot_of(:pcr_tests, 188, "2027-11-01", "2028-12-31")], today: "2027-01-09")
+  expect tab.texts(css(".lot .overflow"))
+    == ["The cold room would overflow by up to 4 L, on Nov 1, 2027."]
+  expect tab.texts(css(".instruction")) == ["Deliver 187 cartons on Nov 1, 2027."]
 }
 
 test "every tab and the form fit a phone, and a small laptop" {

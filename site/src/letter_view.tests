@@ -77,6 +77,77 @@ test "the offer can be signed, copied and downloaded, and a lot number can't run
   ]
 }
 
+test "an offer that has every part gives them in one order, on the screen and in the copied text" {
+  tab = open_page(today: "2027-01-09")
+  fill_in(tab, "IV saline", 10, "2027-09-01", "2028-06-30")
+  tab.type("Lot number", "S-1")
+  tab.type("Storage", "Main store: Dry, below 35 °C")
+  tab.click("Save lot")
+  for lot in example.lots(january()) {
+    if lot.supply != :dressings { tab.click("Remove {lot.title()}") }
+  }
+
+  set_margin(tab, "20%")
+  tab.click("Final offer")
+  tab.type("Your organization", "Harbor Aid")
+  tab.type("How to reach you", "ada@harbor.example")
+
+  above: List<Text> = [
+    "This offer counts 1 made-up lot from the example.",
+    "Harbor Aid offers the Maravel Ministry of Health 155 cartons, in 2 deliveries.",
+    margin_note("20% for every supply"),
+    "IV saline S-1 (expiring Jun 30, 2028) would be kept in the main store (Dry, below 35 °C), but the ministry keeps its own in the cool room (15 to 25 °C).",
+  ]
+
+  weekends = "The delivery dates avoid weekends, except where the donor proposed one."
+  added: List<Text> = [
+    "Sterile dressings: 58,000 dressings, which cuts the two-year shortage from 196,000 to 138,000.",
+    "IV saline: 200 bags, which cuts the two-year shortage from 16,800 to 16,600.",
+  ]
+
+  kept_back = "Sterile dressings DR-8831: 155 cartons. One more carton would expire before it was used up. The margin for slower use holds this lot back: at the ministry's forecast, more of it could be sent."
+  below: List<Text> = [
+    "{promise} That holds at this offer's slower use too.",
+    terms,
+    "Contact: ada@harbor.example",
+  ]
+
+  rows: List<Text> = [
+    "Mar 15, 2027 Sterile dressings DR-8831 145 58,000 Dry, below 35 °C Jul 31, 2027",
+    "Sep 1, 2027 IV saline S-1 10 200 Dry, below 35 °C Jun 30, 2028",
+  ]
+
+  expect tab.texts(css(".sheet :is(header, p, tbody tr, h3, li)")).filter(it => not it.is_empty())
+    == ["Offer of emergency supplies January 9, 2027"]
+      + above
+      + rows
+      + [weekends, "What this adds"]
+      + added
+      + ["Not included", kept_back]
+      + below
+
+  tab.click("Copy as text")
+  expect tab.copied() == """
+    Offer of emergency supplies, January 9, 2027
+
+    {above.join("\n\n")}
+
+    Deliveries
+    - Mar 15, 2027: Sterile dressings DR-8831, 145 cartons of 400. Dry, below 35 °C. Expires Jul 31, 2027.
+    - Sep 1, 2027: IV saline S-1, 10 cartons of 20. Dry, below 35 °C. Expires Jun 30, 2028.
+
+    {weekends}
+
+    What this adds
+    - {added.join("\n- ")}
+
+    Not included
+    - {kept_back}
+
+    {below.join("\n\n")}
+    """
+}
+
 test "there's no letter until something is useful" {
   tab = open_empty_page()
   tab.click("Final offer")

@@ -1,5 +1,5 @@
 import test_tabs { BrowserTab, css, wait }
-import ./visit { add_lot, fill_in, open_empty_page, open_page }
+import ./visit { add_lot, fill_in, open_empty_page, open_page, set_margin }
 
 with test_tabs
 
@@ -127,6 +127,25 @@ test "a lot that can wait stays in the offer once its date has passed" {
   tab.click("Change Exam gloves")
   tab.click("Save lot")
   expect tab.value("Arrival date") == "2027-01-09" and tab.is_visible("That date has passed.")
+}
+
+test "a lot whose date has passed is cut by the margin on its new date, and moved from the typed one" {
+  first = open_empty_page(today: "2027-01-09")
+  add_lot(first, "Sterile dressings", 150, "2027-01-11", "2027-04-30")
+  set_margin(first, "20%")
+  first.close()
+  wait(72h)
+
+  tab = open_page(today: "2027-01-09")
+  expect tab.texts(css(".lot .alert"))
+    == ["Jan 11, 2027 has passed, so this lot is weighed as if it were proposed for Jan 26, 2027."]
+  expect tab.texts(css(".instruction")) == ["Deliver 102 cartons on Jan 26, 2027."]
+  expect tab.has_text(css(".lot .reason"), "The margin for slower use holds this lot back")
+  expect tab.texts(css(".summary .cost"))
+    == ["25 more cartons would be recommended with no margin."]
+
+  tab.click("Final offer")
+  expect tab.texts(css("tbody tr > :first-child")) == ["Jan 26, 2027 moved from Jan 11, 2027"]
 }
 
 test "a lot that's left out is still counted, as kept back" {

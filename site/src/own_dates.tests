@@ -35,3 +35,18 @@ test "a lot's first delivery waits for a better date, beside another lot in the 
     "Deliver 52 cartons on Feb 15, 2027.",
   ]
 }
+
+test "a lot is split in three if the donor allows that, and its later rows say that they're moved" {
+  kits = lot_of(:pcr_tests, 500, "2027-03-15", "2028-12-31", timing: :can_wait)
+  tab = open_with([kits], today: "2027-01-09")
+  tab.type("Deliveries for each lot", "Up to three")
+  expect instructions(tab)
+    == ["Deliver 182 cartons on Mar 15, 2027, then 187 on Nov 1, 2027, then 131 on Mar 1, 2028."]
+
+  tab.click("Final offer")
+  expect tab.texts(css("tbody tr > :first-child")) == [
+    "Mar 15, 2027",
+    "Nov 1, 2027 moved from Mar 15, 2027",
+    "Mar 1, 2028 moved from Mar 15, 2027",
+  ]
+}

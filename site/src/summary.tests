@@ -104,3 +104,16 @@ test "there's no cost to tell of once every supply has opted out of the offer's 
   for supply in Supply.all { set_own_margin(tab, supply.label, "None") }
   expect cost_shown(tab) == [] and figures(tab) == ["907", "214", "169"]
 }
+
+test "the headline has its own words for a single carton" {
+  (supply, expires, headline) = each(
+    (Supply.gloves, "2028-08-31", "Your carton can be put to use."),
+    (Supply.rapid_tests, "2027-08-31", "Your carton can't be put to use."),
+  )
+
+  tab = open_with(
+    [lot_of(supply, 1, "2027-06-01", expires, timing: :can_wait)],
+    today: "2027-01-09",
+  )
+  expect tab.texts(css(".headline")) == [headline]
+}

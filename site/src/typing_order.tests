@@ -1,7 +1,7 @@
 // The order in which the donor types their lots only decides where each is listed.
 import test_tabs { css }
 import ./rules/fixtures { lot_of }
-import ./visit { open_with }
+import ./visit { add_lot, fill_in, open_empty_page, open_with }
 
 with test_tabs
 
@@ -24,4 +24,23 @@ test "the final offer's rows for one day, and the forecast's first supply, go by
   expect tab.texts(css(".supplies [aria-pressed=true]")) == [lots[0].title()]
   tab.click("Final offer")
   expect tab.texts(css("tbody tr > :nth-child(2)")) == lots.map(lot => lot.title())
+}
+
+test "a new lot that expires sooner gets the first call, in its preview too, but is listed second" {
+  tab = open_empty_page(today: "2027-01-09")
+  add_lot(tab, "Sterile dressings", 100, "2027-06-01", "2027-09-30")
+  expect tab.texts(css(".headline")) == ["All 100 cartons can be put to use."]
+
+  fill_in(tab, "Sterile dressings", 100, "2027-06-01", "2027-08-31")
+  tab.type("It can arrive", "Only on that date")
+  expect tab.texts(css("dialog .instruction")) == ["Deliver 100 cartons on Jun 1, 2027."]
+  tab.click("Save lot")
+  expect tab.texts(css(".instruction"))
+    == ["Deliver 60 cartons on Jun 1, 2027.", "Deliver 100 cartons on Jun 1, 2027."]
+
+  tab.click("Final offer")
+  expect tab.texts(css("tbody tr")) == [
+    "Jun 1, 2027 Sterile dressings 60 24,000 Dry, below 35 °C Sep 30, 2027",
+    "Jun 1, 2027 Sterile dressings 100 40,000 Dry, below 35 °C Aug 31, 2027",
+  ]
 }
