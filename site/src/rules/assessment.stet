@@ -123,7 +123,7 @@ pub fn assess(
 
   ranked = precedence.in_order(lots, calendar)
   (weighed, pledges) = with_pledges(ranked, calendar)
-  unmoved = on_proposed_days(outlook.slower, pledges)
+  unmoved = planner.on_proposed_days(outlook.slower, pledges)
   Found { plan, moves } = planner.best_plan(unmoved, first_weekdays(calendar), limit)
 
   proof avoids_weekends(weighed, unmoved, plan, calendar, first_weekdays(calendar))
@@ -153,17 +153,6 @@ pub fn assess(
   left_out = ranked.filter(lot => lot.pledge(calendar) is none)
   proof all_are_counted(ranked, calendar, advice)
   Assessment { calendar, as_offered, plan, at_forecast, advice, left_out }
-}
-
-fn on_proposed_days(baseline: Stockpile, pledges: [Pledge]) -> Plan {
-  claim result.baseline == baseline and result.pledges() == pledges
-  claim every schedule in result.schedules {
-    schedule.deliveries.size <= 1 and schedule.keeps_its_day()
-  }
-
-  var plan = Plan.empty(baseline, pledges) else panic("the ministry's own stock fits")
-  planner.fill(edit plan)
-  plan
 }
 
 fn first_weekdays(calendar: Calendar) -> List<Day> {
@@ -308,6 +297,6 @@ pub proof fn more_deliveries_lose_nothing(
   }
 
   pledges = with_pledges(precedence.in_order(lots, calendar), calendar).1
-  start = on_proposed_days(outlook.slower, pledges)
+  start = planner.on_proposed_days(outlook.slower, pledges)
   planner.higher_limit_sends_as_much(start, first_weekdays(calendar), fewer, more)
 }

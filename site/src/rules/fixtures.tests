@@ -7,6 +7,7 @@ import ./catalog { Store, Supply }
 import ./forecast { Forecast }
 import ./lot { Lot, Timing }
 import ./ministry
+import ./plan { Plan }
 import ./schedule { Pledge }
 import ./stockpile { Stockpile }
 
@@ -75,6 +76,10 @@ pub fn pledge(cartons: Cartons, proposed: Day, latest: Day, expires: Day, lot: I
     earliest: proposed,
     latest,
   }
+}
+
+pub fn empty_plan(baseline: Stockpile, pledges: [Pledge]) -> Plan {
+  Plan.empty(baseline, pledges) else panic("the stock fits")
 }
 
 pub fn date(text: Str) -> Date { Date.parse(text) else panic("that isn't a date") }

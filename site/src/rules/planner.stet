@@ -69,6 +69,18 @@ pub fn most_cartons(plan: Plan, at: Size, schedule: Schedule, day: Day) -> Carto
   accepted
 }
 
+// Where every search starts: as much of each lot as can come on its proposed day.
+pub fn on_proposed_days(baseline: Stockpile, pledges: [Pledge]) -> Plan {
+  claim result.baseline == baseline and result.pledges() == pledges
+  claim every schedule in result.schedules {
+    schedule.deliveries.size <= 1 and schedule.keeps_its_day()
+  }
+
+  var plan = Plan.empty(baseline, pledges) else panic("the ministry's own stock fits")
+  fill(edit plan)
+  plan
+}
+
 // Takes as much more of each lot as it can, without asking for any new day.
 pub fn fill(edit plan: Plan) {
   claim plan.baseline == old plan.baseline and plan.pledges() == (old plan).pledges()

@@ -1,19 +1,13 @@
 import ./batch { Batch, Packing, Units }
-import ./catalog { Store }
-import ./fixtures {
-  SmallBatch, SmallCount, as_stock, as_units, glove_stockpile, own, pledge, small_days, tens,
-}
+import ./fixtures { SmallBatch, SmallCount, empty_plan, glove_stockpile, own, pledge, small_days, tens }
 import ./schedule { Pledge }
 import ./storekeeper
-
-const every_day: List<Day> = [0, 1, 2, 3, 4, 5, 6, 7]
+import ./worlds { World, every_day, extras_of, gift_of, gifts_in, glove_world }
 
 // The ministry uses one carton on each of eight days.
 fn planned(stock: [Batch], capacity: Int, pledges: [Pledge], limit: DeliveryLimit = 1) -> Plan {
-  var plan =
-    Plan.empty(glove_stockpile(stock, [10; 8], capacity), pledges) else panic("the stock fits")
-  fill(edit plan)
-  best_plan(plan, every_day, limit).plan
+  start = on_proposed_days(glove_stockpile(stock, [10; 8], capacity), pledges)
+  best_plan(start, every_day, limit).plan
 }
 
 fn deliveries(plan: Plan, at: Size = 0) -> List<(Day, Cartons)> {
@@ -61,16 +55,14 @@ test "two lots aren't both counted against the same need, and the sooner to expi
 
 test "a lot isn't moved for a trifle" {
   stockpile = glove_stockpile([own(1, 0, 0)], [10, 1000], 100)
-  var plan = Plan.empty(stockpile, [pledge(200, 0, 1, 1)]) else panic("the stock fits")
-  fill(edit plan)
+  var plan = on_proposed_days(stockpile, [pledge(200, 0, 1, 1)])
   improve_days(edit plan, [1], 2)
   expect deliveries(plan) == [(0, 99)]
 }
 
 test "a lot that has to move anyway goes on its best day, and not on one that's nearly as good" {
   stockpile = glove_stockpile([own(100, 0, 0), own(1, 1, 1)], [0, 0, 1000], 100)
-  var plan = Plan.empty(stockpile, [pledge(200, 0, 2, 2)]) else panic("the stock fits")
-  fill(edit plan)
+  var plan = on_proposed_days(stockpile, [pledge(200, 0, 2, 2)])
   improve_days(edit plan, [1, 2], 1)
   expect deliveries(plan) == [(2, 100)]
 }
@@ -80,7 +72,7 @@ test "one of two deliveries only gets a new day for about 5% more, or for all th
   (in_the_way, offered, first_day) = each((8, 300, 0), (9, 300, 1), (8, 200, 1))
   stockpile = glove_stockpile([own(in_the_way, 0, 0)], [0, 1000, 1000], 100)
   lot = pledge(offered, 0, 2, 2)
-  var plan = Plan.empty(stockpile, [lot]) else panic("the stock fits")
+  var plan = empty_plan(stockpile, [lot])
   plan.adopt(0, Schedule.empty(lot).plus(0, 100 - in_the_way).plus(2, 100))
   change_days(edit plan, [1, 2])
   expect deliveries(plan) == [(first_day, if first_day == 0 { 92 } else { 100 }), (2, 100)]
@@ -97,7 +89,7 @@ test "a lot gets the room that another leaves when it moves" {
 test "freed room goes to whichever of a lot's deliveries makes most of it" {
   bulky = Batch { ..own(2, 0, 19), packing: Packing { ..tens, liters: 3 } }
   pledges = [pledge(9, 0, 2, 15, lot: 1), pledge(3, 2, 12, 15, lot: 2)]
-  var plan = Plan.empty(glove_stockpile([bulky], [10; 20], 8), pledges) else panic("the stock fits")
+  var plan = empty_plan(glove_stockpile([bulky], [10; 20], 8), pledges)
   plan.adopt(0, Schedule.empty(pledges[0]).plus(0, 1).plus(2, 2))
   plan.adopt(1, Schedule.empty(pledges[1]).plus(2, 3))
   expect make_way(edit plan, [12], :for_room)
@@ -124,121 +116,59 @@ test "a lot has made way once for each that it helped, unless its delivery went 
   expect helped_by(moves, 0, nothing.plus(2, 6)) == [4]
 }
 
-fn small_pledges(lots: [(SmallBatch, Bool)]) -> List<Pledge> {
-  List.filled_by(min(lots.size, 4), at => {
-    (small, can_move) = lots[at]
-    batch = small.given_by(:lot(at))
-    proposed = max(0, batch.arrives)
-    Pledge {
-      lot: at,
-      supply: :gloves,
-      packing: batch.packing,
-      cartons: batch.cartons,
-      expires: batch.expires,
-      proposed,
-      earliest: if can_move { 0 } else { proposed },
-      latest: if can_move { small_days } else { proposed },
-    }
-  })
-}
-
-// The most liters that the storekeeper ever finds in one store.
-fn peak_liters(batches: [Batch], needed: [Units]) -> Int {
-  ledger = storekeeper.keep_ledger(batches, needed)
-  var peak = 0
-  for store in Store.all {
-    for day in 0..needed.size {
-      var liters = 0
-      for at, batch in batches {
-        cartons = (ledger.held[at][day] + batch.packing.pack_size - 1) / batch.packing.pack_size
-        if batch.packing.store == store { liters += cartons * batch.packing.liters }
-      }
-
-      peak = max(peak, liters)
-    }
-  }
-
-  peak
-}
-
-fn storekeeper_accepts(stock: [Batch], gifts: [Batch], needed: [Units], capacity: Int) -> Bool {
-  unused_before = storekeeper.keep_ledger(stock, needed).left.sum()
-  unused_after = storekeeper.keep_ledger(stock + gifts, needed).left.sum()
-  unused_after == unused_before and peak_liters(stock + gifts, needed) <= capacity
-}
-
 test "the storekeeper accepts every plan, and wouldn't accept one more carton in any delivery" (
-  small_stock: [SmallBatch; 2],
+  stock: [SmallBatch; 2],
   lots: List<(SmallBatch, Bool)>,
-  small_needs: [SmallCount; small_days],
+  needs: [SmallCount; small_days],
   spare_liters: SmallCount,
   limit: DeliveryLimit,
 ) {
-  (stock, needed) = (as_stock(small_stock), as_units(small_needs))
-  capacity = peak_liters(stock, needed) + spare_liters
-  var plan = Plan.empty(glove_stockpile(stock, needed, capacity), small_pledges(lots))
-    else panic("the stock fits")
-  fill(edit plan)
-  on_proposed_days = plan.schedules.map(schedule => schedule.cartons())
-  plan = best_plan(plan, every_day, limit).plan
+  world = glove_world(stock, needs, spare_liters, lots)
+  (unmoved, plan) = (world.unmoved_plan(), world.final_plan(limit, days: every_day))
 
-  gifts = plan.outcome.forecast(:gloves).gifts
-  expect storekeeper_accepts(stock, gifts, needed, capacity)
+  gifts = gifts_in(plan)
+  expect world.accepts(gifts)
   for at, schedule in plan.schedules {
-    expect schedule.cartons() >= on_proposed_days[at] and schedule.deliveries.size <= limit
+    expect schedule.cartons() >= unmoved.schedules[at].cartons()
+    expect schedule.deliveries.size <= limit
     expect (limit_of(plan, at) is none) == (schedule.cartons_left() == 0)
     if schedule.cartons_left() == 0 { continue }
-    for day in days_of(schedule) {
-      expect not storekeeper_accepts(
-        stock,
-        gifts + [schedule.pledge.batch(day, 1)],
-        needed,
-        capacity,
-      )
-    }
+    expect not extras_of(schedule).any(extra => world.accepts(gifts + [extra]))
   }
 }
 
 test "the storekeeper accepts a plan at any use that's no slower on any day" (
-  small_stock: [SmallBatch; 2],
+  stock: [SmallBatch; 2],
   lots: List<(SmallBatch, Bool)>,
-  small_needs: [SmallCount; small_days],
+  needs: [SmallCount; small_days],
   extra_needs: [SmallCount; small_days],
   spare_liters: SmallCount,
   limit: DeliveryLimit,
 ) {
-  (stock, slower) = (as_stock(small_stock), as_units(small_needs))
-  capacity = peak_liters(stock, slower) + spare_liters
-  var plan = Plan.empty(glove_stockpile(stock, slower, capacity), small_pledges(lots))
-    else panic("the stock fits")
-  fill(edit plan)
-  gifts = best_plan(plan, every_day, limit).plan.outcome.forecast(:gloves).gifts
+  slower = glove_world(stock, needs, spare_liters, lots)
+  gifts = gifts_in(slower.final_plan(limit, days: every_day))
 
-  faster = List.filled_by(small_days, day => Units(slower[day] + extra_needs[day]))
-  expect storekeeper_accepts(stock, gifts, faster, capacity)
-  expect storekeeper.keep_ledger(stock + gifts, faster).left[stock.size..].sum() == 0
+  faster = List.filled_by(small_days, day => Units(needs[day] + extra_needs[day]))
+  expect World { ..slower, needed: faster }.accepts(gifts)
+
+  ledger = storekeeper.keep_ledger((slower.stock + gifts).map(item => item.batch), faster)
+  expect ledger.left[stock.size..].sum() == 0
 }
 
 test "a single lot gets the most cartons that any one day allows" (
-  small_stock: [SmallBatch; 2],
+  stock: [SmallBatch; 2],
   lot: SmallBatch,
-  small_needs: [SmallCount; small_days],
+  needs: [SmallCount; small_days],
   spare_liters: SmallCount,
 ) {
-  (stock, needed) = (as_stock(small_stock), as_units(small_needs))
-  capacity = peak_liters(stock, needed) + spare_liters
-  pledges = small_pledges([(lot, true)])
-  var plan =
-    Plan.empty(glove_stockpile(stock, needed, capacity), pledges) else panic("the stock fits")
-  fill(edit plan)
+  world = glove_world(stock, needs, spare_liters, [(lot, true)])
+  var plan = world.unmoved_plan()
   improve_days(edit plan, every_day, 1)
 
   var most = 0
   for day in every_day {
     for cartons in 1..=lot.cartons {
-      if storekeeper_accepts(stock, [pledges[0].batch(day, cartons)], needed, capacity) {
-        most = max(most, cartons)
-      }
+      if world.accepts([gift_of(world.pledges[0], day, cartons)]) { most = max(most, cartons) }
     }
   }
 
