@@ -15,7 +15,7 @@ const offers = styles.flatMap((style) => [
 ]);
 
 const trials = [
-  ...offers.map(([offer, lots]) => [`weigh(${offer})`, lots, mostWork[lots]]),
+  ...offers.map(([offer, lots]) => [`weigh(${offer}, limit: 3)`, lots, mostWork[lots]]),
   ...offers
     .filter(([offer]) => offer.startsWith("slowest"))
     .flatMap(([offer, lots]) =>

@@ -3,8 +3,7 @@ import random { Rng }
 import ./assessment { Advice, Assessment }
 import ./batch { Cartons, Packing }
 import ./catalog { Store, Supply }
-import ./fixtures { date, lot_of }
-import ./full_offers { weigh }
+import ./fixtures { date, lot_of, weigh }
 import ./lot { Lot, Timing }
 import ./margins { Margins }
 import ./planner { DeliveryLimit }
@@ -91,7 +90,7 @@ fn rival(arrives: Str, timing: Timing, expires: Str = "2028-12-31") -> Lot {
 }
 
 fn unmoved_cartons(lots: [Lot], at: Int) -> Cartons? {
-  weigh(as_typed(lots)).advice_for(at + 1)?.cartons_if_unmoved
+  weigh(as_typed(lots), limit: 3).advice_for(at + 1)?.cartons_if_unmoved
 }
 
 test "the first call goes to the lot that expires first, or can't move, or is proposed earlier" {

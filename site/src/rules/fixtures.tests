@@ -1,13 +1,17 @@
-// Short ways to write the batches that the rules' tests use.
+// What the rules' tests share: short ways to write batches, stockpiles and lots, and to weigh them.
 import random
 import time { Date }
+import ./assessment { Assessment }
 import ./batch { Batch, Cartons, Day, Packing, Source, Units }
 import ./calendar { Calendar }
 import ./catalog { Store, Supply }
 import ./forecast { Forecast }
 import ./lot { Lot, Timing }
+import ./margins { Margins }
 import ./ministry
+import ./outlook { Outlook }
 import ./plan { Plan }
+import ./planner { DeliveryLimit }
 import ./schedule { Pledge }
 import ./stockpile { Stockpile }
 
@@ -84,7 +88,7 @@ pub fn empty_plan(baseline: Stockpile, pledges: [Pledge]) -> Plan {
 
 pub fn date(text: Str) -> Date { Date.parse(text) else panic("that isn't a date") }
 
-// The tests that use the made-up ministry all happen on this day.
+// Tests of the made-up ministry are on this Friday, unless they name another day.
 pub fn january() -> Calendar { Calendar { today: date("2027-01-08") } }
 
 pub fn lot_of(
@@ -106,6 +110,23 @@ pub fn lot_of(
     expires: date(expires),
     timing,
   }
+}
+
+// The defaults are a new offer's.
+pub fn weigh(
+  lots: [Lot],
+  limit: DeliveryLimit = 2,
+  margins: Margins = Margins {},
+  calendar: Calendar = january(),
+) -> Assessment {
+  assessment.assess(calendar, Outlook(calendar, margins), lots, limit)
+}
+
+// A line for each lot in order of id, such as "48 on 2027-03-01, 187 on 2027-06-01".
+pub fn deliveries_of(found: Assessment) -> List<Text> {
+  found.advice.sorted_by(advice => advice.lot.id).map(advice => {
+    advice.schedule.deliveries.map(it => "{it.cartons} on {found.calendar.date(it.day)}").join(", ")
+  })
 }
 
 // Four lots of one supply, packed as usual, which compete for its need as well as for its store.

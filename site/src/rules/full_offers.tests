@@ -5,12 +5,10 @@ import ./assessment { Assessment }
 import ./batch { Packing }
 import ./catalog { Store, Supply }
 import ./donation { max_lots }
-import ./fixtures { january }
+import ./fixtures { january, weigh }
 import ./lot { Lot, Timing }
 import ./margins { Margin, Margins }
 import ./ministry
-import ./outlook { Outlook }
-import ./planner { DeliveryLimit }
 
 // - `usual` lots are packed like the ministry's own.
 // - `tiny` ones have thousands of small cartons, which makes each search for a count long.
@@ -101,20 +99,16 @@ pub fn slowest_short_offer(style: Style) -> List<Lot> {
   draw_offer(style, slowest_short_seed(style))[..5]
 }
 
-pub fn weigh(lots: [Lot], limit: DeliveryLimit = 3, margins: Margins = Margins {}) -> Assessment {
-  assessment.assess(january(), Outlook(january(), margins), lots, limit)
-}
-
 // With a margin the page searches twice, to say what the margin costs.
 pub fn weigh_with_margin(lots: [Lot], margin: Margin) -> Assessment {
-  _ = weigh(lots)
-  weigh(lots, margins: Margins { offer: margin })
+  _ = weigh(lots, limit: 3)
+  weigh(lots, limit: 3, margins: Margins { offer: margin })
 }
 
 // If a change to the drawing made these easy, the limits on their time would mean nothing.
 test "the slowest offers have lots that are cut, split and moved for others" {
   style = each(Style.all)
-  advice = weigh(slowest_offer(style)).advice
+  advice = weigh(slowest_offer(style), limit: 3).advice
   expect advice.size == 20 and advice.any(it => it.limit is not none)
   expect advice.any(it => it.schedule.deliveries.size == 3)
   if style is :one_store | :short_dated { expect advice.any(it => not it.makes_way_for.is_empty()) }

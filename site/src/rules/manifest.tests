@@ -1,10 +1,9 @@
-import ./fixtures { january, lot_of }
-import ./full_offers { Style, draw_offer, weigh }
-import ./outlook { Outlook }
+import ./fixtures { january, lot_of, weigh }
+import ./full_offers { Style, draw_offer }
 import ./planner { DeliveryLimit }
 
 fn read_back(lots: [Lot]) -> List<List<Text>> {
-  csv.rows(as_csv(shipments(weigh(lots))), ',').map(row => row.map(csv.unescape_formula))
+  csv.rows(as_csv(shipments(weigh(lots, limit: 3))), ',').map(row => row.map(csv.unescape_formula))
 }
 
 test "the CSV has headings even if there's nothing to deliver" {
@@ -38,13 +37,13 @@ test "a lot that's left out, or not wanted, has no row and shifts no other's" {
     lot_of(:dressings, 5, "2027-06-01", "2027-08-31", id: 4),
   ]
 
-  expect shipments(weigh(lots)).map(it => (it.lot_id, it.cartons)) == [(4, 5), (3, 7)]
+  expect shipments(weigh(lots, limit: 3)).map(it => (it.lot_id, it.cartons)) == [(4, 5), (3, 7)]
 }
 
 // Today is January 8, and every day sooner would let more of this lot be used.
 test "a lot that's brought forward still has 14 days' notice" {
   lot = lot_of(:dressings, 300, "2027-03-15", "2027-03-31", timing: :flexible)
-  expect shipments(weigh([lot])).map(it => "{it.date}") == ["2027-01-22"]
+  expect shipments(weigh([lot], limit: 3)).map(it => "{it.date}") == ["2027-01-22"]
 }
 
 type DaysLater = Int where 0 <= it <= 400
@@ -58,7 +57,7 @@ test "a saved offer can be reopened on any day, and its CSV keeps to what the do
 ) {
   today = january().today.plus_days(later) else panic("that's a date")
   (calendar, lots) = (Calendar { today }, draw_offer(style, seed)[..6])
-  found = assessment.assess(calendar, Outlook(calendar), lots, limit)
+  found = weigh(lots, limit: limit, calendar: calendar)
   rows = csv.rows(as_csv(shipments(found)), ',')[1..]
 
   // Notice that would be up on a weekend runs to the Monday.

@@ -1,5 +1,7 @@
 import ./batch { Batch, Packing, Units }
-import ./fixtures { SmallBatch, SmallCount, empty_plan, glove_stockpile, own, pledge, small_days, tens }
+import ./fixtures {
+  SmallBatch, SmallCount, empty_plan, glove_stockpile, own, pledge, small_days, tens,
+}
 import ./schedule { Pledge }
 import ./storekeeper
 import ./worlds { World, every_day, extras_of, gift_of, gifts_in, glove_world }

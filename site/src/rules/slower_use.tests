@@ -1,22 +1,17 @@
 // Offers to the made-up ministry, weighed with a margin.
 import random { Rng }
-import ./assessment { Assessment }
 import ./batch { Units }
 import ./calendar
 import ./catalog { Store, Supply }
 import ./example
-import ./fixtures { january, lot_of }
+import ./fixtures { deliveries_of, january, lot_of, weigh }
 import ./forecast { Forecast }
-import ./full_offers { Style, draw_offer, weigh }
+import ./full_offers { Style, draw_offer }
 import ./gain { Fate }
 import ./lot { Lot }
 import ./margins { Margin, Margins }
 import ./ministry
 import ./stockpile { Stockpile }
-
-fn weigh_at(margin: Margin, lots: [Lot]) -> Assessment {
-  weigh(lots, limit: 2, margins: Margins { offer: margin })
-}
 
 fn all_but(supply: Supply, own: Margin, offer: Margin) -> Margins {
   var chosen = Margins { offer }
@@ -24,15 +19,9 @@ fn all_but(supply: Supply, own: Margin, offer: Margin) -> Margins {
   chosen
 }
 
-fn deliveries_in(found: Assessment) -> List<Text> {
-  found.plan.schedules
-    .flat_map(it => it.deliveries)
-    .map(it => "{it.cartons} on {january().date(it.day)}")
-}
-
 test "each margin cuts a short-dated lot further, and its fate as offered stays at the forecast" {
   lots = [lot_of(:dressings, 300, "2027-03-15", "2027-07-31")]
-  advice = margins.choices.map(margin => weigh_at(margin, lots).advice[0])
+  advice = margins.choices.map(margin => weigh(lots, margins: Margins { offer: margin }).advice[0])
   expect advice.map(it => it.schedule.cartons()) == [181, 163, 145, 127, 106, 70]
   expect advice.map(it => it.is_cut_by_margin) == [false, true, true, true, true, true]
   expect advice[2].limit == :expires_unused and advice[5].limit == :displaces_stock
@@ -41,36 +30,39 @@ test "each margin cuts a short-dated lot further, and its fate as offered stays 
 
 test "other supplies' margins cut a lot that shares their store" {
   lot = lot_of(:gloves, 700, "2027-04-01", "2028-10-31")
-  expect (weigh_at(0, [lot]).cartons_useful(), weigh_at(20, [lot]).cartons_useful()) == (700, 556)
+  expect (
+    weigh([lot]).cartons_useful(),
+    weigh([lot], margins: Margins { offer: 20 }).cartons_useful(),
+  ) == (700, 556)
 
   chosen = all_but(:gloves, 0, 50)
-  advice = weigh([lot], limit: 2, margins: chosen).advice[0]
+  advice = weigh([lot], margins: chosen).advice[0]
   expect advice.schedule.cartons() == 654 and advice.is_cut_by_margin
   expect advice.limit == :no_room(:main, january().day(lot.arrives))
 
   waiting = Lot { ..lot, timing: :can_wait }
-  expect deliveries_in(weigh([waiting], limit: 1, margins: chosen)) == ["700 on 2027-05-03"]
+  expect deliveries_of(weigh([waiting], limit: 1, margins: chosen)) == ["700 on 2027-05-03"]
 }
 
 test "a margin may only move a lot" {
   lots = [lot_of(:pcr_tests, 180, "2027-03-15", "2028-12-31", timing: :can_wait)]
-  expect deliveries_in(weigh(lots, limit: 1)) == ["180 on 2027-03-15"]
+  expect deliveries_of(weigh(lots, limit: 1)) == ["180 on 2027-03-15"]
 
   found = weigh(lots, limit: 1, margins: all_but(:pcr_tests, 20, 0))
-  expect deliveries_in(found) == ["180 on 2027-05-03"] and found.cartons_if_unmoved() == 163
+  expect deliveries_of(found) == ["180 on 2027-05-03"] and found.cartons_if_unmoved() == 163
   expect not found.advice[0].is_cut_by_margin
 }
 
 test "stock that would expire anyway at slower use doesn't stop a lot" {
   lots = [lot_of(:gloves, 400, "2028-01-01", "2028-12-31")]
-  found = weigh_at(50, lots)
+  found = weigh(lots, margins: Margins { offer: 50 })
   expect gain.count_lost(found.plan.baseline.forecast(:gloves), :own_stock) == 50_000
-  expect (weigh_at(0, lots).cartons_useful(), found.cartons_useful()) == (400, 270)
+  expect (weigh(lots).cartons_useful(), found.cartons_useful()) == (400, 270)
 }
 
 test "the margin isn't blamed for a lot that the forecast's use wouldn't take either" {
   lots = example.lots(january())
-  found = weigh_at(20, lots)
+  found = weigh(lots, margins: Margins { offer: 20 })
   advice = found.advice_on(lots)
   (rapid_tests, dressings) = (advice[1], advice[2])
   expect found.cartons_useful() >= 945
@@ -79,14 +71,17 @@ test "the margin isn't blamed for a lot that the forecast's use wouldn't take ei
 }
 
 test "the margin is blamed if the forecast's use would take a carton on any of a lot's dates" {
-  found = weigh_at(10, [
+  lots = [
     lot_of(:pcr_tests, 180, "2027-08-01", "2028-05-31", timing: :can_wait),
     lot_of(:pcr_tests, 260, "2027-06-01", "2028-01-31", timing: :flexible, id: 2),
-  ])
+  ]
+
+  found = weigh(lots, margins: Margins { offer: 10 })
 
   // The 187 cartons fill the cold room at any use, so only the March delivery could be larger.
-  expect deliveries_in(found)[..2] == ["48 on 2027-03-01", "187 on 2027-06-01"]
-  expect deliveries_in(found).size == 3 and found.advice_for(2)?.is_cut_by_margin == true
+  expect deliveries_of(found)[1] == "48 on 2027-03-01, 187 on 2027-06-01"
+  expect found.advice_for(1)?.schedule.deliveries.size == 1
+  expect found.advice_for(2)?.is_cut_by_margin == true
 }
 
 // Most days have just the slower use, and now and then one has a rush on top of it.
@@ -109,7 +104,7 @@ test "with any mix of margins, an offer wastes and overflows nothing in an uneve
   var rng = random.new(seed), chosen = Margins {}
   percents = Supply.all.map(_ => margins.choices[rng.below(6)])
   for supply in Supply.all { chosen.set_own(supply, percents[Int(supply)]) }
-  sent = weigh(draw_offer(style, seed)[..5], margins: chosen).at_forecast.outcome
+  sent = weigh(draw_offer(style, seed)[..5], limit: 3, margins: chosen).at_forecast.outcome
 
   var played = List<Forecast>()
   for supply in Supply.all {
