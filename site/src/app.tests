@@ -1,7 +1,7 @@
 import test_tabs { css }
 import ./rules/fixtures { lot_of }
 import ./visit {
-  add_lot, fill_in, open_empty_page, open_page, open_with, set_margin, set_own_margin,
+  add_lot, fill_in, instructions, open_empty_page, open_page, open_with, set_margin, set_own_margin,
 }
 
 with test_tabs
@@ -53,7 +53,7 @@ test "an overflow that lasts one day is given by that day" {
   tab = open_with([lot_of(:pcr_tests, 188, "2027-11-01", "2028-12-31")], today: "2027-01-09")
   expect tab.texts(css(".lot .overflow"))
     == ["The cold room would overflow by up to 4 L, on Nov 1, 2027."]
-  expect tab.texts(css(".instruction")) == ["Deliver 187 cartons on Nov 1, 2027."]
+  expect instructions(tab) == ["Deliver 187 cartons on Nov 1, 2027."]
 }
 
 test "every tab and the form fit a phone, and a small laptop" {

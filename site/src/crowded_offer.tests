@@ -1,8 +1,8 @@
 // Offers whose lots want the same shelves, or would meet the same need, at the same time.
-import test_tabs { BrowserTab, css }
+import test_tabs { css }
 import ./rules/fixtures { date, lot_of }
 import ./rules/lot { Lot }
-import ./visit { open_with }
+import ./visit { instructions, open_in_both_orders, open_with }
 
 with test_tabs
 
@@ -15,8 +15,7 @@ fn kits_b() -> Lot {
 }
 
 test "a lot that can wait makes way for one that can't, whichever was entered first" {
-  (a, b) = each((0, 1), (1, 0))
-  tab = open_with(if a < b { [kits_a(), kits_b()] } else { [kits_b(), kits_a()] })
+  (tab, a, b) = open_in_both_orders(kits_a(), kits_b())
   expect tab.texts(css(".headline")) == ["All 250 cartons can be put to use."]
   expect tab.texts(css(".summary dl > div"))
     == ["Useful on your dates 148", "Added by better dates 102", "Better kept back 0"]
@@ -32,7 +31,7 @@ test "a lot makes way for one of another supply" {
   ])
 
   expect tab.texts(css(".headline")) == ["All 774 cartons can be put to use."]
-  expect tab.texts(css(".instruction"))
+  expect instructions(tab)
     == ["Deliver 374 cartons on Feb 16, 2027.", "Deliver 400 cartons on May 3, 2027."]
   expect tab.texts(css(".way-made"))
     == ["This timing lets more of Sterile dressings (374 cartons, expiring Jul 31, 2028) be used."]
@@ -40,7 +39,7 @@ test "a lot makes way for one of another supply" {
 
 test "a lot waits no longer than lets all of it be used" {
   tab = open_with([kits_a(), Lot { ..kits_b(), expires: date("2027-09-30") }], limit: 1)
-  expect tab.texts(css(".instruction"))
+  expect instructions(tab)
     == ["Deliver 71 cartons on Feb 15, 2027.", "Deliver 130 cartons on Apr 1, 2027."]
   expect tab.texts(css(".summary .kept")) == ["Better kept back 49"]
 }
@@ -50,7 +49,7 @@ test "of the dates that gain most, the nearest to the proposed one is taken" {
   gloves = lot_of(:gloves, 600, "2027-02-15", "2028-10-31")
   (cartons, useful) = each((120, 571), (150, 534))
   respirators = lot_of(:respirators, cartons, "2027-02-15", "2028-06-30", timing: :can_wait)
-  expect open_with([gloves, respirators], limit: 1).texts(css(".instruction"))
+  expect instructions(open_with([gloves, respirators], limit: 1))
     == ["Deliver {useful} cartons on Feb 15, 2027.", "Deliver {cartons} cartons on May 3, 2027."]
 }
 
@@ -93,7 +92,7 @@ test "nineteen lots can all make way for the twentieth" {
     [Lot { ..kits_a(), cartons: 50_000 }] + List.filled(19, Lot { ..kits_b(), cartons: 7 }),
     limit: 3,
   )
-  expect tab.texts(css(".instruction"))[0] == "Deliver 148 cartons on Feb 15, 2027."
+  expect instructions(tab)[0] == "Deliver 148 cartons on Feb 15, 2027."
   expect tab.count(css(".way-made")) == 19
 }
 
@@ -106,15 +105,12 @@ fn dressings_b() -> Lot { Lot { ..dressings_a(), code: "B", timing: :fixed } }
 
 // B can't move, so it has the first call. February 1 would do as well for A, but is further off.
 test "a lot comes sooner if another has all the need on its date, whichever was entered first" {
-  (a, b) = each((0, 1), (1, 0))
-  tab = open_with(
-    if a < b { [dressings_a(), dressings_b()] } else { [dressings_b(), dressings_a()] }
-  )
+  (tab, a, b) = open_in_both_orders(dressings_a(), dressings_b())
   expect tab.texts(css(".headline")) == ["All 240 cartons can be put to use."]
   expect tab.texts(css(".summary dl > div"))
     == ["Useful on your dates 120", "Added by better dates 120", "Better kept back 0"]
-  expect tab.texts(css(".instruction"))[a] == "Deliver 120 cartons on Mar 1, 2027."
-  expect tab.texts(css(".instruction"))[b] == "Deliver 120 cartons on Jun 1, 2027."
+  expect instructions(tab)[a] == "Deliver 120 cartons on Mar 1, 2027."
+  expect instructions(tab)[b] == "Deliver 120 cartons on Jun 1, 2027."
   expect tab.count(css(".way-made")) == 0
 }
 
@@ -123,8 +119,7 @@ fn longer_b() -> Lot {
 }
 
 test "a lot makes way for one that expires later, and that only gets the need it leaves" {
-  (a, b) = each((0, 1), (1, 0))
-  tab = open_with(if a < b { [dressings_a(), longer_b()] } else { [longer_b(), dressings_a()] })
+  (tab, a, b) = open_in_both_orders(dressings_a(), longer_b())
   expect tab.texts(css(".headline")) == ["All 320 cartons can be put to use."]
   expect tab.texts(css(".summary dl > div"))
     == ["Useful on your dates 200", "Added by better dates 120", "Better kept back 0"]

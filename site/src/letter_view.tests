@@ -3,7 +3,7 @@ import ./rules/example
 import ./rules/fixtures { january, lot_of }
 import ./rules/lot { Lot }
 import ./visit {
-  add_lot, fill_in, open_empty_page, open_page, open_with, set_margin, set_own_margin,
+  add_lot, copy_offer, fill_in, open_empty_page, open_page, open_with, set_margin, set_own_margin,
 }
 
 with test_tabs
@@ -47,8 +47,7 @@ test "the offer can be signed, copied and downloaded, and a lot number can't run
   tab.reload()
   tab.click("Final offer")
 
-  tab.click("Copy as text")
-  expect tab.copied() == """
+  expect copy_offer(tab) == """
     Offer of emergency supplies, January 8, 2027
 
     Harbor Aid offers the Maravel Ministry of Health 120 cartons, in 1 delivery.
@@ -126,8 +125,7 @@ test "an offer that has every part gives them in one order, on the screen and in
       + ["Not included", kept_back]
       + below
 
-  tab.click("Copy as text")
-  expect tab.copied() == """
+  expect copy_offer(tab) == """
     Offer of emergency supplies, January 9, 2027
 
     {above.join("\n\n")}
@@ -223,14 +221,12 @@ test "the final offer says that it counts the example's lots, until they're remo
   add_lot(tab, "Exam gloves", 300, "2027-03-01", "2028-08-31")
   tab.click("Final offer")
   expect tab.has_text(css(".sheet"), example_note)
-  tab.click("Copy as text")
-  expect (tab.copied() else "").contains(example_note)
+  expect copy_offer(tab).contains(example_note)
   tab.click("Download CSV")
 
   tab.click("Remove the example")
   expect not tab.has_text(css(".sheet"), "example")
-  tab.click("Copy as text")
-  expect not (tab.copied() else "").contains("example")
+  expect not copy_offer(tab).contains("example")
   tab.click("Download CSV")
   expect tab.downloads().map(file => file.name)
     == ["example-donation-offer.csv", "donation-offer.csv"]
@@ -270,8 +266,7 @@ test "whichever of the example's lots are left, all that leaves the page says ho
   expect tab.texts(css(".sheet p")).flat_map(notes_in) == notes
   if tab.is_visible("There's nothing to offer yet") { return }
 
-  tab.click("Copy as text")
-  (above, below) = (tab.copied() else "").cut_text("\nDeliveries\n")
+  (above, below) = copy_offer(tab).cut_text("\nDeliveries\n")
   expect notes_in(above) == notes and below is not none
   tab.click("Download CSV")
   expect tab.downloads()[0].name.starts_with("example-") == not notes.is_empty()
@@ -290,8 +285,7 @@ test "what's not included is worded for the ministry, and the cards still speak 
     "IV saline: 6 cartons. This lot is left out, since its arrival date is over two years away.",
   ]
 
-  tab.click("Copy as text")
-  copied = tab.copied() else ""
+  copied = copy_offer(tab)
   expect lines.all(line => copied.lines().has("- {line}"))
   expect not copied.lower_ascii().contains("you")
 
@@ -316,8 +310,8 @@ test "the final offer states its margin and promises to hold at it, with shortag
     "{promise} That holds at this offer's slower use too.",
   ]
 
-  tab.click("Copy as text")
-  for sentence in sentences { expect (tab.copied() else "").contains(sentence) }
+  copied = copy_offer(tab)
+  for sentence in sentences { expect copied.contains(sentence) }
   tab.click("Download CSV")
   expect tab.downloads()[0].text().lines()[1..]
     == [`2027-03-15,Sterile dressings,,145,400,58000,"Dry, below 35 °C",2027-07-31`]
@@ -330,10 +324,9 @@ test "the final offer states its margin and promises to hold at it, with shortag
   }
 
   set_margin(tab, "None")
-  tab.click("Copy as text")
+  plain = copy_offer(tab)
   expect not tab.screen().lower_ascii().contains("margin") and tab.is_visible(promise)
-  expect (tab.copied() else "").ends_with("{promise}\n\n{terms}")
-    and not (tab.copied() else "").contains("slower")
+  expect plain.ends_with("{promise}\n\n{terms}") and not plain.contains("slower")
 }
 
 test "the final offer gives each margin that differs, even if there's nothing to deliver" {

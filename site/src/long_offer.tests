@@ -3,7 +3,7 @@ import ./rules/example
 import ./rules/fixtures { date, lot_of }
 import ./rules/full_offers
 import ./rules/lot { Lot }
-import ./visit { open_with }
+import ./visit { copy_offer_lines, open_with }
 
 with test_tabs
 
@@ -85,8 +85,7 @@ test "the copied offer and the summary each account for every carton of every lo
   lots[1] = Lot { ..lots[1], arrives: date("2027-01-07"), timing: :can_wait }
   tab = open_with(lots, limit: 3)
   tab.click("Final offer")
-  tab.click("Copy as text")
-  lines = (tab.copied() else "").lines()
+  lines = copy_offer_lines(tab)
 
   var total = 0
   for lot in lots {
@@ -103,7 +102,7 @@ test "the copied offer and the summary each account for every carton of every lo
   expect figures.size == 3 and figures.sum() == offered
 
   rows = tab.count(css("tbody tr"))
-  expect lines[2]
+  expect lines[1]
     == "We offer the Maravel Ministry of Health {total.with_commas()} cartons, in {rows} deliveries."
   expect lines.count(line => line.contains(". Expires ")) == rows
 }

@@ -1,5 +1,5 @@
 import test_tabs { BrowserTab, css, wait }
-import ./visit { add_lot, fill_in, open_empty_page, open_page, set_margin }
+import ./visit { add_lot, fill_in, instructions, open_empty_page, open_page, set_margin }
 
 with test_tabs
 
@@ -76,7 +76,7 @@ test "a lot isn't split if the donor will only make one delivery, and that's rem
   tab.reload()
 
   // The cold room takes 187 cartons at most, which is too few more than 182 to move the date for.
-  expect tab.texts(css(".instruction")).has("Deliver 182 cartons on Mar 15, 2027.")
+  expect instructions(tab).has("Deliver 182 cartons on Mar 15, 2027.")
 }
 
 fn add_fixed_gloves(tab: BrowserTab, arrives: Str) {
@@ -119,7 +119,7 @@ test "a lot that can wait stays in the offer once its date has passed" {
   expect tab.texts(css(".headline")) == ["All 707 cartons can be put to use."]
   expect tab.texts(css(".summary dl > div"))
     == ["Useful on your dates 447", "Added by better dates 260", "Better kept back 0"]
-  expect tab.texts(css(".instruction"))
+  expect instructions(tab)
     == ["Deliver 700 cartons on Apr 1, 2027.", "Deliver 7 cartons on Apr 1, 2027."]
   expect tab.texts(css(".lot .alert"))
     == ["Jan 9, 2027 has passed, so this lot is weighed as if it were proposed for Jan 25, 2027."]
@@ -139,7 +139,7 @@ test "a lot whose date has passed is cut by the margin on its new date, and move
   tab = open_page(today: "2027-01-09")
   expect tab.texts(css(".lot .alert"))
     == ["Jan 11, 2027 has passed, so this lot is weighed as if it were proposed for Jan 26, 2027."]
-  expect tab.texts(css(".instruction")) == ["Deliver 102 cartons on Jan 26, 2027."]
+  expect instructions(tab) == ["Deliver 102 cartons on Jan 26, 2027."]
   expect tab.has_text(css(".lot .reason"), "The margin for slower use holds this lot back")
   expect tab.texts(css(".summary .cost"))
     == ["25 more cartons would be recommended with no margin."]

@@ -1,11 +1,9 @@
 // Lots that can send more if one of their own deliveries has another date.
-import test_tabs { BrowserTab, css }
+import test_tabs { css }
 import ./rules/fixtures { lot_of }
-import ./visit { open_with }
+import ./visit { instructions, open_with }
 
 with test_tabs
-
-fn instructions(tab: BrowserTab) -> List<Text> { tab.texts(css(".instruction")) }
 
 // June 15 is the best single date, but it leaves little for a second delivery.
 test "a lot gives up its best single date if two others take more" {

@@ -5,7 +5,9 @@ import ./rules/catalog { Store, Supply }
 import ./rules/fixtures { january, lot_of }
 import ./rules/lot { Lot }
 import ./rules/ministry
-import ./visit { fill_in, open_empty_page, open_page, open_with }
+import ./visit {
+  copy_offer, copy_offer_lines, fill_in, instructions, open_empty_page, open_page, open_with,
+}
 
 with test_tabs
 
@@ -33,8 +35,7 @@ test "gloves that are changed to PCR kits are warned of everywhere, until they'r
   tab.click("Final offer")
   note = "PCR test kits (expiring Apr 30, 2028) {elsewhere}"
   expect warnings(tab, ".sheet") == [note]
-  tab.click("Copy as text")
-  expect (tab.copied() else "").lines().has(note)
+  expect copy_offer_lines(tab).has(note)
   tab.click("Download CSV")
   expect tab.downloads()[0].text().lines()[1..]
     == [`2027-03-15,PCR test kits,,300,100,30000,"Dry, below 35 °C",2028-04-30`]
@@ -43,9 +44,8 @@ test "gloves that are changed to PCR kits are warned of everywhere, until they'r
   tab.type("Storage", "Cold room: 2 to 8 °C")
   expect warnings(tab, "dialog") == []
   tab.click("Save lot")
-  tab.click("Copy as text")
-  expect tab.texts(css(".instruction")) == ["Deliver 182 cartons on Mar 15, 2027."]
-  expect warnings(tab, "body") == [] and not (tab.copied() else "").contains("ministry keeps")
+  expect instructions(tab) == ["Deliver 182 cartons on Mar 15, 2027."]
+  expect warnings(tab, "body") == [] and not copy_offer(tab).contains("ministry keeps")
 }
 
 test "a new lot is warned of as soon as it's given another store, with the rest still blank" {
@@ -84,7 +84,7 @@ test "a lot is warned of, with both conditions, exactly when its store isn't the
     )
   )
   tab.click("Final offer")
-  tab.click("Copy as text")
+  copied = copy_offer_lines(tab)
   expect tab.count(css("tbody tr")) == 3
 
   own = ministrys_store(supply)
@@ -93,7 +93,7 @@ test "a lot is warned of, with both conditions, exactly when its store isn't the
     both = Store.all.filter(it => it == store or it == own)
     expected: List<List<Store>> = if store == own { [] } else { [both] }
     expect conditions_in(tab.texts(css(".lot:nth-child({at + 1}) p"))) == expected
-    for lines in [tab.texts(css(".sheet p")), (tab.copied() else "").lines().map(it => Text(it))] {
+    for lines in [tab.texts(css(".sheet p")), copied] {
       expect conditions_in(lines.filter(line => line.contains(title))) == expected
     }
 

@@ -1,7 +1,7 @@
 import test_tabs { BrowserTab, css }
 import ./rules/catalog { Supply }
 import ./rules/fixtures { lot_of }
-import ./visit { add_lot, open_page, open_with, set_margin, set_own_margin }
+import ./visit { add_lot, instructions, open_page, open_with, set_margin, set_own_margin }
 
 with test_tabs
 
@@ -51,7 +51,7 @@ test "a margin that only moves a lot costs nothing" {
     limit: 1,
   )
   set_own_margin(tab, "PCR test kits", "20%")
-  expect tab.texts(css(".instruction")) == ["Deliver 180 cartons on May 3, 2027."]
+  expect instructions(tab) == ["Deliver 180 cartons on May 3, 2027."]
   expect figures(tab) == ["163", "17", "0"] and cost_shown(tab) == [no_cost]
 }
 
@@ -77,7 +77,7 @@ test "the cost is what the search finds, even where it misses a gain that takes 
 
   expect tab.texts(css(".headline")) == ["339 of your 370 cartons can be put to use."]
   set_margin(tab, "10%")
-  expect tab.texts(css(".instruction"))
+  expect instructions(tab)
     == ["Deliver 160 cartons on Jul 1, 2027.", "Deliver 164 cartons on Jan 3, 2028."]
   expect cost_shown(tab) == ["15 more cartons would be recommended with no margin."]
 }

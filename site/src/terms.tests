@@ -1,16 +1,11 @@
 // The terms on which the final offer's promise holds.
-import test_tabs { BrowserTab, css, wait }
-import ./visit { fill_in, open_empty_page, open_page, set_margin }
+import test_tabs { css, wait }
+import ./visit { copy_offer_lines, fill_in, instructions, open_empty_page, open_page, set_margin }
 
 with test_tabs
 
 fn terms(month: Str, last_day: Str) -> Text {
   "This promise needs exactly these delivery dates, and rests on the ministry's figures for {month}. The offer must be weighed again if it isn't agreed by {last_day}."
-}
-
-fn copied_lines(tab: BrowserTab) -> List<Text> {
-  tab.click("Copy as text")
-  (tab.copied() else "").lines().filter(line => not line.is_blank()).map(line => Text(line))
 }
 
 test "an offer that only fits by January's figures says so, and is weighed again in February" {
@@ -21,18 +16,18 @@ test "an offer that only fits by January's figures says so, and is weighed again
   first.click("Final offer")
   january = terms("January 2027", "Jan 31, 2027")
   expect first.texts(css(".headline")) == ["All 182 cartons can be put to use."]
-  expect first.is_visible(january) and copied_lines(first).has(january)
+  expect first.is_visible(january) and copy_offer_lines(first).has(january)
   first.close()
   wait(24h)
 
   tab = open_page(today: "2027-01-31")
   tab.click("Final offer")
   february = terms("February 2027", "Feb 28, 2027")
-  expect tab.texts(css(".instruction")) == ["Deliver 140 cartons on Mar 15, 2027."]
-  expect tab.is_visible(february) and copied_lines(tab).has(february)
+  expect instructions(tab) == ["Deliver 140 cartons on Mar 15, 2027."]
+  expect tab.is_visible(february) and copy_offer_lines(tab).has(february)
 
   set_margin(tab, "20%")
-  expect tab.is_visible(february) and copied_lines(tab).has(february)
+  expect tab.is_visible(february) and copy_offer_lines(tab).has(february)
 }
 
 test "the ministry's stock says that its figures start over" {
@@ -59,7 +54,7 @@ test "wherever the promise is made, its terms follow it, whatever the month and 
   for margin in ["10%", "None"] {
     set_margin(tab, margin)
     expect line_after_promise(tab.texts(css(".sheet p"))) == expected
-    expect line_after_promise(copied_lines(tab)) == expected
+    expect line_after_promise(copy_offer_lines(tab)) == expected
   }
 
   tab.set_printing(true)

@@ -1,19 +1,17 @@
 // The order in which the donor types their lots only decides where each is listed.
 import test_tabs { css }
 import ./rules/fixtures { lot_of }
-import ./visit { add_lot, fill_in, open_empty_page, open_with }
+import ./visit { add_lot, fill_in, instructions, open_empty_page, open_in_both_orders, open_with }
 
 with test_tabs
 
 test "two lots that expire together get the same deliveries in either order, on cards that keep it" {
   fixed = lot_of(:pcr_tests, 280, "2027-06-15", "2028-12-31")
   waiting = lot_of(:pcr_tests, 450, "2027-07-15", "2028-12-31", timing: :can_wait)
-  (a, b) = each((0, 1), (1, 0))
-  tab = open_with(if a < b { [fixed, waiting] } else { [waiting, fixed] }, today: "2027-01-09")
+  (tab, a, b) = open_in_both_orders(fixed, waiting, today: "2027-01-09")
   expect tab.texts(css(".headline")) == ["544 of your 730 cartons can be put to use."]
-  expect tab.texts(css(".instruction"))[a] == "Deliver 187 cartons on Jun 15, 2027."
-  expect tab.texts(css(".instruction"))[b]
-    == "Deliver 187 cartons on Jan 3, 2028, then 170 on Jul 3, 2028."
+  expect instructions(tab)[a] == "Deliver 187 cartons on Jun 15, 2027."
+  expect instructions(tab)[b] == "Deliver 187 cartons on Jan 3, 2028, then 170 on Jul 3, 2028."
 }
 
 test "the final offer's rows for one day, and the forecast's first supply, go by the donor's order" {
@@ -35,7 +33,7 @@ test "a new lot that expires sooner gets the first call, in its preview too, but
   tab.type("It can arrive", "Only on that date")
   expect tab.texts(css("dialog .instruction")) == ["Deliver 100 cartons on Jun 1, 2027."]
   tab.click("Save lot")
-  expect tab.texts(css(".instruction"))
+  expect instructions(tab)
     == ["Deliver 60 cartons on Jun 1, 2027.", "Deliver 100 cartons on Jun 1, 2027."]
 
   tab.click("Final offer")

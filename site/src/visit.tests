@@ -1,7 +1,7 @@
 // What the page's tests share.
 import clock { FakeClock }
 import json
-import test_tabs { BrowserTab, open_tab }
+import test_tabs { BrowserTab, css, open_tab }
 import ./rules/donation { Donation }
 import ./rules/fixtures { date }
 import ./rules/lot { Lot }
@@ -29,6 +29,19 @@ pub fn open_with(lots: [Lot], limit: DeliveryLimit = 2, today: Str = "2027-01-08
   tab
 }
 
+// The test runs once with each of these lots typed first. It gets the positions of their cards.
+pub fn open_in_both_orders(
+  one: Lot,
+  other: Lot,
+  today: Str = "2027-01-08",
+) -> (BrowserTab, Int, Int) {
+  if each(true, false) {
+    (open_with([one, other], today: today), 0, 1)
+  } else {
+    (open_with([other, one], today: today), 1, 0)
+  }
+}
+
 // Fills in the form for a lot with the supply's usual packing, and leaves it open.
 pub fn fill_in(tab: BrowserTab, supply: Str, cartons: Int, arrives: Str, expires: Str) {
   tab.click("Add a lot")
@@ -48,4 +61,17 @@ pub fn set_margin(tab: BrowserTab, choice: Str) { tab.type("Allow for slower use
 pub fn set_own_margin(tab: BrowserTab, supply: Str, choice: Str) {
   tab.click("Ministry's stock")
   tab.type("Margin for {supply}", choice)
+}
+
+// The deliveries that each card asks for.
+pub fn instructions(tab: BrowserTab) -> List<Text> { tab.texts(css(".instruction")) }
+
+// The final offer has to be showing.
+pub fn copy_offer(tab: BrowserTab) -> Text {
+  tab.click("Copy as text")
+  tab.copied() else panic("nothing was copied")
+}
+
+pub fn copy_offer_lines(tab: BrowserTab) -> List<Text> {
+  copy_offer(tab).lines().filter(line => not line.is_blank()).map(line => Text(line))
 }

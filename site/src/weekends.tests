@@ -1,11 +1,9 @@
 // Offers for which the page would otherwise pick a Saturday or a Sunday.
-import test_tabs { BrowserTab, css, wait }
+import test_tabs { css, wait }
 import ./rules/fixtures { lot_of }
-import ./visit { add_lot, open_empty_page, open_page, open_with }
+import ./visit { add_lot, copy_offer, instructions, open_empty_page, open_page, open_with }
 
 with test_tabs
-
-fn instructions(tab: BrowserTab) -> List<Text> { tab.texts(css(".instruction")) }
 
 // May 1, 2027 is a Saturday, and is day 120.
 test "the example's gloves come on a Monday, wherever their date is given" {
@@ -19,8 +17,7 @@ test "the example's gloves come on a Monday, wherever their date is given" {
   expect tab.texts(css(".news p")) == ["May 3, 2027: You deliver 600 cartons of exam gloves."]
 
   tab.click("Final offer")
-  tab.click("Copy as text")
-  expect (tab.copied() else "").contains("\n- May 3, 2027: Exam gloves GL-2210, 600 cartons")
+  expect copy_offer(tab).contains("\n- May 3, 2027: Exam gloves GL-2210, 600 cartons")
   tab.click("Download CSV")
   expect tab.downloads()[0].text().contains("\n2027-05-03,Exam gloves,GL-2210,600,")
   tab.set_printing(true)

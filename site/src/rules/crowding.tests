@@ -3,7 +3,6 @@
 import ./batch { Cartons, Day }
 import ./fixtures { SmallDay, empty_plan, small_days }
 import ./periods { Periods }
-import ./plan
 import ./planner { Cut, DeliveryLimit }
 import ./schedule { Pledge, Schedule }
 import ./storekeeper { Item }
