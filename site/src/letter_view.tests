@@ -1,16 +1,21 @@
-import test_tabs { BrowserTab, css }
+import test_tabs { BrowserTab, css, wait }
 import ./rules/example
 import ./rules/fixtures { january, lot_of }
 import ./rules/lot { Lot }
 import ./visit {
-  add_lot, copy_offer, fill_in, open_empty_page, open_page, open_with, set_margin, set_own_margin,
+  add_lot, copy_offer, copy_offer_lines, fill_in, instructions, open_empty_page, open_page,
+  open_with, set_margin, set_own_margin,
 }
 
 with test_tabs
 
 const promise = "By the ministry's made-up forecast, every unit here is used by its expiry date, no store overflows on any day, and none of the ministry's own stock is pushed into waste."
 
-const terms = "This promise needs exactly these delivery dates, and rests on the ministry's figures for January 2027. The offer must be weighed again if it isn't agreed by Jan 31, 2027."
+fn terms_for(month: Str, last_day: Str) -> Text {
+  "This promise needs exactly these delivery dates, and rests on the ministry's figures for {month}. The offer must be weighed again if it isn't agreed by {last_day}."
+}
+
+const terms = terms_for("January 2027", "Jan 31, 2027")
 
 test "the final offer lists each delivery by date, what it adds, and what's kept back" {
   tab = open_page()
@@ -341,4 +346,51 @@ test "the final offer gives each margin that differs, even if there's nothing to
   tab.click("Final offer")
   expect tab.texts(css(".sheet .margins"))
     == [margin_note("none for exam gloves and 50% for every other supply")]
+}
+
+test "an offer that only fits by January's figures says so, and is weighed again in February" {
+  first = open_empty_page(today: "2027-01-31")
+  fill_in(first, "PCR test kits", 182, "2027-03-15", "2028-04-30")
+  first.type("It can arrive", "Only on that date")
+  first.click("Save lot")
+  first.click("Final offer")
+  january = terms_for("January 2027", "Jan 31, 2027")
+  expect first.texts(css(".headline")) == ["All 182 cartons can be put to use."]
+  expect first.is_visible(january) and copy_offer_lines(first).has(january)
+  first.close()
+  wait(24h)
+
+  tab = open_page(today: "2027-01-31")
+  tab.click("Final offer")
+  february = terms_for("February 2027", "Feb 28, 2027")
+  expect instructions(tab) == ["Deliver 140 cartons on Mar 15, 2027."]
+  expect tab.is_visible(february) and copy_offer_lines(tab).has(february)
+
+  set_margin(tab, "20%")
+  expect tab.is_visible(february) and copy_offer_lines(tab).has(february)
+}
+
+fn line_after_promise(lines: [Text]) -> Text? {
+  lines.get(try lines.find_where(line => line.contains("no store overflows")) + 1)
+}
+
+test "wherever the promise is made, its terms follow it, whatever the month and the margin" {
+  set_time_limit(120s)
+  (today, expected) = each(
+    ("2027-01-01", terms_for("January 2027", "Jan 31, 2027")),
+    ("2027-04-30", terms_for("April 2027", "Apr 30, 2027")),
+    ("2027-12-31", terms_for("December 2027", "Dec 31, 2027")),
+    ("2028-02-09", terms_for("February 2028", "Feb 29, 2028")),
+  )
+
+  tab = open_page(today: today)
+  tab.click("Final offer")
+  for margin in ["10%", "None"] {
+    set_margin(tab, margin)
+    expect line_after_promise(tab.texts(css(".sheet p"))) == expected
+    expect line_after_promise(copy_offer_lines(tab)) == expected
+  }
+
+  tab.set_printing(true)
+  expect tab.is_visible(expected)
 }

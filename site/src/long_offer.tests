@@ -1,3 +1,4 @@
+// Offers that have many lots: the limit of twenty, the preview's pause, and the slowest to weigh.
 import test_tabs { BrowserTab, css, wait }
 import ./rules/example
 import ./rules/fixtures { date, lot_of }

@@ -40,3 +40,9 @@ test "each store is listed with its size" {
     "Cold room 1,500 L 2 to 8 °C",
   ]
 }
+
+test "the ministry's stock says that its figures start over" {
+  tab = open_page()
+  tab.click("Ministry's stock")
+  expect tab.has_text(css(".stock"), "The ministry's figures start over each month.")
+}

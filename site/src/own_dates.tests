@@ -1,7 +1,8 @@
-// Lots that can send more if one of their own deliveries has another date.
+// A lot's own dates, as the page shows them: moving it, splitting it, and the limit on splitting.
 import test_tabs { css }
 import ./rules/fixtures { lot_of }
-import ./visit { instructions, open_with }
+import ./rules/lot { Lot }
+import ./visit { instructions, open_page, open_with }
 
 with test_tabs
 
@@ -47,4 +48,42 @@ test "a lot is split in three if the donor allows that, and its later rows say t
     "Nov 1, 2027 moved from Mar 15, 2027",
     "Mar 1, 2028 moved from Mar 15, 2027",
   ]
+}
+
+test "a lot isn't split if the donor will only make one delivery, and that's remembered" {
+  tab = open_page()
+  tab.type("Deliveries for each lot", "Just one")
+  tab.reload()
+
+  // The cold room takes 187 cartons at most, which is too few more than 182 to move the date for.
+  expect instructions(tab).has("Deliver 182 cartons on Mar 15, 2027.")
+}
+
+// The useful cartons, as the page shows them for each choice of deliveries in turn.
+fn totals_for(lots: [Lot]) -> List<Int> {
+  tab = open_with(lots)
+  ["Just one", "Up to two", "Up to three"].map(choice => {
+    tab.type("Deliveries for each lot", choice)
+    tab.texts(css(".headline"))[0].cut(' ').0.to_int() else panic("a count comes first")
+  })
+}
+
+test "allowing a second delivery doesn't lower the total" {
+  totals = totals_for([
+    lot_of(:pcr_tests, 333, "2027-03-23", "2029-01-31"),
+    lot_of(:pcr_tests, 305, "2027-03-24", "2028-04-30", timing: :can_wait),
+  ])
+
+  expect totals[0] >= 367
+  expect totals == totals.sorted()
+}
+
+test "allowing a third delivery doesn't lower the total" {
+  totals = totals_for([
+    lot_of(:pcr_tests, 318, "2027-03-29", "2028-12-31"),
+    lot_of(:pcr_tests, 386, "2027-05-06", "2028-08-31", timing: :can_wait),
+  ])
+
+  expect totals[0] >= 374 and totals[1] >= 428
+  expect totals == totals.sorted()
 }

@@ -1,4 +1,4 @@
-// What the page's tests share.
+// What the page's tests share: opening it, filling in the form, and reading it back.
 import clock { FakeClock }
 import json
 import test_tabs { BrowserTab, css, open_tab }

@@ -1,7 +1,7 @@
 // Offers for which the page would otherwise pick a Saturday or a Sunday.
-import test_tabs { css, wait }
+import test_tabs { css }
 import ./rules/fixtures { lot_of }
-import ./visit { add_lot, copy_offer, instructions, open_empty_page, open_page, open_with }
+import ./visit { copy_offer, instructions, open_page, open_with }
 
 with test_tabs
 
@@ -72,23 +72,6 @@ test "a lot that's brought forward waits for Monday, with the cartons that can s
   expect tab.texts(css(".recommended")) == [
     "Send part Deliver 129 cartons on Jan 25, 2027. One more carton would expire before it was used up.",
   ]
-}
-
-test "a lot whose date has passed is weighed for a weekday, and moved from the typed date" {
-  (days_later, expected) = each((1, "Jan 25"), (2, "Jan 25"), (3, "Jan 25"), (4, "Jan 26"))
-  first = open_empty_page()
-  add_lot(first, "Sterile dressings", 100, "2027-01-08", "2027-12-31")
-  first.close()
-  wait(24h * days_later)
-
-  tab = open_page()
-  expect instructions(tab) == ["Deliver 100 cartons on {expected}, 2027."]
-  expect tab.texts(css(".lot .alert")) == [
-    "Jan 8, 2027 has passed, so this lot is weighed as if it were proposed for {expected}, 2027.",
-  ]
-
-  tab.click("Final offer")
-  expect tab.texts(css("tbody tr > :first-child")) == ["{expected}, 2027 moved from Jan 8, 2027"]
 }
 
 test "the final offer says that its dates avoid weekends, on the screen and in print" {

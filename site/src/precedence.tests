@@ -1,6 +1,8 @@
-// The order in which the donor types their lots only decides where each is listed.
+// Which lot goes first, as the page shows it. The order in which the donor types their lots only
+// decides where each is listed.
 import test_tabs { css }
 import ./rules/fixtures { lot_of }
+import ./rules/lot { Lot, Timing }
 import ./visit { add_lot, fill_in, instructions, open_empty_page, open_in_both_orders, open_with }
 
 with test_tabs
@@ -14,14 +16,43 @@ test "two lots that expire together get the same deliveries in either order, on 
   expect instructions(tab)[b] == "Deliver 187 cartons on Jan 3, 2028, then 170 on Jul 3, 2028."
 }
 
+// The ministry needs 40 cartons of dressings a month, so one of these meets all of that need.
+fn dressings(timing: Timing) -> Lot {
+  lot_of(:dressings, 120, "2027-06-01", "2027-08-31", timing: timing)
+}
+
+// The fixed lot goes first. February 1 would do as well for the other, but is further off.
+test "a lot comes sooner if another has all the need on its date, whichever was entered first" {
+  (tab, a, b) = open_in_both_orders(dressings(:flexible), dressings(:fixed))
+  expect tab.texts(css(".headline")) == ["All 240 cartons can be put to use."]
+  expect tab.texts(css(".summary dl > div"))
+    == ["Useful on your dates 120", "Added by better dates 120", "Better kept back 0"]
+  expect instructions(tab)[a] == "Deliver 120 cartons on Mar 1, 2027."
+  expect instructions(tab)[b] == "Deliver 120 cartons on Jun 1, 2027."
+  expect tab.count(css(".way-made")) == 0
+}
+
+test "of two lots that expire together and want the same need, the one that can't move gets it" {
+  tab = open_with([dressings(:can_wait), dressings(:fixed)])
+  expect tab.texts(css(".recommended")) == [
+    "Keep it back Even one carton would expire before it was used up.",
+    "Send it all Deliver 120 cartons on Jun 1, 2027.",
+  ]
+}
+
 test "the final offer's rows for one day, and the forecast's first supply, go by the donor's order" {
   gloves = lot_of(:gloves, 5, "2027-09-01", "2028-12-31")
   saline = lot_of(:saline, 5, "2027-09-01", "2028-06-30")
-  lots = each([gloves, saline], [saline, gloves])
-  tab = open_with(lots)
-  expect tab.texts(css(".supplies [aria-pressed=true]")) == [lots[0].title()]
+  (tab, at, _) = open_in_both_orders(gloves, saline)
+  titles: List<Text> = if at == 0 {
+    ["Exam gloves", "IV saline"]
+  } else {
+    ["IV saline", "Exam gloves"]
+  }
+
+  expect tab.texts(css(".supplies [aria-pressed=true]")) == [titles[0]]
   tab.click("Final offer")
-  expect tab.texts(css("tbody tr > :nth-child(2)")) == lots.map(lot => lot.title())
+  expect tab.texts(css("tbody tr > :nth-child(2)")) == titles
 }
 
 test "a new lot that expires sooner gets the first call, in its preview too, but is listed second" {

@@ -1,4 +1,4 @@
-// Offers whose lots want the same shelves, or would meet the same need, at the same time.
+// Making way, as the page shows it: a lot moves to free the shelves or the need for another.
 import test_tabs { css }
 import ./rules/fixtures { date, lot_of }
 import ./rules/lot { Lot }
@@ -101,25 +101,12 @@ fn dressings_a() -> Lot {
   Lot { ..lot_of(:dressings, 120, "2027-06-01", "2027-08-31", timing: :flexible), code: "A" }
 }
 
-fn dressings_b() -> Lot { Lot { ..dressings_a(), code: "B", timing: :fixed } }
-
-// B can't move, so it has the first call. February 1 would do as well for A, but is further off.
-test "a lot comes sooner if another has all the need on its date, whichever was entered first" {
-  (tab, a, b) = open_in_both_orders(dressings_a(), dressings_b())
-  expect tab.texts(css(".headline")) == ["All 240 cartons can be put to use."]
-  expect tab.texts(css(".summary dl > div"))
-    == ["Useful on your dates 120", "Added by better dates 120", "Better kept back 0"]
-  expect instructions(tab)[a] == "Deliver 120 cartons on Mar 1, 2027."
-  expect instructions(tab)[b] == "Deliver 120 cartons on Jun 1, 2027."
-  expect tab.count(css(".way-made")) == 0
-}
-
-fn longer_b() -> Lot {
-  Lot { ..dressings_b(), cartons: 200, expires: date("2027-10-31") }
+fn dressings_b() -> Lot {
+  Lot { ..lot_of(:dressings, 200, "2027-06-01", "2027-10-31"), code: "B" }
 }
 
 test "a lot makes way for one that expires later, and that only gets the need it leaves" {
-  (tab, a, b) = open_in_both_orders(dressings_a(), longer_b())
+  (tab, a, b) = open_in_both_orders(dressings_a(), dressings_b())
   expect tab.texts(css(".headline")) == ["All 320 cartons can be put to use."]
   expect tab.texts(css(".summary dl > div"))
     == ["Useful on your dates 200", "Added by better dates 120", "Better kept back 0"]
@@ -129,46 +116,9 @@ test "a lot makes way for one that expires later, and that only gets the need it
 }
 
 test "a lot that could only make way by coming sooner stays, if its donor ruled that out" {
-  tab = open_with([Lot { ..dressings_a(), timing: :can_wait }, longer_b()])
+  tab = open_with([Lot { ..dressings_a(), timing: :can_wait }, dressings_b()])
   expect tab.texts(css(".recommended")) == [
     "Send it all Deliver 120 cartons on Jun 1, 2027.",
     "Send part Deliver 80 cartons on Jun 1, 2027. One more carton would expire before it was used up.",
   ]
-}
-
-test "of two lots that expire together and want the same need, the one that can't move gets it" {
-  tab = open_with([Lot { ..dressings_a(), timing: :can_wait }, dressings_b()])
-  expect tab.texts(css(".recommended")) == [
-    "Keep it back Even one carton would expire before it was used up.",
-    "Send it all Deliver 120 cartons on Jun 1, 2027.",
-  ]
-}
-
-// The useful cartons, as the page shows them for each choice of deliveries in turn.
-fn totals_for(lots: [Lot]) -> List<Int> {
-  tab = open_with(lots)
-  ["Just one", "Up to two", "Up to three"].map(choice => {
-    tab.type("Deliveries for each lot", choice)
-    tab.texts(css(".headline"))[0].cut(' ').0.to_int() else panic("a count comes first")
-  })
-}
-
-test "allowing a second delivery doesn't lower the total" {
-  totals = totals_for([
-    lot_of(:pcr_tests, 333, "2027-03-23", "2029-01-31"),
-    lot_of(:pcr_tests, 305, "2027-03-24", "2028-04-30", timing: :can_wait),
-  ])
-
-  expect totals[0] >= 367
-  expect totals == totals.sorted()
-}
-
-test "allowing a third delivery doesn't lower the total" {
-  totals = totals_for([
-    lot_of(:pcr_tests, 318, "2027-03-29", "2028-12-31"),
-    lot_of(:pcr_tests, 386, "2027-05-06", "2028-08-31", timing: :can_wait),
-  ])
-
-  expect totals[0] >= 374 and totals[1] >= 428
-  expect totals == totals.sorted()
 }

@@ -1,4 +1,4 @@
-// Lots that would be kept somewhere else than the ministry keeps that supply.
+// The warning about a lot that would be kept somewhere else than the ministry keeps that supply.
 import test_tabs { BrowserTab, css }
 import ./rules/batch { Packing }
 import ./rules/catalog { Store, Supply }
