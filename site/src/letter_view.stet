@@ -109,8 +109,8 @@ view Deliveries() {
 view DeliveryDate(shipment: Shipment) {
   <span>
     <b>"{locale.date(shipment.date)} "</b>
-    if shipment.date != shipment.proposed {
-      <small class="moved">"moved from {locale.date(shipment.proposed)}"</small>
+    if shipment.date != shipment.typed {
+      <small class="moved">"moved from {locale.date(shipment.typed)}"</small>
     }
   </span>
 }

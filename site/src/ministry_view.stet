@@ -34,7 +34,7 @@ pub view MinistryView() {
         for store in Store.all {
           <div>
             <dt>{store.label}</dt>
-            <dd>{words.volume(offer.baseline.capacity(store))}</dd>
+            <dd>{words.volume(offer.ministry_forecast.capacity(store))}</dd>
             <dd>{store.condition}</dd>
           </div>
         }
@@ -51,7 +51,7 @@ view NeedTable() {
     data_table.column("shortage", "Units short"),
     data_table.actions_column("Offer", width: 96),
   ]
-  live rows = needs.needs(offer.baseline, offer.calendar)
+  live rows = needs.needs(offer.ministry_forecast, offer.calendar)
   live table =
     data_table.table(@rows, need => need.supply.name, @columns, default_sort: "runs_short")
 
@@ -87,7 +87,7 @@ view StockTable() {
     data_table.column("expires", "Expires"),
     data_table.column("wasted", "Will expire unused"),
   ]
-  live rows = needs.stock_lines(offer.baseline, offer.calendar)
+  live rows = needs.stock_lines(offer.ministry_forecast, offer.calendar)
   live table = data_table.table(@rows, line => "{line.supply.name} {line.expires}", @columns)
 
   <data_table.Table table={@table} label="Stock">

@@ -29,7 +29,9 @@ pub live contact = @saved.value.contact
 
 pub live has_margin = @margins.slow_any_use()
 pub live outlook = outlooks.Outlook(@calendar, @margins)
-pub live baseline = @outlook.forecast
+
+// The stockpile with no donation and no margin.
+pub live ministry_forecast = @outlook.forecast
 
 // This doesn't read the margins, so choosing another takes one search and not two.
 pub live without_margins =

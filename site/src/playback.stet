@@ -36,6 +36,7 @@ live as_offered = match @pace {
   :slower => offer.assessment.as_offered_at_slower_use()
 }
 
+// The stockpile with no donation, at the use that's being shown.
 pub live baseline = @plan.baseline
 
 pub live stockpile = match @scenario {
@@ -44,7 +45,7 @@ pub live stockpile = match @scenario {
   :recommended => @plan.outcome
 }
 
-pub live last_day = offer.baseline.days - 1
+pub live last_day = offer.ministry_forecast.days - 1
 
 // Until the donor picks a day, they're shown the one that most needs their attention.
 live opening_day = space.worst_day(@as_offered) else offer.calendar.day(offer.calendar.today)

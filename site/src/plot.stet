@@ -10,16 +10,15 @@ pub data Band { key ink: Literal, values: List<Int> }
 pub fn percent(part: Int, whole: Int) -> F64 { 100.0 * F64(part) / F64(max(1, whole)) }
 
 // How far across a chart a day begins.
-pub fn across(day: Int) -> F64 { percent(day, offer.baseline.days) }
+pub fn across(day: Int) -> F64 { percent(day, offer.ministry_forecast.days) }
 
 // Pressing or dragging on a plot picks a day.
 pub view Plot(label: Str, children: view(), ...div) {
   var is_dragging = false
 
   fn pick(event: PointerEvent) {
-    playback.go_to(
-      (event.x / event.width * F64(offer.baseline.days)).to_int_clamped(0, playback.last_day)
-    )
+    day = event.x / event.width * F64(offer.ministry_forecast.days)
+    playback.go_to(day.to_int_clamped(0, playback.last_day))
   }
 
   <div
@@ -55,7 +54,7 @@ view Cursor() {
 pub view Bands(bands: List<Band>, top: Int) {
   live shapes = outlines(bands, top)
 
-  <svg viewBox="0 0 {offer.baseline.days} 100" preserveAspectRatio="none">
+  <svg viewBox="0 0 {offer.ministry_forecast.days} 100" preserveAspectRatio="none">
     for ink, outline in @shapes key ink { <path class={ink} d={outline}/> }
   </svg>
 }

@@ -102,15 +102,15 @@ pub table Reader | another_lot: Str {
 
 // Why no more of a lot is asked for. It's none for a lot that's all to be sent.
 pub fn why_cut(advice: Advice, calendar: Calendar, reader: Reader) -> Text? {
-  harm = reason(advice.schedule, try advice.limit, calendar, reader)
+  harm = reason(advice.schedule, try advice.obstacle, calendar, reader)
   if not advice.is_cut_by_margin { return harm }
   "{harm} The margin for slower use holds this lot back: at the ministry's forecast, more of it could be sent."
 }
 
 // What would go wrong with one more carton.
-fn reason(schedule: Schedule, limit: Obstacle, calendar: Calendar, reader: Reader) -> Text {
+fn reason(schedule: Schedule, obstacle: Obstacle, calendar: Calendar, reader: Reader) -> Text {
   subject = if schedule.deliveries.is_empty() { "Even one carton" } else { "One more carton" }
-  outcome: Text = match limit {
+  outcome: Text = match obstacle {
     :expires_unused => "would expire before it was used up"
     :outlasts_forecast => "wouldn't be used up in the two years that the ministry plans for"
     :displaces_stock => "would push the ministry's own stock into waste"

@@ -17,7 +17,7 @@ import ./track { Track }
 // What's found for one lot.
 // - `fate` and `overflow` are what would happen if every lot came whole, on its proposed date.
 //   They're at the ministry's forecast, and the rest is at slower use.
-// - `schedule` is what's recommended, and `limit` is why that isn't more.
+// - `schedule` is what's recommended, and `obstacle` is why that isn't more.
 // - `is_cut_by_margin` says that the forecast's use would take more.
 // - `cartons_if_unmoved` is what could be taken if no lot's date were changed.
 // - `makes_way_for` has the ids of the lots that it was moved for.
@@ -26,7 +26,7 @@ pub data Advice {
   fate: Fate,
   overflow: Overflow?,
   schedule: Schedule,
-  limit: Obstacle?,
+  obstacle: Obstacle?,
   is_cut_by_margin: Bool,
   cartons_if_unmoved: Cartons,
   makes_way_for: List<Int>,
@@ -51,7 +51,7 @@ pub type Assessment {
   // No lot could send one more carton on its days, and each that's cut has a reason.
   claim planner.is_full(@plan)
   claim every advice in @advice {
-    (advice.limit is none) == (cartons_in(advice.schedule.deliveries) == advice.lot.cartons)
+    (advice.obstacle is none) == (cartons_in(advice.schedule.deliveries) == advice.lot.cartons)
   }
   // The margin is blamed exactly when the forecast's use would take that carton.
   claim every at, advice in @advice {
@@ -135,7 +135,7 @@ pub fn assess(
     fate: fates[at],
     overflow: worst_overflow(pledges[at], outlook.forecast, as_offered),
     schedule: plan.schedules[at],
-    limit: planner.limit_of(plan, at),
+    obstacle: planner.obstacle_to_more(plan, at),
     is_cut_by_margin: planner.would_take_more(at_forecast, at),
     cartons_if_unmoved: unmoved.schedules[at].cartons(),
     makes_way_for: planner.helped_by(moves, at, plan.schedules[at])

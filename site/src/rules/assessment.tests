@@ -9,14 +9,14 @@ import ./fixtures { date, deliveries_of, january, lot_of, rival_lots, weigh }
 test "a short-dated lot is cut to the whole cartons that can be used in time" {
   advice = weigh([lot_of(:dressings, 300, "2027-03-15", "2027-07-31")]).advice[0]
   expect advice.fate == Fate { gained: 72_775, expired: 47_225 }
-  expect advice.schedule.cartons() == 181 and advice.limit == :expires_unused
+  expect advice.schedule.cartons() == 181 and advice.obstacle == :expires_unused
 }
 
 // The ministry has 80,000 kits that expire by the end of September, and needs 74,400 until then.
 test "kits that would all be used are still no gain while the ministry has too many" {
   advice = weigh([lot_of(:rapid_tests, 20, "2027-06-01", "2027-08-31")]).advice[0]
   expect advice.fate == Fate { displacing: 10_000 }
-  expect advice.schedule.cartons() == 0 and advice.limit == :displaces_stock
+  expect advice.schedule.cartons() == 0 and advice.obstacle == :displaces_stock
 }
 
 test "two lots of one supply share its need, whichever was entered first" {
@@ -247,7 +247,7 @@ test "the example tells the same five stories in any month" {
   expect gloves.overflow is not none and gloves.schedule.cartons() == 600
   expect gloves.schedule.deliveries.size == 1 and gloves.cartons_if_unmoved < 600
   expect rapid_tests.fate.displacing > 0 and rapid_tests.schedule.cartons() == 0
-  expect dressings.limit == :expires_unused and dressings.schedule.cartons() > 0
+  expect dressings.obstacle == :expires_unused and dressings.schedule.cartons() > 0
   expect pcr_tests.schedule.deliveries.size == 2
   expect respirators.cartons_if_unmoved == 40
 }

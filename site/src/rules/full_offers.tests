@@ -109,7 +109,7 @@ pub fn weigh_with_margin(lots: [Lot], margin: Margin) -> Assessment {
 test "the slowest offers have lots that are cut, split and moved for others" {
   style = each(Style.all)
   advice = weigh(slowest_offer(style), limit: 3).advice
-  expect advice.size == 20 and advice.any(it => it.limit is not none)
+  expect advice.size == 20 and advice.any(it => it.obstacle is not none)
   expect advice.any(it => it.schedule.deliveries.size == 3)
   if style is :one_store | :short_dated { expect advice.any(it => not it.makes_way_for.is_empty()) }
 }

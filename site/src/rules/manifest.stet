@@ -9,10 +9,12 @@ import ./lot { Lot }
 import ./plan { Plan }
 import ./schedule { Schedule, cartons_in }
 
+// One row of the final offer. `typed` is the arrival date that the donor entered for its lot, even
+// if that has passed.
 pub data Shipment {
   lot_id: Int,
   date: Date,
-  proposed: Date,
+  typed: Date,
   supply: Supply,
   code: Text,
   cartons: Int,
@@ -46,7 +48,7 @@ pub fn shipments(assessment: Assessment) -> List<Shipment> {
 
   // No row is on a Saturday or a Sunday, unless that's the very date that the donor typed.
   claim every shipment in result {
-    shipment.date.weekday() <= 5 or shipment.date == shipment.proposed
+    shipment.date.weekday() <= 5 or shipment.date == shipment.typed
   }
 
   // The rows add up to the page's total, and their units to the fall in each supply's shortage at
@@ -66,7 +68,7 @@ pub fn shipments(assessment: Assessment) -> List<Shipment> {
     invariant found.map(shipment => shipment.in_days(calendar)) == done.flat_map(listed)
     invariant every shipment in found { shipment.date <= shipment.expires }
     invariant every shipment in found {
-      shipment.date.weekday() <= 5 or shipment.date == shipment.proposed
+      shipment.date.weekday() <= 5 or shipment.date == shipment.typed
     }
 
     invariant found.sum(shipment => shipment.cartons)
@@ -106,7 +108,7 @@ spec fn units_of(shipments: [Shipment], supply: Supply) -> Int {
 }
 
 spec fn Shipment.is_from(self, lot: Lot, today: Date) -> Bool {
-  (@lot_id, @supply, @proposed, @expires) == (lot.id, lot.supply, lot.arrives, lot.expires)
+  (@lot_id, @supply, @typed, @expires) == (lot.id, lot.supply, lot.arrives, lot.expires)
     and @code == lot.code
     and @storage == lot.packing.store.condition
     and @pack_size == lot.packing.pack_size
@@ -126,7 +128,7 @@ fn shipments_of(advice: Advice, calendar: Calendar) -> List<Shipment> {
   claim every shipment in result { shipment.is_from(advice.lot, calendar.today) }
   claim every shipment in result { shipment.date <= shipment.expires }
   claim every shipment in result {
-    shipment.date.weekday() <= 5 or shipment.date == shipment.proposed
+    shipment.date.weekday() <= 5 or shipment.date == shipment.typed
   }
 
   claim result.sum(shipment => shipment.cartons) == cartons_in(advice.schedule.deliveries)
@@ -136,7 +138,7 @@ fn shipments_of(advice: Advice, calendar: Calendar) -> List<Shipment> {
   advice.schedule.deliveries.map(delivery => Shipment {
     lot_id: lot.id,
     date: calendar.date(delivery.day),
-    proposed: lot.arrives,
+    typed: lot.arrives,
     supply: lot.supply,
     code: lot.code,
     cartons: delivery.cartons,

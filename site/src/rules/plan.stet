@@ -11,7 +11,8 @@ import ./stockpile { Stockpile }
 
 part plan_proofs
 
-// `baseline` is the stockpile with no donation, and `outcome` is the same with these deliveries.
+// `baseline` is the stockpile with no donation, at whichever use the plan is for. `outcome` is the
+// same with these deliveries.
 pub type Plan {
   pub readonly baseline: Stockpile,
   pub readonly schedules: List<Schedule>,

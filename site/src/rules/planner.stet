@@ -31,10 +31,10 @@ pub data Found { plan: Plan, moves: List<Move> = [] }
 // Returns the most cartons that could be added to a schedule on this day, for the pledge at `at`.
 // If some cartons are refused then so are any more, which is why a binary search works.
 pub fn most_cartons(plan: Plan, at: Size, schedule: Schedule, day: Day) -> Cartons {
-  proved require is_for(plan, at, schedule) and schedule.can_add(day, 0)
+  proved require is_for(plan, at, schedule) and schedule.donor_can_add(day, 0)
   claim result <= schedule.cartons_left()
   claim every cartons: Cartons {
-    if cartons > 0 and schedule.can_add(day, cartons) {
+    if cartons > 0 and schedule.donor_can_add(day, cartons) {
       plan.accepts(at, schedule.with_more(day, cartons)) == (cartons <= result)
     }
   }
@@ -55,7 +55,7 @@ pub fn most_cartons(plan: Plan, at: Size, schedule: Schedule, day: Day) -> Carto
   }
 
   prove every cartons: Cartons {
-    if cartons > 0 and schedule.can_add(day, cartons) {
+    if cartons > 0 and schedule.donor_can_add(day, cartons) {
       plan.accepts(at, schedule.with_more(day, cartons)) == (cartons <= accepted)
     }
   } by {
@@ -369,7 +369,7 @@ pub fn helped_by(moves: [Move], mover: Size, schedule: Schedule) -> List<Size> {
 }
 
 // Why one more carton of this lot can't go with its last delivery. It's none if all are taken.
-pub fn limit_of(plan: Plan, at: Size) -> Obstacle? {
+pub fn obstacle_to_more(plan: Plan, at: Size) -> Obstacle? {
   proved require at < plan.schedules.size
   claim if is_full(plan) { (result is none) == (plan.schedules[at].cartons_left() == 0) }
 
@@ -384,7 +384,7 @@ pub fn would_take_more(plan: Plan, at: Size) -> Bool {
   claim result == takes_one_more(plan.baseline, plan.schedules, at)
 
   schedule = plan.schedules[at]
-  days_of(schedule).any(day => can_add(plan, at, schedule, day, 1))
+  days_of(schedule).any(day => ministry_can_take(plan, at, schedule, day, 1))
 }
 
 // The lots that expire first get the first call on the need and the space. Like every tie between
@@ -415,8 +415,8 @@ fn days_of(schedule: Schedule) -> List<Day> {
   schedule.deliveries.map(delivery => delivery.day)
 }
 
-fn can_add(plan: Plan, at: Size, schedule: Schedule, day: Day, cartons: Int) -> Bool {
-  proved require is_for(plan, at, schedule) and schedule.can_add(day, 0) and cartons > 0
+fn ministry_can_take(plan: Plan, at: Size, schedule: Schedule, day: Day, cartons: Int) -> Bool {
+  proved require is_for(plan, at, schedule) and schedule.donor_can_add(day, 0) and cartons > 0
 
   cartons <= schedule.cartons_left() and plan.obstacle(at, schedule.plus(day, cartons)) is none
 }
@@ -454,7 +454,7 @@ fn topped_up(plan: Plan, at: Size, days: [Day]) -> Schedule {
       not takes_one_on(plan.baseline, plan.schedules.with_item_at(at, schedule), at, other)
     }
 
-    if can_add(plan, at, schedule, day, 1) {
+    if ministry_can_take(plan, at, schedule, day, 1) {
       cartons = most_cartons(plan, at, schedule, day)
       prove schedule != current or takes_one_on(plan.baseline, plan.schedules, at, day)
       proof tops_up(plan, at, schedule, day, cartons)
@@ -534,7 +534,7 @@ fn best_change(plan: Plan, at: Size, days: [Day]) -> Schedule? {
 // Tries each of these days in place of each of the lot's own. In a tie, the first of them stands.
 fn with_best_day(plan: Plan, at: Size, days: [Day]) -> Schedule? {
   proved require at < plan.schedules.size
-  proved require every day in days { plan.schedules[at].can_add(day, 0) }
+  proved require every day in days { plan.schedules[at].donor_can_add(day, 0) }
   claim if result is some(better) { is_better_dated(plan, at, better, days) }
 
   current = plan.schedules[at]
@@ -616,7 +616,7 @@ spec fn is_tried(pledge: Pledge, days: [Day], day: Int) -> Bool {
 // Adds the best delivery that's left, again and again, until the limit or until none is worth it.
 fn extend(plan: Plan, at: Size, start: Schedule, days: [Day], limit: DeliveryLimit) -> Schedule {
   proved require is_for(plan, at, start)
-  proved require every day in days { start.can_add(day, 0) }
+  proved require every day in days { start.donor_can_add(day, 0) }
   claim result.deliveries.size <= max(limit, start.deliveries.size)
   claim result == start or plan.accepts(at, result)
   claim every day: Day {
@@ -635,7 +635,7 @@ fn extend(plan: Plan, at: Size, start: Schedule, days: [Day], limit: DeliveryLim
 
 fn with_best_delivery(plan: Plan, at: Size, schedule: Schedule, days: [Day]) -> Schedule? {
   proved require is_for(plan, at, schedule)
-  proved require every day in days { schedule.can_add(day, 0) }
+  proved require every day in days { schedule.donor_can_add(day, 0) }
   claim if result is some(longer) {
     plan.accepts(at, longer)
       and longer.pledge == schedule.pledge
@@ -648,7 +648,7 @@ fn with_best_delivery(plan: Plan, at: Size, schedule: Schedule, days: [Day]) -> 
 
   var best: Schedule? = none, needed = worth_a_change(schedule) - schedule.cartons()
   for day in days {
-    if not can_add(plan, at, schedule, day, needed) { continue }
+    if not ministry_can_take(plan, at, schedule, day, needed) { continue }
     cartons = most_cartons(plan, at, schedule, day)
     (best, needed) = (schedule.plus(day, cartons), cartons + 1)
   }
@@ -780,7 +780,7 @@ fn might_reach(plan: Plan, at: Size, cartons: Int) -> Bool {
   schedule = plan.schedules[at]
   days = days_of(schedule)
   share = (cartons - schedule.cartons()).ceil_div(days.size)
-  days.any(day => can_add(plan, at, schedule, day, share))
+  days.any(day => ministry_can_take(plan, at, schedule, day, share))
 }
 
 // The most that a lot can be topped up on the days that it has. Each gets a turn at going first,

@@ -18,7 +18,7 @@ fn deliveries(plan: Plan, at: Size = 0) -> List<(Day, Cartons)> {
 
 test "a lot that's all useful keeps its day" {
   plan = planned([own(2, 0, 7)], 9, [pledge(4, 1, 7, 7)], limit: 3)
-  expect deliveries(plan) == [(1, 4)] and limit_of(plan, 0) is none
+  expect deliveries(plan) == [(1, 4)] and obstacle_to_more(plan, 0) is none
 }
 
 test "a lot that doesn't fit yet waits for the first day that it does" {
@@ -27,12 +27,12 @@ test "a lot that doesn't fit yet waits for the first day that it does" {
 
 test "a lot whose day is fixed is cut down instead" {
   plan = planned([own(4, 0, 7)], 5, [pledge(4, 0, 0, 7)], limit: 3)
-  expect deliveries(plan) == [(0, 1)] and limit_of(plan, 0) == :no_room(:main, 0)
+  expect deliveries(plan) == [(0, 1)] and obstacle_to_more(plan, 0) == :no_room(:main, 0)
 }
 
 test "a short-dated lot comes sooner if the donor can manage that" {
   plan = planned([], 9, [Pledge { ..pledge(9, 3, 7, 4), earliest: 1 }])
-  expect deliveries(plan) == [(1, 4)] and limit_of(plan, 0) == :expires_unused
+  expect deliveries(plan) == [(1, 4)] and obstacle_to_more(plan, 0) == :expires_unused
 }
 
 test "a lot that's too big for the store is split, into no more deliveries than the donor allows" {
@@ -47,7 +47,7 @@ test "one later delivery is better than two" {
 
 test "nothing is taken of a lot that would only displace older stock" {
   plan = planned([own(6, 0, 5)], 9, [pledge(2, 0, 7, 4)], limit: 3)
-  expect deliveries(plan) == [] and limit_of(plan, 0) == :displaces_stock
+  expect deliveries(plan) == [] and obstacle_to_more(plan, 0) == :displaces_stock
 }
 
 test "two lots aren't both counted against the same need, and the sooner to expire goes first" {
@@ -133,7 +133,7 @@ test "the storekeeper accepts every plan, and wouldn't accept one more carton in
   for at, schedule in plan.schedules {
     expect schedule.cartons() >= unmoved.schedules[at].cartons()
     expect schedule.deliveries.size <= limit
-    expect (limit_of(plan, at) is none) == (schedule.cartons_left() == 0)
+    expect (obstacle_to_more(plan, at) is none) == (schedule.cartons_left() == 0)
     if schedule.cartons_left() == 0 { continue }
     expect not extras_of(schedule).any(extra => world.accepts(gifts + [extra]))
   }

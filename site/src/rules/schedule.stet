@@ -5,8 +5,8 @@ import ./queue
 
 part schedule_proofs
 
-// One lot as it's offered. The donor proposes to deliver it on the day `proposed`, and could on any
-// day from `earliest` through `latest`.
+// One lot as it's weighed. `proposed` is the day that the donor typed, or the soonest that they
+// could make if that has passed. They could deliver on any day from `earliest` through `latest`.
 pub data Pledge {
   lot: Int,
   supply: Supply,
@@ -71,7 +71,7 @@ pub fn Schedule.cartons(self) -> Cartons { @deliveries.sum(delivery => Int(deliv
 
 pub fn Schedule.cartons_left(self) -> Cartons { @pledge.cartons - @cartons() }
 
-pub spec fn Schedule.can_add(self, day: Int, cartons: Int) -> Bool {
+pub spec fn Schedule.donor_can_add(self, day: Int, cartons: Int) -> Bool {
   @pledge.earliest <= day <= @pledge.latest
     and 0 <= cartons <= @pledge.cartons - cartons_in(@deliveries)
 }
@@ -82,9 +82,9 @@ pub spec fn Schedule.with_more(self, day: Day, cartons: Int) -> Schedule {
 
   claim result.pledge == @pledge
   claim if cartons == 0 { result == self }
-  claim if @can_add(day, cartons) { result.is_more(self, day, cartons) }
+  claim if @donor_can_add(day, cartons) { result.is_more(self, day, cartons) }
 
-  if cartons == 0 or not @can_add(day, cartons) { return self }
+  if cartons == 0 or not @donor_can_add(day, cartons) { return self }
   at = @deliveries.find_where(delivery => delivery.day >= day) else @deliveries.size
   if at < @deliveries.size and @deliveries[at].day == day {
     joined = Delivery { day, cartons: Cartons(@deliveries[at].cartons + cartons) }

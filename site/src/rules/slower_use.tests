@@ -24,7 +24,7 @@ test "each margin cuts a short-dated lot further, and its fate as offered stays 
   advice = margins.choices.map(margin => weigh(lots, margins: Margins { offer: margin }).advice[0])
   expect advice.map(it => it.schedule.cartons()) == [181, 163, 145, 127, 106, 70]
   expect advice.map(it => it.is_cut_by_margin) == [false, true, true, true, true, true]
-  expect advice[2].limit == :expires_unused and advice[5].limit == :displaces_stock
+  expect advice[2].obstacle == :expires_unused and advice[5].obstacle == :displaces_stock
   expect advice.all(it => it.fate == Fate { gained: 72_775, expired: 47_225 })
 }
 
@@ -38,7 +38,7 @@ test "other supplies' margins cut a lot that shares their store" {
   chosen = all_but(:gloves, 0, 50)
   advice = weigh([lot], margins: chosen).advice[0]
   expect advice.schedule.cartons() == 654 and advice.is_cut_by_margin
-  expect advice.limit == :no_room(:main, january().day(lot.arrives))
+  expect advice.obstacle == :no_room(:main, january().day(lot.arrives))
 
   waiting = Lot { ..lot, timing: :can_wait }
   expect deliveries_of(weigh([waiting], limit: 1, margins: chosen)) == ["700 on 2027-05-03"]
