@@ -37,7 +37,8 @@ pub fn Calendar.weekday_from(self, day: Day) -> Day {
   claim day <= result <= day + 2 and not @is_weekend(result)
   claim every skipped in day..result { @is_weekend(skipped) }
 
-  weekday = @date(day).weekday()
+  // Going by `date` could panic, and precedence.stet's proof needs a rank for every lot.
+  weekday = (@today.with_day(1).weekday() - 1 + day).floor_mod(7) + 1
   if weekday <= friday { day } else { day + 8 - weekday }
 }
 

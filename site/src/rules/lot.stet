@@ -76,14 +76,14 @@ pub spec fn Lot.is_pledged_as(self, pledge: Pledge, calendar: Calendar) -> Bool 
 }
 
 // The first weekday that leaves the donor their notice.
-pub fn soonest_day(calendar: Calendar) -> Day {
+fn soonest_day(calendar: Calendar) -> Day {
   calendar.weekday_from(calendar.day(calendar.today) + notice_days)
 }
 
 // A lot whose date has passed counts as proposed for the soonest day, if it can move.
-pub fn Lot.proposed_day(self, soonest: Day, calendar: Calendar) -> Day {
+pub fn Lot.proposed_day(self, calendar: Calendar) -> Day {
   (now, typed) = (calendar.day(calendar.today), calendar.day(@arrives))
-  if typed >= now or @timing == :fixed { typed } else { soonest }
+  if typed >= now or @timing == :fixed { typed } else { soonest_day(calendar) }
 }
 
 // Returns none if the lot can only come in the past, after it expires or after the forecast.
@@ -101,8 +101,8 @@ pub fn Lot.pledge(self, calendar: Calendar) -> Pledge? {
       and (@timing == :fixed or pledge.latest == calendar.days() - 1)
   }
 
-  (now, soonest, last) = (calendar.day(calendar.today), soonest_day(calendar), calendar.days() - 1)
-  proposed = @proposed_day(soonest, calendar)
+  (now, last) = (calendar.day(calendar.today), calendar.days() - 1)
+  proposed = @proposed_day(calendar)
   expires = calendar.day(@expires)
   if proposed < now or proposed > min(last, expires) { return none }
 
@@ -113,7 +113,7 @@ pub fn Lot.pledge(self, calendar: Calendar) -> Pledge? {
     cartons: @cartons,
     expires,
     proposed,
-    earliest: if @timing == :flexible { min(proposed, soonest) } else { proposed },
+    earliest: if @timing == :flexible { min(proposed, soonest_day(calendar)) } else { proposed },
     latest: if @timing == :fixed { proposed } else { last },
   }
 }

@@ -1,6 +1,8 @@
 // Searches for a good plan. It only proposes: Plan decides, so a slip here could make a
 // recommendation smaller than it might be, but never unsafe. It's run on whatever offer is saved,
 // so it mustn't panic or go on for ever.
+//
+// Every step takes the lots in the plan's own order, which precedence.stet has decided.
 must only panic explicitly
 
 import ./batch { Cartons, Day }
@@ -71,6 +73,7 @@ pub fn most_cartons(plan: Plan, at: Size, schedule: Schedule, day: Day) -> Carto
 
 // Where every search starts: as much of each lot as can come on its proposed day.
 pub fn on_proposed_days(baseline: Stockpile, pledges: [Pledge]) -> Plan {
+  require baseline.forecasts.all(forecast => forecast.gifts.is_empty())
   claim result.baseline == baseline and result.pledges() == pledges
   claim every schedule in result.schedules {
     schedule.deliveries.size <= 1 and schedule.keeps_its_day()
@@ -88,9 +91,8 @@ pub fn fill(edit plan: Plan) {
   claim is_full(plan) and only_gains(old plan, plan)
   claim keeps_to_days(old plan, plan, [])
 
-  order = by_expiry(plan)
-  for done, at in order {
-    invariant every it in order[..done] { not takes_one_more(plan.baseline, plan.schedules, it) }
+  for at in 0..plan.schedules.size {
+    invariant every it in 0..at { not takes_one_more(plan.baseline, plan.schedules, it) }
 
     fuller = topped_up(plan, at, days_of(plan.schedules[at]))
     proof stay_full(plan, at, fuller)
@@ -200,7 +202,7 @@ pub fn improve_days(edit plan: Plan, days: [Day], limit: DeliveryLimit) {
     invariant keeps_to_days(old plan, plan, days)
 
     var has_changed = false
-    for at in by_expiry(plan) {
+    for at in 0..plan.schedules.size {
       if better_schedule(plan, at, days, limit) is some(better) {
         adopt(edit plan, at, better)
         has_changed = true
@@ -221,7 +223,7 @@ pub fn change_days(edit plan: Plan, days: [Day]) {
   claim keeps_to_days(old plan, plan, days)
   claim terminates
 
-  for at in by_expiry(plan) {
+  for at in 0..plan.schedules.size {
     invariant keeps_to_days(old plan, plan, days)
 
     if best_change(plan, at, days) is some(better) { adopt(edit plan, at, better) }
@@ -246,7 +248,7 @@ pub fn make_way(edit plan: Plan, days: [Day], kind: Cut) -> List<Move> {
 
     spec kept_before = kept_back(plan)
     moves_before = moves.size
-    for at in by_expiry(plan) {
+    for at in 0..plan.schedules.size {
       invariant moves.size >= moves_before
         and kept_back(plan) <= kept_before - (moves.size - moves_before)
       invariant keeps_to_days(old plan, plan, days)
@@ -385,17 +387,6 @@ pub fn would_take_more(plan: Plan, at: Size) -> Bool {
 
   schedule = plan.schedules[at]
   days_of(schedule).any(day => ministry_can_take(plan, at, schedule, day, 1))
-}
-
-// The lots that expire first get the first call on the need and the space. Like every tie between
-// lots, one here goes by their order in the plan.
-fn by_expiry(plan: Plan) -> List<Size> {
-  claim every at in result { at < plan.schedules.size }
-  claim every at in 0..plan.schedules.size { result.has(at) }
-
-  List
-    .filled_by(plan.schedules.size, at => Size(at))
-    .sorted_by(at => plan.schedules[at].pledge.expires)
 }
 
 spec fn is_judged_on(schedule: Schedule, day: Int) -> Bool {

@@ -50,9 +50,13 @@ test "nothing is taken of a lot that would only displace older stock" {
   expect deliveries(plan) == [] and obstacle_to_more(plan, 0) == :displaces_stock
 }
 
-test "two lots aren't both counted against the same need, and the sooner to expire goes first" {
-  plan = planned([], 99, [pledge(8, 0, 0, 7, lot: 1), pledge(3, 0, 0, 3, lot: 2)])
-  expect deliveries(plan, at: 0) == [(0, 5)] and deliveries(plan, at: 1) == [(0, 3)]
+test "two lots aren't both counted against the same need, and the first in the plan goes first" {
+  (short_dated, long_dated) = (pledge(3, 0, 0, 3, lot: 1), pledge(8, 0, 0, 7, lot: 2))
+  plan = planned([], 99, [short_dated, long_dated])
+  expect deliveries(plan, at: 0) == [(0, 3)] and deliveries(plan, at: 1) == [(0, 5)]
+
+  swapped = planned([], 99, [long_dated, short_dated])
+  expect deliveries(swapped, at: 0) == [(0, 8)] and deliveries(swapped, at: 1) == []
 }
 
 test "a lot isn't moved for a trifle" {

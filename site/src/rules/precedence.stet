@@ -1,9 +1,10 @@
-// Which lot gets the first call on the need and the space. The search settles each of its ties by
-// this order, so the one in which the lots were typed can't matter.
+// Which lot gets the first call on the need and the space. Nothing else decides that: the search
+// takes the lots in this order, and settles each of its ties by it. So the order in which they were
+// typed can't matter.
 import time { Date }
 import ./batch { Day }
 import ./calendar { Calendar }
-import ./lot { Lot, soonest_day }
+import ./lot { Lot }
 
 part precedence_proofs
 
@@ -24,11 +25,11 @@ data Rank {
 
 Rank is Ordered
 
-fn rank(lot: Lot, soonest: Day, calendar: Calendar) -> Rank {
+fn rank(lot: Lot, calendar: Calendar) -> Rank {
   Rank {
     expires: lot.expires,
     can_move: lot.timing != :fixed,
-    proposed: lot.proposed_day(soonest, calendar),
+    proposed: lot.proposed_day(calendar),
     timing: Int(lot.timing),
     supply: Int(lot.supply),
     minus_cartons: -Int(lot.cartons),
@@ -42,10 +43,9 @@ fn rank(lot: Lot, soonest: Day, calendar: Calendar) -> Rank {
 pub fn in_order(lots: [Lot], calendar: Calendar) -> List<Lot> {
   claim is_permutation(result, lots)
   claim every at in 1..result.size { not goes_before(result[at], result[at - 1], calendar) }
-  claim is_ranked(result, soonest_day(calendar), calendar)
+  claim is_ranked(result, calendar)
 
-  soonest = soonest_day(calendar)
-  lots.sorted_by(lot => rank(lot, soonest, calendar))
+  lots.sorted_by(lot => rank(lot, calendar))
 }
 
 // The lot that expires first does, then one that can't move, and then the one that's proposed

@@ -13,34 +13,29 @@ pub proof fn same_order_however_typed(one: [Lot], other: [Lot], calendar: Calend
 
   if in_order(one, calendar) returns first {
     if in_order(other, calendar) returns second {
-      soonest = soonest_day(calendar)
       permutation_map(first, one, details)
       permutation_map(second, other, details)
       prove is_permutation(first.map(details), second.map(details))
-      details_are_ranked(first, soonest, calendar)
-      details_are_ranked(second, soonest, calendar)
-      has_one_order(first.map(details), second.map(details), soonest, calendar)
+      details_are_ranked(first, calendar)
+      details_are_ranked(second, calendar)
+      has_one_order(first.map(details), second.map(details), calendar)
     }
   }
 }
 
-spec fn is_ranked(lots: [Lot], soonest: Day, calendar: Calendar) -> Bool {
-  every at in 1..lots.size {
-    rank(lots[at - 1], soonest, calendar) <= rank(lots[at], soonest, calendar)
-  }
+spec fn is_ranked(lots: [Lot], calendar: Calendar) -> Bool {
+  every at in 1..lots.size { rank(lots[at - 1], calendar) <= rank(lots[at], calendar) }
 }
 
-proof fn details_are_ranked(lots: [Lot], soonest: Day, calendar: Calendar) {
-  require is_ranked(lots, soonest, calendar)
-  claim is_ranked(lots.map(details), soonest, calendar)
+proof fn details_are_ranked(lots: [Lot], calendar: Calendar) {
+  require is_ranked(lots, calendar)
+  claim is_ranked(lots.map(details), calendar)
 }
 
-proof fn has_one_order(a: [Lot], b: [Lot], soonest: Day, calendar: Calendar) {
-  require is_permutation(a, b)
-    and is_ranked(a, soonest, calendar)
-    and is_ranked(b, soonest, calendar)
+proof fn has_one_order(a: [Lot], b: [Lot], calendar: Calendar) {
+  require is_permutation(a, b) and is_ranked(a, calendar) and is_ranked(b, calendar)
   require every lot in b { lot == details(lot) }
   claim a == b
 
-  permutation_sorted(a, b, (x, y) => rank(x, soonest, calendar) < rank(y, soonest, calendar))
+  permutation_sorted(a, b, (x, y) => rank(x, calendar) < rank(y, calendar))
 }
