@@ -86,10 +86,8 @@ pub fn on_proposed_days(baseline: Stockpile, pledges: [Pledge]) -> Plan {
 
 // Takes as much more of each lot as it can, without asking for any new day.
 pub fn fill(edit plan: Plan) {
-  claim plan.baseline == old plan.baseline and plan.pledges() == (old plan).pledges()
-  claim no_lot_loses(old plan, plan) and keeps_to_limit(old plan, plan, 1)
+  claim is_step(old plan, plan, [], no_splitting)
   claim is_full(plan) and only_gains(old plan, plan)
-  claim keeps_to_days(old plan, plan, [])
 
   for at in 0..plan.schedules.size {
     invariant every it in 0..at { not takes_one_more(plan.baseline, plan.schedules, it) }
@@ -141,7 +139,7 @@ fn search(from: Found, days: [Day], limit: DeliveryLimit) -> Found {
   // Each step can open a way for another, so they take turns until none adds a carton.
   var plan = copy from.plan, moves = copy from.moves
   loop {
-    invariant keeps_to_days(from.plan, plan, days)
+    invariant is_step(from.plan, plan, days, limit)
     decreases kept_back(plan)
 
     go_back(edit plan)
@@ -161,10 +159,8 @@ fn search(from: Found, days: [Day], limit: DeliveryLimit) -> Found {
 // A later move can make an earlier one needless. So a lot goes back to its proposed day if all that
 // it's getting could now come then.
 fn go_back(edit plan: Plan) {
-  claim plan.baseline == old plan.baseline and plan.pledges() == (old plan).pledges()
-  claim no_lot_loses(old plan, plan) and keeps_to_limit(old plan, plan, 1)
+  claim is_step(old plan, plan, [], no_splitting)
   claim is_settled(plan) and kept_back(plan) == kept_back(old plan)
-  claim keeps_to_days(old plan, plan, [])
   claim terminates
 
   while first_to_go_back(plan) is some(at) {
@@ -192,14 +188,12 @@ fn first_to_go_back(plan: Plan) -> Size? {
 
 // Moves or splits a lot's delivery wherever that lets more of it be used.
 pub fn improve_days(edit plan: Plan, days: [Day], limit: DeliveryLimit) {
-  claim plan.baseline == old plan.baseline and plan.pledges() == (old plan).pledges()
-  claim no_lot_loses(old plan, plan) and keeps_to_limit(old plan, plan, limit)
+  claim is_step(old plan, plan, days, limit)
   claim is_full(plan) and only_gains(old plan, plan)
-  claim keeps_to_days(old plan, plan, days)
   claim terminates
 
   for _ in 0..rounds {
-    invariant keeps_to_days(old plan, plan, days)
+    invariant is_step(old plan, plan, days, limit)
 
     var has_changed = false
     for at in 0..plan.schedules.size {
@@ -217,14 +211,12 @@ pub fn improve_days(edit plan: Plan, days: [Day], limit: DeliveryLimit) {
 
 // Gives one of a lot's deliveries another day, wherever that lets about 5% more of it be used.
 pub fn change_days(edit plan: Plan, days: [Day]) {
-  claim plan.baseline == old plan.baseline and plan.pledges() == (old plan).pledges()
-  claim no_lot_loses(old plan, plan) and keeps_to_limit(old plan, plan, 1)
+  claim is_step(old plan, plan, days, no_splitting)
   claim is_full(plan) and only_gains(old plan, plan)
-  claim keeps_to_days(old plan, plan, days)
   claim terminates
 
   for at in 0..plan.schedules.size {
-    invariant keeps_to_days(old plan, plan, days)
+    invariant is_step(old plan, plan, days, no_splitting)
 
     if best_change(plan, at, days) is some(better) { adopt(edit plan, at, better) }
   }
@@ -235,15 +227,14 @@ pub fn change_days(edit plan: Plan, days: [Day]) {
 // Moves whole deliveries out of the way of the lots that have this kind of cut, until no move is
 // worth making. That has to come, since each move adds cartons.
 pub fn make_way(edit plan: Plan, days: [Day], kind: Cut) -> List<Move> {
-  claim plan.baseline == old plan.baseline and plan.pledges() == (old plan).pledges()
-  claim no_lot_loses(old plan, plan) and keeps_to_limit(old plan, plan, 1)
+  claim is_step(old plan, plan, days, no_splitting)
   claim if is_full(old plan) { is_full(plan) }
-  claim only_gains(old plan, plan) and keeps_to_days(old plan, plan, days)
+  claim only_gains(old plan, plan)
   claim terminates
 
   var moves = List<Move>()
   loop {
-    invariant keeps_to_days(old plan, plan, days)
+    invariant is_step(old plan, plan, days, no_splitting)
     decreases kept_back(plan)
 
     spec kept_before = kept_back(plan)
@@ -251,10 +242,10 @@ pub fn make_way(edit plan: Plan, days: [Day], kind: Cut) -> List<Move> {
     for at in 0..plan.schedules.size {
       invariant moves.size >= moves_before
         and kept_back(plan) <= kept_before - (moves.size - moves_before)
-      invariant keeps_to_days(old plan, plan, days)
+      invariant is_step(old plan, plan, days, no_splitting)
 
       while best_move(plan, at, days, kind) is some((move, moved)) {
-        invariant keeps_to_days(old plan, plan, days)
+        invariant is_step(old plan, plan, days, no_splitting)
         decreases kept_back(plan)
 
         carry_out(edit plan, move, moved)
@@ -285,15 +276,22 @@ spec fn only_gains(before: Plan, after: Plan) -> Bool {
   after.schedules == before.schedules or kept_back(after) < kept_back(before)
 }
 
-// What every search promises of the plan that it ends with.
-pub spec fn improves(before: Plan, after: Plan, days: [Day], limit: Int) -> Bool {
+// What every step of the search promises. It's a plan for the same ministry and the same lots, in
+// which no lot has fewer cartons, more deliveries than the limit, or a day that wasn't to be tried.
+pub spec fn is_step(before: Plan, after: Plan, days: [Day], limit: Int) -> Bool {
   after.baseline == before.baseline
     and after.pledges() == before.pledges()
     and no_lot_loses(before, after)
     and keeps_to_limit(before, after, limit)
     and keeps_to_days(before, after, days)
-    and is_full(after)
-    and is_settled(after)
+}
+
+// The limit for a step that gives no lot another delivery, unless it had none.
+pub const no_splitting = 1
+
+// What a whole search promises of the plan that it ends with.
+pub spec fn improves(before: Plan, after: Plan, days: [Day], limit: Int) -> Bool {
+  is_step(before, after, days, limit) and is_full(after) and is_settled(after)
 }
 
 pub spec fn no_lot_loses(before: Plan, after: Plan) -> Bool {
@@ -796,8 +794,7 @@ fn fullest(plan: Plan, at: Size) -> Schedule {
 // The lot that a move is for gets the first call on what it frees, and the others get the rest.
 fn carry_out(edit plan: Plan, move: Move, moved: Schedule) {
   proved require helps(plan, move, moved)
-  claim plan.baseline == old plan.baseline and plan.pledges() == (old plan).pledges()
-  claim no_lot_loses(old plan, plan) and keeps_to_limit(old plan, plan, 1)
+  claim is_step(old plan, plan, days_of(moved), no_splitting)
   claim is_full(plan) and kept_back(plan) < kept_back(old plan)
   claim every at, schedule in plan.schedules {
     only_adds_tried_days(
