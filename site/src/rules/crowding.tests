@@ -186,7 +186,7 @@ test "a delivery's new day is the one that gains most, and in a tie the nearest"
 
     before = copy plan.schedules[0]
     choices = new_days(world, gifts_in(plan), before)
-    planner.change_days(edit plan, tried_days)
+    planner.redate_deliveries(edit plan, tried_days)
     after = plan.schedules[0]
     most = max(before.cartons(), choices.map(it => it.1).max() else 0)
     expect after.cartons() == most

@@ -13,7 +13,9 @@ import ./stockpile { Stockpile }
 
 part planner_proofs
 
-// Moving one lot can make room for another, so they're gone through more than once.
+// A lot that moves can leave room for one that has already had its turn. The search does come round
+// again, but only after filling and making way, which may have spent that room. So the lots get a
+// second turn first. Without it, some offers would get other deliveries.
 const rounds = 2
 
 // How many deliveries the donor is willing to make of one lot.
@@ -144,14 +146,14 @@ fn search(from: Found, days: [Day], limit: DeliveryLimit) -> Found {
 
     go_back(edit plan)
     before = copy plan.schedules
-    improve_days(edit plan, days, limit)
+    move_or_split_lots(edit plan, days, limit)
     moves += make_way(edit plan, days, :for_room)
 
     // A move for waste can use up need that a better date would have made more of, so it waits.
     if plan.schedules == before { moves += make_way(edit plan, days, :for_waste) }
 
     // This step is the slowest, and by going last it can only add to what the others find.
-    if plan.schedules == before { change_days(edit plan, days) }
+    if plan.schedules == before { redate_deliveries(edit plan, days) }
     if plan.schedules == before { return Found { plan, moves } }
   }
 }
@@ -187,7 +189,7 @@ fn first_to_go_back(plan: Plan) -> Size? {
 }
 
 // Moves or splits a lot's delivery wherever that lets more of it be used.
-pub fn improve_days(edit plan: Plan, days: [Day], limit: DeliveryLimit) {
+pub fn move_or_split_lots(edit plan: Plan, days: [Day], limit: DeliveryLimit) {
   claim is_step(old plan, plan, days, limit)
   claim is_full(plan) and only_gains(old plan, plan)
   claim terminates
@@ -197,7 +199,7 @@ pub fn improve_days(edit plan: Plan, days: [Day], limit: DeliveryLimit) {
 
     var has_changed = false
     for at in 0..plan.schedules.size {
-      if better_schedule(plan, at, days, limit) is some(better) {
+      if better_schedule(plan, at, days, :move_or_split(limit)) is some(better) {
         adopt(edit plan, at, better)
         has_changed = true
       }
@@ -210,7 +212,7 @@ pub fn improve_days(edit plan: Plan, days: [Day], limit: DeliveryLimit) {
 }
 
 // Gives one of a lot's deliveries another day, wherever that lets about 5% more of it be used.
-pub fn change_days(edit plan: Plan, days: [Day]) {
+pub fn redate_deliveries(edit plan: Plan, days: [Day]) {
   claim is_step(old plan, plan, days, no_splitting)
   claim is_full(plan) and only_gains(old plan, plan)
   claim terminates
@@ -218,7 +220,9 @@ pub fn change_days(edit plan: Plan, days: [Day]) {
   for at in 0..plan.schedules.size {
     invariant is_step(old plan, plan, days, no_splitting)
 
-    if best_change(plan, at, days) is some(better) { adopt(edit plan, at, better) }
+    // `move_or_split_lots` has tried every day for a lot that has just one.
+    if plan.schedules[at].deliveries.size < 2 { continue }
+    if better_schedule(plan, at, days, :redate_one) is some(better) { adopt(edit plan, at, better) }
   }
 
   fill(edit plan)
@@ -462,14 +466,15 @@ spec fn is_top_up(schedule: Schedule, fuller: Schedule) -> Bool {
     and (fuller == schedule or cartons_in(fuller.deliveries) > cartons_in(schedule.deliveries))
 }
 
-// Tries both adding deliveries to the ones that the lot has, and starting it afresh.
-fn better_schedule(plan: Plan, at: Size, days: [Day], limit: DeliveryLimit) -> Schedule? {
+// The two ways to look for better days for one lot.
+type Change = move_or_split(limit: DeliveryLimit) | redate_one
+
+// The lot's schedule after this kind of change, if one is worth making. It's looked for on the
+// condensed plan, and turned back into days.
+fn better_schedule(plan: Plan, at: Size, days: [Day], change: Change) -> Schedule? {
   proved require at < plan.schedules.size
   claim if result is some(better) {
-    plan.accepts(at, better)
-      and cartons_in(better.deliveries) > cartons_in(plan.schedules[at].deliveries)
-      and better.deliveries.size <= max(limit, plan.schedules[at].deliveries.size)
-      and only_adds_tried_days(plan.schedules[at], better, days)
+    sends_more(plan, at, better, change) and only_adds_tried_days(plan.schedules[at], better, days)
   }
 
   current = plan.schedules[at]
@@ -480,57 +485,63 @@ fn better_schedule(plan: Plan, at: Size, days: [Day], limit: DeliveryLimit) -> S
   start = condensed.schedules[at]
   proof periods.same_cartons(start, current)
   choices = days_to_try(current, days).map(day => periods.number(day))
-  extended = extend(condensed, at, start, choices, limit)
-  afresh = extend(condensed, at, Schedule.empty(start.pledge), choices, limit)
+  best = try match change {
+    :move_or_split(limit) => moved_or_split(condensed, at, choices, limit)
+    :redate_one => with_one_redated(condensed, at, choices)
+  }
+
+  better = periods.expand_schedule(best, current.pledge)
+  proof periods.same_verdict(condensed, plan, at, best, better)
+  proof same_days(periods, start, current, best, better, choices, days)
+  better
+}
+
+// Whether the plan would take more of a lot this way, in no more deliveries than the change allows.
+spec fn sends_more(plan: Plan, at: Size, better: Schedule, change: Change) -> Bool {
+  plan.accepts(at, better)
+    and cartons_in(better.deliveries) > cartons_in(plan.schedules[at].deliveries)
+    and better.deliveries.size <= match change {
+      :move_or_split(limit) => max(limit, plan.schedules[at].deliveries.size)
+      :redate_one => plan.schedules[at].deliveries.size
+    }
+}
+
+// Whether `after` is only delivered on the days of `before`, or on some of these.
+spec fn only_adds(before: Schedule, after: Schedule, days: [Day]) -> Bool {
+  every day: Day {
+    if after.delivers_on(day) { before.delivers_on(day) or days.has(day) }
+  }
+}
+
+// Tries both adding deliveries to the ones that the lot has, and starting it afresh.
+fn moved_or_split(plan: Plan, at: Size, days: [Day], limit: DeliveryLimit) -> Schedule? {
+  proved require at < plan.schedules.size
+  proved require every day in days { plan.schedules[at].donor_can_add(day, 0) }
+  claim if result is some(better) {
+    sends_more(plan, at, better, :move_or_split(limit))
+      and only_adds(plan.schedules[at], better, days)
+  }
+
+  current = plan.schedules[at]
+  extended = extend(plan, at, current, days, limit)
+  afresh = extend(plan, at, Schedule.empty(current.pledge), days, limit)
   is_simpler =
     afresh.cartons() >= extended.cartons() and afresh.deliveries.size < extended.deliveries.size
   best = if is_simpler or afresh.cartons() >= worth_a_change(extended) { afresh } else { extended }
-  if best.cartons() <= start.cartons() { return none }
-
-  better = periods.expand_schedule(best, current.pledge)
-  proof periods.same_verdict(condensed, plan, at, best, better)
-  proof same_days(periods, start, current, best, better, choices, days)
-  better
-}
-
-// The lot's schedule after the change of one day that gains most, if any is worth it.
-fn best_change(plan: Plan, at: Size, days: [Day]) -> Schedule? {
-  proved require at < plan.schedules.size
-  claim if result is some(better) {
-    plan.accepts(at, better)
-      and cartons_in(better.deliveries) > cartons_in(plan.schedules[at].deliveries)
-      and better.deliveries.size <= plan.schedules[at].deliveries.size
-      and only_adds_tried_days(plan.schedules[at], better, days)
-  }
-
-  // better_schedule tries every day for a lot that has just one.
-  current = plan.schedules[at]
-  if current.cartons_left() == 0 or current.deliveries.size < 2 { return none }
-
-  periods = Periods(plan, days)
-  condensed = periods.condense(plan)
-  start = condensed.schedules[at]
-  proof periods.same_cartons(start, current)
-  choices = days_to_try(current, days).map(day => periods.number(day))
-  best = try with_best_day(condensed, at, choices)
-
-  better = periods.expand_schedule(best, current.pledge)
-  proof periods.same_verdict(condensed, plan, at, best, better)
-  proof same_days(periods, start, current, best, better, choices, days)
-  better
+  if best.cartons() > current.cartons() { best } else { none }
 }
 
 // Tries each of these days in place of each of the lot's own. In a tie, the first of them stands.
-fn with_best_day(plan: Plan, at: Size, days: [Day]) -> Schedule? {
+fn with_one_redated(plan: Plan, at: Size, days: [Day]) -> Schedule? {
   proved require at < plan.schedules.size
   proved require every day in days { plan.schedules[at].donor_can_add(day, 0) }
-  claim if result is some(better) { is_better_dated(plan, at, better, days) }
+  claim if result is some(better) { is_redated(plan, at, better, days) }
 
   current = plan.schedules[at]
   var best: Schedule? = none, needed = worth_a_change(current)
   for to in days {
     invariant needed > cartons_in(current.deliveries)
-    invariant if best is some(found) { is_better_dated(plan, at, found, days) }
+    invariant if best is some(found) { is_redated(plan, at, found, days) }
 
     for delivery in current.deliveries {
       invariant needed > cartons_in(current.deliveries)
@@ -544,14 +555,8 @@ fn with_best_day(plan: Plan, at: Size, days: [Day]) -> Schedule? {
   best
 }
 
-// Whether a lot could send more in no more deliveries, on its own days or some of these.
-spec fn is_better_dated(plan: Plan, at: Size, better: Schedule, days: [Day]) -> Bool {
-  plan.accepts(at, better)
-    and cartons_in(better.deliveries) > cartons_in(plan.schedules[at].deliveries)
-    and better.deliveries.size <= plan.schedules[at].deliveries.size
-    and every day: Day {
-      if better.delivers_on(day) { plan.schedules[at].delivers_on(day) or days.has(day) }
-    }
+spec fn is_redated(plan: Plan, at: Size, better: Schedule, days: [Day]) -> Bool {
+  sends_more(plan, at, better, :redate_one) and only_adds(plan.schedules[at], better, days)
 }
 
 // Empties a schedule, and fills its days again from the earliest on. It's none unless that comes to
@@ -562,9 +567,7 @@ fn filled_afresh(plan: Plan, at: Size, dated: Schedule, needed: Int) -> Schedule
     plan.accepts(at, filled)
       and cartons_in(filled.deliveries) >= needed
       and filled.deliveries.size <= dated.deliveries.size
-      and every day: Day {
-        if filled.delivers_on(day) { dated.delivers_on(day) }
-      }
+      and only_adds(dated, filled, [])
   }
 
   if needed > dated.pledge.cartons { return none }
@@ -608,21 +611,21 @@ fn extend(plan: Plan, at: Size, start: Schedule, days: [Day], limit: DeliveryLim
   proved require every day in days { start.donor_can_add(day, 0) }
   claim result.deliveries.size <= max(limit, start.deliveries.size)
   claim result == start or plan.accepts(at, result)
-  claim every day: Day {
-    if result.delivers_on(day) { start.delivers_on(day) or days.has(day) }
-  }
+  claim only_adds(start, result, days)
 
   var schedule = copy start
   while schedule.deliveries.size < limit and schedule.cartons_left() > 0 {
     decreases schedule.pledge.cartons - cartons_in(schedule.deliveries)
 
-    schedule = with_best_delivery(plan, at, schedule, days) else break
+    schedule = with_one_more_delivery(plan, at, schedule, days) else break
   }
 
   schedule
 }
 
-fn with_best_delivery(plan: Plan, at: Size, schedule: Schedule, days: [Day]) -> Schedule? {
+// Adds cartons on whichever of these days takes most, if that's worth it. In a tie, the first
+// stands.
+fn with_one_more_delivery(plan: Plan, at: Size, schedule: Schedule, days: [Day]) -> Schedule? {
   proved require is_for(plan, at, schedule)
   proved require every day in days { schedule.donor_can_add(day, 0) }
   claim if result is some(longer) {
@@ -630,9 +633,7 @@ fn with_best_delivery(plan: Plan, at: Size, schedule: Schedule, days: [Day]) -> 
       and longer.pledge == schedule.pledge
       and cartons_in(longer.deliveries) > cartons_in(schedule.deliveries)
       and longer.deliveries.size <= schedule.deliveries.size + 1
-      and every day: Day {
-        if longer.delivers_on(day) { schedule.delivers_on(day) or days.has(day) }
-      }
+      and only_adds(schedule, longer, days)
   }
 
   var best: Schedule? = none, needed = worth_a_change(schedule) - schedule.cartons()

@@ -62,14 +62,14 @@ test "two lots aren't both counted against the same need, and the first in the p
 test "a lot isn't moved for a trifle" {
   stockpile = glove_stockpile([own(1, 0, 0)], [10, 1000], 100)
   var plan = on_proposed_days(stockpile, [pledge(200, 0, 1, 1)])
-  improve_days(edit plan, [1], 2)
+  move_or_split_lots(edit plan, [1], 2)
   expect deliveries(plan) == [(0, 99)]
 }
 
 test "a lot that has to move anyway goes on its best day, and not on one that's nearly as good" {
   stockpile = glove_stockpile([own(100, 0, 0), own(1, 1, 1)], [0, 0, 1000], 100)
   var plan = on_proposed_days(stockpile, [pledge(200, 0, 2, 2)])
-  improve_days(edit plan, [1, 2], 1)
+  move_or_split_lots(edit plan, [1, 2], 1)
   expect deliveries(plan) == [(2, 100)]
 }
 
@@ -80,13 +80,20 @@ test "one of two deliveries only gets a new day for about 5% more, or for all th
   lot = pledge(offered, 0, 2, 2)
   var plan = empty_plan(stockpile, [lot])
   plan.adopt(0, Schedule.empty(lot).plus(0, 100 - in_the_way).plus(2, 100))
-  change_days(edit plan, [1, 2])
+  redate_deliveries(edit plan, [1, 2])
   expect deliveries(plan) == [(first_day, if first_day == 0 { 92 } else { 100 }), (2, 100)]
 }
 
 test "a lot gets the room that another leaves when it moves" {
   pledges = [pledge(2, 0, 1, 2, lot: 1), pledge(4, 1, 7, 7, lot: 2)]
   plan = planned([own(5, 0, 0), own(2, 1, 1)], 5, pledges)
+  expect deliveries(plan, at: 0) == [(1, 1)] and deliveries(plan, at: 1) == [(2, 4)]
+}
+
+test "a lot gets a second turn at that room before the step is over" {
+  stockpile = glove_stockpile([own(5, 0, 0), own(2, 1, 1)], [10; 8], 5)
+  var plan = on_proposed_days(stockpile, [pledge(2, 0, 1, 2, lot: 1), pledge(4, 1, 7, 7, lot: 2)])
+  move_or_split_lots(edit plan, every_day, 1)
   expect deliveries(plan, at: 0) == [(1, 1)] and deliveries(plan, at: 1) == [(2, 4)]
 }
 
@@ -169,7 +176,7 @@ test "a single lot gets the most cartons that any one day allows" (
 ) {
   world = glove_world(stock, needs, spare_liters, [(lot, true)])
   var plan = world.unmoved_plan()
-  improve_days(edit plan, every_day, 1)
+  move_or_split_lots(edit plan, every_day, 1)
 
   var most = 0
   for day in every_day {

@@ -148,10 +148,7 @@ proof fn same_days(
   require periods.schedule_stands_for(start, current) and periods.schedule_stands_for(best, better)
   require better.pledge == current.pledge
   require every period in choices { is_tried(current.pledge, days, periods.first_day(period)) }
-  require every period: Day {
-    if best.delivers_on(period) { start.delivers_on(period) or choices.has(period) }
-  }
-
+  require only_adds(start, best, choices)
   claim only_adds_tried_days(current, better, days)
 
   prove every at, delivery in better.deliveries {

@@ -37,7 +37,7 @@ pub fn World.unmoved_plan(self) -> Plan { planner.on_proposed_days(@stockpile(),
 
 pub fn World.plan_before_making_way(self, limit: DeliveryLimit) -> Plan {
   var plan = @unmoved_plan()
-  planner.improve_days(edit plan, tried_days, limit)
+  planner.move_or_split_lots(edit plan, tried_days, limit)
   plan
 }
 
