@@ -6,7 +6,6 @@ import ./catalog { Store, Supply }
 import ./fixtures { date, lot_of, weigh }
 import ./lot { Lot, Timing }
 import ./margins { Margins }
-import ./planner { DeliveryLimit }
 import ./schedule { Delivery, Pledge, Schedule }
 
 fn pick<T: Copy>(edit rng: Rng, choices: [T]) -> T { choices[rng.below(choices.size)] }
@@ -64,7 +63,7 @@ fn card(found: Assessment, advice: Advice) -> (Advice, List<Delivery>, List<Lot>
 
 test "the same lots get the same advice, in whatever order they're typed" (
   seed: u64,
-  limit: DeliveryLimit,
+  limit: schedule.DeliveryLimit,
   has_margin: Bool,
 ) {
   var rng = random.new(seed)

@@ -4,7 +4,7 @@ import ./batch { Cartons }
 import ./calendar { Calendar }
 import ./lot { Lot }
 import ./plan { Plan }
-import ./planner
+import ./search/planner
 import ./stockpile { Stockpile }
 
 // A month that has no weekday left has no date, and no cartons.

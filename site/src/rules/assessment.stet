@@ -8,9 +8,9 @@ import ./lot { Lot }
 import ./offered
 import ./outlook { Outlook }
 import ./plan { Obstacle, Plan }
-import ./planner { DeliveryLimit, Found }
 import ./precedence
 import ./schedule { Pledge, Schedule, cartons_in }
+import ./search/planner { Found }
 import ./stockpile { Overflow, Stockpile }
 import ./track { Track }
 
@@ -99,7 +99,7 @@ pub fn assess(
   calendar: Calendar,
   outlook: Outlook,
   lots: [Lot],
-  limit: DeliveryLimit,
+  limit: schedule.DeliveryLimit,
 ) -> Assessment {
   // The plan is for this ministry, and for just these lots.
   claim result.calendar == calendar and result.plan.baseline == outlook.slower
@@ -286,8 +286,8 @@ pub proof fn more_deliveries_lose_nothing(
   calendar: Calendar,
   outlook: Outlook,
   lots: [Lot],
-  fewer: DeliveryLimit,
-  more: DeliveryLimit,
+  fewer: schedule.DeliveryLimit,
+  more: schedule.DeliveryLimit,
 ) {
   require fewer <= more
   claim if assess(calendar, outlook, lots, fewer) returns few {

@@ -188,7 +188,7 @@ fn plans_after_a_move(plan: Plan, mover: Size) -> List<Plan> {
 // This tries every move on the daily plan, with none of the search's shortcuts.
 test "no move would let about 5% more of a cut lot be used on one of its dates" (
   seed: u64,
-  limit: DeliveryLimit,
+  limit: schedule.DeliveryLimit,
 ) {
   plan = weigh(rival_lots(seed), limit: limit).plan
   for mover in 0..plan.schedules.size {
@@ -216,7 +216,7 @@ fn most_on(plan: Plan, at: Size, days: [Day]) -> Cartons {
 // This too is on the daily plan, with none of the search's shortcuts.
 test "no new date for one of a cut lot's own deliveries would send about 5% more of it" (
   seed: u64,
-  limit: DeliveryLimit,
+  limit: schedule.DeliveryLimit,
 ) {
   // Lots that are twice as large are more often split.
   lots = rival_lots(seed)[..each(1, 2, 4)].map(lot => Lot { ..lot, cartons: 2 * lot.cartons })

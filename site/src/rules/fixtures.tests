@@ -11,7 +11,6 @@ import ./margins { Margins }
 import ./ministry
 import ./outlook { Outlook }
 import ./plan { Plan }
-import ./planner { DeliveryLimit }
 import ./schedule { Pledge }
 import ./stockpile { Stockpile }
 
@@ -115,7 +114,7 @@ pub fn lot_of(
 // The defaults are a new offer's.
 pub fn weigh(
   lots: [Lot],
-  limit: DeliveryLimit = 2,
+  limit: schedule.DeliveryLimit = 2,
   margins: Margins = Margins {},
   calendar: Calendar = january(),
 ) -> Assessment {

@@ -1,6 +1,5 @@
 import ./fixtures { january, lot_of, weigh }
 import ./full_offers { Style, draw_offer }
-import ./planner { DeliveryLimit }
 
 fn read_back(lots: [Lot]) -> List<List<Text>> {
   csv.rows(as_csv(shipments(weigh(lots, limit: 3))), ',').map(row => row.map(csv.unescape_formula))
@@ -53,7 +52,7 @@ test "a saved offer can be reopened on any day, and its CSV keeps to what the do
   style: Style,
   seed: u64,
   later: DaysLater,
-  limit: DeliveryLimit,
+  limit: schedule.DeliveryLimit,
 ) {
   today = january().today.plus_days(later) else panic("that's a date")
   (calendar, lots) = (Calendar { today }, draw_offer(style, seed)[..6])

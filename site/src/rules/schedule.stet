@@ -20,6 +20,9 @@ pub data Pledge {
 
 pub data Delivery { day: Day, cartons: Cartons } where cartons > 0
 
+// How many deliveries the donor is willing to make of one lot.
+pub type DeliveryLimit = Int where 1 <= it <= 3
+
 pub fn Pledge.batch(self, day: Day, cartons: Cartons) -> Batch {
   Batch { source: :lot(@lot), packing: @packing, cartons, arrives: day, expires: @expires }
 }

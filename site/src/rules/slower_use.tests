@@ -1,17 +1,20 @@
-// Offers to the made-up ministry, weighed with a margin.
+// Offers that are weighed with a margin for slower use, and then played at other uses.
 import random { Rng }
 import ./batch { Units }
 import ./calendar
 import ./catalog { Store, Supply }
 import ./example
-import ./fixtures { deliveries_of, january, lot_of, weigh }
+import ./fixtures { SmallBatch, SmallCount, deliveries_of, january, lot_of, small_days, weigh }
 import ./forecast { Forecast }
 import ./full_offers { Style, draw_offer }
 import ./gain { Fate }
 import ./lot { Lot }
 import ./margins { Margin, Margins }
 import ./ministry
+import ./schedule { DeliveryLimit }
+import ./search/worlds { World, every_day, gifts_in, glove_world }
 import ./stockpile { Stockpile }
+import ./storekeeper
 
 fn all_but(supply: Supply, own: Margin, offer: Margin) -> Margins {
   var chosen = Margins { offer }
@@ -118,4 +121,22 @@ test "with any mix of margins, an offer wastes and overflows nothing in an uneve
 
   stores = Stockpile(sent.days, played, sent.capacities)
   expect Store.all.flat_map(store => stores.overflows(store)) == []
+}
+
+test "the storekeeper accepts a plan at any use that's no slower on any day" (
+  stock: [SmallBatch; 2],
+  lots: List<(SmallBatch, Bool)>,
+  needs: [SmallCount; small_days],
+  extra_needs: [SmallCount; small_days],
+  spare_liters: SmallCount,
+  limit: DeliveryLimit,
+) {
+  slower = glove_world(stock, needs, spare_liters, lots)
+  gifts = gifts_in(slower.final_plan(limit, days: every_day))
+
+  faster = List.filled_by(small_days, day => Units(needs[day] + extra_needs[day]))
+  expect World { ..slower, needed: faster }.accepts(gifts)
+
+  ledger = storekeeper.keep_ledger((slower.stock + gifts).map(item => item.batch), faster)
+  expect ledger.left[stock.size..].sum() == 0
 }

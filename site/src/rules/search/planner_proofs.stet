@@ -161,8 +161,8 @@ proof fn same_days(
 pub proof fn higher_limit_sends_as_much(
   start: Plan,
   days: [Day],
-  lower: DeliveryLimit,
-  higher: DeliveryLimit,
+  lower: schedule.DeliveryLimit,
+  higher: schedule.DeliveryLimit,
 ) {
   require lower <= higher
   claim if best_plan(start, days, lower) returns few {

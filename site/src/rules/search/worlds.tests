@@ -1,15 +1,15 @@
 // Generated stockpiles, with the lots that are offered to them. They're small enough for the
 // storekeeper to judge every choice that the search had.
 import random { Rng }
-import ./batch { Batch, Cartons, Day, Packing, Units }
-import ./catalog { Store, Supply }
-import ./fixtures { SmallBatch, SmallCount, as_stock, as_units, small_days }
-import ./forecast { Forecast }
-import ./plan { Plan }
-import ./planner { DeliveryLimit }
-import ./schedule { Pledge, Schedule }
-import ./stockpile { Stockpile }
-import ./storekeeper { Item }
+import ../batch { Batch, Cartons, Day, Packing, Units }
+import ../catalog { Store, Supply }
+import ../fixtures { SmallBatch, SmallCount, as_stock, as_units, small_days }
+import ../forecast { Forecast }
+import ../plan { Plan }
+import ../schedule { Pledge, Schedule }
+import ../stockpile { Stockpile }
+import ../storekeeper { Item }
+import ./planner
 
 pub const every_day: List<Day> = [0, 1, 2, 3, 4, 5, 6, 7]
 pub const tried_days: List<Day> = [0, 2, 3, 5, 6]
@@ -35,13 +35,13 @@ pub fn World.stockpile(self) -> Stockpile {
 
 pub fn World.unmoved_plan(self) -> Plan { planner.on_proposed_days(@stockpile(), @pledges) }
 
-pub fn World.plan_before_making_way(self, limit: DeliveryLimit) -> Plan {
+pub fn World.plan_before_making_way(self, limit: schedule.DeliveryLimit) -> Plan {
   var plan = @unmoved_plan()
   planner.move_or_split_lots(edit plan, tried_days, limit)
   plan
 }
 
-pub fn World.final_plan(self, limit: DeliveryLimit, days: [Day] = tried_days) -> Plan {
+pub fn World.final_plan(self, limit: schedule.DeliveryLimit, days: [Day] = tried_days) -> Plan {
   planner.best_plan(@unmoved_plan(), days, limit).plan
 }
 

@@ -3,15 +3,15 @@
 // has one day for each period takes just the same deliveries, and is far quicker to try them on.
 must only panic explicitly
 
-import ./batch { Batch, Day, Units }
-import ./catalog { Store, Supply }
-import ./forecast { Forecast }
-import ./formula
-import ./gain { Loss }
-import ./plan { Plan, keeps_rules, liters_with, queue_of, would_waste_nothing }
-import ./queue
-import ./schedule { Delivery, Pledge, Schedule, cartons_in }
-import ./stockpile { Stockpile }
+import ../batch { Batch, Day, Units }
+import ../catalog { Store, Supply }
+import ../forecast { Forecast }
+import ../formula
+import ../gain { Loss }
+import ../plan { Plan, keeps_rules, liters_with, queue_of, would_waste_nothing }
+import ../queue
+import ../schedule { Delivery, Pledge, Schedule, cartons_in }
+import ../stockpile { Stockpile }
 
 part periods_proofs
 

@@ -1,13 +1,17 @@
-import ./batch { Batch, Packing, Units }
-import ./fixtures {
+import ../batch { Batch, Packing }
+import ../fixtures {
   SmallBatch, SmallCount, empty_plan, glove_stockpile, own, pledge, small_days, tens,
 }
-import ./schedule { Pledge }
-import ./storekeeper
-import ./worlds { World, every_day, extras_of, gift_of, gifts_in, glove_world }
+import ../schedule { Pledge }
+import ./worlds { every_day, extras_of, gift_of, gifts_in, glove_world }
 
 // The ministry uses one carton on each of eight days.
-fn planned(stock: [Batch], capacity: Int, pledges: [Pledge], limit: DeliveryLimit = 1) -> Plan {
+fn planned(
+  stock: [Batch],
+  capacity: Int,
+  pledges: [Pledge],
+  limit: schedule.DeliveryLimit = 1,
+) -> Plan {
   start = on_proposed_days(glove_stockpile(stock, [10; 8], capacity), pledges)
   best_plan(start, every_day, limit).plan
 }
@@ -134,7 +138,7 @@ test "the storekeeper accepts every plan, and wouldn't accept one more carton in
   lots: List<(SmallBatch, Bool)>,
   needs: [SmallCount; small_days],
   spare_liters: SmallCount,
-  limit: DeliveryLimit,
+  limit: schedule.DeliveryLimit,
 ) {
   world = glove_world(stock, needs, spare_liters, lots)
   (unmoved, plan) = (world.unmoved_plan(), world.final_plan(limit, days: every_day))
@@ -148,24 +152,6 @@ test "the storekeeper accepts every plan, and wouldn't accept one more carton in
     if schedule.cartons_left() == 0 { continue }
     expect not extras_of(schedule).any(extra => world.accepts(gifts + [extra]))
   }
-}
-
-test "the storekeeper accepts a plan at any use that's no slower on any day" (
-  stock: [SmallBatch; 2],
-  lots: List<(SmallBatch, Bool)>,
-  needs: [SmallCount; small_days],
-  extra_needs: [SmallCount; small_days],
-  spare_liters: SmallCount,
-  limit: DeliveryLimit,
-) {
-  slower = glove_world(stock, needs, spare_liters, lots)
-  gifts = gifts_in(slower.final_plan(limit, days: every_day))
-
-  faster = List.filled_by(small_days, day => Units(needs[day] + extra_needs[day]))
-  expect World { ..slower, needed: faster }.accepts(gifts)
-
-  ledger = storekeeper.keep_ledger((slower.stock + gifts).map(item => item.batch), faster)
-  expect ledger.left[stock.size..].sum() == 0
 }
 
 test "a single lot gets the most cartons that any one day allows" (

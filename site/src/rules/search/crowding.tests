@@ -1,11 +1,11 @@
 // Small stockpiles in which two supplies compete for the shelves. The storekeeper tries every move
 // of every delivery, and shares no code with the search.
-import ./batch { Cartons, Day }
-import ./fixtures { SmallDay, empty_plan, small_days }
+import ../batch { Cartons, Day }
+import ../fixtures { SmallDay, empty_plan, small_days }
+import ../schedule { Pledge, Schedule }
+import ../storekeeper { Item }
 import ./periods { Periods }
-import ./planner { Cut, DeliveryLimit }
-import ./schedule { Pledge, Schedule }
-import ./storekeeper { Item }
+import ./planner { Cut }
 import ./worlds {
   World, draw_world, extras_of, gift_of, gifts_in, is_allowed, tried_days, worlds_from,
 }
@@ -45,7 +45,7 @@ fn instead(gifts: [Item], pledge: Pledge, day: Day, cartons: Cartons) -> List<It
 
 test "no carton is kept back that its own lot could send on another day" (
   seed: u64,
-  limit: DeliveryLimit,
+  limit: schedule.DeliveryLimit,
 ) {
   for world in worlds_from(seed) {
     plan = world.final_plan(limit)
@@ -95,7 +95,7 @@ fn new_days(world: World, gifts: [Item], schedule: Schedule) -> List<(Day, Int)>
 
 test "no carton is kept back that a new day for one of its lot's deliveries would send" (
   seed: u64,
-  limit: DeliveryLimit,
+  limit: schedule.DeliveryLimit,
 ) {
   for world in worlds_from(seed) {
     plan = world.final_plan(limit)
@@ -111,7 +111,7 @@ test "no carton is kept back that a new day for one of its lot's deliveries woul
 // These lots are so small that one carton is always over 5%.
 test "no carton is kept back, for room or for waste, that one move would let be used" (
   seed: u64,
-  limit: DeliveryLimit,
+  limit: schedule.DeliveryLimit,
 ) {
   for world in worlds_from(seed) {
     plan = world.final_plan(limit)
@@ -128,7 +128,7 @@ test "no carton is kept back, for room or for waste, that one move would let be 
 }
 
 test "allowing more deliveries never lowers the total" (seed: u64) {
-  limits: List<DeliveryLimit> = [1, 2, 3]
+  limits: List<schedule.DeliveryLimit> = [1, 2, 3]
   for world in worlds_from(seed) {
     totals =
       limits.map(limit => gifts_in(world.final_plan(limit)).sum(gift => Int(gift.batch.cartons)))
@@ -138,7 +138,7 @@ test "allowing more deliveries never lowers the total" (seed: u64) {
 
 test "making way costs no carton, store or donor anything" (
   seed: u64,
-  limit: DeliveryLimit,
+  limit: schedule.DeliveryLimit,
   kind: Cut,
 ) {
   world = draw_world(seed)
@@ -157,7 +157,7 @@ test "making way costs no carton, store or donor anything" (
 
 test "no move gains more than the one that's made, or as much on a nearer day" (
   seed: u64,
-  limit: DeliveryLimit,
+  limit: schedule.DeliveryLimit,
   kind: Cut,
 ) {
   world = draw_world(seed)

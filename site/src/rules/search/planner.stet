@@ -5,11 +5,11 @@
 // Every step takes the lots in the plan's own order, which precedence.stet has decided.
 must only panic explicitly
 
-import ./batch { Cartons, Day }
+import ../batch { Cartons, Day }
+import ../plan { Obstacle, Plan, keeps_rules, less_is_safe }
+import ../schedule { Pledge, Schedule, cartons_in }
+import ../stockpile { Stockpile }
 import ./periods { Periods }
-import ./plan { Obstacle, Plan, keeps_rules, less_is_safe }
-import ./schedule { Pledge, Schedule, cartons_in }
-import ./stockpile { Stockpile }
 
 part planner_proofs
 
@@ -17,9 +17,6 @@ part planner_proofs
 // again, but only after filling and making way, which may have spent that room. So the lots get a
 // second turn first. Without it, some offers would get other deliveries.
 const rounds = 2
-
-// How many deliveries the donor is willing to make of one lot.
-pub type DeliveryLimit = Int where 1 <= it <= 3
 
 // A lot is cut for room if, on any of its days, one more carton would waste nothing but wouldn't
 // fit.
@@ -102,7 +99,7 @@ pub fn fill(edit plan: Plan) {
 
 // Finds better days for a plan that's been filled on the donor's own. `days` are the ones to try,
 // besides those that the donor named.
-pub fn best_plan(start: Plan, days: [Day], limit: DeliveryLimit) -> Found {
+pub fn best_plan(start: Plan, days: [Day], limit: schedule.DeliveryLimit) -> Found {
   claim improves(start, result.plan, days, limit)
   claim terminates
 
@@ -115,7 +112,7 @@ pub fn best_plan(start: Plan, days: [Day], limit: DeliveryLimit) -> Found {
 
 // One lot's extra delivery can shut another lot out. If that does worse than a lower limit did, the
 // search goes on from the lower limit's plan instead.
-fn no_worse_than(lower: Found, start: Plan, days: [Day], limit: DeliveryLimit) -> Found {
+fn no_worse_than(lower: Found, start: Plan, days: [Day], limit: schedule.DeliveryLimit) -> Found {
   claim improves(start, result.plan, days, limit) or improves(lower.plan, result.plan, days, limit)
   claim sent(result.plan) >= sent(lower.plan)
 
@@ -134,7 +131,7 @@ fn cartons_sent(plan: Plan) -> Int {
 }
 
 // Changes a plan a step at a time, for as long as that adds cartons.
-fn search(from: Found, days: [Day], limit: DeliveryLimit) -> Found {
+fn search(from: Found, days: [Day], limit: schedule.DeliveryLimit) -> Found {
   claim improves(from.plan, result.plan, days, limit)
   claim terminates
 
@@ -189,7 +186,7 @@ fn first_to_go_back(plan: Plan) -> Size? {
 }
 
 // Moves or splits a lot's delivery wherever that lets more of it be used.
-pub fn move_or_split_lots(edit plan: Plan, days: [Day], limit: DeliveryLimit) {
+pub fn move_or_split_lots(edit plan: Plan, days: [Day], limit: schedule.DeliveryLimit) {
   claim is_step(old plan, plan, days, limit)
   claim is_full(plan) and only_gains(old plan, plan)
   claim terminates
@@ -467,7 +464,7 @@ spec fn is_top_up(schedule: Schedule, fuller: Schedule) -> Bool {
 }
 
 // The two ways to look for better days for one lot.
-type Change = move_or_split(limit: DeliveryLimit) | redate_one
+type Change = move_or_split(limit: schedule.DeliveryLimit) | redate_one
 
 // The lot's schedule after this kind of change, if one is worth making. It's looked for on the
 // condensed plan, and turned back into days.
@@ -514,7 +511,7 @@ spec fn only_adds(before: Schedule, after: Schedule, days: [Day]) -> Bool {
 }
 
 // Tries both adding deliveries to the ones that the lot has, and starting it afresh.
-fn moved_or_split(plan: Plan, at: Size, days: [Day], limit: DeliveryLimit) -> Schedule? {
+fn moved_or_split(plan: Plan, at: Size, days: [Day], limit: schedule.DeliveryLimit) -> Schedule? {
   proved require at < plan.schedules.size
   proved require every day in days { plan.schedules[at].donor_can_add(day, 0) }
   claim if result is some(better) {
@@ -606,7 +603,13 @@ spec fn is_tried(pledge: Pledge, days: [Day], day: Int) -> Bool {
 }
 
 // Adds the best delivery that's left, again and again, until the limit or until none is worth it.
-fn extend(plan: Plan, at: Size, start: Schedule, days: [Day], limit: DeliveryLimit) -> Schedule {
+fn extend(
+  plan: Plan,
+  at: Size,
+  start: Schedule,
+  days: [Day],
+  limit: schedule.DeliveryLimit,
+) -> Schedule {
   proved require is_for(plan, at, start)
   proved require every day in days { start.donor_can_add(day, 0) }
   claim result.deliveries.size <= max(limit, start.deliveries.size)
