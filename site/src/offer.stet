@@ -11,7 +11,7 @@ import ./rules/example
 import ./rules/lot { Lot }
 import ./rules/margins { Margin }
 import ./rules/outlook as outlooks
-import ./rules/schedule
+import ./rules/schedule { DeliveryLimit }
 
 var today = local_today()
 
@@ -92,9 +92,7 @@ fn restore(removed: [Lot]) -> Bool {
   true
 }
 
-pub fn set_delivery_limit(limit: schedule.DeliveryLimit) {
-  @saved.change(it => it.delivery_limit = limit)
-}
+pub fn set_delivery_limit(limit: DeliveryLimit) { @saved.change(it => it.delivery_limit = limit) }
 
 pub fn set_margin(margin: Margin) { @saved.change(it => it.margins.offer = margin) }
 

@@ -5,7 +5,7 @@ import test_tabs { BrowserTab, css, open_tab }
 import ./rules/donation { Donation }
 import ./rules/fixtures { date }
 import ./rules/lot { Lot }
-import ./rules/schedule
+import ./rules/schedule { DeliveryLimit }
 
 // Opens the page at noon. Most of the tests' figures were worked out for Friday, January 8, 2027.
 pub fn open_page(today: Str = "2027-01-08") -> BrowserTab {
@@ -20,11 +20,7 @@ pub fn open_empty_page(today: Str = "2027-01-08") -> BrowserTab {
   tab
 }
 
-pub fn open_with(
-  lots: [Lot],
-  limit: schedule.DeliveryLimit = 2,
-  today: Str = "2027-01-08",
-) -> BrowserTab {
+pub fn open_with(lots: [Lot], limit: DeliveryLimit = 2, today: Str = "2027-01-08") -> BrowserTab {
   var saved = Donation.empty()
   saved.add(lots)
   saved.delivery_limit = limit

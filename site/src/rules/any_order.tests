@@ -6,7 +6,7 @@ import ./catalog { Store, Supply }
 import ./fixtures { date, lot_of, weigh }
 import ./lot { Lot, Timing }
 import ./margins { Margins }
-import ./schedule { Delivery, Pledge, Schedule }
+import ./schedule { Delivery, DeliveryLimit, Pledge, Schedule }
 
 fn pick<T: Copy>(edit rng: Rng, choices: [T]) -> T { choices[rng.below(choices.size)] }
 
@@ -63,7 +63,7 @@ fn card(found: Assessment, advice: Advice) -> (Advice, List<Delivery>, List<Lot>
 
 test "the same lots get the same advice, in whatever order they're typed" (
   seed: u64,
-  limit: schedule.DeliveryLimit,
+  limit: DeliveryLimit,
   has_margin: Bool,
 ) {
   var rng = random.new(seed)

@@ -4,7 +4,7 @@ import ./batch { Cartons }
 import ./calendar { Calendar }
 import ./lot { Lot }
 import ./plan { Plan }
-import ./search/planner
+import ./search/filling
 import ./stockpile { Stockpile }
 
 // A month that has no weekday left has no date, and no cartons.
@@ -22,7 +22,7 @@ pub fn by_month(lot: Lot, baseline: Stockpile, calendar: Calendar) -> List<Arriv
     Arrival {
       month: month.name,
       date: calendar.date(day),
-      cartons: planner.most_cartons(plan, 0, plan.schedules[0], day),
+      cartons: filling.most_cartons(plan, 0, plan.schedules[0], day),
     }
   })
 }

@@ -9,8 +9,11 @@ import ./offered
 import ./outlook { Outlook }
 import ./plan { Obstacle, Plan }
 import ./precedence
-import ./schedule { Pledge, Schedule, cartons_in }
+import ./schedule { DeliveryLimit, Pledge, Schedule, cartons_in }
+import ./search/filling
+import ./search/findings
 import ./search/planner { Found }
+import ./search/steps
 import ./stockpile { Overflow, Stockpile }
 import ./track { Track }
 
@@ -49,13 +52,13 @@ pub type Assessment {
   claim @at_forecast.schedules == @plan.schedules
   claim every advice in @advice { advice.lot.is_pledged_as(advice.schedule.pledge, @calendar) }
   // No lot could send one more carton on its days, and each that's cut has a reason.
-  claim planner.is_full(@plan)
+  claim filling.is_full(@plan)
   claim every advice in @advice {
     (advice.obstacle is none) == (cartons_in(advice.schedule.deliveries) == advice.lot.cartons)
   }
   // The margin is blamed exactly when the forecast's use would take that carton.
   claim every at, advice in @advice {
-    advice.is_cut_by_margin == planner.takes_one_more(@at_forecast.baseline, @plan.schedules, at)
+    advice.is_cut_by_margin == filling.takes_one_more(@at_forecast.baseline, @plan.schedules, at)
   }
   // No lot is moved or split if all that it's getting could come on its proposed day.
   claim planner.is_settled(@plan)
@@ -99,7 +102,7 @@ pub fn assess(
   calendar: Calendar,
   outlook: Outlook,
   lots: [Lot],
-  limit: schedule.DeliveryLimit,
+  limit: DeliveryLimit,
 ) -> Assessment {
   // The plan is for this ministry, and for just these lots.
   claim result.calendar == calendar and result.plan.baseline == outlook.slower
@@ -123,7 +126,7 @@ pub fn assess(
 
   ranked = precedence.in_order(lots, calendar)
   (weighed, pledges) = with_pledges(ranked, calendar)
-  unmoved = planner.on_proposed_days(outlook.slower, pledges)
+  unmoved = filling.on_proposed_days(outlook.slower, pledges)
   Found { plan, moves } = planner.best_plan(unmoved, first_weekdays(calendar), limit)
 
   proof avoids_weekends(weighed, unmoved, plan, calendar, first_weekdays(calendar))
@@ -135,12 +138,17 @@ pub fn assess(
     fate: fates[at],
     overflow: worst_overflow(pledges[at], outlook.forecast, as_offered),
     schedule: plan.schedules[at],
-    obstacle: planner.obstacle_to_more(plan, at),
-    is_cut_by_margin: planner.would_take_more(at_forecast, at),
+    obstacle: findings.obstacle_to_more(plan, at),
+    is_cut_by_margin: findings.would_take_more(at_forecast, at),
     cartons_if_unmoved: unmoved.schedules[at].cartons(),
-    makes_way_for: planner.helped_by(moves, at, plan.schedules[at])
+    makes_way_for: findings.helped_by(moves, at, plan.schedules[at])
       .map(helped => pledges[helped].lot),
   })
+
+  // Without this step, the same claim on Assessment takes minutes to prove.
+  prove every at, it in advice {
+    it.cartons_if_unmoved <= cartons_in(plan.schedules[at].deliveries)
+  }
 
   prove every supply: Supply {
     every share: Share {
@@ -168,7 +176,7 @@ proof fn avoids_weekends(lots: [Lot], unmoved: Plan, plan: Plan, calendar: Calen
     lots[at].is_pledged_as(schedule.pledge, calendar) and schedule.keeps_its_day()
   }
 
-  require planner.keeps_to_days(unmoved, plan, days)
+  require steps.keeps_to_days(unmoved, plan, days)
   require every day in days { not calendar.is_weekend(day) }
   claim every at, schedule in plan.schedules {
     every delivery in schedule.deliveries { lots[at].suits_carrier(delivery.day, calendar) }
@@ -286,8 +294,8 @@ pub proof fn more_deliveries_lose_nothing(
   calendar: Calendar,
   outlook: Outlook,
   lots: [Lot],
-  fewer: schedule.DeliveryLimit,
-  more: schedule.DeliveryLimit,
+  fewer: DeliveryLimit,
+  more: DeliveryLimit,
 ) {
   require fewer <= more
   claim if assess(calendar, outlook, lots, fewer) returns few {
@@ -297,6 +305,6 @@ pub proof fn more_deliveries_lose_nothing(
   }
 
   pledges = with_pledges(precedence.in_order(lots, calendar), calendar).1
-  start = planner.on_proposed_days(outlook.slower, pledges)
+  start = filling.on_proposed_days(outlook.slower, pledges)
   planner.higher_limit_sends_as_much(start, first_weekdays(calendar), fewer, more)
 }

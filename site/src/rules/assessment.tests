@@ -3,6 +3,7 @@ import ./calendar { Month }
 import ./catalog { Store }
 import ./example
 import ./fixtures { date, deliveries_of, january, lot_of, rival_lots, weigh }
+import ./search/filling
 
 // From March 15 through July the ministry uses 8,775 + 4 × 16,000 dressings. Its own last 4,775
 // keep until August, so they aren't displaced.
@@ -188,7 +189,7 @@ fn plans_after_a_move(plan: Plan, mover: Size) -> List<Plan> {
 // This tries every move on the daily plan, with none of the search's shortcuts.
 test "no move would let about 5% more of a cut lot be used on one of its dates" (
   seed: u64,
-  limit: schedule.DeliveryLimit,
+  limit: DeliveryLimit,
 ) {
   plan = weigh(rival_lots(seed), limit: limit).plan
   for mover in 0..plan.schedules.size {
@@ -207,7 +208,7 @@ test "no move would let about 5% more of a cut lot be used on one of its dates" 
 fn most_on(plan: Plan, at: Size, days: [Day]) -> Cartons {
   var schedule = Schedule.empty(plan.schedules[at].pledge)
   for day in days.sorted() {
-    schedule = schedule.plus(day, planner.most_cartons(plan, at, schedule, day))
+    schedule = schedule.plus(day, filling.most_cartons(plan, at, schedule, day))
   }
 
   schedule.cartons()
@@ -216,7 +217,7 @@ fn most_on(plan: Plan, at: Size, days: [Day]) -> Cartons {
 // This too is on the daily plan, with none of the search's shortcuts.
 test "no new date for one of a cut lot's own deliveries would send about 5% more of it" (
   seed: u64,
-  limit: schedule.DeliveryLimit,
+  limit: DeliveryLimit,
 ) {
   // Lots that are twice as large are more often split.
   lots = rival_lots(seed)[..each(1, 2, 4)].map(lot => Lot { ..lot, cartons: 2 * lot.cartons })

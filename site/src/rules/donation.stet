@@ -4,7 +4,7 @@ import ./calendar { Calendar }
 import ./example
 import ./lot { Lot }
 import ./margins { Margins }
-import ./schedule
+import ./schedule { DeliveryLimit }
 
 // The advice is worked out again at each change, and with more lots than this that gets slow.
 pub const max_lots = 20
@@ -12,7 +12,7 @@ pub const max_lots = 20
 pub type Donation {
   pub readonly lots: List<Lot> = [],
   pub readonly next_id: Int = 1,
-  pub delivery_limit: schedule.DeliveryLimit = 2,
+  pub delivery_limit: DeliveryLimit = 2,
   pub margins: Margins = Margins {},
   pub donor: Text = "",
   pub contact: Text = "",

@@ -11,7 +11,7 @@ import ./margins { Margins }
 import ./ministry
 import ./outlook { Outlook }
 import ./plan { Plan }
-import ./schedule { Pledge }
+import ./schedule { DeliveryLimit, Pledge }
 import ./stockpile { Stockpile }
 
 // Ten units to a carton, which takes one liter of the main store.
@@ -114,7 +114,7 @@ pub fn lot_of(
 // The defaults are a new offer's.
 pub fn weigh(
   lots: [Lot],
-  limit: schedule.DeliveryLimit = 2,
+  limit: DeliveryLimit = 2,
   margins: Margins = Margins {},
   calendar: Calendar = january(),
 ) -> Assessment {

@@ -1,5 +1,6 @@
 import ./fixtures { january, lot_of, weigh }
 import ./full_offers { Style, draw_offer }
+import ./schedule { DeliveryLimit }
 
 fn read_back(lots: [Lot]) -> List<List<Text>> {
   csv.rows(as_csv(shipments(weigh(lots, limit: 3))), ',').map(row => row.map(csv.unescape_formula))
@@ -52,7 +53,7 @@ test "a saved offer can be reopened on any day, and its CSV keeps to what the do
   style: Style,
   seed: u64,
   later: DaysLater,
-  limit: schedule.DeliveryLimit,
+  limit: DeliveryLimit,
 ) {
   today = january().today.plus_days(later) else panic("that's a date")
   (calendar, lots) = (Calendar { today }, draw_offer(style, seed)[..6])

@@ -1,11 +1,13 @@
 // Small stockpiles in which two supplies compete for the shelves. The storekeeper tries every move
 // of every delivery, and shares no code with the search.
 import ../batch { Cartons, Day }
-import ../fixtures { SmallDay, empty_plan, small_days }
-import ../schedule { Pledge, Schedule }
+import ../fixtures { SmallDay, empty_plan, pledge, small_days }
+import ../schedule { DeliveryLimit, Pledge, Schedule }
 import ../storekeeper { Item }
+import ./filling
+import ./making_way { Cut, make_way }
+import ./own_dates { redate_deliveries }
 import ./periods { Periods }
-import ./planner { Cut }
 import ./worlds {
   World, draw_world, extras_of, gift_of, gifts_in, is_allowed, tried_days, worlds_from,
 }
@@ -45,7 +47,7 @@ fn instead(gifts: [Item], pledge: Pledge, day: Day, cartons: Cartons) -> List<It
 
 test "no carton is kept back that its own lot could send on another day" (
   seed: u64,
-  limit: schedule.DeliveryLimit,
+  limit: DeliveryLimit,
 ) {
   for world in worlds_from(seed) {
     plan = world.final_plan(limit)
@@ -95,7 +97,7 @@ fn new_days(world: World, gifts: [Item], schedule: Schedule) -> List<(Day, Int)>
 
 test "no carton is kept back that a new day for one of its lot's deliveries would send" (
   seed: u64,
-  limit: schedule.DeliveryLimit,
+  limit: DeliveryLimit,
 ) {
   for world in worlds_from(seed) {
     plan = world.final_plan(limit)
@@ -111,7 +113,7 @@ test "no carton is kept back that a new day for one of its lot's deliveries woul
 // These lots are so small that one carton is always over 5%.
 test "no carton is kept back, for room or for waste, that one move would let be used" (
   seed: u64,
-  limit: schedule.DeliveryLimit,
+  limit: DeliveryLimit,
 ) {
   for world in worlds_from(seed) {
     plan = world.final_plan(limit)
@@ -128,7 +130,7 @@ test "no carton is kept back, for room or for waste, that one move would let be 
 }
 
 test "allowing more deliveries never lowers the total" (seed: u64) {
-  limits: List<schedule.DeliveryLimit> = [1, 2, 3]
+  limits: List<DeliveryLimit> = [1, 2, 3]
   for world in worlds_from(seed) {
     totals =
       limits.map(limit => gifts_in(world.final_plan(limit)).sum(gift => Int(gift.batch.cartons)))
@@ -138,13 +140,13 @@ test "allowing more deliveries never lowers the total" (seed: u64) {
 
 test "making way costs no carton, store or donor anything" (
   seed: u64,
-  limit: schedule.DeliveryLimit,
+  limit: DeliveryLimit,
   kind: Cut,
 ) {
   world = draw_world(seed)
   before = world.plan_before_making_way(limit)
   var plan = copy before
-  moves = planner.make_way(edit plan, tried_days, kind)
+  moves = make_way(edit plan, tried_days, kind)
 
   expect world.accepts(gifts_in(plan))
   expect moves.is_empty() == (plan.schedules == before.schedules)
@@ -157,13 +159,13 @@ test "making way costs no carton, store or donor anything" (
 
 test "no move gains more than the one that's made, or as much on a nearer day" (
   seed: u64,
-  limit: schedule.DeliveryLimit,
+  limit: DeliveryLimit,
   kind: Cut,
 ) {
   world = draw_world(seed)
   before = world.plan_before_making_way(limit)
   var plan = copy before
-  made = planner.make_way(edit plan, tried_days, kind).first() else return
+  made = make_way(edit plan, tried_days, kind).first() else return
 
   cut = before.schedules[made.helped]
   scores = Map.of(all_moves(world, gifts_in(before), cut.pledge.lot), moved => {
@@ -182,11 +184,11 @@ test "a delivery's new day is the one that gains most, and in a tie the nearest"
     world = World { ..drawn, pledges: [pledge] }
     var plan = empty_plan(world.stockpile(), world.pledges)
     plan.adopt(0, Schedule.empty(pledge).plus(first, 1).plus(second, 1)) catch _ { continue }
-    planner.fill(edit plan)
+    filling.fill(edit plan)
 
     before = copy plan.schedules[0]
     choices = new_days(world, gifts_in(plan), before)
-    planner.redate_deliveries(edit plan, tried_days)
+    redate_deliveries(edit plan, tried_days)
     after = plan.schedules[0]
     most = max(before.cartons(), choices.map(it => it.1).max() else 0)
     expect after.cartons() == most
@@ -206,7 +208,7 @@ test "a condensed plan takes as many cartons as the daily one" (seed: u64, day: 
   for at, schedule in plan.schedules {
     if day < schedule.pledge.earliest or day > schedule.pledge.latest { continue }
     afresh = Schedule.empty(condensed.schedules[at].pledge)
-    expect planner.most_cartons(condensed, at, afresh, periods.number(day))
-      == planner.most_cartons(plan, at, Schedule.empty(schedule.pledge), day)
+    expect filling.most_cartons(condensed, at, afresh, periods.number(day))
+      == filling.most_cartons(plan, at, Schedule.empty(schedule.pledge), day)
   }
 }

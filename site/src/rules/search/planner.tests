@@ -2,23 +2,12 @@ import ../batch { Batch, Packing }
 import ../fixtures {
   SmallBatch, SmallCount, empty_plan, glove_stockpile, own, pledge, small_days, tens,
 }
-import ../schedule { Pledge }
-import ./worlds { every_day, extras_of, gift_of, gifts_in, glove_world }
-
-// The ministry uses one carton on each of eight days.
-fn planned(
-  stock: [Batch],
-  capacity: Int,
-  pledges: [Pledge],
-  limit: schedule.DeliveryLimit = 1,
-) -> Plan {
-  start = on_proposed_days(glove_stockpile(stock, [10; 8], capacity), pledges)
-  best_plan(start, every_day, limit).plan
-}
-
-fn deliveries(plan: Plan, at: Size = 0) -> List<(Day, Cartons)> {
-  plan.schedules[at].deliveries.map(delivery => (delivery.day, delivery.cartons))
-}
+import ../schedule { DeliveryLimit, Pledge, Schedule }
+import ./filling { on_proposed_days }
+import ./findings { helped_by, obstacle_to_more }
+import ./making_way { Move, make_way }
+import ./own_dates { move_or_split_lots, redate_deliveries }
+import ./worlds { deliveries, every_day, extras_of, gift_of, gifts_in, glove_world, planned }
 
 test "a lot that's all useful keeps its day" {
   plan = planned([own(2, 0, 7)], 9, [pledge(4, 1, 7, 7)], limit: 3)
@@ -138,7 +127,7 @@ test "the storekeeper accepts every plan, and wouldn't accept one more carton in
   lots: List<(SmallBatch, Bool)>,
   needs: [SmallCount; small_days],
   spare_liters: SmallCount,
-  limit: schedule.DeliveryLimit,
+  limit: DeliveryLimit,
 ) {
   world = glove_world(stock, needs, spare_liters, lots)
   (unmoved, plan) = (world.unmoved_plan(), world.final_plan(limit, days: every_day))

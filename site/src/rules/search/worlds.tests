@@ -1,14 +1,16 @@
-// Generated stockpiles, with the lots that are offered to them. They're small enough for the
+// What the search's tests share: stockpiles, and lots to offer them, that are small enough for the
 // storekeeper to judge every choice that the search had.
 import random { Rng }
 import ../batch { Batch, Cartons, Day, Packing, Units }
 import ../catalog { Store, Supply }
-import ../fixtures { SmallBatch, SmallCount, as_stock, as_units, small_days }
+import ../fixtures { SmallBatch, SmallCount, as_stock, as_units, glove_stockpile, small_days }
 import ../forecast { Forecast }
 import ../plan { Plan }
-import ../schedule { Pledge, Schedule }
+import ../schedule { DeliveryLimit, Pledge, Schedule }
 import ../stockpile { Stockpile }
 import ../storekeeper { Item }
+import ./filling
+import ./own_dates
 import ./planner
 
 pub const every_day: List<Day> = [0, 1, 2, 3, 4, 5, 6, 7]
@@ -33,16 +35,26 @@ pub fn World.stockpile(self) -> Stockpile {
   Stockpile(small_days, forecasts, Store.all.map(_ => @capacity))
 }
 
-pub fn World.unmoved_plan(self) -> Plan { planner.on_proposed_days(@stockpile(), @pledges) }
+pub fn World.unmoved_plan(self) -> Plan { filling.on_proposed_days(@stockpile(), @pledges) }
 
-pub fn World.plan_before_making_way(self, limit: schedule.DeliveryLimit) -> Plan {
+pub fn World.plan_before_making_way(self, limit: DeliveryLimit) -> Plan {
   var plan = @unmoved_plan()
-  planner.move_or_split_lots(edit plan, tried_days, limit)
+  own_dates.move_or_split_lots(edit plan, tried_days, limit)
   plan
 }
 
-pub fn World.final_plan(self, limit: schedule.DeliveryLimit, days: [Day] = tried_days) -> Plan {
+pub fn World.final_plan(self, limit: DeliveryLimit, days: [Day] = tried_days) -> Plan {
   planner.best_plan(@unmoved_plan(), days, limit).plan
+}
+
+// The best plan for a ministry that uses one carton of gloves on each of eight days.
+pub fn planned(stock: [Batch], capacity: Int, pledges: [Pledge], limit: DeliveryLimit = 1) -> Plan {
+  start = filling.on_proposed_days(glove_stockpile(stock, [10; 8], capacity), pledges)
+  planner.best_plan(start, every_day, limit).plan
+}
+
+pub fn deliveries(plan: Plan, at: Size = 0) -> List<(Day, Cartons)> {
+  plan.schedules[at].deliveries.map(delivery => (delivery.day, delivery.cartons))
 }
 
 pub fn is_allowed(pledge: Pledge, day: Day) -> Bool {

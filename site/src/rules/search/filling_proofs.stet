@@ -1,8 +1,7 @@
-// Why a lot that can take no more stays that way as the plan fills up, and why a move that was
-// tried on the condensed plan can be carried out.
-part of planner
+// Why a lot that can take no more stays that way as the plan fills up.
+part of filling
 
-proof fn takes_part(plan: Plan, at: Int, schedule: Schedule, fuller: Schedule) {
+internal proof fn takes_part(plan: Plan, at: Int, schedule: Schedule, fuller: Schedule) {
   require schedule.is_part_of(fuller)
   claim if plan.accepts(at, fuller) { plan.accepts(at, schedule) }
 
@@ -89,83 +88,5 @@ proof fn tops_up(plan: Plan, at: Int, schedule: Schedule, day: Day, cartons: Car
     }
   } by {
     still_refused(plan.baseline, before, at, fuller, at, other)
-  }
-}
-
-// Room or need that a move frees in the condensed plan is there in the daily one too.
-proof fn same_room(
-  periods: Periods,
-  short: Plan,
-  daily: Plan,
-  trial: Plan,
-  move: Move,
-  moved: Schedule,
-) {
-  require periods.plan_stands_for(short, daily) and move.mover < daily.schedules.size
-  require trial.baseline == short.baseline
-
-  spec after = daily.schedules.with_item_at(move.mover, moved)
-
-  require periods.schedules_stand_for(trial.schedules, after)
-  require takes_one_more(trial.baseline, trial.schedules, move.helped)
-
-  claim keeps_rules(daily.baseline, after) and takes_one_more(daily.baseline, after, move.helped)
-
-  at = move.helped
-  trial.is_sound()
-
-  // The move keeps the rules, and so does one more carton on the first day of the same period.
-  periods.same_rules(trial.baseline, daily.baseline, trial.schedules, after)
-  prove every period: Day {
-    if takes_one_on(trial.baseline, trial.schedules, at, period) {
-      takes_one_more(daily.baseline, after, at)
-    }
-  } by {
-    prove is_judged_on(after[at], periods.first_day(period))
-    day = Day(periods.first_day(period))
-    (short_more, more) = (trial.schedules[at].with_more(period, 1), after[at].with_more(day, 1))
-    periods.same_addition(trial.schedules[at], after[at], period, day, 1)
-    periods.same_rules(
-      trial.baseline,
-      daily.baseline,
-      trial.schedules.with_item_at(at, short_more),
-      after.with_item_at(at, more),
-    )
-    prove takes_one_on(daily.baseline, after, at, day)
-  }
-}
-
-// Periods that are picked in the condensed plan start on the days that were to be tried.
-proof fn same_days(
-  periods: Periods,
-  start: Schedule,
-  current: Schedule,
-  best: Schedule,
-  better: Schedule,
-  choices: [Day],
-  days: [Day],
-) {
-  require periods.schedule_stands_for(start, current) and periods.schedule_stands_for(best, better)
-  require better.pledge == current.pledge
-  require every period in choices { is_tried(current.pledge, days, periods.first_day(period)) }
-  require only_adds(start, best, choices)
-  claim only_adds_tried_days(current, better, days)
-
-  prove every at, delivery in better.deliveries {
-    current.delivers_on(delivery.day) or is_tried(current.pledge, days, delivery.day)
-  } by {
-    prove best.delivers_on(best.deliveries[at].day)
-  }
-}
-
-pub proof fn higher_limit_sends_as_much(
-  start: Plan,
-  days: [Day],
-  lower: schedule.DeliveryLimit,
-  higher: schedule.DeliveryLimit,
-) {
-  require lower <= higher
-  claim if best_plan(start, days, lower) returns few {
-    if best_plan(start, days, higher) returns many { sent(few.plan) <= sent(many.plan) }
   }
 }
