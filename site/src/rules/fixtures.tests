@@ -3,7 +3,7 @@ import random
 import time { Date }
 import ./assessment { Assessment }
 import ./batch { Batch, Cartons, Day, Packing, Source, Units }
-import ./calendar { Calendar }
+import ./calendar { Calendar, Month }
 import ./catalog { Store, Supply }
 import ./forecast { Forecast }
 import ./lot { Lot, Timing }
@@ -145,4 +145,16 @@ pub fn rival_lots(seed: u64) -> List<Lot> {
       timing: Timing.all[rng.below(Timing.all.size)],
     }
   })
+}
+
+// The days that the page should try for a lot, worked out from real dates.
+pub fn dates_tried_for(pledge: Pledge) -> List<Day> {
+  ([pledge.earliest, pledge.proposed] + january().months().map(first_weekday_of)).filter(
+    day => pledge.earliest <= day <= pledge.latest
+  )
+}
+
+fn first_weekday_of(month: Month) -> Day {
+  dates = month.name.first_day().through(month.name.last_day())
+  january().day(dates.first_where(it => it.weekday() is not 6 | 7) else panic("a month has one"))
 }
