@@ -4,7 +4,7 @@ import icons { Icon }
 import locale
 import extra/data_table
 import widgets/toasts
-import ./letter
+import ./letter { Part, Style }
 import ./offer
 import ./rules/manifest { Shipment }
 import ./words
@@ -13,7 +13,7 @@ pub view LetterView() {
   if letter.shipments.is_empty() {
     <div class="sheet">
       <h2>"There's nothing to offer yet"</h2>
-      <ExampleNote/>
+      <PartView part={letter.example_note}/>
       <p>
         if offer.lots.is_empty() {
           "Add a lot, and the part of it that's useful will be written up here."
@@ -21,13 +21,15 @@ pub view LetterView() {
           "No part of these lots can be recommended, for the reasons below."
         }
       </p>
-      <MarginNote/>
-      <Notes heading="Not included" lines={letter.kept_back}/>
+      <PartView part={letter.margin_note}/>
+      <PartView part={letter.not_included}/>
     </div>
   } else {
     <Sender/>
     <Buttons/>
-    <Letter/>
+    <article class="sheet">
+      for at, part in letter.parts key at { <PartView part={part}/> }
+    </article>
   }
 }
 
@@ -44,39 +46,31 @@ view Sender() {
   </div>
 }
 
-view Letter() {
-  <article class="sheet">
-    <header>
-      <h2>{letter.title}</h2>
-      <span>{locale.date(offer.calendar.today, :long)}</span>
-    </header>
-    <ExampleNote/>
-    <p class="opening">{letter.opening}</p>
-    <MarginNote/>
-    for at, warning in letter.storage_warnings key at {
-      <p class="alert warning storage-warning" role="note">{warning}</p>
+view PartView(part: Part) {
+  match part {
+    :title(name, date) => <header><h2>{name}</h2><span>{date}</span></header>
+    :paragraphs(style, lines) => for at, line in lines key at {
+      <Paragraph style={style} text={line}/>
     }
-    <Deliveries/>
-    <p>{letter.weekend_note}</p>
-    <Notes heading="What this adds" lines={letter.benefits}/>
-    <Notes heading="Not included" lines={letter.kept_back}/>
-    <div class="promise">
-      <p class="assurance">{letter.assurance}</p>
-      <p>{letter.terms}</p>
+    :deliveries(heading) => <Deliveries label={heading}/>
+    :list(heading, lines) => <Notes heading={heading} lines={lines}/>
+    :promise(assurance, terms) => <div class="promise">
+      <p class="assurance">{assurance}</p><p>{terms}</p>
     </div>
-    if not offer.contact.is_blank() { <p>"Contact: {offer.contact.trim()}"</p> }
-  </article>
+  }
 }
 
-view ExampleNote() {
-  if letter.example_note is some(note) { <p class="alert warning" role="note">{note}</p> }
+view Paragraph(style: Style, text: Str) {
+  match style {
+    :plain => <p>{text}</p>
+    :opening => <p class="opening">{text}</p>
+    :example => <p class="alert warning" role="note">{text}</p>
+    :margins => <p class="margins">{text}</p>
+    :storage => <p class="alert warning storage-warning" role="note">{text}</p>
+  }
 }
 
-view MarginNote() {
-  if letter.margin_note is some(note) { <p class="margins">{note}</p> }
-}
-
-view Deliveries() {
+view Deliveries(label: Str) {
   live columns = [
     data_table.column("date", "Deliver on", sortable: false),
     data_table.column("supply", "Lot", sortable: false, cell_class: "wrap"),
@@ -94,7 +88,7 @@ view Deliveries() {
     data_table.Query { page_size: 100 },
   )
 
-  <data_table.Table table={@table} label="Deliveries" class="in-pane">
+  <data_table.Table table={@table} label={label} class="in-pane">
     view cell(shipment, field) {
       match field {
         "date" => <DeliveryDate shipment={shipment}/>

@@ -13,6 +13,7 @@ import ./schedule { Schedule, cartons_in }
 // if that has passed.
 pub data Shipment {
   lot_id: Int,
+  title: Text,
   date: Date,
   typed: Date,
   supply: Supply,
@@ -109,6 +110,7 @@ spec fn units_of(shipments: [Shipment], supply: Supply) -> Int {
 
 spec fn Shipment.is_from(self, lot: Lot, today: Date) -> Bool {
   (@lot_id, @supply, @typed, @expires) == (lot.id, lot.supply, lot.arrives, lot.expires)
+    and @title == lot.title()
     and @code == lot.code
     and @storage == lot.packing.store.condition
     and @pack_size == lot.packing.pack_size
@@ -137,6 +139,7 @@ fn shipments_of(advice: Advice, calendar: Calendar) -> List<Shipment> {
   lot = advice.lot
   advice.schedule.deliveries.map(delivery => Shipment {
     lot_id: lot.id,
+    title: lot.title(),
     date: calendar.date(delivery.day),
     typed: lot.arrives,
     supply: lot.supply,
