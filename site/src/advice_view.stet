@@ -20,8 +20,8 @@ pub view AdviceView(advice: Advice) {
   </div>
   <div class="recommended {verdict.name}">
     <h4 class="verdict">{verdict.label}</h4>
-    if not schedule.deliveries.is_empty() {
-      <p class="instruction">{words.instruction(schedule, offer.calendar)}</p>
+    if words.instruction(schedule, offer.calendar) is some(instruction) {
+      <p class="instruction">{instruction}</p>
     }
     if not advice.makes_way_for.is_empty() {
       <p class="way-made">{words.way_made(advice.makes_way_for, offer.lots)}</p>

@@ -65,6 +65,8 @@ pub fn save_lot(lot: Lot) -> Bool {
 pub fn advice_if_saved(lot: Lot) -> assessing.Advice? {
   var trial = copy @saved.value
   trial.put(lot) catch _ { return none }
+
+  // A new lot only gets its id from `put`, which gives it `next_id` and moves that on.
   id = if trial.next_id == @saved.value.next_id { lot.id } else { trial.next_id - 1 }
   assessing.assess(@calendar, @outlook, trial.lots, @delivery_limit).advice_for(id)
 }

@@ -71,9 +71,10 @@ pub fn verdict(schedule: Schedule) -> Verdict {
   if first.day == schedule.pledge.proposed { :as_offered } else { :moved }
 }
 
-// Such as "Send 170 cartons on Mar 15, 2027, then 130 on Jul 1, 2027."
-pub fn instruction(schedule: Schedule, calendar: Calendar) -> Text {
-  first = schedule.deliveries.first() else return "Send none of this lot."
+// Such as "Deliver 170 cartons on Mar 15, 2027, then 130 on Jul 1, 2027." It's none for a lot that
+// has no deliveries.
+pub fn instruction(schedule: Schedule, calendar: Calendar) -> Text? {
+  first = try schedule.deliveries.first()
   later = schedule.deliveries[1..].map(
     delivery => ", then {delivery.cartons.with_commas()} on {day(delivery.day, calendar)}"
   )

@@ -12,9 +12,10 @@ pub data Arrival { key month: YearMonth, date: Date?, cartons: Cartons }
 
 // Tries each month's first weekday from today on, with the lot on its own and in one delivery.
 pub fn by_month(lot: Lot, baseline: Stockpile, calendar: Calendar) -> List<Arrival> {
-  pledge = Lot { ..lot, arrives: min(calendar.today, lot.expires), timing: :can_wait }.pledge(
-    calendar
-  ) else return []
+  // The chart is for choosing a date, so it frees the lot to come on any day from today, whatever
+  // was typed. No lot may arrive after it expires, and one that already has expired gets no bars.
+  freed = Lot { ..lot, arrives: min(calendar.today, lot.expires), timing: :can_wait }
+  pledge = freed.pledge(calendar) else return []
   plan = Plan.empty(baseline, [pledge]) else panic("the ministry's own stock fits")
   calendar.months().map(month => {
     day = calendar.weekday_from(max(month.first, pledge.earliest))

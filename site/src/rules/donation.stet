@@ -25,6 +25,8 @@ pub type Donation {
     every earlier in 0..later { @lots[earlier].id != @lots[later].id }
   }
 
+// Older saved offers still have a flag, `is_example`, that example.stet has replaced. Naming it
+// here says that it's skipped on purpose, and keeps a new field from reusing the name.
 pub Donation is Json { removed = ["is_example"] }
 
 pub data TooManyLots {}

@@ -1,4 +1,4 @@
-// The final offer's facts: what to deliver, what that adds, and what to keep back.
+// The final offer's facts: what to deliver and what that adds, and the deliveries as a CSV file.
 import csv
 import fields { Fields }
 import time { Date }
