@@ -4,7 +4,7 @@ import ./rules/batch { Packing }
 import ./rules/catalog { Store, Supply }
 import ./rules/fixtures { january, lot_of }
 import ./rules/lot { Lot }
-import ./rules/ministry
+import ./rules/outlook
 import ./visit {
   copy_offer, copy_offer_lines, fill_in, instructions, open_empty_page, open_page, open_with,
 }
@@ -61,7 +61,7 @@ test "a new lot is warned of as soon as it's given another store, with the rest 
 
 // This goes by the cartons that the ministry has, and not by where the form starts.
 fn ministrys_store(supply: Supply) -> Store {
-  ministry.stockpile(january()).forecast(supply).stock[0].packing.store
+  outlook.baseline(january()).forecast(supply).stock[0].packing.store
 }
 
 fn kept_in(store: Store, lot: Lot, code: Str) -> Lot {
