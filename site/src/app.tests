@@ -1,5 +1,6 @@
 import test_tabs { css }
-import ./rules/fixtures { lot_of }
+import ./rules/calendar { Calendar }
+import ./rules/fixtures { date, lot_of }
 import ./visit {
   add_lot, fill_in, instructions, open_empty_page, open_page, open_with, set_margin, set_own_margin,
 }
@@ -20,6 +21,23 @@ test "a first visit shows the example, with advice for each lot" {
     "Send it all, in stages Deliver 182 cartons on Mar 15, 2027, then 118 on Sep 1, 2027.",
     "Send it all Deliver 40 cartons on Jul 15, 2027.",
   ]
+}
+
+test "the steps in README.md give the same figures in any month" {
+  set_time_limit(120s)
+  today = date("2027-01-31").plus_months(each(0..12)) else panic("that's a date")
+  (first, last) = (Calendar { today }.month(5).name, Calendar { today }.month(7).name)
+  tab = open_empty_page(today: "{today}")
+  add_lot(tab, "Sterile dressings", 200, "{first.first_day()}", "{last.last_day()}")
+  expect tab.texts(css(".headline")) == ["120 of your 200 cartons can be put to use."]
+
+  // That's 80 cartons of 400.
+  tab.click("As offered")
+  expect tab.texts(css(".shelf .legend li")).has("Yours, expires: 32,000")
+
+  tab.click("See the final offer")
+  expect tab.texts(css(".opening"))
+    == ["We offer the Maravel Ministry of Health 120 cartons, in 1 delivery."]
 }
 
 // From February 15 through June the ministry uses 3,200 + 6,400 + 7,200 + 8,000 + 9,600 kits. Its
